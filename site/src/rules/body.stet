@@ -1,0 +1,91 @@
+// A loose grain or a clump, and what happens to its motion when it's hit.
+import ./history { Lineage }
+import ./motion { Motion }
+
+pub const grain_radius = 0.0055
+
+// A body's radius is its number of grains to this power, times a grain's radius.
+const bulk = 0.36
+
+// The gas calms a loose grain at this rate, and a heavy clump more slowly.
+const grain_drag = 1.0
+
+// Wreckage takes this many seconds to fly clear, and passes through other bodies until it has.
+const clearing_seconds = 0.4
+
+pub data Body {
+  lineage: Lineage,
+  motion: Motion,
+  // These two follow from its size, and are kept because they're needed at every step.
+  radius: F64,
+  drag: F64,
+  // This is how much longer it counts as wreckage.
+  clearing: F64 = 0.0,
+}
+
+pub fn Body.new(lineage: Lineage, motion: Motion) -> Body {
+  drag = grain_drag * F64(lineage.size).pow(-0.15)
+  Body { lineage, motion, radius: radius_of(lineage.size), drag }
+}
+
+pub fn radius_of(size: Int) -> F64 { grain_radius * F64(size).pow(bulk) }
+
+pub fn Body.size(self) -> Int { @lineage.size }
+pub fn Body.is_wreckage(self) -> Bool { @clearing > 0.0 }
+
+pub fn Body.drift(edit self, seconds: F64, moon_orbit: F64) {
+  @motion = @motion.after(seconds, moon_orbit, @drag)
+  @clearing = max(@clearing - seconds, 0.0)
+}
+
+pub fn Body.touches(self, other: Body) -> Bool {
+  not @is_wreckage()
+    and not other.is_wreckage()
+    and motion.separation(@motion, other.motion) <= @radius + other.radius
+}
+
+// The share of two bodies' grains that's in the other one.
+pub fn Body.share_in(self, other: Body) -> F64 {
+  F64(other.size()) / (F64(@size()) + F64(other.size()))
+}
+
+// This body after it has bounced off another. The lighter of the two becomes wreckage.
+pub fn Body.bounced_off(self, other: Body) -> Body {
+  climb = @motion.climb + 1.5 * (other.motion.climb - @motion.climb) * @share_in(other)
+  clearing = if @size() <= other.size() { clearing_seconds } else { 0.0 }
+  Body { ..self, motion: Motion { ..@motion, climb }, clearing }
+}
+
+// This body after it has been thrown onto an orbit that's `by` further from the star.
+pub fn Body.flung(self, by: F64) -> Body {
+  Body {
+    ..self,
+    motion: Motion { ..@motion, orbit: @motion.orbit + by },
+    clearing: clearing_seconds,
+  }
+}
+
+// The two pieces that a clump breaks into. The smaller leaves with a speed of `throw` away from
+// the star, and the larger recoils so that their center of mass goes on as before.
+pub fn Body.split(self, larger: Lineage, smaller: Lineage, throw: F64) -> (Body, Body) {
+  (core, chip) = (Body(larger, @motion), Body(smaller, @motion))
+  apart = (core.radius + chip.radius).copysign(throw)
+  share = core.share_in(chip)
+  (
+    Body { ..core, motion: shifted(@motion, apart, throw, -share), clearing: @clearing },
+    Body {
+      ..chip,
+      motion: shifted(@motion, apart, throw, 1.0 - share),
+      clearing: clearing_seconds,
+    },
+  )
+}
+
+fn shifted(from: Motion, apart: F64, throw: F64, share: F64) -> Motion {
+  Motion {
+    orbit: from.orbit + (apart + 0.1 * throw) * share,
+    distance: from.distance + apart * share,
+    angle: from.angle,
+    climb: from.climb + throw * share,
+  }
+}

@@ -1,0 +1,247 @@
+// All of a ring's grains, and the only code that can join them, part them or lose them.
+import ./body { Body }
+import ./history { History, Lineage, Merger, the_past_stays, times_in }
+import ./motion { Motion, relative_speed }
+
+pub type Dust {
+  pub readonly total: Size,
+  // Bodies that meet at this speed or less stick together.
+  pub readonly sticking_speed: F64,
+  pub readonly bodies: List<Body>,
+  pub readonly lost: List<Lineage>,
+  pub readonly history: History,
+}
+  // Every grain is in exactly one place, and there are no others.
+  claim every grain: Int {
+    in_bodies(@history.mergers, @bodies, grain) + in_lost(@history.mergers, @lost, grain)
+      == if 0 <= grain < @total { 1 } else { 0 }
+  }
+  // The sizes that the player sees add up to the total.
+  claim @bodies.sum(body => body.lineage.size) + @lost.sum(gone => gone.size) == @total
+  // Every clump was made by a recorded merger, and every recorded merger was gentle.
+  claim every body in @bodies { @history.knows(body.lineage) }
+  claim every gone in @lost { @history.knows(gone) }
+  claim every merger in @history.mergers { merger.speed <= @sticking_speed }
+
+spec fn in_bodies(mergers: [Merger], bodies: [Body], grain: Int) -> Int {
+  bodies.sum(body => times_in(mergers, body.lineage.origin, grain))
+}
+
+spec fn in_lost(mergers: [Merger], lost: [Lineage], grain: Int) -> Int {
+  lost.sum(gone => times_in(mergers, gone.origin, grain))
+}
+
+pub type Collision = missed | stuck | shattered
+
+// Makes a loose grain for each motion.
+pub fn Dust.new(grains: [Motion], sticking_speed: F64) -> Dust {
+  claim result.total == grains.size and result.bodies.size == grains.size
+  claim result.lost.is_empty() and result.history.mergers.is_empty()
+
+  var dust = Dust { total: 0, sticking_speed, bodies: [], lost: [], history: History() }
+  for number, motion in grains {
+    invariant dust.total == number and dust.bodies.size == number
+    invariant dust.lost.is_empty() and dust.history.mergers.is_empty()
+
+    dust.add_grain(motion)
+  }
+
+  dust
+}
+
+fn Dust.add_grain(edit self, motion: Motion) {
+  @bodies.push(Body(Lineage.grain(@total, motion.orbit), motion))
+  @total += 1
+}
+
+// Whether nothing but the bodies differs, so that no grain was lost and nothing merged.
+spec fn Dust.has_the_records_of(self, other: Dust) -> Bool {
+  identical(self, Dust { ..other, bodies: @bodies })
+}
+
+pub fn Dust.drift(edit self, seconds: F64, moon_orbit: F64) {
+  claim @total == old @total and identical(@history, old @history)
+
+  for index in 0..@bodies.size { @drift_one(index, seconds, moon_orbit) }
+}
+
+fn Dust.drift_one(edit self, index: Int, seconds: F64, moon_orbit: F64) {
+  @bodies[index].drift(seconds, moon_orbit)
+}
+
+// Settles what happens between two bodies at the time `seconds`. If they stick, the clump takes the
+// first one's place, and the last body moves to the second's. Wreckage is added at the end.
+pub fn Dust.collide(edit self, first: Int, second: Int, seconds: F64) -> Collision {
+  require 0 <= first < second < @bodies.size
+
+  spec a = old @bodies[first]
+  spec b = old @bodies[second]
+  spec speed = relative_speed(a.motion, b.motion)
+
+  // Relative speed alone decides what comes of a touch.
+  claim (result == :missed) == not a.touches(b)
+  claim (result == :stuck) == (a.touches(b) and speed <= @sticking_speed)
+  claim if result == :missed { identical(self, old self) }
+
+  // The history gains an entry just when two bodies stick, and it tells what happened.
+  claim if result == :stuck {
+    identical(@history.mergers, old @history.mergers + [merger_between(a, b, seconds, speed)])
+      and @bodies[first].lineage.origin == :merger(old @history.mergers.size)
+      and @bodies[first].size() == a.size() + b.size()
+  } else {
+    identical(@history, old @history)
+  }
+
+  // No clump comes whole through a fast collision.
+  claim if result == :shattered {
+    (a.size() == 1 or @bodies[first].size() < a.size())
+      and (b.size() == 1 or @bodies[second].size() < b.size())
+  }
+
+  claim @total == old @total and identical(@lost, old @lost)
+
+  if not @bodies[first].touches(@bodies[second]) { return :missed }
+  impact = relative_speed(@bodies[first].motion, @bodies[second].motion)
+  if impact <= @sticking_speed {
+    @merge(first, second, seconds, impact)
+    :stuck
+  } else {
+    @smash(first, second, impact)
+    :shattered
+  }
+}
+
+fn merger_between(a: Body, b: Body, seconds: F64, speed: F64) -> Merger {
+  if a.size() >= b.size() {
+    Merger { larger: a.lineage, smaller: b.lineage, seconds, speed }
+  } else {
+    Merger { larger: b.lineage, smaller: a.lineage, seconds, speed }
+  }
+}
+
+fn Dust.merge(edit self, first: Int, second: Int, seconds: F64, speed: F64) {
+  proved require 0 <= first < second < @bodies.size and speed <= @sticking_speed
+
+  (a, b) = (@bodies[first], @bodies[second])
+  merger = merger_between(a, b, seconds, speed)
+  spec before = self
+  lineage = @history.record(merger)
+  @bodies[first] = Body(lineage, a.motion.blended(b.motion, a.share_in(b)))
+  _ = @bodies.swap_remove(second)
+
+  prove every grain: Int {
+    in_bodies(@history.mergers, @bodies, grain)
+        == in_bodies(before.history.mergers, before.bodies, grain)
+      and in_lost(@history.mergers, @lost, grain) == in_lost(before.history.mergers, @lost, grain)
+  } by {
+    before.trees_outlast(merger, grain)
+  }
+}
+
+// Recording a merger moves no grain into or out of the family trees that are there already.
+proof fn Dust.trees_outlast(self, merger: Merger, grain: Int) {
+  spec before = @history.mergers
+  spec after = before + [merger]
+  claim in_bodies(after, @bodies, grain) == in_bodies(before, @bodies, grain)
+  claim in_lost(after, @lost, grain) == in_lost(before, @lost, grain)
+  claim every body in @bodies {
+    times_in(after, body.lineage.origin, grain) == times_in(before, body.lineage.origin, grain)
+  }
+
+  prove every body in @bodies {
+    times_in(after, body.lineage.origin, grain) == times_in(before, body.lineage.origin, grain)
+  } by {
+    the_past_stays(before, merger, body.lineage.origin, grain)
+  }
+
+  prove every gone in @lost {
+    times_in(after, gone.origin, grain) == times_in(before, gone.origin, grain)
+  } by {
+    the_past_stays(before, merger, gone.origin, grain)
+  }
+}
+
+// A faster collision, or one between heavier bodies, opens more seams.
+fn Dust.smash(edit self, first: Int, second: Int, speed: F64) {
+  proved require 0 <= first < second < @bodies.size
+
+  (a, b) = (@bodies[first], @bodies[second])
+  violence = speed / @sticking_speed * F64(min(a.size(), b.size())).sqrt()
+  seams = violence.to_int_clamped(1, 100)
+  @bodies[first] = a.bounced_off(b)
+  @bodies[second] = b.bounced_off(a)
+  @shatter(first, seams, speed / 200.0)
+  @shatter(second, seams, speed / -200.0)
+}
+
+// A clump breaks along the seams of its latest mergers, so each piece is a body that once existed
+// and has its own family tree. The pieces are thrown to each side in turn.
+fn Dust.shatter(edit self, index: Int, seams: Int, throw: F64) {
+  proved require 0 <= index < @bodies.size and seams >= 1
+  claim @has_the_records_of(old self) and @bodies.size >= old @bodies.size
+  claim @bodies[index].size() == 1 or @bodies[index].size() < old @bodies[index].size()
+  claim every other, body in old @bodies { other == index or identical(@bodies[other], body) }
+
+  for seam in 0..seams {
+    invariant @bodies[index].size() <= max(old @bodies[index].size() - seam, 1)
+
+    @crack(index, throw * (F64(seam) * 2.4).cos())
+  }
+}
+
+fn Dust.crack(edit self, index: Int, throw: F64) {
+  proved require 0 <= index < @bodies.size
+
+  merger = @history.merger_of(@bodies[index].lineage) else return
+  (core, chip) = @bodies[index].split(merger.larger, merger.smaller, throw)
+  @bodies[index] = core
+  @bodies.push(chip)
+}
+
+// Throws a body onto an orbit that's `by` further from the star, and breaks it if it's a clump.
+pub fn Dust.scatter(edit self, index: Int, by: F64) {
+  require 0 <= index < @bodies.size
+  claim @has_the_records_of(old self)
+  claim @bodies[index].size() == 1 or @bodies[index].size() < old @bodies[index].size()
+
+  @bodies[index] = @bodies[index].flung(by)
+  @shatter(index, 16, 1.0)
+}
+
+// Records a body as lost. The last body moves to its place.
+pub fn Dust.lose(edit self, index: Int) {
+  require 0 <= index < @bodies.size
+  claim identical(@lost, old @lost + [old @bodies[index].lineage])
+  claim @total == old @total and identical(@history, old @history)
+
+  @lost.push(@bodies.swap_remove(index).lineage)
+}
+
+// Where the grains are.
+pub data Census { loose: Int, clumped: Int, lost: Int }
+
+pub fn Dust.census(self) -> Census {
+  claim result.loose + result.clumped + result.lost == @total
+  claim result.loose == @bodies.count(body => body.lineage.origin is :grain(_))
+  claim result.lost == @lost.sum(gone => gone.size)
+
+  var loose = 0, clumped = 0
+  for at, body in @bodies {
+    invariant loose + clumped == @bodies[..at].sum(done => done.lineage.size)
+
+    if body.size() == 1 { loose += 1 } else { clumped += body.size() }
+  }
+
+  Census { loose, clumped, lost: @lost.sum(gone => gone.size) }
+}
+
+// The body with the most grains, or none if they've all been lost.
+pub fn Dust.largest(self) -> Body? {
+  claim (result is none) == @bodies.is_empty()
+  claim if result is some(largest) {
+    (any body in @bodies { identical(body, largest) })
+      and every body in @bodies { body.size() <= largest.size() }
+  }
+
+  @bodies.max_by(body => body.size())
+}
