@@ -1,0 +1,37 @@
+import random
+import ./history { Lineage }
+import ./motion { Motion }
+
+fn body_at(distance: F64, angle: F64, size: Int = 1) -> Body {
+  Body(Lineage { origin: :grain(0), size, birth_orbit: 1.0 }, Motion.circling(distance, angle))
+}
+
+test "bodies touch across the place where angles wrap around" {
+  bodies = [body_at(1.0, pi - 0.002), body_at(1.0, 0.0), body_at(1.0, 0.002 - pi)]
+  expect find(bodies) == [Contact { first: 0, second: 2 }]
+}
+
+test "a large clump touches a grain that's several slices away" {
+  expect find([body_at(0.5, 0.0, size: 1000), body_at(0.5, 0.13)]).size == 1
+}
+
+test "it agrees with trying every pair" (seed: u16) {
+  var rng = random.new(seed)
+  bodies = List.filled_by(120, _ => {
+    size = if rng.chance(0.1) { rng.between(2, 1500) } else { 1 }
+    body_at(0.42 + 0.2 * rng.float(), 2.5 + rng.float(), size: size)
+  })
+
+  contacts = find(bodies)
+  paired = contacts.flat_map(contact => [contact.first, contact.second])
+
+  expect Set.of(paired).size == paired.size
+  expect contacts.all(it => it.first < it.second and bodies[it.first].touches(bodies[it.second]))
+  expect contacts.map(it => it.second) == contacts.map(it => it.second).sorted().reversed()
+
+  // Two bodies that touch are never both left out.
+  left_out = List.filled_by(bodies.size, index => index).filter(index => not paired.has(index))
+  for at, second in left_out {
+    for first in left_out[..at] { expect not bodies[first].touches(bodies[second]) }
+  }
+}
