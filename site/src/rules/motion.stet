@@ -17,7 +17,7 @@ const moon_gravity = 0.07
 pub const moon_reach = 0.46
 
 // The pull stops growing within about this distance, or a near miss would be an endless kick.
-const softening = 0.08
+const softening = 0.065
 
 // Rings are drawn much wider than they are, so a step along one counts for more than a step across.
 const foreshortening = 2.7

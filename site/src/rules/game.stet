@@ -1,0 +1,126 @@
+// One attempt at a ring: the moon, the dust and the clock.
+import ./body { Body }
+import ./contacts
+import ./dust { Dust }
+import ./levels { Level }
+import ./motion { Motion, relative_speed }
+
+pub const moon_radius = 0.028
+pub const nearest_orbit = 0.25
+pub const furthest_orbit = 1.55
+
+// Dust that strays further from the star than this is blown away.
+pub const outer_limit = 1.48
+
+// This is the furthest that the moon's orbit can change in a second.
+const moon_speed = 0.6
+
+// In a longer step, fast grains would pass through each other.
+const longest_step = 0.02
+
+pub type Status = growing | grown | ruined
+
+pub type Happening = merged(speed: F64) | shattered(speed: F64) | scattered | lost
+
+// Something for the page to show or sound. `size` is that of the body that it happened to.
+pub data Event { what: Happening, at: Motion, size: Int }
+
+pub data Game {
+  level: Level,
+  dust: Dust,
+  moon_orbit: F64,
+  seconds: F64 = 0.0,
+  fast_collisions: Int = 0,
+}
+
+pub fn Game.new(level: Level, seed: Int) -> Game {
+  Game { level, dust: Dust(level.grains(seed), level.sticking_speed), moon_orbit: level.moon_start }
+}
+
+// Dust that comes nearer the star than this boils away.
+pub fn Game.heat(self) -> F64 {
+  min(@level.heat + @level.heat_growth * @seconds, outer_limit)
+}
+
+pub fn Game.status(self) -> Status {
+  claim (result == :grown) == any body in @dust.bodies { body.size() >= @level.target }
+
+  // The game is given up just when all the grains that are left wouldn't make a world.
+  claim (result == :ruined)
+    == (@dust.bodies.sum(body => body.size()) < @level.target and result != :grown)
+
+  if @dust.bodies.any(body => body.size() >= @level.target) { return :grown }
+  if @dust.total - @dust.census().lost < @level.target { :ruined } else { :growing }
+}
+
+// Lets time pass while the moon heads for the orbit `aim`. It stops as soon as the game is over.
+pub fn Game.advance(edit self, seconds: F64, aim: F64) -> List<Event> {
+  claim @dust.total == old @dust.total
+
+  var events = List<Event>()
+  steps = (seconds / longest_step).ceil().to_int_clamped(0, 100_000)
+  for _ in 0..steps {
+    if @status() != :growing { break }
+    @step(seconds / F64(steps), aim, edit events)
+  }
+
+  @fast_collisions += events.count(event => event.what is :shattered(_))
+  events
+}
+
+fn Game.step(edit self, seconds: F64, aim: F64, edit events: List<Event>) {
+  stride = moon_speed * seconds
+  @moon_orbit += (aim.clamp(nearest_orbit, furthest_orbit) - @moon_orbit).clamp(-stride, stride)
+  @seconds += seconds
+  @dust.drift(seconds, @moon_orbit)
+  scatter_from_moon(edit @dust, @moon_orbit, edit events)
+  lose_strays(edit @dust, @heat(), edit events)
+  settle_collisions(edit @dust, @seconds, edit events)
+}
+
+fn scatter_from_moon(edit dust: Dust, moon_orbit: F64, edit events: List<Event>) {
+  // Touching the dust only scatters it.
+  claim identical(dust.history, old dust.history) and dust.total == old dust.total
+
+  moon = Motion.circling(moon_orbit, 0.0)
+  for index in 0..dust.bodies.size {
+    body = dust.bodies[index]
+    reach = moon_radius + body.radius
+    if body.is_wreckage() or motion.separation(body.motion, moon) > reach { continue }
+    events.push(Event { what: :scattered, at: body.motion, size: body.size() })
+    dust.scatter(index, fling(body, moon_orbit))
+  }
+}
+
+// How far the moon throws a body that it hits. A square hit on a light body throws it furthest.
+fn fling(body: Body, moon_orbit: F64) -> F64 {
+  across = body.motion.distance - moon_orbit
+  squareness = 1.0 - across.abs() / (moon_radius + body.radius)
+  ((0.12 + 0.3 * squareness) / F64(body.size()).pow(0.25)).copysign(across)
+}
+
+fn lose_strays(edit dust: Dust, heat: F64, edit events: List<Event>) {
+  claim identical(dust.history, old dust.history) and dust.total == old dust.total
+
+  for index in reverse 0..dust.bodies.size {
+    body = dust.bodies[index]
+    if heat <= body.motion.distance <= outer_limit { continue }
+    events.push(Event { what: :lost, at: body.motion, size: body.size() })
+    dust.lose(index)
+  }
+}
+
+fn settle_collisions(edit dust: Dust, seconds: F64, edit events: List<Event>) {
+  claim identical(dust.lost, old dust.lost) and dust.total == old dust.total
+
+  for contact in contacts.find(dust.bodies) {
+    (a, b) = (dust.bodies[contact.first], dust.bodies[contact.second])
+    speed = relative_speed(a.motion, b.motion)
+    (at, size) = (a.motion.blended(b.motion, a.share_in(b)), a.size() + b.size())
+    match dust.collide(contact.first, contact.second, seconds) {
+      :stuck => events.push(Event { what: :merged(speed), at, size })
+      :shattered => events.push(Event { what: :shattered(speed), at, size })
+      :missed => {}
+    }
+  }
+}

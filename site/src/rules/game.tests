@@ -1,0 +1,92 @@
+import ./levels { levels }
+import ./pilot { Side }
+
+fn game_of(grains: [Motion], target: Int, moon_orbit: F64 = 1.55) -> Game {
+  Game { level: Level { ..levels[0], target }, dust: Dust(grains, 35.0), moon_orbit }
+}
+
+// Plays a whole game by following one edge of the dust.
+pub fn herded(level: Level, seed: Int, side: Side = :outside, gap: F64 = 0.2) -> Game {
+  var game = Game(level, seed)
+  while game.status() == :growing and game.seconds < 180.0 {
+    _ = game.advance(0.2, pilot.along_edge(game, side, gap))
+  }
+
+  game
+}
+
+test "the moon takes time to change its orbit, and stays within its limits" {
+  var game = game_of([Motion.circling(1.0, 3.0), Motion.circling(1.0, 2.0)], 2)
+  _ = game.advance(0.5, 0.0)
+  expect game.moon_orbit.is_near(1.25, 1e-9) and game.seconds.is_near(0.5, 1e-9)
+  _ = game.advance(1.0, 9.0)
+  expect game.moon_orbit.is_near(1.55, 1e-9)
+}
+
+test "a ring that the moon can't reach never collides" {
+  var game = Game(Level { ..levels[0], bands: [levels.Band { inner: 0.6, lanes: 24 }] }, 1)
+  expect game.advance(30.0, 1.5).is_empty() and game.dust.census().loose == 1200
+}
+
+test "the moon throws a grain that it touches, and gathers nothing" {
+  var game = game_of([Motion.circling(1.01, 0.0), Motion.circling(0.5, 2.0)], 2, moon_orbit: 1.0)
+  expect game.advance(0.01, 1.0).map(event => event.what) == [:scattered]
+  expect game.dust.bodies[0].motion.orbit > 1.25 and game.dust.census().loose == 2
+}
+
+test "the moon breaks up a clump that it touches" {
+  var game = game_of(
+    List.filled(4, Motion.circling(1.0, 0.0)) + [Motion.circling(0.5, 2.0)],
+    5,
+    moon_orbit: 1.0,
+  )
+  for second in reverse 1..4 { _ = game.dust.collide(0, second, 0.0) }
+  _ = game.advance(0.01, 1.0)
+  expect game.dust.census().loose == 5
+}
+
+test "dust is lost to the heat and to the dark, and too much of that ends the game" {
+  orbits = [0.41, 0.43, 1.47, 1.49]
+  var enough = game_of(orbits.map(orbit => Motion.circling(orbit, 2.0)), 2)
+  var too_few = game_of(orbits.map(orbit => Motion.circling(orbit, 2.0)), 3)
+  expect enough.advance(0.01, 1.55).map(event => event.at.orbit) == [1.49, 0.41]
+  _ = too_few.advance(0.01, 1.55)
+  expect enough.status() == :growing and too_few.status() == :ruined
+}
+
+test "the clock stops at the merger that completes the world" {
+  var game = game_of([Motion.circling(0.7, 1.0), Motion.circling(0.7, 1.005)], 2)
+  events = game.advance(1.0, 1.55)
+  expect events.map(event => (event.what, event.size)) == [(:merged(0.0), 2)]
+  expect game.status() == :grown and game.seconds == 0.02
+  expect game.advance(1.0, 1.55).is_empty() and game.seconds == 0.02
+}
+
+test "fast collisions are counted" {
+  bullet = Motion { ..Motion.circling(0.7, 1.0), climb: 0.5 }
+  var game = game_of([Motion.circling(0.7, 1.0), bullet], 2)
+  _ = game.advance(0.01, 1.55)
+  _ = game.advance(0.01, 1.55)
+  expect game.fast_collisions == 1
+}
+
+test "each ring can be won by following an edge" {
+  set_time_limit(120s)
+  level = levels[each(0..5)]
+  side = if level.moon_start < 1.0 { Side.inside } else { Side.outside }
+  game = herded(level, 1, side: side)
+  expect game.status() == :grown and game.seconds <= F64(level.par_seconds) + 30.0
+}
+
+test "no ring is won by leaving the moon where it starts" {
+  set_time_limit(120s)
+  level = levels[each(0..5)]
+  var game = Game(level, 1)
+  _ = game.advance(150.0, level.moon_start)
+  expect game.status() != :grown
+}
+
+test "crowding the dust ruins the first ring" {
+  set_time_limit(120s)
+  expect herded(levels[0], 1, gap: 0.08).status() == :ruined
+}
