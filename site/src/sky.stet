@@ -1,0 +1,64 @@
+// The canvas, on which the ring is painted and the moon is steered.
+import browser
+import ./paint/backdrop
+import ./paint/bodies
+import ./paint/camera { Camera, Point }
+import ./paint/moon
+import ./paint/shapes { Pen }
+import ./session
+
+pub view Sky() {
+  var is_held = false
+
+  <canvas
+    class="sky"
+    role="img"
+    aria-label="The ring"
+    on.mount={await animate(element)}
+    on.pointerdown={
+      @is_held = event.button == 0
+      if @is_held { steer_toward(event) }
+    }
+    on.pointermove={if @is_held { steer_toward(event) }}
+    on.pointerup={@is_held = false}
+    on.pointercancel={@is_held = false}
+  ></canvas>
+}
+
+fn steer_toward(event: PointerEvent) {
+  camera = Camera { width: event.width, height: event.height }
+  session.steer_to(camera.distance_at(Point { x: event.x, y: event.y }))
+}
+
+fn animate(canvas: HTMLCanvasElement) {
+  pen = canvas.get_context("2d") else return
+  loop {
+    _ = await Window.next_frame()
+    camera = fit(canvas, pen)
+    if camera.pixels(1.0) > 0.0 { paint(pen, camera) }
+  }
+}
+
+// Gives the canvas a pixel for each of the screen's, and clears it.
+fn fit(canvas: HTMLCanvasElement, pen: Pen) -> Camera {
+  (width, height) = (F64(canvas.client_width), F64(canvas.client_height))
+  density = min(window.device_pixel_ratio, 2.0)
+  (across, down) = ((width * density).to_int_clamped(), (height * density).to_int_clamped())
+  if canvas.width != across or canvas.height != down {
+    canvas.width = across
+    canvas.height = down
+  }
+
+  pen.set_transform(density, 0, 0, density, 0, 0)
+  pen.clear_rect(0, 0, width, height)
+  Camera { width, height }
+}
+
+fn paint(pen: Pen, camera: Camera) {
+  game = session.game
+  backdrop.paint_far_stars(pen, camera, game.seconds * 0.03)
+  backdrop.paint_star(pen, camera, game.heat(), game.seconds)
+  backdrop.paint_limits(pen, camera, game.heat())
+  bodies.paint_dust(pen, camera, game)
+  moon.paint_moon(pen, camera, game, session.aim)
+}
