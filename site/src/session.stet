@@ -1,4 +1,5 @@
 // The game that's on the screen, and the player's hold on it.
+import ./rules/forecast
 import ./rules/game { Game, furthest_orbit, nearest_orbit }
 import ./rules/levels { levels }
 
@@ -6,6 +7,9 @@ pub var game = Game(levels[0], Random.below(1_000_000))
 
 // This is the orbit that the moon is heading for.
 pub var aim = levels[0].moon_start
+
+live sticking_speed = @game.dust.sticking_speed
+pub live rough_gap = forecast.rough_gap(@sticking_speed)
 
 pub fn steer_to(orbit: F64) { @aim = orbit.clamp(nearest_orbit, furthest_orbit) }
 

@@ -5,6 +5,7 @@ import ./paint/bodies
 import ./paint/camera { Camera, Point }
 import ./paint/moon
 import ./paint/shapes { Pen }
+import ./paint/wake
 import ./session
 
 pub view Sky() {
@@ -59,6 +60,8 @@ fn paint(pen: Pen, camera: Camera) {
   backdrop.paint_far_stars(pen, camera, game.seconds * 0.03)
   backdrop.paint_star(pen, camera, game.heat(), game.seconds)
   backdrop.paint_limits(pen, camera, game.heat())
+  wake.paint_rough_band(pen, camera, game.moon_orbit, session.rough_gap)
+  wake.paint_ripples(pen, camera, game, session.rough_gap)
   bodies.paint_dust(pen, camera, game)
   moon.paint_moon(pen, camera, game, session.aim)
 }

@@ -1,8 +1,8 @@
 // The grains and clumps.
 import browser
-import math { tau }
 import ../rules/body { Body }
-import ../rules/game { Game }
+import ../rules/forecast { rough_share }
+import ../rules/game { Game, outer_limit }
 import ./camera { Camera }
 import ./colors { Color }
 import ./shapes { Pen }
@@ -14,6 +14,8 @@ const smallest_sphere = 6
 const calm_shades = 6
 const shade_count = calm_shades + 3
 
+const haze_bands = 60
+
 // How hard a body has been stirred. At 1, it would shatter on something that's lying still.
 fn agitation(body: Body, game: Game) -> F64 {
   body.motion.ripple_speed() / game.dust.sticking_speed
@@ -21,9 +23,9 @@ fn agitation(body: Body, game: Game) -> F64 {
 
 fn shade_of(body: Body, game: Game) -> Int {
   stirred = agitation(body, game)
-  if stirred > 1.0 { return calm_shades + 2 }
-  if stirred > 0.4 { return calm_shades + 1 }
-  if stirred > 0.22 { return calm_shades }
+  if stirred > rough_share { return calm_shades + 2 }
+  if stirred > 0.3 { return calm_shades + 1 }
+  if stirred > 0.17 { return calm_shades }
   ((body.lineage.birth_orbit - 0.68) / 0.08).to_int_clamped(0, calm_shades - 1)
 }
 
@@ -40,48 +42,62 @@ pub fn paint_dust(pen: Pen, camera: Camera, game: Game) {
   var batches = List.filled(shade_count, List<Int>())
   for index, body in game.dust.bodies { batches[shade_of(body, game)].push(index) }
 
-  pen.global_composite_operation = :lighter
+  paint_haze(pen, camera, game.dust.bodies)
+  pen.line_width = 1
   for shade, batch in batches {
-    pen.begin_path()
+    color = color_of(shade)
+    pen.stroke_style = color.css(opacity: if shade < calm_shades { 0.4 } else { 0.6 })
+    pen.fill_style = color.toward(colors.white, 0.25).css()
     for index in batch {
-      trace_trail(pen, camera, game.dust.bodies[index], game.moon_orbit)
+      paint_grain(pen, camera, game.dust.bodies[index], game.moon_orbit)
     }
-
-    pen.stroke_style = color_of(shade).css(opacity: if shade < calm_shades { 0.2 } else { 0.34 })
-    pen.line_width = max(camera.pixels(0.007), 1.0)
-    pen.stroke()
-
-    pen.begin_path()
-    for index in batch { trace_grain(pen, camera, game.dust.bodies[index]) }
-    pen.fill_style = color_of(shade).css(opacity: 0.9)
-    pen.fill()
   }
 
-  pen.global_composite_operation = :source_over
   for body in game.dust.bodies {
     if body.size() >= smallest_sphere { paint_clump(pen, camera, body, game) }
   }
 }
 
-// A trail is found by running a body's motion backward. Side by side, they show the ripples.
-fn trace_trail(pen: Pen, camera: Camera, body: Body, moon_orbit: F64) {
+// The ring glows where its small bodies are thickest.
+fn paint_haze(pen: Pen, camera: Camera, bodies: [Body]) {
+  var grains = [0; haze_bands + 1]
+  for body in bodies {
+    band = (body.motion.orbit / outer_limit * F64(haze_bands)).round().to_int_clamped(0, haze_bands)
+    grains[band] += min(body.size(), smallest_sphere)
+  }
+
+  (center, radius) = (camera.center(), camera.pixels(outer_limit))
+  haze = pen.create_radial_gradient(center.x, center.y, 0, center.x, center.y, radius)
+  for band in 1..haze_bands {
+    place = F64(band) / F64(haze_bands)
+    thickness = F64(grains[band - 1] + 2 * grains[band] + grains[band + 1]) / 2200.0
+    haze.add_color_stop(
+      place,
+      colors.of_dust(place * outer_limit).css(opacity: min(thickness, 0.26)),
+    )
+  }
+
+  pen.fill_style = haze
+  shapes.trace_circle(pen, center, radius)
+  pen.fill()
+}
+
+// A grain's trail is found by running its motion backward. Side by side, trails show the ripples.
+fn paint_grain(pen: Pen, camera: Camera, body: Body, moon_orbit: F64) {
   var motion = body.motion
-  step = -0.045 / (1.0 + 4.0 * (moon_orbit - motion.orbit).abs() + motion.climb.abs())
+  step = -0.07 / (1.0 + 4.0 * (moon_orbit - motion.orbit).abs() + motion.climb.abs())
   head = camera.point(motion.distance, motion.angle)
+  pen.begin_path()
   pen.move_to(head.x, head.y)
   for _ in 0..3 {
-    motion = motion.after(step * 1.5, moon_orbit, 0.0)
+    motion = motion.after(step, moon_orbit, 0.0)
     point = camera.point(motion.distance, motion.angle)
     pen.line_to(point.x, point.y)
   }
-}
 
-fn trace_grain(pen: Pen, camera: Camera, body: Body) {
-  if body.size() >= smallest_sphere { return }
-  point = camera.point(body.motion.distance, body.motion.angle)
-  radius = max(camera.pixels(body.radius), 0.9)
-  pen.move_to(point.x + radius, point.y)
-  pen.arc(point.x, point.y, radius, 0, tau)
+  pen.stroke()
+  shapes.trace_circle(pen, head, max(camera.pixels(body.radius), 0.9))
+  pen.fill()
 }
 
 fn paint_clump(pen: Pen, camera: Camera, body: Body, game: Game) {

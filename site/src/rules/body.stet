@@ -8,7 +8,7 @@ pub const grain_radius = 0.0055
 const bulk = 0.36
 
 // The gas calms a loose grain at this rate, and a heavy clump more slowly.
-const grain_drag = 1.0
+pub const grain_drag = 1.0
 
 // Wreckage takes this many seconds to fly clear, and passes through other bodies until it has.
 const clearing_seconds = 0.4

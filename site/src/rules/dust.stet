@@ -166,8 +166,8 @@ fn Dust.smash(edit self, first: Int, second: Int, speed: F64) {
   proved require 0 <= first < second < @bodies.size
 
   (a, b) = (@bodies[first], @bodies[second])
-  violence = (speed / @sticking_speed).powi(2) * F64(min(a.size(), b.size())).sqrt()
-  seams = violence.to_int_clamped(1, 100)
+  violence = 2.0 * (speed / @sticking_speed).powi(2) * F64(min(a.size(), b.size())).sqrt()
+  seams = (violence - 1.0).to_int_clamped(1, 100)
   @bodies[first] = a.bounced_off(b)
   @bodies[second] = b.bounced_off(a)
   @shatter(first, seams, speed / 200.0)

@@ -59,7 +59,7 @@ test "a fast grain breaks a clump into the two bodies that made it" {
 }
 
 test "a harder blow opens more seams" {
-  var dust = heap_of([0, 45, 0, 0, 0, 0])
+  var dust = heap_of([0, 37, 0, 0, 0, 0])
   for second in reverse 2..6 { _ = dust.collide(0, second, 0.0) }
   _ = dust.collide(0, 1, 1.0)
   expect sizes(dust) == [2, 1, 1, 1, 1]

@@ -1,3 +1,4 @@
+import ./forecast
 import ./levels { levels }
 import ./pilot { Side }
 
@@ -5,8 +6,9 @@ fn game_of(grains: [Motion], target: Int, moon_orbit: F64 = 1.55) -> Game {
   Game { level: Level { ..levels[0], target }, dust: Dust(grains, 35.0), moon_orbit }
 }
 
-// Plays a whole game by following one edge of the dust.
-pub fn herded(level: Level, seed: Int, side: Side = :outside, gap: F64 = 0.2) -> Game {
+// Plays a whole game by following one edge of the dust, with `clearance` outside the rough band.
+pub fn herded(level: Level, seed: Int, side: Side = :outside, clearance: F64 = 0.02) -> Game {
+  gap = forecast.rough_gap(level.sticking_speed) + clearance
   var game = Game(level, seed)
   while game.status() == :growing and game.seconds < 180.0 {
     _ = game.advance(0.2, pilot.along_edge(game, side, gap))
@@ -29,14 +31,14 @@ test "a ring that the moon can't reach never collides" {
 }
 
 test "the moon throws a grain that it touches, and gathers nothing" {
-  var game = game_of([Motion.circling(1.01, 0.0), Motion.circling(0.5, 2.0)], 2, moon_orbit: 1.0)
+  var game = game_of([Motion.circling(1.01, 0.0), Motion.circling(0.6, 2.0)], 2, moon_orbit: 1.0)
   expect game.advance(0.01, 1.0).map(event => event.what) == [:scattered]
   expect game.dust.bodies[0].motion.orbit > 1.25 and game.dust.census().loose == 2
 }
 
 test "the moon breaks up a clump that it touches" {
   var game = game_of(
-    List.filled(4, Motion.circling(1.0, 0.0)) + [Motion.circling(0.5, 2.0)],
+    List.filled(4, Motion.circling(1.0, 0.0)) + [Motion.circling(0.6, 2.0)],
     5,
     moon_orbit: 1.0,
   )
@@ -46,10 +48,10 @@ test "the moon breaks up a clump that it touches" {
 }
 
 test "dust is lost to the heat and to the dark, and too much of that ends the game" {
-  orbits = [0.41, 0.43, 1.47, 1.49]
+  orbits = [0.49, 0.51, 1.47, 1.49]
   var enough = game_of(orbits.map(orbit => Motion.circling(orbit, 2.0)), 2)
   var too_few = game_of(orbits.map(orbit => Motion.circling(orbit, 2.0)), 3)
-  expect enough.advance(0.01, 1.55).map(event => event.at.orbit) == [1.49, 0.41]
+  expect enough.advance(0.01, 1.55).map(event => event.at.orbit) == [1.49, 0.49]
   _ = too_few.advance(0.01, 1.55)
   expect enough.status() == :growing and too_few.status() == :ruined
 }
@@ -88,5 +90,5 @@ test "no ring is won by leaving the moon where it starts" {
 
 test "crowding the dust ruins the first ring" {
   set_time_limit(120s)
-  expect herded(levels[0], 1, gap: 0.08).status() == :ruined
+  expect herded(levels[0], 1, clearance: -0.1).status() == :ruined
 }

@@ -20,7 +20,7 @@ pub data Level {
   sticking_speed: F64 = 35.0,
   moon_start: F64 = 1.5,
   // Dust that comes nearer the star than this boils away.
-  heat: F64 = 0.42,
+  heat: F64 = 0.5,
   // The heat reaches this much further each second.
   heat_growth: F64 = 0.0,
   // A world earns a medal if it's grown within this time.
@@ -46,7 +46,7 @@ pub const levels: List<Level> = [
     title: "Snow Line",
     story: "These grains are brittle ice, and break at a lower speed. Keep your distance.",
     bands: [Band { inner: 0.76, lanes: 28 }],
-    target: 850,
+    target: 780,
     sticking_speed: 25.0,
     par_seconds: 95,
   },
@@ -64,7 +64,6 @@ pub const levels: List<Level> = [
     bands: [Band { inner: 0.62, lanes: 14 }, Band { inner: 0.92, lanes: 14 }],
     target: 1000,
     moon_start: 0.3,
-    heat: 0.5,
     heat_growth: 0.0035,
     par_seconds: 110,
   },

@@ -19,8 +19,9 @@ pub const moon_reach = 0.46
 // The pull stops growing within about this distance, or a near miss would be an endless kick.
 const softening = 0.065
 
-// Rings are drawn much wider than they are, so a step along one counts for more than a step across.
-const foreshortening = 2.7
+// Rings are drawn much wider than they are, so a radian along one counts for this many units
+// across. It's the same on every orbit, so that a given gap always raises the same ripple.
+const foreshortening = 2.5
 
 // A pass trades momentum between the moon and a body, which drives their orbits apart. This is how
 // far the body's orbit moves for each unit of speed that the pass gives it.
@@ -52,7 +53,7 @@ pub fn gain_on_moon(distance: F64, moon_orbit: F64) -> F64 { shear * (moon_orbit
 // The part of the moon's pull that points away from the star.
 fn Motion.pull(self, moon_orbit: F64) -> F64 {
   across = moon_orbit - @distance
-  along = @angle * @distance * foreshortening
+  along = @angle * foreshortening
   squared = across * across + along * along + softening * softening
   fade = 1.0 - squared / (moon_reach * moon_reach)
   if fade <= 0.0 { return 0.0 }
