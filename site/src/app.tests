@@ -1,30 +1,44 @@
-import test_tabs { BrowserTab, TestColor, open_tab, role, wait }
+import test_tabs { css, role, wait }
+import ./helpers { numbers, press_orbit, shows_moon, start_game }
 
 with test_tabs
 
-const canvas = role(:img, "The ring")
-
-// The color of the canvas straight above the star, at a distance from it.
-fn color_above_star(tab: BrowserTab, distance: F64) -> TestColor {
-  box = tab.bounding_box(canvas)
-  tab.color_at(
-    canvas,
-    box.width / 2.0,
-    box.height / 2.0 - distance * min(box.width, box.height) / 3.24,
-  )
+test "the moon is drawn on the orbit that the pointer presses" {
+  tab = start_game()
+  wait(200ms)
+  expect shows_moon(tab, 0.0, 1.5) and not shows_moon(tab, 0.0, 1.35)
+  press_orbit(tab, 1.35)
+  wait(500ms)
+  expect shows_moon(tab, 0.0, 1.35) and not shows_moon(tab, 0.0, 1.5)
 }
 
-fn is_moon(color: TestColor) -> Bool { color.a == 255 and color.r > 180 and color.b > 215 }
+test "a new ring is all loose grains" {
+  tab = start_game()
+  expect tab.texts(css(".headline")) == ["1 of 600 grains"]
+  expect tab.texts(css(".ledger dd")) == ["1,200", "0", "0"]
+  expect tab.is_visible("All 1,200 grains") and tab.is_visible("You can spare 600 more.")
+  expect tab.is_visible("par 1:15") and tab.has_text(css(".coach"), "can barely feel you")
+}
 
-test "the moon is drawn on the orbit that the pointer presses" {
-  tab = open_tab("/")
-  wait(100ms)
-  expect is_moon(color_above_star(tab, 1.5)) and not is_moon(color_above_star(tab, 1.35))
+test "a gentle pass gathers clumps and loses nothing" {
+  tab = start_game()
+  press_orbit(tab, 1.33)
+  wait(8500ms)
+  expect tab.has_text(css(".coach"), "Gentle ripples") and tab.texts(role(:timer)) == ["0:08"]
+  [loose, clumped, lost] = numbers(tab, ".ledger dd")[..] else panic("the ledger has three figures")
+  expect clumped > 50 and lost == 0 and loose + clumped == 1200
+  expect 2 <= numbers(tab, ".headline strong")[0] < clumped
+}
 
-  box = tab.bounding_box(canvas)
-  tab.point_at(canvas, box.width / 2.0 + 1.35 * box.height / 3.24, box.height / 2.0)
-  tab.pointer_down()
-  tab.pointer_up()
-  wait(500ms)
-  expect is_moon(color_above_star(tab, 1.35)) and not is_moon(color_above_star(tab, 1.5))
+test "plowing through the ring loses grains, and the ledger always adds up" {
+  tab = start_game()
+  press_orbit(tab, 0.9)
+  for _ in 0..8 {
+    wait(500ms)
+    expect numbers(tab, ".ledger dd").sum() == 1200
+  }
+
+  lost = numbers(tab, ".ledger .lost dd")[0]
+  expect lost > 0 and tab.is_visible("You can spare {600 - lost} more.")
+  expect tab.has_text(css(".coach"), "Too close!")
 }

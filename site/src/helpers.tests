@@ -1,0 +1,48 @@
+// What the page tests share.
+import test_tabs { BrowserTab, TestColor, css, open_tab, role }
+
+pub const canvas = role(:img, "The ring")
+
+// Every frame has to be painted, so the tests get by with ten a second.
+pub fn start_game() -> BrowserTab {
+  tab = open_tab("/")
+  tab.set_frame_rate(10)
+  tab
+}
+
+// The pixel that's this far to the right of the star and this far above it.
+fn pixel_at(tab: BrowserTab, right: F64, up: F64) -> (F64, F64) {
+  box = tab.bounding_box(canvas)
+  unit = min(box.width, box.height) / 3.24
+  (box.width / 2.0 + right * unit, box.height / 2.0 - up * unit)
+}
+
+pub fn point_at(tab: BrowserTab, right: F64, up: F64) {
+  (x, y) = pixel_at(tab, right, up)
+  tab.point_at(canvas, x, y)
+}
+
+pub fn press_orbit(tab: BrowserTab, orbit: F64) {
+  point_at(tab, orbit, 0.0)
+  tab.pointer_down()
+  tab.pointer_up()
+}
+
+pub fn color_at(tab: BrowserTab, right: F64, up: F64) -> TestColor {
+  (x, y) = pixel_at(tab, right, up)
+  tab.color_at(canvas, x, y)
+}
+
+pub fn shows_moon(tab: BrowserTab, right: F64, up: F64) -> Bool {
+  color = color_at(tab, right, up)
+  color.a == 255 and color.r > 180 and color.b > 215
+}
+
+pub fn number_in(text: Str) -> Int {
+  digits = text.words().list().filter_map(word => word.replace(",", "").to_int())
+  digits.first() else panic("there's no number in {text}")
+}
+
+pub fn numbers(tab: BrowserTab, selector: Str) -> List<Int> {
+  tab.texts(css(selector)).map(text => number_in(text))
+}

@@ -1,0 +1,51 @@
+// The figures beside the ring.
+import ./rules/advice { advise }
+import ./session
+import ./words
+
+pub view Progress() {
+  live target = session.game.level.target
+  live largest = session.game.dust.largest()?.lineage.size else 0
+
+  <section class="progress" aria-label="Progress">
+    <h2>"Largest body"</h2>
+    <p class="headline">
+      <strong>{@largest.with_commas()}</strong>
+      " of {@target.with_commas()} grains"
+    </p>
+    <progress aria-label="Largest body" max={@target} value={@largest}></progress>
+    <p class="times">
+      <span role="timer">{words.clock(session.game.seconds)}</span>
+      <span class="muted">"par {words.clock(F64(session.game.level.par_seconds))}"</span>
+    </p>
+  </section>
+}
+
+pub view Ledger() {
+  live census = session.game.dust.census()
+  live total = session.game.dust.total
+  live spare = @total - session.game.level.target - @census.lost
+
+  <section class="ledger" aria-label="Where the grains are">
+    <h2>"All {@total.with_commas()} grains"</h2>
+    <div class="shares" aria-hidden="true">
+      <span class="loose" style.flex-grow={@census.loose}></span>
+      <span class="clumped" style.flex-grow={@census.clumped}></span>
+      <span class="lost" style.flex-grow={@census.lost}></span>
+    </div>
+    <dl>
+      <div class="loose"><dt>"Loose"</dt><dd>{@census.loose.with_commas()}</dd></div>
+      <div class="clumped"><dt>"In clumps"</dt><dd>{@census.clumped.with_commas()}</dd></div>
+      <div class="lost"><dt>"Lost"</dt><dd>{@census.lost.with_commas()}</dd></div>
+    </dl>
+    if @spare >= 0 {
+      <p class="muted">"You can spare {@spare.with_commas()} more."</p>
+    }
+  </section>
+}
+
+pub view Coach() {
+  live advice = advise(session.game, session.rough_gap)
+
+  <p class="coach {@advice.tone}" role="status">{@advice.words}</p>
+}

@@ -1,0 +1,47 @@
+// What a shepherd most needs to hear just now.
+import ./game { Game, outer_limit }
+
+// This much beyond the rough band, the moon still raises ripples that are worth having.
+const gentle_width = 0.11
+
+pub table Advice | words: Str                                         | tone: Literal {
+  too_far        | "The dust can barely feel you. Bring the red band up to its edge." | "calm"
+  gentle         | "Gentle ripples. Follow the edge as it gives way." | "gentle"
+  too_close      | "Too close! Dust in the red band is stirred hard enough to shatter." | "rough"
+  near_heat      | "The dust is close to the fire. Herd it outward, from its inner edge." | "rough"
+  near_dark      | "The dust is close to the dark. Herd it inward, from its outer edge." | "rough"
+  rivals         | "Two great clumps share an orbit, so neither gains. Dip closer as one goes by." | "calm"
+}
+
+pub fn advise(game: Game, rough_gap: F64) -> Advice {
+  // A few stragglers aren't worth a warning.
+  plenty = game.dust.total / 25
+  moon = game.moon_orbit
+  if grains_near(game, moon, rough_gap - 0.015) > plenty { return :too_close }
+  if moon > game.heat() + 0.1 and grains_near(game, game.heat(), 0.035) > plenty {
+    return :near_heat
+  }
+
+  if moon < outer_limit - 0.1 and grains_near(game, outer_limit, 0.08) > plenty {
+    return :near_dark
+  }
+
+  if has_rivals(game) { return :rivals }
+  if grains_near(game, moon, rough_gap + gentle_width) > plenty { :gentle } else { :too_far }
+}
+
+fn grains_near(game: Game, orbit: F64, within: F64) -> Int {
+  game.dust.bodies.sum(body => if (body.motion.orbit - orbit).abs() < within {
+    body.size()
+  } else {
+    0
+  })
+}
+
+// Two clumps that would make the world are on orbits so alike that they'd take minutes to meet.
+fn has_rivals(game: Game) -> Bool {
+  great = game.dust.bodies.filter(body => body.size() * 4 >= game.level.target)
+  [first, second, ..] = great.sorted_by(body => -body.size())[..] else return false
+  first.size() + second.size() >= game.level.target
+    and (first.motion.orbit - second.motion.orbit).abs() < 0.012
+}

@@ -1,0 +1,29 @@
+import ./dust { Dust }
+import ./levels { Level, levels }
+import ./motion { Motion }
+
+fn advice_at(moon_orbit: F64, dust_orbit: F64) -> Advice {
+  dust = Dust(List.filled(50, Motion.circling(dust_orbit, 1.0)), 35.0)
+  advise(Game { level: levels[0], dust, moon_orbit }, 0.18)
+}
+
+test "the advice goes by the gap, on either side of the dust" {
+  side = each(-1.0, 1.0)
+  expect advice_at(1.0 + side * 0.35, 1.0) == :too_far
+  expect advice_at(1.0 + side * 0.2, 1.0) == :gentle
+  expect advice_at(1.0 + side * 0.12, 1.0) == :too_close
+}
+
+test "dust near a limit is warned of, unless the moon is already herding it away" {
+  expect advice_at(0.72, 0.52) == :near_heat and advice_at(0.32, 0.52) == :gentle
+  expect advice_at(1.22, 1.42) == :near_dark and advice_at(1.55, 1.42) == :too_close
+}
+
+test "two clumps on one orbit are pointed out, if together they'd be enough" {
+  var dust = Dust([1.0, 1.0, 2.0, 2.0].map(angle => Motion.circling(1.0, angle)), 35.0)
+  _ = dust.collide(2, 3, 0.0)
+  _ = dust.collide(0, 1, 0.0)
+  game = Game { level: Level { ..levels[0], target: 4 }, dust, moon_orbit: 1.2 }
+  expect advise(game, 0.18) == :rivals
+  expect advise(Game { ..game, level: Level { ..levels[0], target: 5 } }, 0.18) == :gentle
+}

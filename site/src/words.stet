@@ -1,0 +1,9 @@
+// How numbers are put into words.
+
+// A time as minutes and whole seconds, such as 1:05.
+pub fn clock(seconds: F64) -> Text {
+  whole = seconds.floor().to_int_clamped(0)
+  "{whole / 60}:{(whole % 60).zero_pad(2)}"
+}
+
+expect clock(0.0) == "0:00" and clock(59.9) == "0:59" and clock(605.0) == "10:05"
