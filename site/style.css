@@ -65,3 +65,20 @@ h1, h2, p, dl, dd { margin: 0 }
 .ledger dl { display: grid; grid-template-columns: repeat(3, 1fr) }
 .ledger dt { color: var(--share); font-size: 0.8rem }
 .ledger dd { font-size: 1.15rem }
+
+.panel .controls { gap: 0.7rem; margin-top: auto }
+.orbit { display: flex; align-items: center; gap: 0.6rem; color: var(--muted-foreground); font-size: 0.8rem }
+.orbit input { flex: 1; min-width: 0 }
+.buttons { display: grid; grid-template-columns: repeat(3, minmax(0, 1fr)); gap: 0.4rem }
+.buttons button { padding-inline: 0.3rem }
+
+.paused {
+  position: absolute;
+  inset: 0;
+  display: grid;
+  place-content: center;
+  gap: 1rem;
+  background: rgb(8 9 22 / 0.7);
+}
+
+.paused h2 { font-size: 2.4rem; font-weight: 500 }

@@ -23,12 +23,20 @@ pub view Sky() {
     on.pointermove={if @is_held { steer_toward(event) }}
     on.pointerup={@is_held = false}
     on.pointercancel={@is_held = false}
+    on.wheel={roll(event)}
   ></canvas>
 }
 
 fn steer_toward(event: PointerEvent) {
   camera = Camera { width: event.width, height: event.height }
   session.steer_to(camera.distance_at(Point { x: event.x, y: event.y }))
+}
+
+// With Ctrl, the wheel is left to zoom the page.
+fn roll(event: PointerEvent) {
+  if event.ctrl or session.phase != :playing { return }
+  event.prevent_default()
+  session.steer_to(session.aim - (event.dy / 5000.0).clamp(-0.03, 0.03))
 }
 
 fn animate(canvas: HTMLCanvasElement) {

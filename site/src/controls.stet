@@ -1,0 +1,56 @@
+// The buttons, the slider and the keys.
+import icons { Icon }
+import widgets/shortcuts
+import ./rules/game { furthest_orbit, nearest_orbit }
+import ./session
+
+pub type Action = pause | hurry | restart
+
+pub const commands: List<shortcuts.Command<Action>> = [
+  shortcuts.Command { id: Action.pause, label: "Pause or resume", keys: "p" },
+  shortcuts.Command { id: Action.hurry, label: "Fast forward", keys: "f" },
+  shortcuts.Command { id: Action.restart, label: "Start the ring again", keys: "shift+r" },
+]
+
+pub fn run(chosen: Action) {
+  match chosen {
+    :pause => if session.phase == :paused { session.resume() } else { session.pause() }
+    :hurry => session.toggle_hurry()
+    :restart => session.restart()
+  }
+}
+
+pub view Controls() {
+  live is_paused = session.phase == :paused
+
+  <section class="controls" aria-label="Controls">
+    <div class="orbit">
+      <span aria-hidden="true">"Inward"</span>
+      <input
+        type="range"
+        aria-label="Moon's orbit"
+        min={nearest_orbit}
+        max={furthest_orbit}
+        step="0.005"
+        disabled={@is_paused}
+        value={session.aim}
+        on.input={session.steer_to(value)}
+      />
+      <span aria-hidden="true">"Outward"</span>
+    </div>
+    <div class="buttons">
+      <button on.click={run(:pause)}>
+        if @is_paused {
+          <Icon name={icons.play}/> "Play"
+        } else {
+          <Icon name={icons.pause}/> "Pause"
+        }
+      </button>
+      <button aria-pressed={session.is_hurrying} on.click={run(:hurry)}>
+        <Icon name={icons.fast_forward}/>
+        "Fast"
+      </button>
+      <button on.click={run(:restart)}><Icon name={icons.rotate_ccw}/>"Restart"</button>
+    </div>
+  </section>
+}

@@ -1,0 +1,86 @@
+import test_tabs { BrowserTab, css, role, wait }
+import ./helpers { canvas, numbers, point_at, press_orbit, shows_moon, start_game }
+
+with test_tabs
+
+fn aim(tab: BrowserTab) -> F64 {
+  tab.value("Moon's orbit").to_float() else panic("a slider's value is a number")
+}
+
+fn time(tab: BrowserTab) -> Text { tab.texts(role(:timer)).join("") }
+
+test "each tap of a key moves the moon one notch" {
+  tab = start_game()
+  for key in ["down", "down", "s", "up", "s", "w", "down"] { tab.press(key) }
+  expect aim(tab) == 1.47
+}
+
+test "a held key moves the moon until it's let go" {
+  tab = start_game()
+  tab.key_down("down")
+  wait(800ms)
+  tab.key_up("down")
+  stopped_at = aim(tab)
+  wait(1s)
+  expect 1.25 < stopped_at < 1.4 and aim(tab) == stopped_at and shows_moon(tab, 0.0, stopped_at)
+}
+
+test "the slider and the wheel steer too" {
+  tab = start_game()
+  tab.type("Moon's orbit", "1.4")
+  tab.scroll_by(canvas, 0.0, 100.0)
+  wait(1s)
+  expect aim(tab) == 1.38 and shows_moon(tab, 0.0, 1.38)
+}
+
+test "the pointer steers only while it's pressed" {
+  tab = start_game()
+  point_at(tab, 1.0, 0.0)
+  expect aim(tab) == 1.5
+  tab.pointer_down()
+  point_at(tab, -0.84, -1.12)
+  tab.pointer_up()
+  point_at(tab, 0.7, 0.0)
+  expect aim(tab) == 1.4
+}
+
+test "a pause stops the clock and the steering, and forgets a held key" {
+  tab = start_game()
+  wait(1500ms)
+  tab.key_down("down")
+  tab.press("p")
+  tab.press("up")
+  wait(2s)
+  expect tab.is_visible("Paused") and time(tab) == "0:01" and aim(tab) == 1.49
+  tab.click("Resume")
+  wait(1200ms)
+  expect not tab.is_visible("Paused") and time(tab) == "0:02" and aim(tab) == 1.49
+}
+
+test "leaving the window pauses the game" {
+  tab = start_game()
+  tab.hide()
+  tab.show()
+  expect tab.is_visible("Paused")
+}
+
+test "fast forward runs the clock three times as fast" {
+  tab = start_game()
+  tab.click("Fast")
+  wait(2400ms)
+  expect time(tab) == "0:07" and tab.attribute("Fast", "aria-pressed") == "true"
+  tab.press("f")
+  wait(2s)
+  expect time(tab) == "0:09"
+}
+
+test "a restart brings back every grain, even from a pause" {
+  tab = start_game()
+  press_orbit(tab, 1.0)
+  wait(3s)
+  expect numbers(tab, ".ledger dd")[0] < 1200
+  tab.click("Pause")
+  tab.click("Restart")
+  expect numbers(tab, ".ledger dd") == [1200, 0, 0] and time(tab) == "0:00" and aim(tab) == 1.5
+  expect tab.count(css(".paused")) == 0
+}

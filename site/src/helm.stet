@@ -1,0 +1,70 @@
+// Turns the player's steering into the orbit that the moon is heading for.
+import ./rules/game { furthest_orbit, nearest_orbit }
+
+// One tap of a key moves the moon this far.
+const notch = 0.01
+
+// A key that's held for longer than a tap moves the moon faster and faster, up to a limit.
+const tap_seconds = 0.15
+const key_acceleration = 0.7
+const fastest_key = 0.6
+
+pub type Direction = inward | outward
+
+pub type Helm { pub readonly aim: F64, held: Direction? = none, held_seconds: F64 = 0.0 }
+
+pub fn Helm.new(orbit: F64) -> Helm { Helm { aim: orbit } }
+
+pub fn direction_of(key: Str) -> Direction? {
+  match key.lower_ascii() {
+    "arrowup" | "w" => :outward
+    "arrowdown" | "s" => :inward
+    else => none
+  }
+}
+
+fn Direction.sign(self) -> F64 {
+  if self == :outward { 1.0 } else { -1.0 }
+}
+
+pub fn Helm.aim_at(edit self, orbit: F64) { @aim = orbit.clamp(nearest_orbit, furthest_orbit) }
+
+// The keyboard's own repeats are ignored, and the latest key wins.
+pub fn Helm.press(edit self, direction: Direction) {
+  if @held == direction { return }
+  @held = direction
+  @held_seconds = 0.0
+  @aim_at(@aim + notch * direction.sign())
+}
+
+pub fn Helm.release(edit self, direction: Direction) {
+  if @held == direction { @held = none }
+}
+
+pub fn Helm.let_go(edit self) { @held = none }
+
+pub fn Helm.advance(edit self, seconds: F64) {
+  direction = @held else return
+  @held_seconds += seconds
+  speed = ((@held_seconds - tap_seconds) * key_acceleration).clamp(0.0, fastest_key)
+  @aim_at(@aim + speed * seconds * direction.sign())
+}
+
+test "a tap moves one notch, however the keyboard repeats it" {
+  var helm = Helm(1.0)
+  helm.press(:outward)
+  helm.advance(0.1)
+  helm.press(:outward)
+  helm.release(:outward)
+  helm.advance(1.0)
+  expect helm.aim == 1.01
+}
+
+test "letting go of an earlier key leaves the later one held" {
+  var helm = Helm(1.0)
+  helm.press(:outward)
+  helm.press(:inward)
+  helm.release(:outward)
+  for _ in 0..100 { helm.advance(0.1) }
+  expect helm.aim == nearest_orbit
+}
