@@ -66,6 +66,14 @@ h1, h2, p, dl, dd { margin: 0 }
 .ledger dt { color: var(--share); font-size: 0.8rem }
 .ledger dd { font-size: 1.15rem }
 
+.collisions svg { width: 100%; border-radius: 0.4rem }
+.collisions rect.slow { fill: rgb(255 214 120 / 0.08) }
+.collisions rect.fast { fill: rgb(255 117 128 / 0.1) }
+.collisions line { stroke: var(--muted-foreground) }
+.collisions p { display: grid; grid-template-columns: 1fr auto 1fr; font-size: 0.85rem }
+.stuck { color: var(--gentle); fill: currentcolor }
+.shattered { color: var(--rough); fill: currentcolor; text-align: end }
+
 .panel .controls { gap: 0.7rem; margin-top: auto }
 .orbit { display: flex; align-items: center; gap: 0.6rem; color: var(--muted-foreground); font-size: 0.8rem }
 .orbit input { flex: 1; min-width: 0 }

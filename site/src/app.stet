@@ -41,6 +41,7 @@ view Page() {
       </hgroup>
       <panel.Progress/>
       <panel.Ledger/>
+      <panel.Collisions/>
       <controls.Controls/>
     </aside>
   </main>

@@ -1,4 +1,4 @@
-import test_tabs { css, role, wait }
+import test_tabs { BrowserTab, becomes_true, css, role, wait }
 import ./helpers { numbers, press_orbit, shows_moon, start_game }
 
 with test_tabs
@@ -41,4 +41,23 @@ test "plowing through the ring loses grains, and the ledger always adds up" {
   lost = numbers(tab, ".ledger .lost dd")[0]
   expect lost > 0 and tab.is_visible("You can spare {600 - lost} more.")
   expect tab.has_text(css(".coach"), "Too close!")
+}
+
+fn dots(tab: BrowserTab, outcome: Str) -> List<F64> {
+  scale = tab.bounding_box(css(".collisions svg"))
+  boxes = tab.bounding_boxes(css("circle.{outcome}"))
+  boxes.map(box => (box.x + box.width / 2.0 - scale.x) / scale.width)
+}
+
+test "collisions that stuck are left of the sticking speed, and fast ones are right of it" {
+  tab = start_game()
+  expect tab.texts(css(".collisions p span")) == ["0 stuck", "35 m/s", "0 too fast"]
+  press_orbit(tab, 1.2)
+  expect becomes_true(5s, () => numbers(tab, "span.shattered")[0] >= 3)
+
+  (stuck, shattered) = (dots(tab, "stuck"), dots(tab, "shattered"))
+  expect stuck.size > 0 and stuck.all(place => place <= 0.5)
+  expect shattered.size > 0 and shattered.all(place => place > 0.5)
+  collisions = numbers(tab, "span.stuck")[0] + numbers(tab, "span.shattered")[0]
+  expect stuck.size + shattered.size == min(collisions, 60)
 }

@@ -44,6 +44,33 @@ pub view Ledger() {
   </section>
 }
 
+// The latest collisions are dots on a scale of speed, with the sticking speed in the middle.
+pub view Collisions() {
+  live limit = session.game.dust.sticking_speed
+
+  <section class="collisions" aria-label="Collisions">
+    <h2>"Collision speeds"</h2>
+    <svg viewBox="0 0 288 44" aria-hidden="true">
+      <rect class="slow" width="144" height="44"/>
+      <rect class="fast" x="144" width="144" height="44"/>
+      for place, impact in session.recent.impacts key place {
+        <circle
+          class={if impact.has_stuck { "stuck" } else { "shattered" }}
+          cx={min(impact.speed / @limit * 144.0, 284.0)}
+          cy={5.0 + F64(session.recent.impacts.size - 1 - place) * 0.58}
+          r="2.2"
+        />
+      }
+      <line x1="144" x2="144" y2="44"/>
+    </svg>
+    <p>
+      <span class="stuck">"{session.game.dust.history.mergers.size.with_commas()} stuck"</span>
+      <span class="muted">"{@limit.to_fixed(0)} m/s"</span>
+      <span class="shattered">"{session.game.fast_collisions.with_commas()} too fast"</span>
+    </p>
+  </section>
+}
+
 pub view Coach() {
   live advice = advise(session.game, session.rough_gap)
 

@@ -1,4 +1,5 @@
 // The game that's on the screen, and the player's hold on it.
+import ./afterglow { Afterglow }
 import ./helm { Direction, Helm }
 import ./rules/forecast
 import ./rules/game { Game }
@@ -10,6 +11,7 @@ pub type Phase = playing | paused
 
 pub var phase = Phase.playing
 pub var game = new_game(0)
+pub var recent = Afterglow {}
 pub var is_hurrying = false
 var steering = Helm(levels[0].moon_start)
 
@@ -24,6 +26,7 @@ fn new_game(level: Int) -> Game { Game(levels[level], Random.below(1_000_000)) }
 pub fn restart() {
   @game = new_game(0)
   @steering = Helm(@game.moon_orbit)
+  @recent = Afterglow {}
   @is_hurrying = false
   @phase = :playing
 }
@@ -64,7 +67,9 @@ task run_clock {
 
 fn tick(seconds: F64) {
   @steering.advance(seconds)
-  _ = @game.advance(if @is_hurrying { seconds * hurry } else { seconds }, @aim)
+  played = if @is_hurrying { seconds * hurry } else { seconds }
+  events = @game.advance(played, @aim)
+  @recent.advance(played, @game.moon_orbit, events)
 }
 
 // The dust shouldn't be ruined while the player is in another window.

@@ -3,8 +3,10 @@ import browser
 import ./paint/backdrop
 import ./paint/bodies
 import ./paint/camera { Camera, Point }
+import ./paint/leaders
 import ./paint/moon
 import ./paint/shapes { Pen }
+import ./paint/sparks
 import ./paint/wake
 import ./session
 
@@ -71,5 +73,7 @@ fn paint(pen: Pen, camera: Camera) {
   wake.paint_rough_band(pen, camera, game.moon_orbit, session.rough_gap)
   wake.paint_ripples(pen, camera, game, session.rough_gap)
   bodies.paint_dust(pen, camera, game)
+  sparks.paint_sparks(pen, camera, session.recent.sparks)
+  leaders.paint_leaders(pen, camera, game)
   moon.paint_moon(pen, camera, game, session.aim)
 }

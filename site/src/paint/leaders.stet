@@ -1,0 +1,31 @@
+// Marks the few largest clumps with their orbits and sizes, since those are the ones to bring
+// together.
+import browser
+import ../rules/game { Game }
+import ./camera { Camera }
+import ./colors
+import ./shapes { Pen }
+
+const most_marked = 4
+const smallest_marked = 25
+
+pub fn paint_leaders(pen: Pen, camera: Camera, game: Game) {
+  ranked =
+    game.dust.bodies.filter(body => body.size() >= smallest_marked).sorted_by(body => -body.size())
+  pen.text_align = :center
+  pen.text_baseline = :middle
+  pen.font = "600 12px system-ui, sans-serif"
+  for rank, body in ranked[..min(ranked.size, most_marked)] {
+    color = if rank == 0 { colors.gentle } else { colors.moonlight }
+    line = color.css(opacity: if rank == 0 { 0.5 } else { 0.2 })
+    shapes.circle(pen, camera.center(), camera.pixels(body.motion.orbit), line, dashes: [1.0, 4.0])
+
+    point = camera.point(body.motion.distance, body.motion.angle)
+    above = point.y - camera.pixels(body.radius) - 10.0
+    pen.stroke_style = colors.night.css(opacity: 0.8)
+    pen.line_width = 3
+    pen.stroke_text("{body.size()}", point.x, above)
+    pen.fill_style = color.css()
+    pen.fill_text("{body.size()}", point.x, above)
+  }
+}

@@ -1,0 +1,36 @@
+// A gold ring for a merger, red rays for a shattering, and an ember for what's lost.
+import browser
+import math { tau }
+import ../afterglow { Spark }
+import ../rules/body { radius_of }
+import ./camera { Camera, Point }
+import ./colors { Color }
+import ./shapes { Pen }
+
+pub fn paint_sparks(pen: Pen, camera: Camera, sparks: [Spark]) {
+  for spark in sparks {
+    point = camera.point(spark.event.at.distance, spark.event.at.angle)
+    spread = 1.0 - (1.0 - spark.age).powi(3)
+    radius = camera.pixels(radius_of(spark.event.size) + 0.022 * spread)
+    opacity = 1.0 - spark.age
+    match spark.event.what {
+      :merged(_) => shapes.circle(pen, point, radius, colors.gentle.css(opacity: 0.7 * opacity))
+      :shattered(_) => paint_rays(pen, point, radius, colors.rough, opacity)
+      :scattered => paint_rays(pen, point, radius, colors.moonlight, opacity)
+      :lost => shapes.glow(pen, point, 2.0 * radius, colors.rough, opacity)
+    }
+  }
+}
+
+fn paint_rays(pen: Pen, center: Point, radius: F64, color: Color, opacity: F64) {
+  pen.stroke_style = color.css(opacity: opacity)
+  pen.line_width = 1.3
+  pen.begin_path()
+  for ray in 0..7 {
+    (x, y) = ((F64(ray) * tau / 7.0).cos() * radius, (F64(ray) * tau / 7.0).sin() * radius)
+    pen.move_to(center.x + 0.7 * x, center.y + 0.7 * y)
+    pen.line_to(center.x + 1.3 * x, center.y + 1.3 * y)
+  }
+
+  pen.stroke()
+}
