@@ -12,6 +12,16 @@
   --dust: #809cff;
 }
 
+main.dark {
+  --background: var(--night);
+  --popover: var(--dusk);
+  --secondary: #202442;
+  --accent: #2b3055;
+  --border: var(--hairline);
+  --muted-foreground: #a0a7cb;
+  background: var(--night);
+}
+
 body { background: var(--night); font-variant-numeric: tabular-nums }
 h1, h2, p, dl, dd { margin: 0 }
 
@@ -31,8 +41,8 @@ h1, h2, p, dl, dd { margin: 0 }
   background: var(--night);
 }
 
-.stage { position: relative; display: grid; grid-template: minmax(0, 1fr) auto / minmax(0, 1fr) }
-.sky { width: 100%; height: 100%; touch-action: none; cursor: crosshair }
+.stage { position: relative }
+.sky { position: absolute; width: 100%; height: 100%; touch-action: none; cursor: crosshair }
 
 .panel {
   display: flex;
@@ -48,7 +58,16 @@ h1, h2, p, dl, dd { margin: 0 }
 .panel h1 { font-size: 1.9rem; font-weight: 500; line-height: 1.1 }
 .panel .muted { font-size: 0.85rem }
 
-.coach { padding: 0.2rem 1rem 0.9rem; color: #b9c2ea; font-size: 1rem; text-align: center }
+.coach {
+  position: absolute;
+  inset: auto 1rem 0.9rem;
+  color: #b9c2ea;
+  font-size: 1rem;
+  text-align: center;
+  text-shadow: 0 0 0.4rem var(--night), 0 0 0.4rem var(--night);
+  pointer-events: none;
+}
+
 .coach.gentle { color: var(--gentle) }
 .coach.rough { color: var(--rough) }
 
@@ -89,4 +108,87 @@ h1, h2, p, dl, dd { margin: 0 }
   background: rgb(8 9 22 / 0.7);
 }
 
-.paused h2 { font-size: 2.4rem; font-weight: 500 }
+.paused h2 { font: 500 2.4rem/1.2 var(--font-heading) }
+
+/* The result has a summary down one side, and the family tree beside it. */
+
+.result {
+  display: grid;
+  grid-template: minmax(0, 1fr) / 21rem minmax(0, 1fr);
+  height: 100dvh;
+  animation: appear 0.6s;
+}
+
+@keyframes appear { from { opacity: 0 } }
+
+.summary {
+  display: flex;
+  flex-direction: column;
+  gap: 0.9rem;
+  padding: 0.5rem 1.5rem 1.5rem;
+  overflow-y: auto;
+  border-right: 1px solid var(--hairline);
+  background: var(--dusk);
+}
+
+.summary hgroup { display: grid; gap: 0.2rem; text-align: center }
+.summary h1 { color: var(--gentle); font-size: 2.3rem; font-weight: 500; line-height: 1.1 }
+.summary .ruin { gap: 0.8rem; margin-block: 3rem 1rem }
+.summary .ruin h1 { color: var(--rough) }
+.portrait { flex: none; align-self: center; width: min(15rem, 28dvh); margin-bottom: -1rem }
+
+.medals { display: grid; grid-template-columns: repeat(3, 1fr); gap: 0.4rem; margin: 0; padding: 0 }
+
+.medals li {
+  display: grid;
+  justify-items: center;
+  align-content: start;
+  padding: 0.5rem 0.25rem;
+  border: 1px solid var(--hairline);
+  border-radius: var(--radius);
+  color: var(--muted-foreground);
+  text-align: center;
+}
+
+.medals small { font-size: 0.72rem; line-height: 1.25 }
+.medals .earned { border-color: rgb(255 214 120 / 0.4); color: var(--gentle) }
+.earned svg { fill: currentcolor }
+
+.figures { display: grid; gap: 0.15rem }
+.figures div { display: flex; justify-content: space-between }
+.figures div:nth-child(3) { margin-top: 0.4rem }
+.figures div:last-child { padding-top: 0.2rem; border-top: 1px solid var(--hairline) }
+.figures dt { color: var(--muted-foreground); font-size: inherit }
+.next { display: flex; flex-wrap: wrap; gap: 0.4rem; margin-top: auto }
+.next button { flex: 1 }
+.next .primary { flex-basis: 100% }
+
+.explorer {
+  display: grid;
+  grid-template: auto minmax(0, 1fr) / minmax(0, 1fr) 15.5rem;
+  gap: 0.8rem 1rem;
+  padding: 1.5rem;
+}
+
+.explorer header { display: grid; grid-column: 1 / -1; grid-template-columns: 1fr auto; gap: 0.2rem 1rem }
+.explorer h2 { font: 500 1.7rem/1.2 var(--font-heading) }
+.explorer header button { grid-area: 1 / 2 }
+.told { grid-column: 1 / -1; color: #b9c2ea }
+.chart { position: relative; min-height: 0 }
+.mergers { display: grid; grid-template-rows: auto minmax(0, 1fr); gap: 0.4rem }
+.mergers h3 { margin: 0 }
+
+.family-tree { display: block; width: 100% }
+.family-tree path { fill: none; stroke-linecap: round }
+.family-tree .grain { opacity: 0.6 }
+.family-tree .dim { opacity: 0.22 }
+.family-tree .tick { stroke: var(--hairline) }
+.family-tree text { font-size: 16px; text-anchor: middle }
+.family-tree .time { fill: var(--muted-foreground) }
+.family-tree .world { fill: var(--gentle); filter: drop-shadow(0 0 10px var(--gentle)) }
+.landmark { fill: white; stroke: var(--night); stroke-width: 3; paint-order: stroke; cursor: pointer }
+.landmark:focus:not(:focus-visible) { outline: none }
+.landmark text { font-weight: 600 }
+.landmark .reach { fill: transparent; stroke: none }
+.landmark:hover, .landmark[aria-pressed=true] { fill: var(--gentle) }
+.landmark[aria-pressed=true] .reach { stroke: var(--gentle); stroke-width: 1.5 }

@@ -32,7 +32,7 @@ pub view Controls() {
         min={nearest_orbit}
         max={furthest_orbit}
         step="0.005"
-        disabled={@is_paused}
+        disabled={session.phase != :playing}
         value={session.aim}
         on.input={session.steer_to(value)}
       />

@@ -1,5 +1,5 @@
 // What the page tests share.
-import test_tabs { BrowserTab, TestColor, css, open_tab, role }
+import test_tabs { BrowserTab, TestColor, css, open_tab, role, wait }
 
 pub const canvas = role(:img, "The ring")
 
@@ -13,7 +13,7 @@ pub fn start_game() -> BrowserTab {
 // The pixel that's this far to the right of the star and this far above it.
 fn pixel_at(tab: BrowserTab, right: F64, up: F64) -> (F64, F64) {
   box = tab.bounding_box(canvas)
-  unit = min(box.width, box.height) / 3.24
+  unit = min(box.width, box.height) / 3.2
   (box.width / 2.0 + right * unit, box.height / 2.0 - up * unit)
 }
 
@@ -45,4 +45,15 @@ pub fn number_in(text: Str) -> Int {
 
 pub fn numbers(tab: BrowserTab, selector: Str) -> List<Int> {
   tab.texts(css(selector)).map(text => number_in(text))
+}
+
+// Plays the first ring to its end, by edging inward whenever the page doesn't warn against it.
+pub fn play_gently(tab: BrowserTab) {
+  tab.click("Fast")
+  var orbit = 1.34
+  while tab.count(css(".result")) == 0 {
+    if tab.count(css(".coach.rough")) == 0 { orbit -= 0.005 }
+    if tab.is_enabled("Moon's orbit") { tab.type("Moon's orbit", orbit.to_fixed(3)) }
+    wait(300ms)
+  }
 }

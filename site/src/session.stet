@@ -6,8 +6,10 @@ import ./rules/game { Game }
 import ./rules/levels { levels }
 
 const hurry = 3.0
+const last_look = 1600ms
 
-pub type Phase = playing | paused
+// While a game is `ending`, its last moment stays on the screen, before the result is shown.
+pub type Phase = playing | paused | ending | over
 
 pub var phase = Phase.playing
 pub var game = new_game(0)
@@ -53,7 +55,7 @@ pub fn press(direction: Direction) {
 pub fn release(direction: Direction) { @steering.release(direction) }
 
 task run_clock {
-  run while @phase == :playing
+  run while @phase is :playing | :ending
 
   var last_frame = await Window.next_frame()
   loop {
@@ -70,6 +72,14 @@ fn tick(seconds: F64) {
   played = if @is_hurrying { seconds * hurry } else { seconds }
   events = @game.advance(played, @aim)
   @recent.advance(played, @game.moon_orbit, events)
+  if @game.status() != :growing { @phase = :ending }
+}
+
+task show_result {
+  run while @phase == :ending
+
+  await sleep(last_look)
+  @phase = :over
 }
 
 // The dust shouldn't be ruined while the player is in another window.

@@ -7,3 +7,15 @@ pub fn clock(seconds: F64) -> Text {
 }
 
 expect clock(0.0) == "0:00" and clock(59.9) == "0:59" and clock(605.0) == "10:05"
+
+const name_starts = [
+  "Al", "Bre", "Cal", "Do", "El", "Fen", "Is", "Ka", "Lu", "Mer", "Or", "Sel", "Tha", "Ves",
+]
+
+const name_ends = [
+  "dara", "lion", "mora", "neth", "phia", "ris", "sana", "tine", "vane", "wen", "xis",
+]
+
+pub fn world_name(seed: Int) -> Text {
+  "{name_starts[seed.floor_mod(name_starts.size)]}{name_ends[seed.floor_mod(name_ends.size)]}"
+}

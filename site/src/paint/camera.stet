@@ -1,7 +1,7 @@
 // Converts between places in the ring and pixels on the canvas.
 
 // The picture always has room for this much around the star.
-const visible_radius = 1.62
+const visible_radius = 1.6
 
 pub data Point { x: F64, y: F64 }
 
@@ -28,8 +28,8 @@ pub fn Camera.distance_at(self, point: Point) -> F64 {
 }
 
 test "the star is in the middle, with the moon above it" {
-  camera = Camera { width: 1000.0, height: 648.0 }
-  expect camera.point(1.5, 0.0) == Point { x: 500.0, y: 24.0 }
+  camera = Camera { width: 1000.0, height: 640.0 }
+  expect camera.point(1.5, 0.0) == Point { x: 500.0, y: 20.0 }
   expect camera.point(1.0, 1.0).x < 500.0
-  expect camera.distance_at(Point { x: 620.0, y: 484.0 }).is_near(1.0, 1e-9)
+  expect camera.distance_at(Point { x: 620.0, y: 480.0 }).is_near(1.0, 1e-9)
 }

@@ -46,10 +46,10 @@ pub fn shade(pen: Pen, center: Point, radius: F64, light: Point) {
     y: center.y + (light.y - center.y) * reach,
   }
 
-  day = pen.create_radial_gradient(noon.x, noon.y, 0, noon.x, noon.y, radius * 1.6)
-  day.add_color_stop(0, "rgb(255 244 214 / 0.55)")
-  day.add_color_stop(0.45, "rgb(120 110 130 / 0.05)")
-  day.add_color_stop(1, colors.night.css(opacity: 0.85))
+  day = pen.create_radial_gradient(noon.x, noon.y, 0, noon.x, noon.y, radius * 1.55)
+  day.add_color_stop(0, "rgb(255 244 214 / 0.4)")
+  day.add_color_stop(0.4, "rgb(60 50 90 / 0.04)")
+  day.add_color_stop(1, colors.night.css(opacity: 0.92))
   pen.fill_style = day
   trace_circle(pen, center, radius)
   pen.fill()

@@ -1,16 +1,18 @@
 // Where each ancestor goes in the picture of a family tree. Time runs from left to right, and each
-// grain has a row of its own, so that no two lines need cross.
+// grain has a row of its own, next to those that it joined first.
 import ../rules/family { Ancestor }
 
 // `x` is the share of the world's age at which the ancestor was born. It covers the rows of its
 // grains, from `top` to `bottom`, which are shares of the picture's height.
-pub data Spot { x: F64, top: F64, bottom: F64 }
+pub data Spot { x: F64, y: F64 = 0.5, top: F64 = 0.0, bottom: F64 = 1.0 }
 
-pub fn Spot.y(self) -> F64 { (@top + @bottom) / 2.0 }
+// A clump that merged again soon after its birth is drawn near its child, so that the line between
+// them is no steeper than this.
+const steepest = 2.0
 
 pub fn lay_out(family: [Ancestor]) -> List<Spot> {
   age = max(family[0].born_at(), 0.001)
-  var spots = family.map(it => Spot { x: it.born_at() / age, top: 0.0, bottom: 1.0 })
+  var spots = family.map(it => Spot { x: it.born_at() / age })
   for place, ancestor in family {
     birth = ancestor.birth else continue
 
@@ -25,11 +27,17 @@ pub fn lay_out(family: [Ancestor]) -> List<Spot> {
     (top, bottom) = (spots[place].top, spots[place].bottom)
     share = F64(family[above].lineage.size) / F64(ancestor.lineage.size)
     border = top + (bottom - top) * share
-    spots[above] = Spot { ..spots[above], top, bottom: border }
-    spots[below] = Spot { ..spots[below], top: border, bottom }
+    spots[above] = parent_spot(spots[place], spots[above].x, top, border)
+    spots[below] = parent_spot(spots[place], spots[below].x, border, bottom)
   }
 
   spots
+}
+
+fn parent_spot(child: Spot, x: F64, top: F64, bottom: F64) -> Spot {
+  middle = (top + bottom) / 2.0
+  room = if x == 0.0 { 1.0 } else { steepest * (child.x - x).abs() }
+  Spot { x, y: middle.clamp(child.y - room, child.y + room), top, bottom }
 }
 
 // Says of each ancestor whether it's the one at `root`, or one of that one's own ancestors.
@@ -42,9 +50,22 @@ pub fn branch_of(family: [Ancestor], root: Int) -> List<Bool> {
   is_inside
 }
 
-// The places of the smaller partners in the greatest mergers, with the greatest first.
-pub fn landmarks(family: [Ancestor], count: Size) -> List<Int> {
+// The greatest mergers of two clumps, as many as have room for a label, each given by the place of
+// its smaller partner.
+pub fn landmarks(family: [Ancestor], spots: [Spot], count: Size) -> List<Int> {
+  var found = List<Int>(), taken = List<Spot>()
   partners = family.filter_map(it => it.birth?.smaller).filter(at => family[at].lineage.size > 1)
-  ranked = partners.sorted_by(place => -family[place].lineage.size)
-  ranked[..min(count, ranked.size)]
+  for place in partners.sorted_by(at => -family[at].lineage.size) {
+    if found.size == count { break }
+    child = family[place].child else continue
+    spot = spots[child]
+    if taken.any(other => (other.x - spot.x).abs() < 0.06 and (other.y - spot.y).abs() < 0.06) {
+      continue
+    }
+
+    found.push(place)
+    taken.push(spot)
+  }
+
+  found
 }

@@ -1,0 +1,31 @@
+// The screen on which a game is played.
+import ./controls
+import ./panel
+import ./session
+import ./sky { Sky }
+
+pub view Play() {
+  <div class="game">
+    <div class="stage">
+      <Sky/>
+      <panel.Coach/>
+      if session.phase == :paused {
+        <div class="paused">
+          <h2>"Paused"</h2>
+          <button class="primary" on.click={session.resume()}>"Resume"</button>
+        </div>
+      }
+    </div>
+    <aside class="panel">
+      <hgroup>
+        <p class="eyebrow">"Shepherd of the Dust"</p>
+        <h1>{session.game.level.title}</h1>
+        <p class="story">{session.game.level.story}</p>
+      </hgroup>
+      <panel.Progress/>
+      <panel.Ledger/>
+      <panel.Collisions/>
+      <controls.Controls/>
+    </aside>
+  </div>
+}

@@ -1,0 +1,111 @@
+// The screen that ends a game, with the world or what's left of the attempt.
+import browser
+import icons { Icon }
+import ./paint/portrait
+import ./rules/family { Ancestor, family_of }
+import ./rules/game { Game }
+import ./rules/medals { Medal, most_fast_collisions }
+import ./session
+import ./tree/explorer { Explorer }
+import ./words
+
+const portrait_pixels = 480.0
+
+pub view Result(game: Game) {
+  live family = game.dust.largest().map(body => family_of(game.dust.history, body.lineage))
+
+  <div class="result">
+    <section class="summary" aria-label="Result">
+      if @family is some(ancestors) and game.status() == :grown {
+        <World game={game} family={ancestors}/>
+      } else {
+        <Ruin game={game}/>
+      }
+      <Figures game={game}/>
+      <div class="next">
+        <button class="primary" autofocus on.click={session.restart()}>"Play it again"</button>
+      </div>
+    </section>
+    if @family is some(ancestors) and ancestors.size > 1 {
+      <Explorer family={ancestors}/>
+    } else {
+      <p class="empty">"No clump is left, so there's no family tree."</p>
+    }
+  </div>
+}
+
+view World(game: Game, family: List<Ancestor>) {
+  live size = family[0].lineage.size
+  live name = words.world_name(@size + game.dust.history.mergers.size)
+
+  <canvas
+    class="portrait"
+    role="img"
+    aria-label="Portrait of {@name}"
+    width={portrait_pixels}
+    height={portrait_pixels}
+    on.mount={
+      if element.get_context("2d") is some(pen) {
+        portrait.paint_portrait(pen, portrait_pixels, family)
+      }
+    }
+  ></canvas>
+  <hgroup>
+    <p class="eyebrow">"A world is born"</p>
+    <h1>{@name}</h1>
+    <p class="verdict">
+      "{@size.with_commas()} grains, joined by {(@size - 1).with_commas()} mergers"
+    </p>
+  </hgroup>
+  <ul class="medals">
+    for medal in Medal.all {
+      is_earned = medals.earns(game, medal)
+      <li class.earned={is_earned}>
+        <Icon name={if is_earned { icons.star } else { icons.star_off }}/>
+        <strong>{medal.title}</strong>
+        <span class="sr-only">
+          if is_earned { ", earned: " } else { ", not earned: " }
+        </span>
+        <small>{condition(medal, game)}</small>
+      </li>
+    }
+  </ul>
+}
+
+fn condition(medal: Medal, game: Game) -> Text {
+  match medal {
+    :swift => "Within {words.clock(F64(game.level.par_seconds))}"
+    :gentle => "At most {most_fast_collisions} fast collisions"
+    :thrifty => "No grain lost"
+  }
+}
+
+view Ruin(game: Game) {
+  live left = game.dust.total - game.dust.census().lost
+
+  <hgroup class="ruin">
+    <p class="eyebrow">{game.level.title}</p>
+    <h1>"The ring is spent"</h1>
+    <p class="verdict">
+      "A world needs {game.level.target.with_commas()} grains, and the ring is down to {@left.with_commas()}."
+    </p>
+    <p>"Keep the dust out of the red band, and away from the two dotted limits."</p>
+  </hgroup>
+}
+
+view Figures(game: Game) {
+  live census = game.dust.census()
+  live largest = game.dust.largest()?.lineage.size else 0
+  live figures = [
+    ("Time", words.clock(game.seconds)),
+    ("Fast collisions", game.fast_collisions.with_commas()),
+    ("In the largest body", @largest.with_commas()),
+    ("Elsewhere in the ring", (@census.loose + @census.clumped - @largest).with_commas()),
+    ("Lost", @census.lost.with_commas()),
+    ("All grains", game.dust.total.with_commas()),
+  ]
+
+  <dl class="figures">
+    for (label, figure) in @figures key label { <div><dt>{label}</dt><dd>{figure}</dd></div> }
+  </dl>
+}

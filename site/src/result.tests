@@ -1,0 +1,66 @@
+import test_tabs { BrowserTab, css, role, wait }
+import ./helpers { number_in, numbers, play_gently, start_game }
+
+with test_tabs
+
+// The size of a body that's named in a sentence or a row, such as "a clump of 12" or "Grain #7".
+fn size_named(name: Str) -> Int {
+  if name.has('#') { 1 } else { number_in(name) }
+}
+
+// Reads "At 0:31, a clump of 13 met a clump of 21 at 17.5 m/s, and they became a clump of 34."
+fn told_merger(tab: BrowserTab) -> (Int, Int, F64, Int) {
+  told = tab.texts(css(".told")).join("").strip_suffix(".") else panic("it isn't a sentence")
+  [_, meeting, outcome] = told.split_text(", ").list()[..] else panic("it has three parts")
+  [bodies, speed] = meeting.split_text(" at ").list()[..] else panic("it has a speed")
+  [smaller, larger] = bodies.split_text(" met ").list()[..] else panic("it has two bodies")
+  meters = speed.replace(" m/s", "").to_float() else panic("the speed is a number")
+  (size_named(smaller), size_named(larger), meters, size_named(outcome))
+}
+
+fn expect_summary(tab: BrowserTab, size: Int) {
+  expect size >= 600 and tab.is_visible("A world is born")
+  expect tab.texts(css(".verdict")) == ["{size} grains, joined by {size - 1} mergers"]
+  expect numbers(tab, ".figures div:nth-child(n + 3) dd") == [size, 1200 - size, 0, 1200]
+  expect tab.texts(css(".earned strong")) == ["Swift", "Gentle", "Thrifty"]
+  expect tab.color_at(css(".portrait"), 100.0, 100.0).a == 255
+}
+
+fn expect_tree(tab: BrowserTab, size: Int) {
+  // There's a thread for each grain, and a stream for each clump but the world itself.
+  expect tab.count(css(".family-tree path.grain")) == size
+  expect tab.count(css(".family-tree path")) == 2 * size - 2
+
+  // The first row is the merger that made the world, and picking it lights that branch alone.
+  tab.click(css("[role=treeitem][aria-level='1'][aria-posinset='1']"))
+  (smaller, larger, speed, made) = told_merger(tab)
+  expect made == size and smaller + larger == size and smaller <= larger and speed <= 35.0
+  expect tab.count(css("path.grain:not(.dim)")) == smaller
+
+  // Each dot is labeled with the size that its merger made, and picks that merger in the list.
+  for label in tab.texts(css(".landmark text")) {
+    tab.click("The merger that made {label}")
+    (first, second, impact, clump) = told_merger(tab)
+    expect clump == number_in(label) and first + second == clump and impact <= 35.0
+    expect tab.has_text(css("[role=treeitem][aria-selected=true]"), "Clump of {first}")
+  }
+
+  tab.click("Whole tree")
+  expect tab.count(css("path.dim")) == 0
+}
+
+test "following the page's advice grows a world, whose family tree adds up" {
+  set_time_limit(180s)
+  tab = start_game()
+  play_gently(tab)
+  wait(1s)
+  size = numbers(tab, ".verdict")[0]
+  expect_summary(tab, size)
+  expect_tree(tab, size)
+
+  // The game's keys do nothing here.
+  tab.press("shift+r")
+  tab.click("Play it again")
+  expect numbers(tab, ".ledger dd") == [1200, 0, 0] and tab.texts(role(:timer)) == ["0:00"]
+  expect tab.attribute("Fast", "aria-pressed") == "false"
+}
