@@ -192,3 +192,45 @@ h1, h2, p, dl, dd { margin: 0 }
 .landmark .reach { fill: transparent; stroke: none }
 .landmark:hover, .landmark[aria-pressed=true] { fill: var(--gentle) }
 .landmark[aria-pressed=true] .reach { stroke: var(--gentle); stroke-width: 1.5 }
+
+/* The menu has its words on the left, and a ring being herded on the right. */
+
+.menu { display: grid; grid-template: minmax(0, 1fr) / minmax(22rem, 30rem) minmax(0, 1fr); height: 100dvh }
+.menu .stage { grid-area: 1 / 2 }
+.menu .sky { cursor: auto; touch-action: auto }
+
+.welcome {
+  display: grid;
+  grid-area: 1 / 1;
+  align-content: safe center;
+  gap: 1.4rem;
+  padding: 1.5rem 1rem 1.5rem 3.5rem;
+  overflow-y: auto;
+}
+
+.welcome hgroup { display: grid; gap: 0.8rem }
+.welcome h1 { max-width: 6em; color: var(--gentle); font-size: 3.6rem; font-weight: 500; line-height: 1 }
+.welcome hgroup p { color: #b9c2ea; font-size: 1.05rem }
+
+.rings { display: grid; gap: 0.4rem; margin: 0; padding: 0; list-style: none }
+.rings li { margin: 0 }
+
+.rings button {
+  display: grid;
+  grid-template-columns: auto 1fr auto;
+  align-items: center;
+  gap: 0 0.9rem;
+  width: 100%;
+  padding: 0.6rem 0.9rem;
+  border: 1px solid var(--hairline);
+  border-radius: 0.7rem;
+  background: var(--dusk);
+  text-align: start;
+}
+
+.rings button:hover { border-color: var(--gentle); background: var(--secondary) }
+.rings strong { grid-column: 2; font: 500 1.2rem/1.2 var(--font-heading) }
+.rings small { grid-area: 2 / 2; color: var(--muted-foreground) }
+.rings .emblem { grid-area: 1 / 1 / 3; width: 2.6rem; height: 2.6rem }
+.emblem .heat { fill: rgb(255 112 56 / 0.35) }
+.emblem .star { fill: #fff8e6 }

@@ -1,6 +1,7 @@
 import widgets/shortcuts
 import ./controls
 import ./helm
+import ./menu { Menu }
 import ./play { Play }
 import ./result { Result }
 import ./session
@@ -9,7 +10,7 @@ view Page() {
   var listener = shortcuts.Listener()
 
   fn press_key(key: KeyEvent) {
-    if key.ctrl or key.meta or key.alt or session.phase == :over { return }
+    if key.ctrl or key.meta or key.alt or session.phase is :menu | :over { return }
     if helm.direction_of(key.key) is some(direction) and session.phase == :playing {
       key.prevent_default()
       session.press(direction)
@@ -23,6 +24,10 @@ view Page() {
     on.keydown={press_key(event)}
     on.keyup={if helm.direction_of(event.key) is some(direction) { session.release(direction) }}
   >
-    if session.phase == :over { <Result game={session.game}/> } else { <Play/> }
+    match session.phase {
+      :menu => <Menu/>
+      :playing | :paused | :ending => <Play/>
+      :over => <Result game={session.game}/>
+    }
   </main>
 }

@@ -4,12 +4,13 @@ import widgets/shortcuts
 import ./rules/game { furthest_orbit, nearest_orbit }
 import ./session
 
-pub type Action = pause | hurry | restart
+pub type Action = pause | hurry | restart | leave
 
 pub const commands: List<shortcuts.Command<Action>> = [
   shortcuts.Command { id: Action.pause, label: "Pause or resume", keys: "p" },
   shortcuts.Command { id: Action.hurry, label: "Fast forward", keys: "f" },
   shortcuts.Command { id: Action.restart, label: "Start the ring again", keys: "shift+r" },
+  shortcuts.Command { id: Action.leave, label: "Choose another ring", keys: "shift+q" },
 ]
 
 pub fn run(chosen: Action) {
@@ -17,6 +18,7 @@ pub fn run(chosen: Action) {
     :pause => if session.phase == :paused { session.resume() } else { session.pause() }
     :hurry => session.toggle_hurry()
     :restart => session.restart()
+    :leave => session.show_menu()
   }
 }
 
@@ -51,6 +53,7 @@ pub view Controls() {
         "Fast"
       </button>
       <button on.click={run(:restart)}><Icon name={icons.rotate_ccw}/>"Restart"</button>
+      <button on.click={run(:leave)}><Icon name={icons.orbit}/>"Rings"</button>
     </div>
   </section>
 }

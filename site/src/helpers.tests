@@ -4,9 +4,10 @@ import test_tabs { BrowserTab, TestColor, css, open_tab, role, wait }
 pub const canvas = role(:img, "The ring")
 
 // Every frame has to be painted, so the tests get by with ten a second.
-pub fn start_game() -> BrowserTab {
+pub fn start_game(ring: Str = "First Light") -> BrowserTab {
   tab = open_tab("/")
   tab.set_frame_rate(10)
+  tab.click("Play {ring}")
   tab
 }
 

@@ -4,6 +4,7 @@ import icons { Icon }
 import ./paint/portrait
 import ./rules/family { Ancestor, family_of }
 import ./rules/game { Game }
+import ./rules/levels { levels }
 import ./rules/medals { Medal, most_fast_collisions }
 import ./session
 import ./tree/explorer { Explorer }
@@ -23,7 +24,15 @@ pub view Result(game: Game) {
       }
       <Figures game={game}/>
       <div class="next">
-        <button class="primary" autofocus on.click={session.restart()}>"Play it again"</button>
+        if game.status() == :grown and levels.get(session.level_number + 1) is some(next) {
+          <button class="primary" autofocus on.click={session.begin(session.level_number + 1)}>
+            "Next ring: {next.title}"
+          </button>
+          <button on.click={session.restart()}>"Play it again"</button>
+        } else {
+          <button class="primary" autofocus on.click={session.restart()}>"Play it again"</button>
+        }
+        <button on.click={session.show_menu()}>"All rings"</button>
       </div>
     </section>
     if @family is some(ancestors) and ancestors.size > 1 {

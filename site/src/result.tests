@@ -1,4 +1,4 @@
-import test_tabs { BrowserTab, css, role, wait }
+import test_tabs { BrowserTab, becomes_true, css, role, wait }
 import ./helpers { number_in, numbers, play_gently, start_game }
 
 with test_tabs
@@ -38,8 +38,8 @@ fn expect_tree(tab: BrowserTab, size: Int) {
   expect tab.count(css("path.grain:not(.dim)")) == smaller
 
   // Each dot is labeled with the size that its merger made, and picks that merger in the list.
-  for label in tab.texts(css(".landmark text")) {
-    tab.click("The merger that made {label}")
+  for at, label in tab.texts(css(".landmark text")) {
+    tab.click(css(".landmark:nth-of-type({at + 1})"))
     (first, second, impact, clump) = told_merger(tab)
     expect clump == number_in(label) and first + second == clump and impact <= 35.0
     expect tab.has_text(css("[role=treeitem][aria-selected=true]"), "Clump of {first}")
@@ -60,7 +60,25 @@ test "following the page's advice grows a world, whose family tree adds up" {
 
   // The game's keys do nothing here.
   tab.press("shift+r")
-  tab.click("Play it again")
+  tab.click("Next ring: The Divide")
+  expect tab.texts(css("h1")) == ["The Divide"]
   expect numbers(tab, ".ledger dd") == [1200, 0, 0] and tab.texts(role(:timer)) == ["0:00"]
   expect tab.attribute("Fast", "aria-pressed") == "false"
+}
+
+test "a ring that's left to the heat is spent, and can be tried again" {
+  set_time_limit(180s)
+  tab = start_game(ring: "Waking Star")
+  tab.resize(900, 500)
+  tab.click("Fast")
+  expect becomes_true(30s, () => tab.is_visible("The ring is spent"))
+
+  [largest, elsewhere, lost, total] = numbers(tab, ".figures div:nth-child(n + 3) dd")[..]
+    else panic("there are four figures of grains")
+  expect lost > 400 and largest + elsewhere + lost == total and total == 1400
+  expect tab.is_visible("A world needs 1,000 grains, and the ring is down to {1400 - lost}.")
+  expect tab.count(css(".medals")) == 0 and not tab.has_text(css(".next"), "Next ring")
+
+  tab.click("Play it again")
+  expect tab.texts(css("h1")) == ["Waking Star"] and numbers(tab, ".ledger dd") == [1400, 0, 0]
 }

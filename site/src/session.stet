@@ -3,19 +3,24 @@ import ./afterglow { Afterglow }
 import ./helm { Direction, Helm }
 import ./rules/forecast
 import ./rules/game { Game }
-import ./rules/levels { levels }
+import ./rules/levels { Level, levels }
+import ./rules/pilot
 
 const hurry = 3.0
 const last_look = 1600ms
 
-// While a game is `ending`, its last moment stays on the screen, before the result is shown.
-pub type Phase = playing | paused | ending | over
+// This is the ring that's herded behind the menu.
+const showpiece = Level { ..levels[3], heat: 0.5, moon_start: 1.36, target: 900 }
 
-pub var phase = Phase.playing
-pub var game = new_game(0)
+// While a game is `ending`, its last moment stays on the screen, before the result is shown.
+pub type Phase = menu | playing | paused | ending | over
+
+pub var phase = Phase.menu
+pub var level_number = 0
+pub var game = new_game(showpiece)
 pub var recent = Afterglow {}
 pub var is_hurrying = false
-var steering = Helm(levels[0].moon_start)
+var steering = Helm(showpiece.moon_start)
 
 // This is the orbit that the moon is heading for.
 pub live aim = @steering.aim
@@ -23,14 +28,26 @@ pub live aim = @steering.aim
 live sticking_speed = @game.dust.sticking_speed
 pub live rough_gap = forecast.rough_gap(@sticking_speed)
 
-fn new_game(level: Int) -> Game { Game(levels[level], Random.below(1_000_000)) }
+fn new_game(level: Level) -> Game { Game(level, Random.below(1_000_000)) }
 
-pub fn restart() {
-  @game = new_game(0)
-  @steering = Helm(@game.moon_orbit)
+fn set_up(level: Level) {
+  @game = new_game(level)
+  @steering = Helm(level.moon_start)
   @recent = Afterglow {}
   @is_hurrying = false
+}
+
+pub fn begin(number: Int) {
+  @level_number = number
+  set_up(levels[number])
   @phase = :playing
+}
+
+pub fn restart() { begin(@level_number) }
+
+pub fn show_menu() {
+  set_up(showpiece)
+  @phase = :menu
 }
 
 pub fn pause() {
@@ -55,24 +72,35 @@ pub fn press(direction: Direction) {
 pub fn release(direction: Direction) { @steering.release(direction) }
 
 task run_clock {
-  run while @phase is :playing | :ending
+  run while @phase is :menu | :playing | :ending
 
   var last_frame = await Window.next_frame()
   loop {
     now = await Window.next_frame()
 
     // A hidden tab gets no frames, so a long gap counts as a short one.
-    tick(min(now - last_frame, 100.0) / 1000.0)
+    seconds = min(now - last_frame, 100.0) / 1000.0
+    if @phase == :menu { show_off(seconds) } else { play(seconds) }
     last_frame = now
   }
 }
 
-fn tick(seconds: F64) {
+fn play(seconds: F64) {
   @steering.advance(seconds)
-  played = if @is_hurrying { seconds * hurry } else { seconds }
-  events = @game.advance(played, @aim)
-  @recent.advance(played, @game.moon_orbit, events)
+  advance(if @is_hurrying { seconds * hurry } else { seconds })
   if @game.status() != :growing { @phase = :ending }
+}
+
+fn show_off(seconds: F64) {
+  if Window.matches_media("(prefers-reduced-motion: reduce)") { return }
+  if @game.status() != :growing { set_up(showpiece) }
+  @steering.aim_at(pilot.along_edge(@game, :outside, @rough_gap + 0.02))
+  advance(seconds)
+}
+
+fn advance(seconds: F64) {
+  events = @game.advance(seconds, @aim)
+  @recent.advance(seconds, @game.moon_orbit, events)
 }
 
 task show_result {

@@ -11,6 +11,9 @@ const grains_a_lane = 50
 // A run of lanes, counted outward from the one at `inner`.
 pub data Band { inner: F64, lanes: Int }
 
+pub fn Band.width(self) -> F64 { F64(@lanes - 1) * lane_width }
+pub fn Band.middle(self) -> F64 { @inner + @width() / 2.0 }
+
 pub data Level {
   title: Text,
   story: Text,

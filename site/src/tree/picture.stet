@@ -73,11 +73,12 @@ pub view Picture(family: List<Ancestor>, selected: Int?, on.select: Int) {
     for place in layout.landmarks(family, @spots, 12) {
       child = family[place].child else continue
       (x, y) = (x_of(@spots[child].x), y_of(@spots[child]))
+      size = family[child].lineage.size.with_commas()
       <g
         class="landmark"
         role="button"
         tabindex="0"
-        aria-label="The merger that made {family[child].lineage.size.with_commas()}"
+        aria-label="The merger that made {size} at {words.clock(family[child].born_at())}"
         aria-pressed={selected == place}
         on.click={on.select(place)}
         on.keydown.enter={on.select(place)}
@@ -85,7 +86,7 @@ pub view Picture(family: List<Ancestor>, selected: Int?, on.select: Int) {
         <circle class="reach" cx={x} cy={y} r="16"/>
         <circle cx={x} cy={y} r="4.5"/>
         <text x={x} y={y - if child == 0 { 20.0 } else { 12.0 }}>
-          {family[child].lineage.size.with_commas()}
+          {size}
         </text>
       </g>
     }

@@ -1,0 +1,57 @@
+// The first screen, where a ring is chosen while a pilot herds another in the background.
+import ./paint/colors
+import ./rules/levels { Level, levels }
+import ./session
+import ./sky { Sky }
+
+pub view Menu() {
+  <div class="menu">
+    <div class="stage"><Sky/></div>
+    <div class="welcome">
+      <hgroup>
+        <h1>"Shepherd of the Dust"</h1>
+        <p>
+          "Steer a small moon along the edge of a dusty ring. Touching the dust only scatters it, "
+          "so gather a world with your passing gravity alone."
+        </p>
+      </hgroup>
+      <ol class="rings" aria-label="Rings">
+        for number, level in levels key number { <Ring number={number} level={level}/> }
+      </ol>
+    </div>
+  </div>
+}
+
+view Ring(number: Int, level: Level) {
+  <li>
+    <button
+      class="plain"
+      aria-label="Play {level.title}"
+      autofocus={number == session.level_number}
+      on.click={session.begin(number)}
+    >
+      <Emblem level={level}/>
+      <strong>{level.title}</strong>
+      <small>
+        "Gather {level.target.with_commas()} of {level.grain_count().with_commas()} grains"
+      </small>
+    </button>
+  </li>
+}
+
+// A plan of the ring, with its bands and its heat.
+view Emblem(level: Level) {
+  <svg class="emblem" viewBox="-1.25 -1.25 2.5 2.5" aria-hidden="true">
+    <circle class="heat" r={level.heat}/>
+    <circle class="star" r="0.2"/>
+    for place, band in level.bands key place {
+      color = colors.of_dust(band.middle())
+      <circle
+        r={band.middle()}
+        fill="none"
+        stroke="rgb({color.red.round()} {color.green.round()} {color.blue.round()})"
+        stroke-width={band.width()}
+      />
+    }
+  </svg>
+}

@@ -1,0 +1,37 @@
+import test_tabs { css, open_tab, role, wait }
+import ./helpers { numbers, press_orbit, shows_moon, start_game }
+
+with test_tabs
+
+test "the menu lists each ring with its target" {
+  tab = open_tab("/")
+  expect tab.texts(css(".rings strong"))
+    == ["First Light", "The Divide", "Snow Line", "The Hearth", "Waking Star"]
+  expect tab.texts(css(".rings small")) == [
+    "Gather 600 of 1,200 grains",
+    "Gather 700 of 1,200 grains",
+    "Gather 780 of 1,400 grains",
+    "Gather 1,250 of 1,600 grains",
+    "Gather 1,000 of 1,400 grains",
+  ]
+}
+
+test "nothing of the pilot's game, or of presses on the menu, carries into the player's" {
+  tab = open_tab("/")
+  tab.set_frame_rate(10)
+  press_orbit(tab, 1.0)
+  for key in ["f", "p", "down"] { tab.press(key) }
+  wait(3s)
+  expect shows_moon(tab, 0.0, 1.33)
+  tab.click("Play First Light")
+  expect tab.texts(css("h1")) == ["First Light"] and tab.texts(role(:timer)) == ["0:00"]
+  expect numbers(tab, ".ledger dd") == [1200, 0, 0] and tab.count(css(".collisions circle")) == 0
+  expect tab.value("Moon's orbit") == "1.5" and tab.attribute("Fast", "aria-pressed") == "false"
+}
+
+test "a ring has its own sticking speed, and is still the chosen one back at the menu" {
+  tab = start_game(ring: "Snow Line")
+  expect tab.is_visible("25 m/s") and tab.is_visible("All 1,400 grains")
+  tab.click("Rings")
+  expect tab.is_focused("Play Snow Line")
+}
