@@ -232,5 +232,8 @@ h1, h2, p, dl, dd { margin: 0 }
 .rings strong { grid-column: 2; font: 500 1.2rem/1.2 var(--font-heading) }
 .rings small { grid-area: 2 / 2; color: var(--muted-foreground) }
 .rings .emblem { grid-area: 1 / 1 / 3; width: 2.6rem; height: 2.6rem }
+.best { display: grid; grid-area: 1 / 3 / 3; justify-items: end; font-size: 0.85rem }
+.stars { display: flex; gap: 0.1rem; color: #5a608a }
+.stars .earned { color: var(--gentle) }
 .emblem .heat { fill: rgb(255 112 56 / 0.35) }
 .emblem .star { fill: #fff8e6 }

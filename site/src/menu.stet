@@ -1,8 +1,12 @@
 // The first screen, where a ring is chosen while a pilot herds another in the background.
+import icons { Icon }
 import ./paint/colors
+import ./records { Record }
 import ./rules/levels { Level, levels }
+import ./rules/medals { Medal }
 import ./session
 import ./sky { Sky }
+import ./words
 
 pub view Menu() {
   <div class="menu">
@@ -35,8 +39,22 @@ view Ring(number: Int, level: Level) {
       <small>
         "Gather {level.target.with_commas()} of {level.grain_count().with_commas()} grains"
       </small>
+      if records.record_for(level.title) is some(record) { <Best record={record}/> }
     </button>
   </li>
+}
+
+view Best(record: Record) {
+  <span class="best">
+    <span class="stars" role="img" aria-label="{record.medals.size} of 3 medals">
+      for medal in Medal.all {
+        <span class.earned={record.medals.has(medal)} title={medal.title}>
+          <Icon name={icons.star}/>
+        </span>
+      }
+    </span>
+    <time>{words.clock(F64(record.best_seconds))}</time>
+  </span>
 }
 
 // A plan of the ring, with its bands and its heat.

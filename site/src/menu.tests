@@ -35,3 +35,15 @@ test "a ring has its own sticking speed, and is still the chosen one back at the
   tab.click("Rings")
   expect tab.is_focused("Play Snow Line")
 }
+
+test "a saved record shows beside its ring, and one that can't be read is passed over" {
+  tab = open_tab("/")
+  tab.store(:local, "records", `{"rings":{"Snow Line":{"best_seconds":125,"medals":["gentle"]}}}`)
+  expect tab.texts(css(".rings li:nth-child(3) time")) == ["2:05"]
+  expect tab.count(css(".best")) == 1 and tab.count(css(".earned[title=Gentle]")) == 1
+  expect tab.is_visible(role(:img, "1 of 3 medals"))
+
+  tab.store(:local, "records", "[[")
+  tab.reload()
+  expect tab.count(css(".rings li")) == 5 and tab.count(css(".best")) == 0
+}

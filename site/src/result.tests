@@ -55,6 +55,7 @@ test "following the page's advice grows a world, whose family tree adds up" {
   play_gently(tab)
   wait(1s)
   size = numbers(tab, ".verdict")[0]
+  time = tab.texts(css(".figures div:first-child dd"))
   expect_summary(tab, size)
   expect_tree(tab, size)
 
@@ -64,6 +65,9 @@ test "following the page's advice grows a world, whose family tree adds up" {
   expect tab.texts(css("h1")) == ["The Divide"]
   expect numbers(tab, ".ledger dd") == [1200, 0, 0] and tab.texts(role(:timer)) == ["0:00"]
   expect tab.attribute("Fast", "aria-pressed") == "false"
+
+  tab.reload()
+  expect tab.texts(css(".best time")) == time and tab.count(css(".stars .earned")) == 3
 }
 
 test "a ring that's left to the heat is spent, and can be tried again" {
@@ -81,4 +85,6 @@ test "a ring that's left to the heat is spent, and can be tried again" {
 
   tab.click("Play it again")
   expect tab.texts(css("h1")) == ["Waking Star"] and numbers(tab, ".ledger dd") == [1400, 0, 0]
+  tab.click("Rings")
+  expect tab.count(css(".best")) == 0
 }

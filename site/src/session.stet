@@ -1,6 +1,7 @@
 // The game that's on the screen, and the player's hold on it.
 import ./afterglow { Afterglow }
 import ./helm { Direction, Helm }
+import ./records
 import ./rules/forecast
 import ./rules/game { Game }
 import ./rules/levels { Level, levels }
@@ -88,7 +89,10 @@ task run_clock {
 fn play(seconds: F64) {
   @steering.advance(seconds)
   advance(if @is_hurrying { seconds * hurry } else { seconds })
-  if @game.status() != :growing { @phase = :ending }
+  if @phase == :playing and @game.status() != :growing {
+    @phase = :ending
+    records.remember(@game)
+  }
 }
 
 fn show_off(seconds: F64) {

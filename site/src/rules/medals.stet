@@ -1,4 +1,5 @@
 // What a finished world can earn.
+import json { Json }
 import ./game { Game }
 
 pub const most_fast_collisions = 25
@@ -8,6 +9,8 @@ pub table Medal | title: Str {
   gentle        | "Gentle"
   thrifty       | "Thrifty"
 }
+
+pub Medal is Json
 
 pub fn earns(game: Game, medal: Medal) -> Bool {
   claim if result {
