@@ -212,6 +212,8 @@ h1, h2, p, dl, dd { margin: 0 }
 .welcome h1 { max-width: 6em; color: var(--gentle); font-size: 3.6rem; font-weight: 500; line-height: 1 }
 .welcome hgroup p { color: #b9c2ea; font-size: 1.05rem }
 
+.welcome .link { justify-self: start }
+
 .rings { display: grid; gap: 0.4rem; margin: 0; padding: 0; list-style: none }
 .rings li { margin: 0 }
 
@@ -237,3 +239,9 @@ h1, h2, p, dl, dd { margin: 0 }
 .stars .earned { color: var(--gentle) }
 .emblem .heat { fill: rgb(255 112 56 / 0.35) }
 .emblem .star { fill: #fff8e6 }
+
+.help { width: min(34rem, 100% - 2rem); background: var(--dusk) }
+.help h2 { font: 500 1.7rem/1.2 var(--font-heading) }
+.help ol { display: grid; gap: 0.5rem; padding-left: 1.2rem }
+.help li { margin: 0 }
+.help > * + * { margin-top: 0.8rem }

@@ -1,6 +1,7 @@
 import widgets/shortcuts
 import ./controls
 import ./helm
+import ./help { Help }
 import ./menu { Menu }
 import ./play { Play }
 import ./result { Result }
@@ -29,5 +30,6 @@ view Page() {
       :playing | :paused | :ending => <Play/>
       :over => <Result game={session.game}/>
     }
+    if session.shows_help { <Help on.close={session.close_help()}/> }
   </main>
 }

@@ -4,13 +4,15 @@ import widgets/shortcuts
 import ./rules/game { furthest_orbit, nearest_orbit }
 import ./session
 
-pub type Action = pause | hurry | restart | leave
+pub type Action = pause | hurry | restart | leave | ride | help
 
 pub const commands: List<shortcuts.Command<Action>> = [
   shortcuts.Command { id: Action.pause, label: "Pause or resume", keys: "p" },
   shortcuts.Command { id: Action.hurry, label: "Fast forward", keys: "f" },
   shortcuts.Command { id: Action.restart, label: "Start the ring again", keys: "shift+r" },
   shortcuts.Command { id: Action.leave, label: "Choose another ring", keys: "shift+q" },
+  shortcuts.Command { id: Action.ride, label: "Follow the moon, or let it circle", keys: "v" },
+  shortcuts.Command { id: Action.help, label: "How to play", keys: "?" },
 ]
 
 pub fn run(chosen: Action) {
@@ -19,6 +21,8 @@ pub fn run(chosen: Action) {
     :hurry => session.toggle_hurry()
     :restart => session.restart()
     :leave => session.show_menu()
+    :ride => session.toggle_riding()
+    :help => session.open_help()
   }
 }
 
@@ -54,6 +58,10 @@ pub view Controls() {
       </button>
       <button on.click={run(:restart)}><Icon name={icons.rotate_ccw}/>"Restart"</button>
       <button on.click={run(:leave)}><Icon name={icons.orbit}/>"Rings"</button>
+      <button aria-pressed={session.is_riding} on.click={run(:ride)}>
+        <Icon name={icons.locate_fixed}/>"Follow"
+      </button>
+      <button on.click={run(:help)}><Icon name={icons.circle_question_mark}/>"Help"</button>
     </div>
   </section>
 }

@@ -84,3 +84,25 @@ test "a restart brings back every grain, even from a pause" {
   expect numbers(tab, ".ledger dd") == [1200, 0, 0] and time(tab) == "0:00" and aim(tab) == 1.5
   expect tab.count(css(".paused")) == 0
 }
+
+test "the help pauses the game, and keeps the game's keys from it" {
+  tab = start_game()
+  tab.press("?")
+  for key in ["p", "down"] { tab.press(key) }
+  wait(2s)
+  expect tab.is_visible(role(:dialog, "How to play")) and time(tab) == "0:00"
+  tab.press("escape")
+  expect tab.count(role(:dialog)) == 0 and tab.is_visible("Paused") and aim(tab) == 1.5
+}
+
+test "without Follow the moon circles the star, and with it the moon comes back to the top" {
+  tab = start_game()
+  tab.click("Follow")
+  wait(5s)
+
+  // That's a radian, counterclockwise.
+  expect shows_moon(tab, -1.262, 0.81) and not shows_moon(tab, 0.0, 1.5)
+  tab.press("v")
+  wait(3s)
+  expect shows_moon(tab, 0.0, 1.5)
+}

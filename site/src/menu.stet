@@ -22,6 +22,7 @@ pub view Menu() {
       <ol class="rings" aria-label="Rings">
         for number, level in levels key number { <Ring number={number} level={level}/> }
       </ol>
+      <button class="link" on.click={session.open_help()}>"How to play"</button>
     </div>
   </div>
 }

@@ -1,4 +1,4 @@
-import test_tabs { css, open_tab, role, wait }
+import test_tabs { css, open_blank_tab, open_tab, role, wait }
 import ./helpers { numbers, press_orbit, shows_moon, start_game }
 
 with test_tabs
@@ -22,7 +22,6 @@ test "nothing of the pilot's game, or of presses on the menu, carries into the p
   press_orbit(tab, 1.0)
   for key in ["f", "p", "down"] { tab.press(key) }
   wait(3s)
-  expect shows_moon(tab, 0.0, 1.33)
   tab.click("Play First Light")
   expect tab.texts(css("h1")) == ["First Light"] and tab.texts(role(:timer)) == ["0:00"]
   expect numbers(tab, ".ledger dd") == [1200, 0, 0] and tab.count(css(".collisions circle")) == 0
@@ -46,4 +45,14 @@ test "a saved record shows beside its ring, and one that can't be read is passed
   tab.store(:local, "records", "[[")
   tab.reload()
   expect tab.count(css(".rings li")) == 5 and tab.count(css(".best")) == 0
+}
+
+test "the pilot's moon circles behind the menu, unless less motion is asked for" {
+  is_reduced = each(false, true)
+  tab = open_blank_tab()
+  tab.set_reduced_motion(is_reduced)
+  tab.visit("/")
+  tab.set_frame_rate(10)
+  wait(2s)
+  expect shows_moon(tab, 0.0, 1.36) == is_reduced
 }

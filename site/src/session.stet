@@ -5,9 +5,11 @@ import ./records
 import ./rules/forecast
 import ./rules/game { Game }
 import ./rules/levels { Level, levels }
+import ./rules/motion
 import ./rules/pilot
 
 const hurry = 3.0
+const circling_rate = 0.3
 const last_look = 1600ms
 
 // This is the ring that's herded behind the menu.
@@ -21,6 +23,11 @@ pub var level_number = 0
 pub var game = new_game(showpiece)
 pub var recent = Afterglow {}
 pub var is_hurrying = false
+pub var shows_help = false
+
+// The view rides along with the moon, or else lets it circle the star. `turn` is how far around it is.
+pub var is_riding = true
+pub var turn = 0.0
 var steering = Helm(showpiece.moon_start)
 
 // This is the orbit that the moon is heading for.
@@ -41,6 +48,7 @@ fn set_up(level: Level) {
 pub fn begin(number: Int) {
   @level_number = number
   set_up(levels[number])
+  @turn = 0.0
   @phase = :playing
 }
 
@@ -60,6 +68,13 @@ pub fn resume() {
   if @phase == :paused { @phase = :playing }
 }
 
+pub fn open_help() {
+  pause()
+  @shows_help = true
+}
+
+pub fn close_help() { @shows_help = false }
+pub fn toggle_riding() { @is_riding = not @is_riding }
 pub fn toggle_hurry() { @is_hurrying = not @is_hurrying }
 
 pub fn steer_to(orbit: F64) {
@@ -103,6 +118,12 @@ fn show_off(seconds: F64) {
 }
 
 fn advance(seconds: F64) {
+  @turn = if @is_riding and @phase != :menu {
+    @turn * (-3.0 * seconds).exp()
+  } else {
+    motion.wrapped(@turn + circling_rate * seconds / @game.moon_orbit)
+  }
+
   events = @game.advance(seconds, @aim)
   @recent.advance(seconds, @game.moon_orbit, events)
 }

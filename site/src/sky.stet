@@ -62,12 +62,12 @@ fn fit(canvas: HTMLCanvasElement, pen: Pen) -> Camera {
 
   pen.set_transform(density, 0, 0, density, 0, 0)
   pen.clear_rect(0, 0, width, height)
-  Camera { width, height }
+  Camera { width, height, turn: session.turn }
 }
 
 fn paint(pen: Pen, camera: Camera) {
   game = session.game
-  backdrop.paint_far_stars(pen, camera, game.seconds * 0.03)
+  backdrop.paint_far_stars(pen, Camera { ..camera, turn: game.seconds * -0.02 })
   backdrop.paint_star(pen, camera, game.heat(), game.seconds)
   backdrop.paint_limits(pen, camera, game.heat())
   wake.paint_rough_band(pen, camera, game.moon_orbit, session.rough_gap)

@@ -22,13 +22,12 @@ fn scatter_stars() -> List<FarStar> {
   })
 }
 
-// `wheel` is how far the moon has gone around the star, which the far stars show by turning back.
-pub fn paint_far_stars(pen: Pen, camera: Camera, wheel: F64) {
+pub fn paint_far_stars(pen: Pen, camera: Camera) {
   corner = camera.width.hypot(camera.height) / 2.0 / camera.pixels(1.0)
   pen.fill_style = colors.moonlight.css()
   for star in far_stars {
     distance = star.reach * corner
-    point = camera.point(distance, star.angle - wheel)
+    point = camera.point(distance, star.angle)
 
     // Stars that showed through the ring would be taken for grains.
     pen.global_alpha = (0.18 + 0.6 * star.brightness) * (distance - 1.3).clamp(0.0, 0.4) / 0.4

@@ -1,0 +1,32 @@
+// How to play, and what the picture means.
+import widgets/dialog
+import widgets/shortcuts
+import ./controls
+
+pub view Help(on.close) {
+  <dialog.Dialog class="help" aria-label="How to play" on.close={on.close()}>
+    <h2>"How to play"</h2>
+    <p>"Grow one body to the target size, before too much of the dust is lost."</p>
+    <ol>
+      <li>
+        <strong>"Steer in and out. "</strong>
+        "Press or drag on the sky, roll the wheel, or hold ↑ and ↓. You choose only the moon's orbit."
+      </li>
+      <li>
+        <strong class="stuck">"Gold ripples gather. "</strong>
+        "Dust that passes near the moon starts to swing, and grains that meet gently stick together."
+      </li>
+      <li>
+        <strong class="shattered">"Red ripples shatter. "</strong>
+        "Keep the dust just outside the red band. A fast collision undoes a clump's latest mergers."
+      </li>
+      <li>
+        <strong>"Every pass herds. "</strong>
+        "Dust ends up further from the moon's orbit, so follow the edge to crowd it together. "
+        "Anything that crosses the inner or the outer dotted limit is lost."
+      </li>
+    </ol>
+    <shortcuts.Sheet commands={controls.commands}/>
+    <button class="primary" on.click={on.close()}>"Got it"</button>
+  </dialog.Dialog>
+}
