@@ -98,6 +98,9 @@ h1, h2, p, dl, dd { margin: 0 }
 .orbit input { flex: 1; min-width: 0 }
 .buttons { display: grid; grid-template-columns: repeat(3, minmax(0, 1fr)); gap: 0.4rem }
 .buttons button { padding-inline: 0.3rem }
+.buttons.minor { grid-template-columns: repeat(4, minmax(0, 1fr)) }
+.minor button { flex-direction: column; gap: 0.1rem; height: auto; padding-block: 0.35rem; font-size: 0.75rem }
+.minor [aria-pressed=true] { background: none; color: var(--gentle) }
 
 .paused {
   position: absolute;

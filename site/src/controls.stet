@@ -3,8 +3,9 @@ import icons { Icon }
 import widgets/shortcuts
 import ./rules/game { furthest_orbit, nearest_orbit }
 import ./session
+import ./sound
 
-pub type Action = pause | hurry | restart | leave | ride | help
+pub type Action = pause | hurry | restart | leave | ride | mute | help
 
 pub const commands: List<shortcuts.Command<Action>> = [
   shortcuts.Command { id: Action.pause, label: "Pause or resume", keys: "p" },
@@ -12,6 +13,7 @@ pub const commands: List<shortcuts.Command<Action>> = [
   shortcuts.Command { id: Action.restart, label: "Start the ring again", keys: "shift+r" },
   shortcuts.Command { id: Action.leave, label: "Choose another ring", keys: "shift+q" },
   shortcuts.Command { id: Action.ride, label: "Follow the moon, or let it circle", keys: "v" },
+  shortcuts.Command { id: Action.mute, label: "Sound on or off", keys: "m" },
   shortcuts.Command { id: Action.help, label: "How to play", keys: "?" },
 ]
 
@@ -22,6 +24,7 @@ pub fn run(chosen: Action) {
     :restart => session.restart()
     :leave => session.show_menu()
     :ride => session.toggle_riding()
+    :mute => sound.toggle()
     :help => session.open_help()
   }
 }
@@ -57,11 +60,20 @@ pub view Controls() {
         "Fast"
       </button>
       <button on.click={run(:restart)}><Icon name={icons.rotate_ccw}/>"Restart"</button>
-      <button on.click={run(:leave)}><Icon name={icons.orbit}/>"Rings"</button>
-      <button aria-pressed={session.is_riding} on.click={run(:ride)}>
-        <Icon name={icons.locate_fixed}/>"Follow"
+    </div>
+    <div class="buttons minor">
+      <button class="ghost" on.click={run(:leave)}><Icon name={icons.orbit}/>"Rings"</button>
+      <button class="ghost" aria-pressed={session.is_riding} on.click={run(:ride)}>
+        <Icon name={icons.locate_fixed}/>
+        "Follow"
       </button>
-      <button on.click={run(:help)}><Icon name={icons.circle_question_mark}/>"Help"</button>
+      <button class="ghost" aria-pressed={not sound.is_muted} on.click={run(:mute)}>
+        <Icon name={if sound.is_muted { icons.volume_x } else { icons.volume_2 }}/>
+        "Sound"
+      </button>
+      <button class="ghost" on.click={run(:help)}>
+        <Icon name={icons.circle_question_mark}/>"Help"
+      </button>
     </div>
   </section>
 }

@@ -106,3 +106,14 @@ test "without Follow the moon circles the star, and with it the moon comes back 
   wait(3s)
   expect shows_moon(tab, 0.0, 1.5)
 }
+
+test "the choice to have no sound outlasts a reload" {
+  tab = start_game()
+  expect tab.attribute("Sound", "aria-pressed") == "true"
+  tab.press("m")
+  tab.reload()
+  tab.click("Play First Light")
+  expect tab.attribute("Sound", "aria-pressed") == "false"
+  tab.click("Sound")
+  expect tab.attribute("Sound", "aria-pressed") == "true"
+}

@@ -7,6 +7,7 @@ import ./rules/game { Game }
 import ./rules/levels { Level, levels }
 import ./rules/motion
 import ./rules/pilot
+import ./sound
 
 const hurry = 3.0
 const circling_rate = 0.3
@@ -25,7 +26,8 @@ pub var recent = Afterglow {}
 pub var is_hurrying = false
 pub var shows_help = false
 
-// The view rides along with the moon, or else lets it circle the star. `turn` is how far around it is.
+// The view rides along with the moon, or else lets it circle the star. `turn` is how far around it
+// is.
 pub var is_riding = true
 pub var turn = 0.0
 var steering = Helm(showpiece.moon_start)
@@ -46,6 +48,7 @@ fn set_up(level: Level) {
 }
 
 pub fn begin(number: Int) {
+  sound.wake()
   @level_number = number
   set_up(levels[number])
   @turn = 0.0
@@ -107,6 +110,7 @@ fn play(seconds: F64) {
   if @phase == :playing and @game.status() != :growing {
     @phase = :ending
     records.remember(@game)
+    if @game.status() == :grown { sound.celebrate() }
   }
 }
 
@@ -126,6 +130,7 @@ fn advance(seconds: F64) {
 
   events = @game.advance(seconds, @aim)
   @recent.advance(seconds, @game.moon_orbit, events)
+  if @phase != :menu { sound.hear(events) }
 }
 
 task show_result {
