@@ -1,5 +1,5 @@
-import test_tabs { BrowserTab, css, role, wait }
-import ./helpers { canvas, numbers, point_at, press_orbit, shows_moon, start_game }
+import test_tabs { BrowserTab, css, open_blank_tab, role, wait }
+import ./helpers { canvas, numbers, pixel_at, point_at, press_orbit, shows_moon, start_game }
 
 with test_tabs
 
@@ -116,4 +116,25 @@ test "the choice to have no sound outlasts a reload" {
   expect tab.attribute("Sound", "aria-pressed") == "false"
   tab.click("Sound")
   expect tab.attribute("Sound", "aria-pressed") == "true"
+}
+
+test "the latest finger steers, and a touch that's canceled stops steering" {
+  tab = open_blank_tab()
+  tab.add_touch_screen()
+  tab.visit("/")
+  tab.click("Play First Light")
+  (x, first) = pixel_at(tab, 0.0, 1.4)
+  (_, second) = pixel_at(tab, 0.0, -1.3)
+  (_, third) = pixel_at(tab, 0.0, -1.35)
+  tab.finger_down(canvas, x, first)
+  expect aim(tab) == 1.4
+  tab.finger_down(canvas, x, second, finger: 2)
+  tab.finger_move(canvas, x, first + 50.0)
+  expect aim(tab) == 1.3
+  tab.finger_up()
+  tab.finger_move(canvas, x, third, finger: 2)
+  expect aim(tab) == 1.35
+  tab.cancel_touch()
+  point_at(tab, 1.0, 0.0)
+  expect aim(tab) == 1.35
 }

@@ -12,7 +12,7 @@ pub fn start_game(ring: Str = "First Light") -> BrowserTab {
 }
 
 // The pixel that's this far to the right of the star and this far above it.
-fn pixel_at(tab: BrowserTab, right: F64, up: F64) -> (F64, F64) {
+pub fn pixel_at(tab: BrowserTab, right: F64, up: F64) -> (F64, F64) {
   box = tab.bounding_box(canvas)
   unit = min(box.width, box.height) / 3.2
   (box.width / 2.0 + right * unit, box.height / 2.0 - up * unit)

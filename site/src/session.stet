@@ -11,7 +11,7 @@ import ./sound
 
 const hurry = 3.0
 const circling_rate = 0.3
-const last_look = 1600ms
+const ending_seconds = 2.0
 
 // This is the ring that's herded behind the menu.
 const showpiece = Level { ..levels[3], heat: 0.5, moon_start: 1.36, target: 900 }
@@ -25,6 +25,9 @@ pub var game = new_game(showpiece)
 pub var recent = Afterglow {}
 pub var is_hurrying = false
 pub var shows_help = false
+
+// This runs from 0 to 1 while the game is ending.
+pub var ending_share = 0.0
 
 // The view rides along with the moon, or else lets it circle the star. `turn` is how far around it
 // is.
@@ -45,6 +48,7 @@ fn set_up(level: Level) {
   @steering = Helm(level.moon_start)
   @recent = Afterglow {}
   @is_hurrying = false
+  @ending_share = 0.0
 }
 
 pub fn begin(number: Int) {
@@ -99,7 +103,13 @@ task run_clock {
 
     // A hidden tab gets no frames, so a long gap counts as a short one.
     seconds = min(now - last_frame, 100.0) / 1000.0
-    if @phase == :menu { show_off(seconds) } else { play(seconds) }
+    match @phase {
+      :menu => show_off(seconds)
+      :playing => play(seconds)
+      :ending => linger(seconds)
+      :paused | :over => {}
+    }
+
     last_frame = now
   }
 }
@@ -107,11 +117,16 @@ task run_clock {
 fn play(seconds: F64) {
   @steering.advance(seconds)
   advance(if @is_hurrying { seconds * hurry } else { seconds })
-  if @phase == :playing and @game.status() != :growing {
-    @phase = :ending
-    records.remember(@game)
-    if @game.status() == :grown { sound.celebrate() }
-  }
+  if @game.status() == :growing { return }
+  @phase = :ending
+  records.remember(@game)
+  if @game.status() == :grown { sound.celebrate() }
+}
+
+fn linger(seconds: F64) {
+  advance(seconds)
+  @ending_share += seconds / ending_seconds
+  if @ending_share >= 1.0 { @phase = :over }
 }
 
 fn show_off(seconds: F64) {
@@ -131,13 +146,6 @@ fn advance(seconds: F64) {
   events = @game.advance(seconds, @aim)
   @recent.advance(seconds, @game.moon_orbit, events)
   if @phase != :menu { sound.hear(events) }
-}
-
-task show_result {
-  run while @phase == :ending
-
-  await sleep(last_look)
-  @phase = :over
 }
 
 // The dust shouldn't be ruined while the player is in another window.

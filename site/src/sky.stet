@@ -11,7 +11,8 @@ import ./paint/wake
 import ./session
 
 pub view Sky() {
-  var is_held = false
+  // This is the pointer that's steering. A second finger takes over from the first.
+  var held: Int? = none
 
   <canvas
     class="sky"
@@ -19,12 +20,13 @@ pub view Sky() {
     aria-label="The ring"
     on.mount={await animate(element)}
     on.pointerdown={
-      @is_held = event.button == 0
-      if @is_held { steer_toward(event) }
+      if event.button != 0 { return }
+      @held = event.id
+      steer_toward(event)
     }
-    on.pointermove={if @is_held { steer_toward(event) }}
-    on.pointerup={@is_held = false}
-    on.pointercancel={@is_held = false}
+    on.pointermove={if @held == event.id { steer_toward(event) }}
+    on.pointerup={if @held == event.id { @held = none }}
+    on.pointercancel={if @held == event.id { @held = none }}
     on.wheel={roll(event)}
   ></canvas>
 }
@@ -76,4 +78,7 @@ fn paint(pen: Pen, camera: Camera) {
   sparks.paint_sparks(pen, camera, session.recent.sparks)
   leaders.paint_leaders(pen, camera, game)
   moon.paint_moon(pen, camera, game, session.aim)
+  if game.status() == :grown and game.dust.largest() is some(world) {
+    sparks.paint_birth(pen, camera, world.motion, session.ending_share)
+  }
 }

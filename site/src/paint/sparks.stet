@@ -3,6 +3,7 @@ import browser
 import math { tau }
 import ../afterglow { Spark }
 import ../rules/body { radius_of }
+import ../rules/motion { Motion }
 import ./camera { Camera, Point }
 import ./colors { Color }
 import ./shapes { Pen }
@@ -19,6 +20,17 @@ pub fn paint_sparks(pen: Pen, camera: Camera, sparks: [Spark]) {
       :scattered => paint_rays(pen, point, radius, colors.moonlight, opacity)
       :lost => shapes.glow(pen, point, 2.0 * radius, colors.rough, opacity)
     }
+  }
+}
+
+// Light spreads from a finished world, as `share` runs from 0 to 1.
+pub fn paint_birth(pen: Pen, camera: Camera, world: Motion, share: F64) {
+  point = camera.point(world.distance, world.angle)
+  shapes.glow(pen, point, camera.pixels(0.15 + 0.6 * share), colors.gentle, 0.8 * share.sqrt())
+  for delay in [0.0, 0.12, 0.24] {
+    if share <= delay { continue }
+    radius = camera.pixels(1.2 * (share - delay).sqrt())
+    shapes.circle(pen, point, radius, colors.gentle.css(opacity: 1.0 - share))
   }
 }
 

@@ -11,9 +11,17 @@ pub table Advice | words: Str                                         | tone: Li
   near_heat      | "The dust is close to the fire. Herd it outward, from its inner edge." | "rough"
   near_dark      | "The dust is close to the dark. Herd it inward, from its outer edge." | "rough"
   rivals         | "Two great clumps share an orbit, so neither gains. Dip closer as one goes by." | "calm"
+  grown          | "A world is born!"                                 | "gentle"
+  ruined         | "Too much dust has been lost."                     | "rough"
 }
 
 pub fn advise(game: Game, rough_gap: F64) -> Advice {
+  match game.status() {
+    :grown => return :grown
+    :ruined => return :ruined
+    :growing => {}
+  }
+
   // A few stragglers aren't worth a warning.
   plenty = game.dust.total / 25
   moon = game.moon_orbit
