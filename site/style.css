@@ -248,3 +248,50 @@ h1, h2, p, dl, dd { margin: 0 }
 .help ol { display: grid; gap: 0.5rem; padding-left: 1.2rem }
 .help li { margin: 0 }
 .help > * + * { margin-top: 0.8rem }
+
+/* A short window, such as a phone on its side, keeps the two columns and has less in them. */
+
+@media (max-height: 44rem) {
+  .panel { gap: 0.9rem; padding-block: 1rem }
+  .welcome { gap: 0.9rem }
+  .welcome h1 { max-width: none; font-size: 2.4rem }
+}
+
+@media (max-height: 30rem) {
+  .game { grid-template-columns: minmax(0, 1fr) 18rem }
+  .panel .eyebrow, .panel .story { display: none }
+  .panel h1 { font-size: 1.3rem }
+  .ledger, .collisions { order: 1 }
+  .coach { inset-block-end: 0.3rem; font-size: 0.85rem }
+}
+
+/* A narrower window puts the list of mergers under the tree. */
+
+@media (max-width: 68rem) {
+  .explorer { grid-template: auto auto 18rem / minmax(0, 1fr); align-content: start; overflow-y: auto }
+  .chart { aspect-ratio: 900 / 740; min-height: auto }
+  .menu { grid-template-columns: 24rem minmax(0, 1fr) }
+  .welcome { padding-left: 1.5rem }
+}
+
+/* An upright phone or tablet has one column, with the controls right under the ring. */
+
+@media (max-width: 56rem) and (orientation: portrait), (max-width: 38rem) {
+  .game, .menu, .result { grid-template: auto 1fr / minmax(0, 1fr); height: auto; min-height: 100dvh }
+  .game .stage { height: min(100vw + 3rem, 62dvh) }
+  .game .sky { height: calc(100% - 2.6rem) }
+  .coach { inset-block-end: 0.3rem; font-size: 0.9rem; line-height: 1.3 }
+  .panel { gap: 0.9rem; padding: 1rem; border-top: 1px solid var(--hairline); border-left: 0 }
+  .panel .controls { margin-top: 0 }
+  .panel hgroup, .ledger, .collisions { order: 1 }
+
+  .menu .stage { grid-area: 1 / 1; height: min(100vw, 38dvh) }
+  .welcome { grid-area: 2 / 1; align-content: start; padding: 0 1rem 1.5rem }
+  .welcome h1 { max-width: none; font-size: 2.3rem }
+
+  .summary { border-right: 0 }
+  .explorer { padding: 1rem }
+  .told { min-height: 3em }
+}
+
+@media (prefers-reduced-motion: reduce) { .result { animation: none } }

@@ -1,3 +1,4 @@
+import browser
 import widgets/shortcuts
 import ./controls
 import ./helm
@@ -7,11 +8,19 @@ import ./play { Play }
 import ./result { Result }
 import ./session
 
+// On a phone the page scrolls, and each screen should open at its top.
+task open_at_top {
+  restart on session.screen
+
+  await next_draw()
+  window.scroll_to(0, 0)
+}
+
 view Page() {
   var listener = shortcuts.Listener()
 
   fn press_key(key: KeyEvent) {
-    if key.ctrl or key.meta or key.alt or session.phase is :menu | :over { return }
+    if key.ctrl or key.meta or key.alt or session.screen != :play { return }
     if helm.direction_of(key.key) is some(direction) and session.phase == :playing {
       key.prevent_default()
       session.press(direction)
@@ -25,10 +34,10 @@ view Page() {
     on.keydown={press_key(event)}
     on.keyup={if helm.direction_of(event.key) is some(direction) { session.release(direction) }}
   >
-    match session.phase {
+    match session.screen {
       :menu => <Menu/>
-      :playing | :paused | :ending => <Play/>
-      :over => <Result game={session.game}/>
+      :play => <Play/>
+      :result => <Result game={session.game}/>
     }
     if session.shows_help { <Help on.close={session.close_help()}/> }
   </main>

@@ -1,5 +1,5 @@
-import test_tabs { BrowserTab, becomes_true, css, role, wait }
-import ./helpers { numbers, press_orbit, shows_moon, start_game }
+import test_tabs { BrowserTab, becomes_true, css, open_tab, role, wait }
+import ./helpers { canvas, numbers, press_orbit, shows_moon, start_game }
 
 with test_tabs
 
@@ -60,4 +60,24 @@ test "collisions that stuck are left of the sticking speed, and fast ones are ri
   expect shattered.size > 0 and shattered.all(place => place > 0.5)
   collisions = numbers(tab, "span.stuck")[0] + numbers(tab, "span.shattered")[0]
   expect stuck.size + shattered.size == min(collisions, 60)
+}
+
+test "on a phone, a game opens with the ring and its controls in view" {
+  tab = open_tab("/")
+  tab.set_frame_rate(10)
+  tab.resize(360, 640)
+  expect not tab.overflows_horizontally(css("html"))
+  tab.click("Play Waking Star")
+  wait(200ms)
+  expect not tab.overflows_horizontally(css("html")) and tab.bounding_box(canvas).y == 0.0
+  pause = tab.bounding_box("Pause")
+  expect pause.y + pause.height <= 640.0
+}
+
+test "nothing that's pressed at random makes the page panic" {
+  set_time_limit(120s)
+  tab = start_game()
+  tab.resize(700, 500)
+  tab.run_random_steps(60)
+  expect tab.count(css("h1")) == 1
 }

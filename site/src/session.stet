@@ -19,6 +19,8 @@ const showpiece = Level { ..levels[3], heat: 0.5, moon_start: 1.36, target: 900 
 // While a game is `ending`, its last moment stays on the screen, before the result is shown.
 pub type Phase = menu | playing | paused | ending | over
 
+pub type Screen = menu | play | result
+
 pub var phase = Phase.menu
 pub var level_number = 0
 pub var game = new_game(showpiece)
@@ -34,6 +36,12 @@ pub var ending_share = 0.0
 pub var is_riding = true
 pub var turn = 0.0
 var steering = Helm(showpiece.moon_start)
+
+pub live screen: Screen = match @phase {
+  :menu => :menu
+  :playing | :paused | :ending => :play
+  :over => :result
+}
 
 // This is the orbit that the moon is heading for.
 pub live aim = @steering.aim
