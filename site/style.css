@@ -68,6 +68,7 @@ h1, h2, p, dl, dd { margin: 0 }
   pointer-events: none;
 }
 
+.hint { display: block; color: white; font-weight: 500 }
 .coach.gentle { color: var(--gentle) }
 .coach.rough { color: var(--rough) }
 

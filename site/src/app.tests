@@ -23,7 +23,7 @@ test "a new ring is all loose grains" {
 test "a gentle pass gathers clumps and loses nothing" {
   tab = start_game()
   press_orbit(tab, 1.33)
-  wait(8500ms)
+  wait(8s)
   expect tab.has_text(css(".coach"), "Gentle ripples") and tab.texts(role(:timer)) == ["0:08"]
   [loose, clumped, lost] = numbers(tab, ".ledger dd")[..] else panic("the ledger has three figures")
   expect clumped > 50 and lost == 0 and loose + clumped == 1200

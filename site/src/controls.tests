@@ -35,6 +35,7 @@ test "the slider and the wheel steer too" {
 
 test "the pointer steers only while it's pressed" {
   tab = start_game()
+  wait(400ms)
   point_at(tab, 1.0, 0.0)
   expect aim(tab) == 1.5
   tab.pointer_down()
@@ -123,6 +124,7 @@ test "the latest finger steers, and a touch that's canceled stops steering" {
   tab.add_touch_screen()
   tab.visit("/")
   tab.click("Play First Light")
+  wait(400ms)
   (x, first) = pixel_at(tab, 0.0, 1.4)
   (_, second) = pixel_at(tab, 0.0, -1.3)
   (_, third) = pixel_at(tab, 0.0, -1.35)
@@ -137,4 +139,25 @@ test "the latest finger steers, and a touch that's canceled stops steering" {
   tab.cancel_touch()
   point_at(tab, 1.0, 0.0)
   expect aim(tab) == 1.35
+}
+
+test "a double click on a button doesn't send the moon through the ring" {
+  tab = start_game()
+  wait(1s)
+  tab.click("Pause")
+  tab.hover("Resume")
+  for _ in 0..2 {
+    tab.pointer_down()
+    tab.pointer_up()
+    wait(150ms)
+  }
+
+  expect not tab.is_visible("Paused") and aim(tab) == 1.5
+}
+
+test "the page says how to steer until the moon has been steered" {
+  tab = start_game()
+  expect tab.has_text(css(".coach"), "to steer the moon")
+  tab.press("down")
+  expect not tab.has_text(css(".coach"), "to steer the moon")
 }

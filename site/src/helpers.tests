@@ -23,7 +23,9 @@ pub fn point_at(tab: BrowserTab, right: F64, up: F64) {
   tab.point_at(canvas, x, y)
 }
 
+// The sky takes no presses for a moment after a game starts, so this waits first.
 pub fn press_orbit(tab: BrowserTab, orbit: F64) {
+  wait(400ms)
   point_at(tab, orbit, 0.0)
   tab.pointer_down()
   tab.pointer_up()

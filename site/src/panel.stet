@@ -74,5 +74,10 @@ pub view Collisions() {
 pub view Coach() {
   live advice = advise(session.game, session.rough_gap)
 
-  <p class="coach {@advice.tone}" role="status">{@advice.words}</p>
+  <p class="coach {@advice.tone}" role="status">
+    if not session.has_steered and session.phase == :playing {
+      <strong class="hint">"Drag on the sky, or hold ↑ and ↓, to steer the moon."</strong>
+    }
+    {@advice.words}
+  </p>
 }

@@ -9,8 +9,12 @@ import ./rules/motion
 import ./rules/pilot
 import ./sound
 
+// Fast forward runs the game this many times as fast.
 const hurry = 3.0
+
+// When the moon is left to circle, it goes this far along its orbit each second.
 const circling_rate = 0.3
+
 const ending_seconds = 2.0
 
 // This is the ring that's herded behind the menu.
@@ -35,6 +39,7 @@ pub var ending_share = 0.0
 // is.
 pub var is_riding = true
 pub var turn = 0.0
+
 var steering = Helm(showpiece.moon_start)
 
 pub live screen: Screen = match @phase {
@@ -45,6 +50,8 @@ pub live screen: Screen = match @phase {
 
 // This is the orbit that the moon is heading for.
 pub live aim = @steering.aim
+pub live has_steered = @aim != @game.level.moon_start
+pub live takes_presses = not start_playing.running
 
 live sticking_speed = @game.dust.sticking_speed
 pub live rough_gap = forecast.rough_gap(@sticking_speed)
@@ -64,7 +71,16 @@ pub fn begin(number: Int) {
   @level_number = number
   set_up(levels[number])
   @turn = 0.0
+  start_playing()
+}
+
+// The second half of a double click on a button would land on the sky, and send the moon through
+// the ring. So the sky takes no presses while this is running.
+action start_playing() {
+  restart if running
+
   @phase = :playing
+  await sleep(400ms)
 }
 
 pub fn restart() { begin(@level_number) }
@@ -80,7 +96,7 @@ pub fn pause() {
 }
 
 pub fn resume() {
-  if @phase == :paused { @phase = :playing }
+  if @phase == :paused { start_playing() }
 }
 
 pub fn open_help() {
