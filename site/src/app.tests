@@ -1,5 +1,5 @@
 import test_tabs { BrowserTab, becomes_true, css, open_tab, role, wait }
-import ./helpers { canvas, numbers, press_orbit, shows_moon, start_game }
+import ./helpers { canvas, color_at, numbers, press_orbit, shows_moon, start_game }
 
 with test_tabs
 
@@ -80,4 +80,25 @@ test "nothing that's pressed at random makes the page panic" {
   tab.resize(700, 500)
   tab.run_random_steps(60)
   expect tab.count(css("h1")) == 1
+}
+
+// How much blue is painted along a short arc at this distance, below the star and far from the
+// moon.
+fn paint_at(tab: BrowserTab, distance: F64) -> Int {
+  [-0.3, -0.2, -0.1, 0.0, 0.1, 0.2, 0.3].sum(angle => {
+    color = color_at(tab, distance * angle.sin(), -distance * angle.cos())
+    color.b * color.a
+  })
+}
+
+test "the dust is drawn in its bands, and the red band ends at the rough gap" {
+  tab = start_game(ring: "The Divide")
+  wait(200ms)
+  expect paint_at(tab, 0.76) > 2 * paint_at(tab, 0.92)
+    and paint_at(tab, 1.08) > 2 * paint_at(tab, 0.92)
+  expect paint_at(tab, 1.08) > 2 * paint_at(tab, 1.25)
+
+  // The moon is at 1.5, and the gap for this ring is a little over 0.18.
+  (inside, outside) = (color_at(tab, 0.0, 1.335), color_at(tab, 0.0, 1.3))
+  expect inside.r > 2 * inside.g and outside.r <= 2 * outside.g
 }

@@ -51,12 +51,16 @@ pub fn numbers(tab: BrowserTab, selector: Str) -> List<Int> {
 }
 
 // Plays the first ring to its end, by edging inward whenever the page doesn't warn against it.
-pub fn play_gently(tab: BrowserTab) {
+// Returns the last size that the panel gave for the largest body.
+pub fn play_gently(tab: BrowserTab) -> Int {
   tab.click("Fast")
-  var orbit = 1.34
+  var orbit = 1.34, largest = 0
   while tab.count(css(".result")) == 0 {
     if tab.count(css(".coach.rough")) == 0 { orbit -= 0.005 }
     if tab.is_enabled("Moon's orbit") { tab.type("Moon's orbit", orbit.to_fixed(3)) }
+    largest = numbers(tab, ".headline strong")[0]
     wait(300ms)
   }
+
+  largest
 }

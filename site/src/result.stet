@@ -36,7 +36,12 @@ pub view Result(game: Game) {
       </div>
     </section>
     if @family is some(ancestors) and ancestors.size > 1 {
-      <Explorer family={ancestors}/>
+      <Explorer
+        title={
+          if game.status() == :grown { "Family tree" } else { "Family tree of the largest body" }
+        }
+        family={ancestors}
+      />
     } else {
       <p class="empty">"No clump is left, so there's no family tree."</p>
     }

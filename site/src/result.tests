@@ -38,11 +38,13 @@ fn expect_tree(tab: BrowserTab, size: Int) {
   expect tab.count(css("path.grain:not(.dim)")) == smaller
 
   // Each dot is labeled with the size that its merger made, and picks that merger in the list.
+  expect numbers(tab, ".landmark text")[0] == size
   for at, label in tab.texts(css(".landmark text")) {
     tab.click(css(".landmark:nth-of-type({at + 1})"))
     (first, second, impact, clump) = told_merger(tab)
     expect clump == number_in(label) and first + second == clump and impact <= 35.0
-    expect tab.has_text(css("[role=treeitem][aria-selected=true]"), "Clump of {first}")
+    row = if first == 1 { "Grain #" } else { "Clump of {first}" }
+    expect tab.has_text(css("[role=treeitem][aria-selected=true]"), row)
   }
 
   tab.click("Whole tree")
@@ -52,9 +54,8 @@ fn expect_tree(tab: BrowserTab, size: Int) {
 test "following the page's advice grows a world, whose family tree adds up" {
   set_time_limit(180s)
   tab = start_game()
-  play_gently(tab)
+  size = play_gently(tab)
   wait(1s)
-  size = numbers(tab, ".verdict")[0]
   time = tab.texts(css(".figures div:first-child dd"))
   expect_summary(tab, size)
   expect_tree(tab, size)

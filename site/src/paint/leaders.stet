@@ -17,8 +17,8 @@ pub fn paint_leaders(pen: Pen, camera: Camera, game: Game) {
   pen.font = "600 12px system-ui, sans-serif"
   for rank, body in ranked[..min(ranked.size, most_marked)] {
     color = if rank == 0 { colors.gentle } else { colors.moonlight }
-    line = color.css(opacity: if rank == 0 { 0.5 } else { 0.2 })
-    shapes.circle(pen, camera.center(), camera.pixels(body.motion.orbit), line, dashes: [1.0, 4.0])
+    line = color.css(opacity: if rank == 0 { 0.3 } else { 0.1 })
+    shapes.circle(pen, camera.center(), camera.pixels(body.motion.orbit), line)
 
     point = camera.point(body.motion.distance, body.motion.angle)
     above = point.y - camera.pixels(body.radius) - 10.0

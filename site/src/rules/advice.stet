@@ -30,7 +30,7 @@ pub fn advise(game: Game, rough_gap: F64) -> Advice {
     return :near_heat
   }
 
-  if moon < outer_limit - 0.1 and grains_near(game, outer_limit, 0.08) > plenty {
+  if moon < outer_limit - 0.1 and grains_near(game, outer_limit, 0.13) > plenty {
     return :near_dark
   }
 

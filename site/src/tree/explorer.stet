@@ -5,7 +5,7 @@ import ../rules/family { Ancestor }
 import ./picture { Picture }
 import ./story
 
-pub view Explorer(family: List<Ancestor>) {
+pub view Explorer(title: Str, family: List<Ancestor>) {
   var selected: Int? = none
   live items = story.outline(family)
   live selected_id: Text? = if @selected is some(place) { "{place}" } else { none }
@@ -13,9 +13,12 @@ pub view Explorer(family: List<Ancestor>) {
 
   <section class="explorer" aria-label="Family tree">
     <header>
-      <h2>"Family tree"</h2>
+      <h2>{title}</h2>
       <p class="told" role="status">
-        {@told else "Each thread is a grain, and each join is a merger. Pick one to read about it."}
+        {
+          @told
+            else "Each thread is a grain, and each join is a merger. Pick a dot or a row to read more."
+        }
       </p>
       if @selected is not none {
         <button class="small" on.click={@selected = none}>"Whole tree"</button>

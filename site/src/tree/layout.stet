@@ -50,12 +50,13 @@ pub fn branch_of(family: [Ancestor], root: Int) -> List<Bool> {
   is_inside
 }
 
-// The greatest mergers of two clumps, as many as have room for a label, each given by the place of
-// its smaller partner.
+// The last merger, and then the greatest mergers of two clumps, as many as have room for a label.
+// Each is given by the place of its smaller partner.
 pub fn landmarks(family: [Ancestor], spots: [Spot], count: Size) -> List<Int> {
   var found = List<Int>(), taken = List<Spot>()
   partners = family.filter_map(it => it.birth?.smaller).filter(at => family[at].lineage.size > 1)
-  for place in partners.sorted_by(at => -family[at].lineage.size) {
+  last = family[..1].filter_map(it => it.birth?.smaller)
+  for place in last + partners.sorted_by(at => -family[at].lineage.size) {
     if found.size == count { break }
     child = family[place].child else continue
     spot = spots[child]
