@@ -37,11 +37,13 @@ pub type Collision = missed | stuck | shattered
 pub fn Dust.new(grains: [Motion], sticking_speed: F64) -> Dust {
   claim result.total == grains.size and result.bodies.size == grains.size
   claim result.lost.is_empty() and result.history.mergers.is_empty()
+  claim identical(result.sticking_speed, sticking_speed)
 
   var dust = Dust { total: 0, sticking_speed, bodies: [], lost: [], history: History() }
   for number, motion in grains {
     invariant dust.total == number and dust.bodies.size == number
     invariant dust.lost.is_empty() and dust.history.mergers.is_empty()
+    invariant identical(dust.sticking_speed, sticking_speed)
 
     dust.add_grain(motion)
   }
@@ -60,7 +62,7 @@ spec fn Dust.has_the_records_of(self, other: Dust) -> Bool {
 }
 
 pub fn Dust.drift(edit self, seconds: F64, moon_orbit: F64) {
-  claim @total == old @total and identical(@history, old @history)
+  claim @has_the_records_of(old self)
 
   for index in 0..@bodies.size { @drift_one(index, seconds, moon_orbit) }
 }
@@ -98,7 +100,8 @@ pub fn Dust.collide(edit self, first: Int, second: Int, seconds: F64) -> Collisi
       and (b.size() == 1 or @bodies[second].size() < b.size())
   }
 
-  claim @total == old @total and identical(@lost, old @lost)
+  // No collision loses a grain, or changes the rules for the next.
+  claim identical(self, Dust { ..old self, bodies: @bodies, history: @history })
 
   if not @bodies[first].touches(@bodies[second]) { return :missed }
   impact = relative_speed(@bodies[first].motion, @bodies[second].motion)
@@ -112,6 +115,10 @@ pub fn Dust.collide(edit self, first: Int, second: Int, seconds: F64) -> Collisi
 }
 
 fn merger_between(a: Body, b: Body, seconds: F64, speed: F64) -> Merger {
+  claim identical((result.seconds, result.speed), (seconds, speed))
+  claim identical((result.larger, result.smaller), (a.lineage, b.lineage))
+    or identical((result.larger, result.smaller), (b.lineage, a.lineage))
+
   if a.size() >= b.size() {
     Merger { larger: a.lineage, smaller: b.lineage, seconds, speed }
   } else {
@@ -212,7 +219,7 @@ pub fn Dust.scatter(edit self, index: Int, by: F64) {
 pub fn Dust.lose(edit self, index: Int) {
   require 0 <= index < @bodies.size
   claim identical(@lost, old @lost + [old @bodies[index].lineage])
-  claim @total == old @total and identical(@history, old @history)
+  claim identical(self, Dust { ..old self, bodies: @bodies, lost: @lost })
 
   @lost.push(@bodies.swap_remove(index).lineage)
 }

@@ -57,6 +57,11 @@ pub fn Game.status(self) -> Status {
 pub fn Game.advance(edit self, seconds: F64, aim: F64) -> List<Event> {
   claim @dust.total == old @dust.total
 
+  // What has been recorded is never changed or forgotten.
+  claim every number, merger in old @dust.history.mergers {
+    number < @dust.history.mergers.size and identical(@dust.history.mergers[number], merger)
+  }
+
   var events = List<Event>()
   steps = (seconds / longest_step).ceil().to_int_clamped(0, 100_000)
   for _ in 0..steps {
