@@ -40,13 +40,7 @@ pub fn Dust.new(grains: [Motion], sticking_speed: F64) -> Dust {
   claim identical(result.sticking_speed, sticking_speed)
 
   var dust = Dust { total: 0, sticking_speed, bodies: [], lost: [], history: History() }
-  for number, motion in grains {
-    invariant dust.total == number and dust.bodies.size == number
-    invariant dust.lost.is_empty() and dust.history.mergers.is_empty()
-    invariant identical(dust.sticking_speed, sticking_speed)
-
-    dust.add_grain(motion)
-  }
+  for motion in grains { dust.add_grain(motion) }
 
   dust
 }
@@ -161,6 +155,7 @@ proof fn Dust.trees_outlast(self, merger: Merger, grain: Int) {
     the_past_stays(before, merger, body.lineage.origin, grain)
   }
 
+  // The same goes for the bodies that were lost.
   prove every gone in @lost {
     times_in(after, gone.origin, grain) == times_in(before, gone.origin, grain)
   } by {

@@ -19,10 +19,9 @@ pub fn family_of(history: History, body: Lineage) -> List<Ancestor> {
 
   var family: List<Ancestor> = [Ancestor { lineage: body, child: none }], next = 0
   while next < family.size {
-    invariant 0 <= next <= family.size and family.size >= 1 and identical(family[0].lineage, body)
+    // Those before `next` have had their parents added, and the rest are still waiting.
     invariant every place in 0..next { is_as_recorded(history, family, place) }
     invariant every place in next..family.size { family[place].birth is none }
-    invariant every place in 1..family.size { is_a_parent(family, place) }
 
     if history.merger_of(family[next].lineage) is some(merger) {
       family[next].birth = Birth { merger, larger: family.size, smaller: family.size + 1 }
