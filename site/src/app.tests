@@ -27,7 +27,9 @@ test "a gentle pass gathers clumps and loses nothing" {
   expect tab.has_text(css(".coach"), "Gentle ripples") and tab.texts(role(:timer)) == ["0:08"]
   [loose, clumped, lost] = numbers(tab, ".ledger dd")[..] else panic("the ledger has three figures")
   expect clumped > 50 and lost == 0 and loose + clumped == 1200
-  expect 2 <= numbers(tab, ".headline strong")[0] < clumped
+  largest = numbers(tab, ".headline strong")[0]
+  expect 2 <= largest < clumped and tab.attribute(css("progress"), "max") == "600"
+  expect tab.attribute(css("progress"), "value") == "{largest}"
 }
 
 test "plowing through the ring loses grains, and the ledger always adds up" {

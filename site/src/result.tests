@@ -51,6 +51,21 @@ fn expect_tree(tab: BrowserTab, size: Int) {
   expect tab.count(css("path.dim")) == 0
 }
 
+// The picture's times run from x = 22 to the world at x = 846, y = 383.
+fn expect_streams_to_join(tab: BrowserTab, size: Int, time: Str) {
+  expect tab.count(css("path[d$='846 383']")) == 2
+  for nth in 1..2 * size - 3 by 97 {
+    path = tab.attribute(css(".family-tree path:nth-of-type({nth})"), "d") else ""
+    [y, x, ..] = path.replace("L", " ").words().list().reversed()[..] else panic("it has an end")
+    expect tab.count(css("path[d^='M{x} {y}']")) >= 1
+  }
+
+  [minutes, seconds] = time.split(':').list()[..] else panic("a time has two parts")
+  age = F64(60 * number_in(minutes) + number_in(seconds))
+  tick = (tab.attribute(css("text.time", text: "0:30"), "x") else "").to_float() else 0.0
+  expect 30.0 / (age + 1.0) <= (tick - 22.0) / 824.0 <= 30.01 / age
+}
+
 test "following the page's advice grows a world, whose family tree adds up" {
   set_time_limit(180s)
   tab = start_game()
@@ -59,6 +74,7 @@ test "following the page's advice grows a world, whose family tree adds up" {
   time = tab.texts(css(".figures div:first-child dd"))
   expect_summary(tab, size)
   expect_tree(tab, size)
+  expect_streams_to_join(tab, size, time[0])
 
   // The game's keys do nothing here.
   tab.press("shift+r")

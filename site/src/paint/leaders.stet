@@ -1,6 +1,7 @@
 // Marks the few largest clumps with their orbits and sizes, since those are the ones to bring
 // together.
 import browser
+import ../rules/body { Body }
 import ../rules/game { Game }
 import ./camera { Camera }
 import ./colors
@@ -9,13 +10,18 @@ import ./shapes { Pen }
 const most_marked = 4
 const smallest_marked = 25
 
+fn leaders_of(bodies: [Body]) -> List<Body> {
+  ranked = bodies.filter(body => body.size() >= smallest_marked).sorted_by(body => -body.size())
+  ranked[..min(ranked.size, most_marked)]
+}
+
 pub fn paint_leaders(pen: Pen, camera: Camera, game: Game) {
   ranked =
     game.dust.bodies.filter(body => body.size() >= smallest_marked).sorted_by(body => -body.size())
   pen.text_align = :center
   pen.text_baseline = :middle
   pen.font = "600 12px system-ui, sans-serif"
-  for rank, body in ranked[..min(ranked.size, most_marked)] {
+  for rank, body in leaders_of(game.dust.bodies) {
     color = if rank == 0 { colors.gentle } else { colors.moonlight }
     line = color.css(opacity: if rank == 0 { 0.3 } else { 0.1 })
     shapes.circle(pen, camera.center(), camera.pixels(body.motion.orbit), line)
