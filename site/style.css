@@ -101,7 +101,8 @@ h1, h2, p, dl, dd { margin: 0 }
 .buttons button { padding-inline: 0.3rem }
 .buttons.minor { grid-template-columns: repeat(4, minmax(0, 1fr)) }
 .minor button { flex-direction: column; gap: 0.1rem; height: auto; padding-block: 0.35rem; font-size: 0.75rem }
-.minor [aria-pressed=true] { background: none; color: var(--gentle) }
+.buttons [aria-pressed=true] { color: var(--gentle) }
+.minor [aria-pressed=true] { background: none }
 
 .paused {
   position: absolute;

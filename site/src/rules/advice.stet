@@ -5,7 +5,7 @@ import ./game { Game, outer_limit }
 const gentle_width = 0.11
 
 pub table Advice | words: Str                                         | tone: Literal {
-  too_far        | "The dust can barely feel you. Bring the red band up to its edge." | "calm"
+  too_far        | "The dust can barely feel you. Steer closer, until the red band is at its edge." | "calm"
   gentle         | "Gentle ripples. Follow the edge as it gives way." | "gentle"
   too_close      | "Too close! Dust in the red band is stirred hard enough to shatter." | "rough"
   near_heat      | "The dust is close to the fire. Herd it outward, from its inner edge." | "rough"
