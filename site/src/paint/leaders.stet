@@ -16,8 +16,6 @@ fn leaders_of(bodies: [Body]) -> List<Body> {
 }
 
 pub fn paint_leaders(pen: Pen, camera: Camera, game: Game) {
-  ranked =
-    game.dust.bodies.filter(body => body.size() >= smallest_marked).sorted_by(body => -body.size())
   pen.text_align = :center
   pen.text_baseline = :middle
   pen.font = "600 12px system-ui, sans-serif"
