@@ -13,22 +13,24 @@ pub const grain_drag = 1.0
 // Wreckage takes this many seconds to fly clear, and passes through other bodies until it has.
 const clearing_seconds = 0.4
 
-pub data Body {
-  lineage: Lineage,
-  motion: Motion,
+pub type Body {
+  pub readonly lineage: Lineage,
+  pub readonly motion: Motion,
   // These two follow from its size, and are kept because they're needed at every step.
-  radius: F64,
-  drag: F64,
+  pub readonly radius: F64,
+  pub readonly drag: F64,
   // This is how much longer it counts as wreckage.
-  clearing: F64 = 0.0,
+  pub readonly clearing: F64 = 0.0,
 }
+  // A body that has grown or broken never keeps the reach or the drag of its old size.
+  claim identical(@radius, radius_of(@lineage.size)) and identical(@drag, drag_of(@lineage.size))
 
 pub fn Body.new(lineage: Lineage, motion: Motion) -> Body {
-  drag = grain_drag * F64(lineage.size).pow(-0.15)
-  Body { lineage, motion, radius: radius_of(lineage.size), drag }
+  Body { lineage, motion, radius: radius_of(lineage.size), drag: drag_of(lineage.size) }
 }
 
 pub fn radius_of(size: Int) -> F64 { grain_radius * F64(size).pow(bulk) }
+fn drag_of(size: Int) -> F64 { grain_drag * F64(size).pow(-0.15) }
 
 pub fn Body.size(self) -> Int { @lineage.size }
 pub fn Body.is_wreckage(self) -> Bool { @clearing > 0.0 }

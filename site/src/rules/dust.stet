@@ -56,7 +56,14 @@ spec fn Dust.has_the_records_of(self, other: Dust) -> Bool {
 }
 
 pub fn Dust.drift(edit self, seconds: F64, moon_orbit: F64) {
-  claim @has_the_records_of(old self)
+  claim @has_the_records_of(old self) and @bodies.size == old @bodies.size
+
+  // Each body moves, and stays the body that it was. So no clump breaks on its way.
+  claim every index, body in old @bodies {
+    identical(@bodies[index].lineage, body.lineage)
+      and identical(@bodies[index].motion, body.motion.after(seconds, moon_orbit, body.drag))
+      and identical(@bodies[index].clearing, max(body.clearing - seconds, 0.0))
+  }
 
   for index in 0..@bodies.size { @drift_one(index, seconds, moon_orbit) }
 }
@@ -92,6 +99,18 @@ pub fn Dust.collide(edit self, first: Int, second: Int, seconds: F64) -> Collisi
   claim if result == :shattered {
     (a.size() == 1 or @bodies[first].size() < a.size())
       and (b.size() == 1 or @bodies[second].size() < b.size())
+  }
+
+  // The other bodies are left alone, though after a merger the last one has a new place.
+  claim if result == :stuck {
+    @bodies.size == old @bodies.size - 1
+  } else {
+    @bodies.size >= old @bodies.size
+  }
+
+  claim every other, body in old @bodies {
+    place = if other < @bodies.size { other } else { second }
+    other == first or other == second or identical(@bodies[place], body)
   }
 
   // No collision loses a grain, or changes the rules for the next.
@@ -183,6 +202,7 @@ fn Dust.shatter(edit self, index: Int, seams: Int, throw: F64) {
   claim @has_the_records_of(old self) and @bodies.size >= old @bodies.size
   claim @bodies[index].size() == 1 or @bodies[index].size() < old @bodies[index].size()
   claim every other, body in old @bodies { other == index or identical(@bodies[other], body) }
+  claim identical(@bodies[index].clearing, old @bodies[index].clearing)
 
   for seam in 0..seams {
     invariant @bodies[index].size() <= max(old @bodies[index].size() - seam, 1)
@@ -203,8 +223,12 @@ fn Dust.crack(edit self, index: Int, throw: F64) {
 // Throws a body onto an orbit that's `by` further from the star, and breaks it if it's a clump.
 pub fn Dust.scatter(edit self, index: Int, by: F64) {
   require 0 <= index < @bodies.size
-  claim @has_the_records_of(old self)
+  claim @has_the_records_of(old self) and @bodies.size >= old @bodies.size
   claim @bodies[index].size() == 1 or @bodies[index].size() < old @bodies[index].size()
+  claim @bodies[index].is_wreckage()
+
+  // The other bodies are left alone.
+  claim every other, body in old @bodies { other == index or identical(@bodies[other], body) }
 
   @bodies[index] = @bodies[index].flung(by)
   @shatter(index, 16, 1.0)
@@ -215,6 +239,12 @@ pub fn Dust.lose(edit self, index: Int) {
   require 0 <= index < @bodies.size
   claim identical(@lost, old @lost + [old @bodies[index].lineage])
   claim identical(self, Dust { ..old self, bodies: @bodies, lost: @lost })
+
+  // The other bodies are left alone.
+  claim @bodies.size == old @bodies.size - 1
+  claim every other, body in old @bodies {
+    other == index or identical(@bodies[if other < @bodies.size { other } else { index }], body)
+  }
 
   @lost.push(@bodies.swap_remove(index).lineage)
 }
