@@ -39,7 +39,18 @@ pub fn Game.new(level: Level, seed: Int) -> Game {
 
 // Dust that comes nearer the star than this boils away.
 pub fn Game.heat(self) -> F64 {
+  claim identical(result, inner_limit(@level, @seconds))
+
+  // Where the star isn't growing hotter, the limit is the ring's own for the whole game.
+  claim if @level.heat_growth == 0.0 and @level.heat <= outer_limit and @seconds.is_finite() {
+    result == @level.heat
+  }
+
   min(@level.heat + @level.heat_growth * @seconds, outer_limit)
+}
+
+spec fn inner_limit(level: Level, seconds: F64) -> F64 {
+  min(level.heat + level.heat_growth * seconds, outer_limit)
 }
 
 pub fn Game.status(self) -> Status {

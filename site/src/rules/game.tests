@@ -56,6 +56,34 @@ test "dust is lost to the heat and to the dark, and too much of that ends the ga
   expect enough.status() == :growing and too_few.status() == :ruined
 }
 
+test "each ring loses dust at its own inner limit, which moves only at the Waking Star" {
+  (ring, seconds, limit) = each(
+    (0, 0.0, 0.5),
+    (0, 100.0, 0.5),
+    (1, 100.0, 0.5),
+    (2, 100.0, 0.5),
+    (3, 0.0, 0.68),
+    (3, 100.0, 0.68),
+    (4, 0.0, 0.5),
+    (4, 100.0, 0.85),
+  )
+
+  level = Level { ..levels[ring], target: 2 }
+  grains = [limit - 0.001, limit + 0.001].map(orbit => Motion.circling(orbit, 2.0))
+  var game = Game { level, dust: Dust(grains, level.sticking_speed), moon_orbit: 1.55, seconds }
+  _ = game.advance(0.01, 1.55)
+  expect game.dust.bodies.map(body => body.lineage.origin) == [:grain(1)]
+}
+
+test "dust that's right on a limit is kept" {
+  var game = game_of([Motion.circling(0.5, 2.0), Motion.circling(1.48, 2.0)], 2)
+  expect game.advance(0.01, 1.55).is_empty()
+}
+
+test "the heat stops growing at the outer limit" {
+  expect Game { ..Game(levels[4], 1), seconds: 1e9 }.heat() == 1.48
+}
+
 test "the clock stops at the merger that completes the world" {
   var game = game_of([Motion.circling(0.7, 1.0), Motion.circling(0.7, 1.005)], 2)
   events = game.advance(1.0, 1.55)
