@@ -3,12 +3,15 @@ import ./body { Body }
 import ./history { History, Lineage, Merger, the_past_stays, times_in }
 import ./motion { Motion, relative_speed }
 
+// A body that left the ring, with the time at which it did and how far from the star it was.
+pub data Loss { lineage: Lineage, seconds: F64, distance: F64 }
+
 pub type Dust {
   pub readonly total: Size,
   // Bodies that meet at this speed or less stick together.
   pub readonly sticking_speed: F64,
   pub readonly bodies: List<Body>,
-  pub readonly lost: List<Lineage>,
+  pub readonly lost: List<Loss>,
   pub readonly history: History,
 }
   // Every grain is in exactly one place, and there are no others.
@@ -17,18 +20,18 @@ pub type Dust {
       == if 0 <= grain < @total { 1 } else { 0 }
   }
   // The sizes that the player sees add up to the total.
-  claim @bodies.sum(body => body.lineage.size) + @lost.sum(gone => gone.size) == @total
+  claim @bodies.sum(body => body.lineage.size) + @lost.sum(gone => gone.lineage.size) == @total
   // Every clump was made by a recorded merger, and every recorded merger was gentle.
   claim every body in @bodies { @history.knows(body.lineage) }
-  claim every gone in @lost { @history.knows(gone) }
+  claim every gone in @lost { @history.knows(gone.lineage) }
   claim every merger in @history.mergers { merger.speed <= @sticking_speed }
 
 spec fn in_bodies(mergers: [Merger], bodies: [Body], grain: Int) -> Int {
   bodies.sum(body => times_in(mergers, body.lineage.origin, grain))
 }
 
-spec fn in_lost(mergers: [Merger], lost: [Lineage], grain: Int) -> Int {
-  lost.sum(gone => times_in(mergers, gone.origin, grain))
+spec fn in_lost(mergers: [Merger], lost: [Loss], grain: Int) -> Int {
+  lost.sum(gone => times_in(mergers, gone.lineage.origin, grain))
 }
 
 pub type Collision = missed | stuck | shattered
@@ -176,9 +179,9 @@ proof fn Dust.trees_outlast(self, merger: Merger, grain: Int) {
 
   // The same goes for the bodies that were lost.
   prove every gone in @lost {
-    times_in(after, gone.origin, grain) == times_in(before, gone.origin, grain)
+    times_in(after, gone.lineage.origin, grain) == times_in(before, gone.lineage.origin, grain)
   } by {
-    the_past_stays(before, merger, gone.origin, grain)
+    the_past_stays(before, merger, gone.lineage.origin, grain)
   }
 }
 
@@ -234,10 +237,13 @@ pub fn Dust.scatter(edit self, index: Int, by: F64) {
   @shatter(index, 16, 1.0)
 }
 
-// Records a body as lost. The last body moves to its place.
-pub fn Dust.lose(edit self, index: Int) {
+// Records a body as lost at the time `seconds`. The last body moves to its place.
+pub fn Dust.lose(edit self, index: Int, seconds: F64) {
   require 0 <= index < @bodies.size
-  claim identical(@lost, old @lost + [old @bodies[index].lineage])
+
+  spec stray = old @bodies[index]
+  spec loss = Loss { lineage: stray.lineage, seconds, distance: stray.motion.distance }
+  claim identical(@lost, old @lost + [loss])
   claim identical(self, Dust { ..old self, bodies: @bodies, lost: @lost })
 
   // The other bodies are left alone.
@@ -246,7 +252,8 @@ pub fn Dust.lose(edit self, index: Int) {
     other == index or identical(@bodies[if other < @bodies.size { other } else { index }], body)
   }
 
-  @lost.push(@bodies.swap_remove(index).lineage)
+  gone = @bodies.swap_remove(index)
+  @lost.push(Loss { lineage: gone.lineage, seconds, distance: gone.motion.distance })
 }
 
 // Where the grains are.
@@ -255,7 +262,7 @@ pub data Census { loose: Int, clumped: Int, lost: Int }
 pub fn Dust.census(self) -> Census {
   claim result.loose + result.clumped + result.lost == @total
   claim result.loose == @bodies.count(body => body.lineage.origin is :grain(_))
-  claim result.lost == @lost.sum(gone => gone.size)
+  claim result.lost == @lost.sum(gone => gone.lineage.size)
 
   var loose = 0, clumped = 0
   for at, body in @bodies {
@@ -264,7 +271,7 @@ pub fn Dust.census(self) -> Census {
     if body.size() == 1 { loose += 1 } else { clumped += body.size() }
   }
 
-  Census { loose, clumped, lost: @lost.sum(gone => gone.size) }
+  Census { loose, clumped, lost: @lost.sum(gone => gone.lineage.size) }
 }
 
 // The body with the most grains, or none if they've all been lost.

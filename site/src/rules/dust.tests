@@ -76,8 +76,14 @@ test "wreckage passes through other bodies until it has flown clear" {
 test "a lost clump counts for all of its grains" {
   var dust = heap_of([0, 0, 0])
   _ = dust.collide(0, 1, 0.0)
-  dust.lose(0)
+  dust.lose(0, 0.0)
   expect dust.census() == Census { loose: 1, clumped: 0, lost: 2 }
-  dust.lose(0)
+  dust.lose(0, 0.0)
   expect dust.census() == Census { loose: 0, clumped: 0, lost: 3 } and dust.largest() is none
+}
+
+test "a loss is recorded with its time and its distance from the star" {
+  var dust = Dust([Motion { orbit: 0.6, distance: 0.45, angle: 0.0 }], 25.0)
+  dust.lose(0, 7.5)
+  expect dust.lost == [Loss { lineage: Lineage.grain(0, 0.6), seconds: 7.5, distance: 0.45 }]
 }

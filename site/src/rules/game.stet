@@ -1,7 +1,7 @@
 // One attempt at a ring: the moon, the dust and the clock.
 import ./body { Body }
 import ./contacts
-import ./dust { Dust }
+import ./dust { Dust, Loss }
 import ./levels { Level }
 import ./motion { Motion, relative_speed }
 
@@ -53,6 +53,17 @@ spec fn inner_limit(level: Level, seconds: F64) -> F64 {
   min(level.heat + level.heat_growth * seconds, outer_limit)
 }
 
+spec fn is_in_bounds(distance: F64, heat: F64) -> Bool { heat <= distance <= outer_limit }
+
+spec fn those_in_bounds(bodies: [Body], heat: F64) -> [Body] {
+  bodies.filter(body => is_in_bounds(body.motion.distance, heat))
+}
+
+// Whether a list has only been added to.
+spec fn carries_on<T>(earlier: [T], later: [T]) -> Bool {
+  earlier.size <= later.size and every at, entry in earlier { identical(later[at], entry) }
+}
+
 pub fn Game.status(self) -> Status {
   claim (result == :grown) == any body in @dust.bodies { body.size() >= @level.target }
 
@@ -66,11 +77,15 @@ pub fn Game.status(self) -> Status {
 
 // Lets time pass while the moon heads for the orbit `aim`. It stops as soon as the game is over.
 pub fn Game.advance(edit self, seconds: F64, aim: F64) -> List<Event> {
-  claim @dust.total == old @dust.total
+  claim @dust.total == old @dust.total and identical(@level, old @level)
 
-  // What has been recorded is never changed or forgotten.
-  claim every number, merger in old @dust.history.mergers {
-    number < @dust.history.mergers.size and identical(@dust.history.mergers[number], merger)
+  // What has been recorded is never changed or forgotten, so a lost grain stays lost.
+  claim carries_on(old @dust.history.mergers, @dust.history.mergers)
+  claim carries_on(old @dust.lost, @dust.lost)
+
+  // Dust is lost only beyond a limit.
+  claim every at in old @dust.lost.size..@dust.lost.size {
+    not is_in_bounds(@dust.lost[at].distance, inner_limit(@level, @dust.lost[at].seconds))
   }
 
   var events = List<Event>()
@@ -90,7 +105,7 @@ fn Game.step(edit self, seconds: F64, aim: F64, edit events: List<Event>) {
   @seconds += seconds
   @dust.drift(seconds, @moon_orbit)
   scatter_from_moon(edit @dust, @moon_orbit, edit events)
-  lose_strays(edit @dust, @heat(), edit events)
+  lose_strays(edit @dust, @heat(), @seconds, edit events)
   settle_collisions(edit @dust, @seconds, edit events)
 }
 
@@ -115,14 +130,28 @@ fn fling(body: Body, moon_orbit: F64) -> F64 {
   ((0.12 + 0.3 * squareness) / F64(body.size()).pow(0.25)).copysign(across)
 }
 
-fn lose_strays(edit dust: Dust, heat: F64, edit events: List<Event>) {
+fn lose_strays(edit dust: Dust, heat: F64, seconds: F64, edit events: List<Event>) {
   claim identical(dust.history, old dust.history) and dust.total == old dust.total
+  claim carries_on(old dust.lost, dust.lost)
+
+  // All that's beyond a limit is lost, and nothing else is.
+  claim is_permutation(dust.bodies, those_in_bounds(old dust.bodies, heat))
+  claim every at in old dust.lost.size..dust.lost.size {
+    not is_in_bounds(dust.lost[at].distance, heat) and identical(dust.lost[at].seconds, seconds)
+  }
 
   for index in reverse 0..dust.bodies.size {
+    invariant index <= dust.bodies.size
+      and identical(dust.bodies[..index], (old dust.bodies)[..index])
+    invariant is_permutation(
+      dust.bodies,
+      (old dust.bodies)[..index] + those_in_bounds((old dust.bodies)[index..], heat),
+    )
+
     body = dust.bodies[index]
     if heat <= body.motion.distance <= outer_limit { continue }
     events.push(Event { what: :lost, at: body.motion, size: body.size() })
-    dust.lose(index)
+    dust.lose(index, seconds)
   }
 }
 

@@ -16,8 +16,8 @@ test "each medal is earned right up to its limit" {
 
 test "one lost grain costs a medal, and a lost world costs them all" {
   var game = won(10.0, 0)
-  game.dust.lose(1)
+  game.dust.lose(1, 0.0)
   expect earned(game) == [:swift, :gentle]
-  game.dust.lose(0)
+  game.dust.lose(0, 0.0)
   expect earned(game).is_empty()
 }
