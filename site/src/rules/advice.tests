@@ -1,10 +1,10 @@
 import ./dust { Dust }
-import ./levels { Level, levels }
+import ./game { staged }
 import ./motion { Motion }
 
 fn advice_at(moon_orbit: F64, dust_orbit: F64) -> Advice {
   dust = Dust(List.filled(50, Motion.circling(dust_orbit, 1.0)), 35.0)
-  advise(Game { level: Level { ..levels[0], target: 30 }, dust, moon_orbit }, 0.18)
+  advise(staged(dust, 30, moon_orbit: moon_orbit), 0.18)
 }
 
 test "the advice goes by the gap, on either side of the dust" {
@@ -23,9 +23,8 @@ test "two clumps on one orbit are pointed out, if together they'd be enough" {
   var dust = Dust([1.0, 1.0, 2.0, 2.0, 3.0].map(angle => Motion.circling(1.0, angle)), 35.0)
   _ = dust.collide(2, 3, 0.0)
   _ = dust.collide(0, 1, 0.0)
-  game = Game { level: Level { ..levels[0], target: 4 }, dust, moon_orbit: 1.2 }
-  expect advise(game, 0.18) == :rivals
-  expect advise(Game { ..game, level: Level { ..levels[0], target: 5 } }, 0.18) == :gentle
-  expect advise(Game { ..game, level: Level { ..levels[0], target: 6 } }, 0.18) == :ruined
-  expect advise(Game { ..game, level: Level { ..levels[0], target: 2 } }, 0.18) == :grown
+  expect advise(staged(dust, 4, moon_orbit: 1.2), 0.18) == :rivals
+  expect advise(staged(dust, 5, moon_orbit: 1.2), 0.18) == :gentle
+  expect advise(staged(dust, 6, moon_orbit: 1.2), 0.18) == :ruined
+  expect advise(staged(dust, 2, moon_orbit: 1.2), 0.18) == :grown
 }

@@ -25,15 +25,29 @@ pub type Happening = merged(speed: F64) | shattered(speed: F64) | scattered | lo
 // Something for the page to show or sound. `size` is that of the body that it happened to.
 pub data Event { what: Happening, at: Motion, size: Int }
 
-pub data Game {
-  level: Level,
-  dust: Dust,
-  moon_orbit: F64,
-  seconds: F64 = 0.0,
-  fast_collisions: Int = 0,
+pub type Game {
+  pub readonly level: Level,
+  pub readonly dust: Dust,
+  pub readonly moon_orbit: F64,
+  pub readonly seconds: F64 = 0.0,
+  pub readonly fast_collisions: Int = 0,
 }
+  claim identical(@dust.sticking_speed, @level.sticking_speed) and @seconds >= 0.0
+  // Dust is lost only beyond a limit, as that stood at the time.
+  claim every loss in @dust.lost {
+    not is_in_bounds(loss.distance, inner_limit(@level, loss.seconds))
+  }
+  // No merger is dated in the future, or after a later one. So no body is older than its parents.
+  claim every merger in @dust.history.mergers { merger.seconds <= @seconds }
+  claim every number, merger in @dust.history.mergers {
+    every earlier in 0..number { @dust.history.mergers[earlier].seconds <= merger.seconds }
+  }
 
 pub fn Game.new(level: Level, seed: Int) -> Game {
+  claim identical(result.level, level) and identical(result.moon_orbit, level.moon_start)
+  claim result.seconds == 0.0 and result.fast_collisions == 0
+  claim result.dust.lost.is_empty() and result.dust.history.mergers.is_empty()
+
   Game { level, dust: Dust(level.grains(seed), level.sticking_speed), moon_orbit: level.moon_start }
 }
 
@@ -83,10 +97,23 @@ pub fn Game.advance(edit self, seconds: F64, aim: F64) -> List<Event> {
   claim carries_on(old @dust.history.mergers, @dust.history.mergers)
   claim carries_on(old @dust.lost, @dust.lost)
 
+  // Each new record bears a time within this call. It's made by a step, which claims the exact one.
+  claim never uses Dust.collide except [Game.step]
+  claim never uses Dust.lose except [Game.step]
+  claim @seconds >= old @seconds
+  claim every at in old @dust.history.mergers.size..@dust.history.mergers.size {
+    old @seconds <= @dust.history.mergers[at].seconds <= @seconds
+  }
+
   // Dust is lost only beyond a limit.
   claim every at in old @dust.lost.size..@dust.lost.size {
-    not is_in_bounds(@dust.lost[at].distance, inner_limit(@level, @dust.lost[at].seconds))
+    loss = @dust.lost[at]
+    old @seconds <= loss.seconds <= @seconds
+      and not is_in_bounds(loss.distance, inner_limit(@level, loss.seconds))
   }
+
+  // A game that's over stays as it ended.
+  claim if old @status() != :growing { identical(self, old self) and result.is_empty() }
 
   var events = List<Event>()
   steps = (seconds / longest_step).ceil().to_int_clamped(0, 100_000)
@@ -100,6 +127,18 @@ pub fn Game.advance(edit self, seconds: F64, aim: F64) -> List<Event> {
 }
 
 fn Game.step(edit self, seconds: F64, aim: F64, edit events: List<Event>) {
+  proved require seconds >= 0.0
+  claim identical(@seconds, old @seconds + seconds)
+
+  // Whatever merges or is lost bears the time that the clock then shows.
+  claim every at in old @dust.history.mergers.size..@dust.history.mergers.size {
+    identical(@dust.history.mergers[at].seconds, @seconds)
+  }
+
+  claim every at in old @dust.lost.size..@dust.lost.size {
+    identical(@dust.lost[at].seconds, @seconds)
+  }
+
   stride = moon_speed * seconds
   @moon_orbit += (aim.clamp(nearest_orbit, furthest_orbit) - @moon_orbit).clamp(-stride, stride)
   @seconds += seconds
@@ -157,6 +196,10 @@ fn lose_strays(edit dust: Dust, heat: F64, seconds: F64, edit events: List<Event
 
 fn settle_collisions(edit dust: Dust, seconds: F64, edit events: List<Event>) {
   claim identical(dust.lost, old dust.lost) and dust.total == old dust.total
+  claim carries_on(old dust.history.mergers, dust.history.mergers)
+  claim every at in old dust.history.mergers.size..dust.history.mergers.size {
+    identical(dust.history.mergers[at].seconds, seconds)
+  }
 
   for contact in contacts.find(dust.bodies) {
     (a, b) = (dust.bodies[contact.first], dust.bodies[contact.second])

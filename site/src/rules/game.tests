@@ -3,7 +3,18 @@ import ./levels { levels }
 import ./pilot { Side }
 
 fn game_of(grains: [Motion], target: Int, moon_orbit: F64 = 1.55) -> Game {
-  Game { level: Level { ..levels[0], target }, dust: Dust(grains, 35.0), moon_orbit }
+  staged(Dust(grains, 35.0), target, moon_orbit: moon_orbit)
+}
+
+// Only this module can build a game that's under way, so other tests get theirs here.
+pub fn staged(
+  dust: Dust,
+  target: Int,
+  moon_orbit: F64 = 1.5,
+  seconds: F64 = 0.0,
+  fast_collisions: Int = 0,
+) -> Game {
+  Game { level: Level { ..levels[0], target }, dust, moon_orbit, seconds, fast_collisions }
 }
 
 // Plays a whole game by following one edge of the dust, with `clearance` outside the rough band.
@@ -90,6 +101,21 @@ test "the clock stops at the merger that completes the world" {
   expect events.map(event => (event.what, event.size)) == [(:merged(0.0), 2)]
   expect game.status() == :grown and game.seconds == 0.02
   expect game.advance(1.0, 1.55).is_empty() and game.seconds == 0.02
+}
+
+test "a merger in the middle of a long frame bears the time of its own step" {
+  // The inner grain gains 0.02 radians a second, and touches once it's within 0.01395.
+  grains = [Motion.circling(0.7, 1.0), Motion.circling(0.705, 1.0201), Motion.circling(0.9, 2.0)]
+  var game = game_of(grains, 3)
+  _ = game.advance(1.0, 1.55)
+  expect game.dust.history.mergers[0].seconds.is_near(0.32, 1e-9)
+  expect game.seconds.is_near(1.0, 1e-9)
+}
+
+test "a frame of no time, or of a time that makes no sense, changes nothing" {
+  var game = game_of([Motion.circling(0.7, 1.0), Motion.circling(0.7, 1.005)], 2)
+  expect game.advance(each(0.0, -1.0, F64.nan()), 1.0).is_empty()
+  expect game.seconds == 0.0 and game.moon_orbit == 1.55
 }
 
 test "fast collisions are counted" {
