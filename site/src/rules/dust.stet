@@ -58,6 +58,12 @@ spec fn Dust.has_the_records_of(self, other: Dust) -> Bool {
   identical(self, Dust { ..other, bodies: @bodies })
 }
 
+// How many mergers have been undone. Each merger leaves one body fewer, in the ring or lost, so
+// any more bodies than that are pieces that broke off.
+pub spec fn Dust.seams_opened(self) -> Int {
+  @bodies.size + @lost.size - (@total - @history.mergers.size)
+}
+
 pub fn Dust.drift(edit self, seconds: F64, moon_orbit: F64) {
   claim @has_the_records_of(old self) and @bodies.size == old @bodies.size
 

@@ -73,6 +73,40 @@ spec fn those_in_bounds(bodies: [Body], heat: F64) -> [Body] {
   bodies.filter(body => is_in_bounds(body.motion.distance, heat))
 }
 
+spec fn count_blows(events: [Event]) -> Int {
+  events.count(event => event.what is :shattered(_) | :scattered)
+}
+
+spec fn count_mergers(events: [Event]) -> Int { events.count(event => event.what is :merged(_)) }
+
+// Whether each collision that's told of had the outcome that its speed calls for.
+spec fn go_by_speed(events: [Event], sticking_speed: F64) -> Bool {
+  every event in events {
+    match event.what {
+      :merged(speed) => speed <= sticking_speed
+      :shattered(speed) => not speed <= sticking_speed
+      :scattered | :lost => true
+    }
+  }
+}
+
+// Whether the events that were added to a list account for what became of the dust meanwhile.
+spec fn accounts_for(earlier: [Event], later: [Event], before: Dust, after: Dust) -> Bool {
+  blows = count_blows(later) - count_blows(earlier)
+  mergers = count_mergers(later) - count_mergers(earlier)
+  blows >= 0
+    and (blows > 0 or after.seams_opened() == before.seams_opened())
+    and after.history.mergers.size == before.history.mergers.size + mergers
+    and identical(after.sticking_speed, before.sticking_speed)
+    and (go_by_speed(later, before.sticking_speed)
+      or not go_by_speed(earlier, before.sticking_speed))
+}
+
+spec fn is_touched_by_moon(body: Body, moon_orbit: F64) -> Bool {
+  gap = motion.separation(body.motion, Motion.circling(moon_orbit, 0.0))
+  not body.is_wreckage() and gap <= moon_radius + body.radius
+}
+
 // Whether a list has only been added to.
 spec fn carries_on<T>(earlier: [T], later: [T]) -> Bool {
   earlier.size <= later.size and every at, entry in earlier { identical(later[at], entry) }
@@ -112,12 +146,25 @@ pub fn Game.advance(edit self, seconds: F64, aim: F64) -> List<Event> {
       and not is_in_bounds(loss.distance, inner_limit(@level, loss.seconds))
   }
 
+  // No clump breaks without a fast collision or a touch of the moon.
+  claim if count_blows(result) == 0 { @dust.seams_opened() == old @dust.seams_opened() }
+  claim never uses Dust.crack except [Dust.collide, Dust.scatter]
+  claim never uses Dust.scatter except [scatter_from_moon]
+
+  // The collisions that the page shows and counts are the ones that took place.
+  claim go_by_speed(result, @level.sticking_speed)
+  claim @dust.history.mergers.size == old @dust.history.mergers.size + count_mergers(result)
+  claim @fast_collisions
+    == old @fast_collisions + result.count(event => event.what is :shattered(_))
+
   // A game that's over stays as it ended.
   claim if old @status() != :growing { identical(self, old self) and result.is_empty() }
 
   var events = List<Event>()
   steps = (seconds / longest_step).ceil().to_int_clamped(0, 100_000)
   for _ in 0..steps {
+    invariant accounts_for([], events, old @dust, @dust)
+
     if @status() != :growing { break }
     @step(seconds / F64(steps), aim, edit events)
   }
@@ -129,6 +176,7 @@ pub fn Game.advance(edit self, seconds: F64, aim: F64) -> List<Event> {
 fn Game.step(edit self, seconds: F64, aim: F64, edit events: List<Event>) {
   proved require seconds >= 0.0
   claim identical(@seconds, old @seconds + seconds)
+  claim accounts_for(old events, events, old @dust, @dust)
 
   // Whatever merges or is lost bears the time that the clock then shows.
   claim every at in old @dust.history.mergers.size..@dust.history.mergers.size {
@@ -151,14 +199,45 @@ fn Game.step(edit self, seconds: F64, aim: F64, edit events: List<Event>) {
 fn scatter_from_moon(edit dust: Dust, moon_orbit: F64, edit events: List<Event>) {
   // Touching the dust only scatters it.
   claim identical(dust.history, old dust.history) and dust.total == old dust.total
+  claim identical(dust.lost, old dust.lost) and dust.bodies.size >= old dust.bodies.size
+
+  // The moon breaks each clump that it touches, and leaves alone what it doesn't touch.
+  claim every index, body in old dust.bodies { has_met_moon(body, dust.bodies[index], moon_orbit) }
+  claim count_blows(events) == count_blows(old events) + count_touched(old dust.bodies, moon_orbit)
+  claim accounts_for(old events, events, old dust, dust)
 
   moon = Motion.circling(moon_orbit, 0.0)
   for index in 0..dust.bodies.size {
+    invariant dust.bodies.size >= old dust.bodies.size
+    invariant every at in index..old dust.bodies.size {
+      identical(dust.bodies[at], (old dust.bodies)[at])
+    }
+
+    invariant every at in 0..index {
+      has_met_moon((old dust.bodies)[at], dust.bodies[at], moon_orbit)
+    }
+
+    invariant count_blows(events)
+      == count_blows(old events) + count_touched((old dust.bodies)[..index], moon_orbit)
+    invariant accounts_for(old events, events, old dust, dust)
+
     body = dust.bodies[index]
-    reach = moon_radius + body.radius
-    if body.is_wreckage() or motion.separation(body.motion, moon) > reach { continue }
+    is_in_reach = motion.separation(body.motion, moon) <= moon_radius + body.radius
+    if body.is_wreckage() or not is_in_reach { continue }
     events.push(Event { what: :scattered, at: body.motion, size: body.size() })
     dust.scatter(index, fling(body, moon_orbit))
+  }
+}
+
+spec fn count_touched(bodies: [Body], moon_orbit: F64) -> Int {
+  bodies.count(body => is_touched_by_moon(body, moon_orbit))
+}
+
+spec fn has_met_moon(before: Body, after: Body, moon_orbit: F64) -> Bool {
+  if is_touched_by_moon(before, moon_orbit) {
+    after.is_wreckage() and (after.size() == 1 or after.size() < before.size())
+  } else {
+    identical(after, before)
   }
 }
 
@@ -172,6 +251,7 @@ fn fling(body: Body, moon_orbit: F64) -> F64 {
 fn lose_strays(edit dust: Dust, heat: F64, seconds: F64, edit events: List<Event>) {
   claim identical(dust.history, old dust.history) and dust.total == old dust.total
   claim carries_on(old dust.lost, dust.lost)
+  claim accounts_for(old events, events, old dust, dust)
 
   // All that's beyond a limit is lost, and nothing else is.
   claim is_permutation(dust.bodies, those_in_bounds(old dust.bodies, heat))
@@ -180,6 +260,7 @@ fn lose_strays(edit dust: Dust, heat: F64, seconds: F64, edit events: List<Event
   }
 
   for index in reverse 0..dust.bodies.size {
+    invariant accounts_for(old events, events, old dust, dust)
     invariant index <= dust.bodies.size
       and identical(dust.bodies[..index], (old dust.bodies)[..index])
     invariant is_permutation(
@@ -197,11 +278,14 @@ fn lose_strays(edit dust: Dust, heat: F64, seconds: F64, edit events: List<Event
 fn settle_collisions(edit dust: Dust, seconds: F64, edit events: List<Event>) {
   claim identical(dust.lost, old dust.lost) and dust.total == old dust.total
   claim carries_on(old dust.history.mergers, dust.history.mergers)
+  claim accounts_for(old events, events, old dust, dust)
   claim every at in old dust.history.mergers.size..dust.history.mergers.size {
     identical(dust.history.mergers[at].seconds, seconds)
   }
 
   for contact in contacts.find(dust.bodies) {
+    invariant accounts_for(old events, events, old dust, dust)
+
     (a, b) = (dust.bodies[contact.first], dust.bodies[contact.second])
     speed = relative_speed(a.motion, b.motion)
     (at, size) = (a.motion.blended(b.motion, a.share_in(b)), a.size() + b.size())

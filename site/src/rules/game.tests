@@ -47,6 +47,21 @@ test "the moon throws a grain that it touches, and gathers nothing" {
   expect game.dust.bodies[0].motion.orbit > 1.25 and game.dust.census().loose == 2
 }
 
+test "the moon touches a grain just when their edges meet, and throws it to its own side" {
+  side = each(-1.0, 1.0)
+  grains = [0.033, 0.034].map(gap => Motion.circling(1.0 + side * gap, 0.0))
+  var game = game_of(grains, 2, moon_orbit: 1.0)
+  _ = game.advance(0.001, 1.0)
+  expect game.dust.bodies.map(body => body.is_wreckage()) == [true, false]
+  expect (game.dust.bodies[0].motion.orbit - 1.0) * side > 0.15
+}
+
+test "a moon that's nowhere touches nothing" {
+  var dust = Dust([Motion.circling(1.0, 0.0)], 35.0), events = List<Event>()
+  scatter_from_moon(edit dust, F64.nan(), edit events)
+  expect events.is_empty()
+}
+
 test "the moon breaks up a clump that it touches" {
   var game = game_of(
     List.filled(4, Motion.circling(1.0, 0.0)) + [Motion.circling(0.6, 2.0)],
