@@ -41,6 +41,11 @@ pub fn Body.drift(edit self, seconds: F64, moon_orbit: F64) {
 }
 
 pub fn Body.touches(self, other: Body) -> Bool {
+  // The claims about collisions rest on this, so it has its own.
+  spec do_edges_meet =
+    motion.separation(@motion, other.motion) <= radius_of(@size()) + radius_of(other.size())
+  claim result == (do_edges_meet and not (@clearing > 0.0 or other.clearing > 0.0))
+
   not @is_wreckage()
     and not other.is_wreckage()
     and motion.separation(@motion, other.motion) <= @radius + other.radius

@@ -11,11 +11,22 @@ pub data Contact { first: Int, second: Int }
 // contacts nearest the end of the list come first, so that a merger never moves a body that's
 // still waiting for its turn.
 pub fn find(bodies: [Body]) -> List<Contact> {
+  claim every contact in result { is_real(bodies, contact) }
+  claim every at in 1..result.size { result[at - 1].second >= result[at].second }
+  claim every index in 0..bodies.size { times_paired(result, index) <= 1 }
+
   var is_paired = List.filled(bodies.size, false), contacts = List<Contact>()
   for sector in sectors(bodies) {
+    invariant is_marked(contacts, is_paired)
+
     for at, second in sector {
+      invariant is_marked(contacts, is_paired)
+
       for first in sector[..at] {
-        if is_paired[first] or is_paired[second] { continue }
+        invariant is_marked(contacts, is_paired)
+
+        // A body that covers the star reaches all the way around, and is in a slice twice.
+        if first == second or is_paired[first] or is_paired[second] { continue }
         if not bodies[first].touches(bodies[second]) { continue }
         is_paired[first] = true
         is_paired[second] = true
@@ -28,8 +39,31 @@ pub fn find(bodies: [Body]) -> List<Contact> {
   contacts
 }
 
+spec fn is_real(bodies: [Body], contact: Contact) -> Bool {
+  0 <= contact.first < contact.second < bodies.size
+    and bodies[contact.first].touches(bodies[contact.second])
+}
+
+spec fn times_paired(contacts: [Contact], index: Int) -> Int {
+  contacts.count(contact => contact.first == index or contact.second == index)
+}
+
+spec fn is_in_order(slice: [Int], limit: Int) -> Bool {
+  every at, index in slice {
+    0 <= index < limit and every earlier in 0..at { slice[earlier] <= index }
+  }
+}
+
+spec fn is_marked(contacts: [Contact], is_paired: [Bool]) -> Bool {
+  every index, mark in is_paired {
+    times_paired(contacts, index) == if mark { 1 } else { 0 }
+  }
+}
+
 // Cuts the ring like a pie, and lists the bodies that reach into each slice.
 fn sectors(bodies: [Body]) -> List<List<Int>> {
+  claim every slice in result { is_in_order(slice, bodies.size) }
+
   var slices = List.filled(sector_count, List<Int>())
   for index, body in bodies {
     // The margin is for a neighbor that's nearer the star, where the same gap is a wider angle.

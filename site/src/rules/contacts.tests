@@ -15,6 +15,30 @@ test "a large clump touches a grain that's several slices away" {
   expect find([body_at(0.5, 0.0, size: 1000), body_at(0.5, 0.13)]).size == 1
 }
 
+test "a body that covers the star doesn't touch itself" {
+  expect find([body_at(each(0.0, 0.001), 0.0)]).is_empty()
+}
+
+test "two bodies are found just when their edges meet, all around the ring" {
+  // A body's radius is 0.0055 times its size to the power of 0.36.
+  (size, other, reach) =
+    each((1, 1, 0.011), (1000, 1, 0.0716), (1, 1000, 0.0716), (800, 800, 0.122))
+  (distance, slant) = (each(0.5, 1.0, 1.35), each(0.0, 0.5, 1.0, 1.5))
+  outer = distance + reach * slant.sin()
+  for step in 0..100 {
+    angle = F64(step) / 100.0 * tau
+    for (share, count) in [(0.99, 1), (1.01, 0)] {
+      across = share * reach * slant.sin()
+      along = share * reach * slant.cos() / ((distance + outer) / 2.0)
+      pair = [
+        body_at(distance, angle, size: size),
+        body_at(distance + across, angle + along, size: other),
+      ]
+      expect find(pair).size == count
+    }
+  }
+}
+
 test "it agrees with trying every pair" (seed: u16) {
   var rng = random.new(seed)
   bodies = List.filled_by(120, _ => {

@@ -133,6 +133,17 @@ test "a frame of no time, or of a time that makes no sense, changes nothing" {
   expect game.seconds == 0.0 and game.moon_orbit == 1.55
 }
 
+test "collisions in one step are each settled, between the right bodies" {
+  // Grains 0 and 5 are together, and so are 1 and 3, and 2 and 4. Only grain 3 is fast.
+  var grains = [1.0, 2.0, 3.0, 2.0, 3.0, 1.0, -2.0].map(angle => Motion.circling(0.7, angle))
+  grains[3].climb = 0.5
+  var game = game_of(grains, 7)
+  _ = game.advance(0.01, 1.55)
+  expect game.dust.history.mergers.map(merger => (merger.larger.origin, merger.smaller.origin))
+    == [(:grain(0), :grain(5)), (:grain(2), :grain(4))]
+  expect game.fast_collisions == 1
+}
+
 test "fast collisions are counted" {
   bullet = Motion { ..Motion.circling(0.7, 1.0), climb: 0.5 }
   var game = game_of([Motion.circling(0.7, 1.0), bullet], 2)
