@@ -2,6 +2,7 @@
 import ./body { Body }
 import ./contacts
 import ./dust { Dust, Loss }
+import ./history { History }
 import ./levels { Level }
 import ./motion { Motion, relative_speed }
 
@@ -133,6 +134,7 @@ pub fn Game.advance(edit self, seconds: F64, aim: F64) -> List<Event> {
 
   // Each new record bears a time within this call. It's made by a step, which claims the exact one.
   claim never uses Dust.collide except [Game.step]
+  claim never uses History.record except [Dust.collide]
   claim never uses Dust.lose except [Game.step]
   claim @seconds >= old @seconds
   claim every at in old @dust.history.mergers.size..@dust.history.mergers.size {

@@ -21,6 +21,15 @@ pub fn earns(game: Game, medal: Medal) -> Bool {
     game.dust.bodies.sum(body => body.size()) == game.dust.total
   }
 
+  // Nor is a medal withheld from a world that deserves it.
+  claim if any body in game.dust.bodies { body.size() >= game.level.target } {
+    result == match medal {
+      :swift => game.seconds < F64(game.level.par_seconds) + 1.0
+      :gentle => game.fast_collisions <= 25
+      :thrifty => game.dust.bodies.sum(body => body.size()) == game.dust.total
+    }
+  }
+
   game.status() == :grown and match medal {
     // The clock shows whole seconds, and a time that reads the same as par has made it.
     :swift => game.seconds < F64(game.level.par_seconds) + 1.0
