@@ -36,6 +36,12 @@ test "the moon takes time to change its orbit, and stays within its limits" {
   expect game.moon_orbit.is_near(1.55, 1e-9)
 }
 
+test "the moon can't be steered into the star" {
+  var game = game_of([Motion.circling(1.0, 3.0), Motion.circling(1.0, 2.0)], 2, moon_orbit: 0.4)
+  _ = game.advance(1.0, 0.0)
+  expect game.moon_orbit.is_near(0.25, 1e-9)
+}
+
 test "a ring that the moon can't reach never collides" {
   var game = Game(Level { ..levels[0], bands: [levels.Band { inner: 0.6, lanes: 24 }] }, 1)
   expect game.advance(30.0, 1.5).is_empty() and game.dust.census().loose == 1200
@@ -101,6 +107,12 @@ test "each ring loses dust at its own inner limit, which moves only at the Wakin
   expect game.dust.bodies.map(body => body.lineage.origin) == [:grain(1)]
 }
 
+test "a clump that strays is lost whole" {
+  var game = game_of([0.49, 0.49, 0.7].map(orbit => Motion.circling(orbit, 2.0)), 3)
+  _ = game.dust.collide(0, 1, 0.0)
+  expect game.advance(0.01, 1.55).map(event => (event.what, event.size)) == [(:lost, 2)]
+}
+
 test "dust that's right on a limit is kept" {
   var game = game_of([Motion.circling(0.5, 2.0), Motion.circling(1.48, 2.0)], 2)
   expect game.advance(0.01, 1.55).is_empty()
@@ -150,6 +162,24 @@ test "fast collisions are counted" {
   _ = game.advance(0.01, 1.55)
   _ = game.advance(0.01, 1.55)
   expect game.fast_collisions == 1
+}
+
+type Course = List<u8> where it.size <= 20
+
+test "however the moon is steered, nothing panics and no place stops being a number" (
+  seed: u16,
+  course: Course,
+) {
+  set_time_limit(120s)
+  bands = [levels.Band { inner: 0.7, lanes: 3 }]
+  var game = Game(Level { ..levels[4], bands, target: 50, moon_start: 0.85 }, seed)
+  for aim in course {
+    _ = game.advance(0.5, 0.4 + F64(aim) / 400.0)
+    expect game.dust.bodies.all(
+      body => body.motion.ripple_speed().is_finite() and body.motion.angle.abs() < 3.15
+    )
+    expect game.dust.lost.all(loss => loss.distance.is_finite())
+  }
 }
 
 test "each ring can be won by following an edge" {

@@ -57,3 +57,15 @@ test "bodies on either side of the point opposite the moon are neighbors" {
   expect separation(a, b).is_near(0.04, 1e-9)
   expect a.blended(b, 0.5).angle.is_near(0.01 - pi, 1e-9)
 }
+
+test "the same gap shears faster on a wider orbit" {
+  (inner, outer) = (Motion.circling(1.35, 0.0), Motion.circling(1.45, 0.0))
+  expect relative_speed(inner, outer).is_near(56.0, 1e-9)
+}
+
+test "a center of mass is nearer the heavier body in every way" {
+  heavy = Motion { orbit: 1.0, distance: 0.5, angle: 1.0, climb: 0.0 }
+  light = Motion { orbit: 1.5, distance: 1.5, angle: 2.0, climb: -1.0 }
+  expect heavy.blended(light, 0.25)
+    == Motion { orbit: 1.125, distance: 0.75, angle: 1.25, climb: -0.25 }
+}
