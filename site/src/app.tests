@@ -104,3 +104,23 @@ test "the dust is drawn in its bands, and the red band ends at the rough gap" {
   (inside, outside) = (color_at(tab, 0.0, 1.335), color_at(tab, 0.0, 1.3))
   expect inside.r > 2 * inside.g and outside.r <= 2 * outside.g
 }
+
+// Whether the paint comes and goes along a short arc below the star, as a dotted line's does.
+fn is_dotted(tab: BrowserTab, distance: F64) -> Bool {
+  opacities = List
+    .filled_by(12, step => {
+      angle = F64(step) * 0.004 / distance
+      color_at(tab, distance * angle.sin(), -distance * angle.cos()).a
+    })
+    .sorted()
+
+  opacities[11] - opacities[0] > 12
+}
+
+test "the dotted limits are drawn where the ring's own limits are" {
+  (ring, limit, other) = each(("First Light", 0.5, 0.68), ("The Hearth", 0.68, 0.5))
+  tab = start_game(ring: ring)
+  wait(200ms)
+  expect is_dotted(tab, limit) and not is_dotted(tab, other)
+  expect is_dotted(tab, 1.48) and not is_dotted(tab, 1.45)
+}

@@ -87,6 +87,22 @@ test "following the page's advice grows a world, whose family tree adds up" {
   expect tab.texts(css(".best time")) == time and tab.count(css(".stars .earned")) == 3
 }
 
+test "a late world misses its medal, and doesn't spoil an earlier record" {
+  set_time_limit(180s)
+  tab = start_game()
+  tab.resize(900, 500)
+  tab.store(:local, "records", `{"rings":{"First Light":{"best_seconds":70,"medals":["swift"]}}}`)
+  tab.click("Fast")
+  wait(26s)
+  tab.click("Fast")
+  _ = play_gently(tab)
+  expect tab.texts(css(".earned strong")) == ["Gentle", "Thrifty"]
+  expect tab.has_text(css(".medals li:not(.earned)"), "not earned")
+
+  tab.click("All rings")
+  expect tab.texts(css(".best time")) == ["1:10"] and tab.count(css(".stars .earned")) == 3
+}
+
 test "a ring that's left to the heat is spent, and can be tried again" {
   set_time_limit(180s)
   tab = start_game(ring: "Waking Star")
