@@ -20,11 +20,7 @@ pub fn find(bodies: [Body]) -> List<Contact> {
     invariant is_marked(contacts, is_paired)
 
     for at, second in sector {
-      invariant is_marked(contacts, is_paired)
-
       for first in sector[..at] {
-        invariant is_marked(contacts, is_paired)
-
         // A body that covers the star reaches all the way around, and is in a slice twice.
         if first == second or is_paired[first] or is_paired[second] { continue }
         if not bodies[first].touches(bodies[second]) { continue }

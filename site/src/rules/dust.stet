@@ -187,6 +187,7 @@ proof fn Dust.trees_outlast(self, merger: Merger, grain: Int) {
   prove every gone in @lost {
     times_in(after, gone.lineage.origin, grain) == times_in(before, gone.lineage.origin, grain)
   } by {
+    // A lost body's tree is made of earlier mergers too.
     the_past_stays(before, merger, gone.lineage.origin, grain)
   }
 }

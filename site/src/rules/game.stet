@@ -1,7 +1,7 @@
 // One attempt at a ring: the moon, the dust and the clock.
 import ./body { Body }
 import ./contacts
-import ./dust { Dust, Loss }
+import ./dust { Dust }
 import ./history { History }
 import ./levels { Level }
 import ./motion { Motion, relative_speed }
@@ -62,55 +62,6 @@ pub fn Game.heat(self) -> F64 {
   }
 
   min(@level.heat + @level.heat_growth * @seconds, outer_limit)
-}
-
-spec fn inner_limit(level: Level, seconds: F64) -> F64 {
-  min(level.heat + level.heat_growth * seconds, outer_limit)
-}
-
-spec fn is_in_bounds(distance: F64, heat: F64) -> Bool { heat <= distance <= outer_limit }
-
-spec fn those_in_bounds(bodies: [Body], heat: F64) -> [Body] {
-  bodies.filter(body => is_in_bounds(body.motion.distance, heat))
-}
-
-spec fn count_blows(events: [Event]) -> Int {
-  events.count(event => event.what is :shattered(_) | :scattered)
-}
-
-spec fn count_mergers(events: [Event]) -> Int { events.count(event => event.what is :merged(_)) }
-
-// Whether each collision that's told of had the outcome that its speed calls for.
-spec fn go_by_speed(events: [Event], sticking_speed: F64) -> Bool {
-  every event in events {
-    match event.what {
-      :merged(speed) => speed <= sticking_speed
-      :shattered(speed) => not speed <= sticking_speed
-      :scattered | :lost => true
-    }
-  }
-}
-
-// Whether the events that were added to a list account for what became of the dust meanwhile.
-spec fn accounts_for(earlier: [Event], later: [Event], before: Dust, after: Dust) -> Bool {
-  blows = count_blows(later) - count_blows(earlier)
-  mergers = count_mergers(later) - count_mergers(earlier)
-  blows >= 0
-    and (blows > 0 or after.seams_opened() == before.seams_opened())
-    and after.history.mergers.size == before.history.mergers.size + mergers
-    and identical(after.sticking_speed, before.sticking_speed)
-    and (go_by_speed(later, before.sticking_speed)
-      or not go_by_speed(earlier, before.sticking_speed))
-}
-
-spec fn is_touched_by_moon(body: Body, moon_orbit: F64) -> Bool {
-  gap = motion.separation(body.motion, Motion.circling(moon_orbit, 0.0))
-  not body.is_wreckage() and gap <= moon_radius + body.radius
-}
-
-// Whether a list has only been added to.
-spec fn carries_on<T>(earlier: [T], later: [T]) -> Bool {
-  earlier.size <= later.size and every at, entry in earlier { identical(later[at], entry) }
 }
 
 pub fn Game.status(self) -> Status {
@@ -210,7 +161,6 @@ fn scatter_from_moon(edit dust: Dust, moon_orbit: F64, edit events: List<Event>)
 
   moon = Motion.circling(moon_orbit, 0.0)
   for index in 0..dust.bodies.size {
-    invariant dust.bodies.size >= old dust.bodies.size
     invariant every at in index..old dust.bodies.size {
       identical(dust.bodies[at], (old dust.bodies)[at])
     }
@@ -221,25 +171,12 @@ fn scatter_from_moon(edit dust: Dust, moon_orbit: F64, edit events: List<Event>)
 
     invariant count_blows(events)
       == count_blows(old events) + count_touched((old dust.bodies)[..index], moon_orbit)
-    invariant accounts_for(old events, events, old dust, dust)
 
     body = dust.bodies[index]
     is_in_reach = motion.separation(body.motion, moon) <= moon_radius + body.radius
     if body.is_wreckage() or not is_in_reach { continue }
     events.push(Event { what: :scattered, at: body.motion, size: body.size() })
     dust.scatter(index, fling(body, moon_orbit))
-  }
-}
-
-spec fn count_touched(bodies: [Body], moon_orbit: F64) -> Int {
-  bodies.count(body => is_touched_by_moon(body, moon_orbit))
-}
-
-spec fn has_met_moon(before: Body, after: Body, moon_orbit: F64) -> Bool {
-  if is_touched_by_moon(before, moon_orbit) {
-    after.is_wreckage() and (after.size() == 1 or after.size() < before.size())
-  } else {
-    identical(after, before)
   }
 }
 
@@ -296,5 +233,69 @@ fn settle_collisions(edit dust: Dust, seconds: F64, edit events: List<Event>) {
       :shattered => events.push(Event { what: :shattered(speed), at, size })
       :missed => {}
     }
+  }
+}
+
+// The rest are the terms that the claims use. They're kept apart from the code that they judge.
+
+// Whether a list has only been added to.
+spec fn carries_on<T>(earlier: [T], later: [T]) -> Bool {
+  earlier.size <= later.size and every at, entry in earlier { identical(later[at], entry) }
+}
+
+spec fn inner_limit(level: Level, seconds: F64) -> F64 {
+  min(level.heat + level.heat_growth * seconds, outer_limit)
+}
+
+spec fn is_in_bounds(distance: F64, heat: F64) -> Bool { heat <= distance <= outer_limit }
+
+spec fn those_in_bounds(bodies: [Body], heat: F64) -> [Body] {
+  bodies.filter(body => is_in_bounds(body.motion.distance, heat))
+}
+
+// A blow is anything that may break a clump.
+spec fn count_blows(events: [Event]) -> Int {
+  events.count(event => event.what is :shattered(_) | :scattered)
+}
+
+spec fn count_mergers(events: [Event]) -> Int { events.count(event => event.what is :merged(_)) }
+
+// Whether each collision that's told of had the outcome that its speed calls for.
+spec fn go_by_speed(events: [Event], sticking_speed: F64) -> Bool {
+  every event in events {
+    match event.what {
+      :merged(speed) => speed <= sticking_speed
+      :shattered(speed) => not speed <= sticking_speed
+      :scattered | :lost => true
+    }
+  }
+}
+
+// Whether the events that were added to a list account for what became of the dust meanwhile.
+spec fn accounts_for(earlier: [Event], later: [Event], before: Dust, after: Dust) -> Bool {
+  blows = count_blows(later) - count_blows(earlier)
+  mergers = count_mergers(later) - count_mergers(earlier)
+  blows >= 0
+    and (blows > 0 or after.seams_opened() == before.seams_opened())
+    and after.history.mergers.size == before.history.mergers.size + mergers
+    and identical(after.sticking_speed, before.sticking_speed)
+    and (go_by_speed(later, before.sticking_speed)
+      or not go_by_speed(earlier, before.sticking_speed))
+}
+
+spec fn is_touched_by_moon(body: Body, moon_orbit: F64) -> Bool {
+  gap = motion.separation(body.motion, Motion.circling(moon_orbit, 0.0))
+  not body.is_wreckage() and gap <= moon_radius + body.radius
+}
+
+spec fn count_touched(bodies: [Body], moon_orbit: F64) -> Int {
+  bodies.count(body => is_touched_by_moon(body, moon_orbit))
+}
+
+spec fn has_met_moon(before: Body, after: Body, moon_orbit: F64) -> Bool {
+  if is_touched_by_moon(before, moon_orbit) {
+    after.is_wreckage() and (after.size() == 1 or after.size() < before.size())
+  } else {
+    identical(after, before)
   }
 }
