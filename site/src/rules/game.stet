@@ -140,6 +140,14 @@ fn Game.step(edit self, seconds: F64, aim: F64, edit events: List<Event>) {
     identical(@dust.lost[at].seconds, @seconds)
   }
 
+  // The moon pulls and touches from where it is, and not from where it's heading.
+  claim every Dust.drift(_, _, orbit) returned _ { identical(orbit, @moon_orbit) }
+  claim every scatter_from_moon(_, orbit) returned _ { identical(orbit, @moon_orbit) }
+
+  // No step leaves out a part.
+  claim Dust.drift called and scatter_from_moon called
+  claim lose_strays called and settle_collisions called
+
   stride = moon_speed * seconds
   @moon_orbit += (aim.clamp(nearest_orbit, furthest_orbit) - @moon_orbit).clamp(-stride, stride)
   @seconds += seconds

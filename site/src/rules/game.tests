@@ -62,6 +62,11 @@ test "the moon touches a grain just when their edges meet, and throws it to its 
   expect (game.dust.bodies[0].motion.orbit - 1.0) * side > 0.15
 }
 
+test "aiming at a grain doesn't touch it" {
+  var game = game_of([Motion.circling(1.0, 0.0), Motion.circling(0.6, 2.0)], 2)
+  expect game.advance(0.001, 1.0).is_empty()
+}
+
 test "a moon that's nowhere touches nothing" {
   var dust = Dust([Motion.circling(1.0, 0.0)], 35.0), events = List<Event>()
   scatter_from_moon(edit dust, F64.nan(), edit events)
