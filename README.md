@@ -25,26 +25,42 @@ most 25 fast collisions, and for losing no grain. Best times and medals are kept
 
 ## The rules that it keeps
 
-These are proved, in site/src/rules:
+These are proved, in site/src/rules. The page can only start a game and call `Game.advance`, since
+no other module can write a game's fields.
 
 - **Every grain is loose, in one clump or recorded as lost, and the total never changes.** Each
   numbered grain is in exactly one body's family tree, whether that body is in the ring or lost. The
   counts of loose, clumped and lost grains add up to the total.
+- **Dust is lost only beyond a limit, and stays lost.** The inner limit is the ring's own, as it
+  stood at that time. Each step has a sweep that takes all that's beyond a limit, and nothing else.
+  A distance that isn't a number would count as beyond. That there never is one is only tested, as
+  are each ring's figures and where the limits are drawn.
 - **Relative speed decides whether a collision sticks or shatters.** When two bodies that touch
   collide, they stick just if their relative speed is at most the ring's sticking speed. Otherwise
-  nothing merges, and each of them that's a clump breaks. No collision loses a grain. Working out
-  the speed, and finding which bodies touch, are only tested.
+  nothing merges, and each of them that's a clump breaks. No collision loses a grain or changes
+  another body. Each contact that's found is two bodies whose edges meet, and no body is in two.
+  Working out speeds and distances is only tested, and so is that no contact is overlooked.
+- **A clump breaks only in a fast collision or at the moon's touch.** Drifting moves a body and
+  leaves its grains as they were.
 - **The family tree contains only mergers that really took place.** A merger is recorded just when
-  two bodies stick, with those two bodies, the time and the speed, and the record is never
-  rewritten. A body's tree has the recorded mergers that made it, all of them and no others. Drawing
-  the tree and putting it into words are only tested.
-- **Touching the dust gathers nothing.** The moon's touch records no merger, and a clump that it
-  scatters breaks. Noticing the touch is only tested.
+  two bodies stick, with those two bodies, their speed and the time on the clock in that step. The
+  record is in order of time, and is never rewritten. A body's tree has the recorded mergers that
+  made it, all of them and no others. The clock's pace, drawing the tree and putting it into words
+  are only tested.
+- **Touching the dust only scatters it.** The moon's touch records no merger. It breaks each clump
+  that it touches, apart from wreckage, and changes no other body. Where the pieces fly is only
+  tested.
 - **A game is won just when a body has reached the target,** and is otherwise given up just when the
-  grains that are left are too few. No medal is earned without a win.
+  grains that are left are too few. A game that's over stays as it ended. A medal is earned just by
+  a win within that medal's limit. Only fast collisions count against the Gentle medal, but that
+  they're all counted is only tested.
 
-The motion, the advice, the limits of the medals, the saved records and the controls are only
-tested. Page tests play a game to a win and another to a loss, and read back the figures, the tree
+The proofs are about calls that return, and don't rule out a panic. An index that the compiler can't
+show to be in range is checked at run time, such as a contact's after an earlier merger in its step.
+Tests look for a panic with generated steering and random presses.
+
+The moon's gravity, the layouts, the advice, the saved records and the controls are only tested.
+Page tests play a quick win, a late win and a loss, and read back the figures, the medals, the tree
 and parts of the canvas. A simple pilot wins each ring in a test, and a moon that's left alone for
 150 seconds wins none, though both try just one layout of each ring. No test listens to the sound.
 
