@@ -52,8 +52,7 @@ no other module can write a game's fields.
   tested.
 - **A game is won just when a body has reached the target,** and is otherwise given up just when the
   grains that are left are too few. A game that's over stays as it ended. A medal is earned just by
-  a win within that medal's limit. Only fast collisions count against the Gentle medal, but that
-  they're all counted is only tested.
+  a win within that medal's limit. Counting the fast collisions is only tested.
 
 The proofs are about calls that return, and don't rule out a panic. An index that the compiler can't
 show to be in range is checked at run time, such as a contact's after an earlier merger in its step.

@@ -104,7 +104,7 @@ pub fn Game.advance(edit self, seconds: F64, aim: F64) -> List<Event> {
   claim never uses Dust.crack except [Dust.collide, Dust.scatter]
   claim never uses Dust.scatter except [scatter_from_moon]
 
-  // The collisions that the page shows and counts are the ones that took place.
+  // The collisions that the page is told of agree with their speeds, and with its two counts.
   claim go_by_speed(result, @level.sticking_speed)
   claim @dust.history.mergers.size == old @dust.history.mergers.size + count_mergers(result)
   claim @fast_collisions
