@@ -169,6 +169,15 @@ test "fast collisions are counted" {
   expect game.fast_collisions == 1
 }
 
+test "a fast grain breaks a clump that it reaches between two steps" {
+  // At 200 m/s, one step takes it from 0.02 short of the clump to 0.02 past it.
+  bullet = Motion { orbit: 1.0, distance: 0.98, angle: 2.0, climb: 2.0 }
+  var game = game_of([Motion.circling(1.0, 2.0), bullet, Motion.circling(1.0, 2.0)], 3)
+  _ = game.dust.collide(0, 2, 0.0)
+  _ = game.advance(0.02, 1.55)
+  expect game.fast_collisions == 1 and game.dust.census().loose == 3
+}
+
 type Course = List<u8> where it.size <= 20
 
 test "however the moon is steered, nothing panics and no place stops being a number" (
