@@ -1,3 +1,5 @@
+import random
+import ./body { radius_of }
 import ./forecast
 import ./levels { levels }
 import ./pilot { Side }
@@ -176,6 +178,67 @@ test "a fast grain breaks a clump that it reaches between two steps" {
   _ = game.dust.collide(0, 2, 0.0)
   _ = game.advance(0.02, 1.55)
   expect game.fast_collisions == 1 and game.dust.census().loose == 3
+}
+
+// How near two bodies come while each moves evenly from one place to another, found by looking a
+// hundred times along the way.
+fn nearest_on_the_way(a: (Motion, Motion), b: (Motion, Motion)) -> F64 {
+  var nearest = motion.separation(a.0, b.0)
+  for look in 1..=100 {
+    share = F64(look) / 100.0
+    nearest = min(nearest, motion.separation(a.0.blended(a.1, share), b.0.blended(b.1, share)))
+  }
+
+  nearest
+}
+
+// Something that's close to a place, and moving across the ring at up to 400 m/s.
+fn passerby(place: Motion, reach: F64, edit rng: random.Rng) -> Motion {
+  distance = place.distance + (reach + 0.08) * (2.0 * rng.float() - 1.0)
+  angle = motion.wrapped(place.angle + 1.5 * reach / place.distance * (2.0 * rng.float() - 1.0))
+  Motion { orbit: distance, distance, angle, climb: 8.0 * rng.float() - 4.0 }
+}
+
+// A step lasts from 0.004 seconds, on a fast screen, to 0.02.
+fn any_step(edit rng: random.Rng) -> F64 { 0.004 + 0.016 * rng.float() }
+
+test "two bodies collide just if their edges meet on the way, at any speed or frame rate" (
+  seed: u16,
+) {
+  var rng = random.new(seed)
+  for _ in 0..50 {
+    size = if rng.chance(0.5) { 1 } else { rng.between(2, 60) }
+    reach = radius_of(size) + radius_of(1)
+    place = Motion {
+      ..Motion.circling(0.75 + 0.5 * rng.float(), 1.0 + 4.0 * rng.float()),
+      climb: 4.0 * rng.float() - 2.0,
+    }
+
+    var game = game_of([passerby(place, reach, edit rng)] + List.filled(size, place), size + 1)
+    for last in reverse 2..=size { _ = game.dust.collide(1, last, 0.0) }
+
+    seconds = any_step(edit rng)
+    paths = game.dust.bodies.map(it => (it.motion, it.motion.after(seconds, 1.55, it.drag)))
+    nearest = nearest_on_the_way(paths[0], paths[1])
+    collisions = game.advance(seconds, 1.55).size
+    if nearest < 0.95 * reach { expect collisions == 1 }
+    if nearest > 1.05 * reach { expect collisions == 0 }
+  }
+}
+
+test "the moon scatters a grain just if their edges meet on the way" (seed: u16) {
+  var rng = random.new(seed)
+  for _ in 0..50 {
+    moon = Motion.circling(0.75 + 0.5 * rng.float(), 0.0)
+    grain = passerby(moon, 0.0335, edit rng)
+    var game = game_of([grain, Motion.circling(1.0, 3.0)], 2, moon_orbit: moon.orbit)
+
+    seconds = any_step(edit rng)
+    nearest = nearest_on_the_way((grain, grain.after(seconds, moon.orbit, 1.0)), (moon, moon))
+    touches = game.advance(seconds, moon.orbit).size
+    if nearest < 0.95 * 0.0335 { expect touches == 1 }
+    if nearest > 1.05 * 0.0335 { expect touches == 0 }
+  }
 }
 
 type Course = List<u8> where it.size <= 20
