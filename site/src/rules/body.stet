@@ -21,6 +21,8 @@ pub type Body {
   pub readonly drag: F64,
   // This is how much longer it counts as wreckage.
   pub readonly clearing: F64 = 0.0,
+  // This is how long it has kept to its present motion. It touches all that it passed meanwhile.
+  pub readonly last_step: F64 = 0.0,
 }
   // A body that has grown or broken never keeps the reach or the drag of its old size.
   claim identical(@radius, radius_of(@lineage.size)) and identical(@drag, drag_of(@lineage.size))
@@ -38,17 +40,18 @@ pub fn Body.is_wreckage(self) -> Bool { @clearing > 0.0 }
 pub fn Body.drift(edit self, seconds: F64, moon_orbit: F64) {
   @motion = @motion.after(seconds, moon_orbit, @drag)
   @clearing = max(@clearing - seconds, 0.0)
+  @last_step = seconds
 }
 
 pub fn Body.touches(self, other: Body) -> Bool {
   // The claims about collisions rest on this, so it has its own.
-  spec do_edges_meet =
-    motion.separation(@motion, other.motion) <= radius_of(@size()) + radius_of(other.size())
+  spec gap = motion.closest_approach(@motion, other.motion, min(@last_step, other.last_step))
+  spec do_edges_meet = gap <= radius_of(@size()) + radius_of(other.size())
   claim result == (do_edges_meet and not (@clearing > 0.0 or other.clearing > 0.0))
 
-  not @is_wreckage()
-    and not other.is_wreckage()
-    and motion.separation(@motion, other.motion) <= @radius + other.radius
+  if @is_wreckage() or other.is_wreckage() { return false }
+  seconds = min(@last_step, other.last_step)
+  motion.closest_approach(@motion, other.motion, seconds) <= @radius + other.radius
 }
 
 // The share of two bodies' grains that's in the other one.
@@ -60,7 +63,7 @@ pub fn Body.share_in(self, other: Body) -> F64 {
 pub fn Body.bounced_off(self, other: Body) -> Body {
   climb = @motion.climb + 1.5 * (other.motion.climb - @motion.climb) * @share_in(other)
   clearing = if @size() <= other.size() { clearing_seconds } else { 0.0 }
-  Body { ..self, motion: Motion { ..@motion, climb }, clearing }
+  Body { ..self, motion: Motion { ..@motion, climb }, clearing, last_step: 0.0 }
 }
 
 // This body after it has been thrown onto an orbit that's `by` further from the star.

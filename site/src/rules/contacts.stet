@@ -1,6 +1,7 @@
 // Finds the bodies that touch, without trying every pair.
 import math { pi, tau }
 import ./body { Body }
+import ./motion { gain_on_moon }
 
 const sector_count = 360
 
@@ -62,8 +63,12 @@ fn sectors(bodies: [Body]) -> List<List<Int>> {
 
   var slices = List.filled(sector_count, List<Int>())
   for index, body in bodies {
+    // A neighbor that it met early in the step has slipped along the ring since.
+    crossed = body.radius + body.motion.climb.abs() * body.last_step
+    slip = gain_on_moon(0.0, crossed) * body.last_step
+
     // The margin is for a neighbor that's nearer the star, where the same gap is a wider angle.
-    half_width = 1.2 * body.radius / body.motion.distance
+    half_width = 1.2 * body.radius / body.motion.distance + slip
     (from, to) =
       (sector_at(body.motion.angle - half_width), sector_at(body.motion.angle + half_width))
     for sector in from..=to { slices[sector.floor_mod(sector_count)].push(index) }

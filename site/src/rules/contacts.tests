@@ -59,3 +59,15 @@ test "it agrees with trying every pair" (seed: u16) {
     for first in left_out[..at] { expect not bodies[first].touches(bodies[second]) }
   }
 }
+
+test "two bodies that met early in a step are found, though they've slipped apart along the ring" {
+  for place in 0..1000 {
+    angle = F64(place) / 1000.0 * tau
+    var still = body_at(1.0, angle)
+    var fast = Body(still.lineage, Motion { ..Motion.circling(1.0, angle - 0.01), climb: 4.0 })
+    still.drift(0.02, 2.0)
+    fast.drift(0.02, 2.0)
+    expect motion.wrapped(still.motion.angle - fast.motion.angle) > 0.016
+    expect find([still, fast]).size == 1
+  }
+}

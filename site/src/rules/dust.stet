@@ -72,6 +72,7 @@ pub fn Dust.drift(edit self, seconds: F64, moon_orbit: F64) {
     identical(@bodies[index].lineage, body.lineage)
       and identical(@bodies[index].motion, body.motion.after(seconds, moon_orbit, body.drag))
       and identical(@bodies[index].clearing, max(body.clearing - seconds, 0.0))
+      and identical(@bodies[index].last_step, seconds)
   }
 
   for index in 0..@bodies.size { @drift_one(index, seconds, moon_orbit) }

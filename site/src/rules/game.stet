@@ -16,7 +16,7 @@ pub const outer_limit = 1.48
 // This is the furthest that the moon's orbit can change in a second.
 const moon_speed = 0.6
 
-// In a longer step, fast grains would pass through each other.
+// A body goes straight during a step, so a longer one would cut the corners of its swing.
 const longest_step = 0.02
 
 pub type Status = growing | grown | ruined
@@ -181,7 +181,8 @@ fn scatter_from_moon(edit dust: Dust, moon_orbit: F64, edit events: List<Event>)
       == count_blows(old events) + count_touched((old dust.bodies)[..index], moon_orbit)
 
     body = dust.bodies[index]
-    is_in_reach = motion.separation(body.motion, moon) <= moon_radius + body.radius
+    gap = motion.closest_approach(body.motion, moon, body.last_step)
+    is_in_reach = gap <= moon_radius + body.radius
     if body.is_wreckage() or not is_in_reach { continue }
     events.push(Event { what: :scattered, at: body.motion, size: body.size() })
     dust.scatter(index, fling(body, moon_orbit))
@@ -191,7 +192,9 @@ fn scatter_from_moon(edit dust: Dust, moon_orbit: F64, edit events: List<Event>)
 // How far the moon throws a body that it hits. A square hit on a light body throws it furthest.
 fn fling(body: Body, moon_orbit: F64) -> F64 {
   across = body.motion.distance - moon_orbit
-  squareness = 1.0 - across.abs() / (moon_radius + body.radius)
+
+  // A fast body may be past the moon by the end of the step.
+  squareness = max(1.0 - across.abs() / (moon_radius + body.radius), 0.0)
   ((0.12 + 0.3 * squareness) / F64(body.size()).pow(0.25)).copysign(across)
 }
 
@@ -292,7 +295,7 @@ spec fn accounts_for(earlier: [Event], later: [Event], before: Dust, after: Dust
 }
 
 spec fn is_touched_by_moon(body: Body, moon_orbit: F64) -> Bool {
-  gap = motion.separation(body.motion, Motion.circling(moon_orbit, 0.0))
+  gap = motion.closest_approach(body.motion, Motion.circling(moon_orbit, 0.0), body.last_step)
   not body.is_wreckage() and gap <= moon_radius + body.radius
 }
 

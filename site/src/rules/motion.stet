@@ -91,6 +91,22 @@ pub fn separation(a: Motion, b: Motion) -> F64 {
   length(a.distance - b.distance, along)
 }
 
+// The least distance between two neighbors' centers during a step of `seconds` that has just ended.
+pub fn closest_approach(a: Motion, b: Motion, seconds: F64) -> F64 {
+  middle = (a.distance + b.distance) / 2.0
+  (across, along) = (a.distance - b.distance, wrapped(a.angle - b.angle) * middle)
+  (climb, gain) = (a.climb - b.climb, gain_on_moon(a.distance, b.distance))
+  parting = across * climb + along * gain * middle
+  if not parting > 0.0 { return separation(a, b) }
+
+  // They're moving apart, so they were closest this long ago.
+  ago = min(parting / (climb * climb + gain * middle * gain * middle), seconds)
+  separation(
+    Motion { ..a, distance: a.distance - a.climb * ago, angle: a.angle - gain * ago },
+    Motion { ..b, distance: b.distance - b.climb * ago },
+  )
+}
+
 // The motion of two bodies' center of mass, where `share` of that mass is in the other.
 pub fn Motion.blended(self, other: Motion, share: F64) -> Motion {
   Motion {
