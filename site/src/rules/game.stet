@@ -111,12 +111,18 @@ pub fn Game.advance(edit self, seconds: F64, aim: F64) -> List<Event> {
     == old @fast_collisions + result.count(event => event.what is :shattered(_))
 
   // A game that's over stays as it ended.
-  claim if old @status() != :growing { identical(self, old self) and result.is_empty() }
+  claim if is_over(old @dust, @level) { identical(self, old self) and result.is_empty() }
+
+  // Any other game goes on, with the moon heading where it was told to.
+  claim if not is_over(old @dust, @level) and seconds >= 0.001 { Game.step called }
+  claim every Game.step(_, _, heading) returned _ { identical(heading, aim) }
 
   var events = List<Event>()
   steps = (seconds / longest_step).ceil().to_int_clamped(0, 100_000)
-  for _ in 0..steps {
+  prove if seconds >= 0.001 { steps >= 1 }
+  for done in 0..steps {
     invariant accounts_for([], events, old @dust, @dust)
+    invariant done == 0 or Game.step called
 
     if @status() != :growing { break }
     @step(seconds / F64(steps), aim, edit events)
@@ -127,7 +133,8 @@ pub fn Game.advance(edit self, seconds: F64, aim: F64) -> List<Event> {
 }
 
 fn Game.step(edit self, seconds: F64, aim: F64, edit events: List<Event>) {
-  proved require seconds >= 0.0
+  // No step follows the one that ends a game, so a world isn't broken in the frame of its birth.
+  proved require seconds >= 0.0 and not is_over(@dust, @level)
   claim identical(@seconds, old @seconds + seconds)
   claim accounts_for(old events, events, old @dust, @dust)
 
@@ -143,6 +150,10 @@ fn Game.step(edit self, seconds: F64, aim: F64, edit events: List<Event>) {
   // The moon pulls and touches from where it is, and not from where it's heading.
   claim every Dust.drift(_, _, orbit) returned _ { identical(orbit, @moon_orbit) }
   claim every scatter_from_moon(_, orbit) returned _ { identical(orbit, @moon_orbit) }
+
+  // The dust moves for as long as the clock does, and is swept at the limit that then stands.
+  claim every Dust.drift(_, length, _) returned _ { identical(length, seconds) }
+  claim every lose_strays(_, heat) returned _ { identical(heat, inner_limit(@level, @seconds)) }
 
   // No step leaves out a part.
   claim Dust.drift called and scatter_from_moon called
@@ -252,6 +263,11 @@ fn settle_collisions(edit dust: Dust, seconds: F64, edit events: List<Event>) {
 // Whether a list has only been added to.
 spec fn carries_on<T>(earlier: [T], later: [T]) -> Bool {
   earlier.size <= later.size and every at, entry in earlier { identical(later[at], entry) }
+}
+
+spec fn is_over(dust: Dust, level: Level) -> Bool {
+  (any body in dust.bodies { body.size() >= level.target })
+    or dust.bodies.sum(body => body.size()) < level.target
 }
 
 spec fn inner_limit(level: Level, seconds: F64) -> F64 {

@@ -146,6 +146,16 @@ test "a merger in the middle of a long frame bears the time of its own step" {
   expect game.seconds.is_near(1.0, 1e-9)
 }
 
+test "the clock keeps real time at any frame rate" {
+  rate = each(4, 24, 50, 60, 144, 500)
+  var game = game_of([Motion.circling(0.7, 1.0), Motion.circling(0.7, 2.0)], 2)
+  for _ in 0..3 * rate { _ = game.advance(1.0 / F64(rate), 1.55) }
+
+  // A grain that's 0.85 inside the moon's orbit gains 3.4 radians a second on it.
+  expect game.seconds.is_near(3.0, 1e-9)
+  expect game.dust.bodies[0].motion.angle.is_near(motion.wrapped(1.0 + 3.0 * 3.4), 1e-9)
+}
+
 test "a frame of no time, or of a time that makes no sense, changes nothing" {
   var game = game_of([Motion.circling(0.7, 1.0), Motion.circling(0.7, 1.005)], 2)
   expect game.advance(each(0.0, -1.0, F64.nan()), 1.0).is_empty()
