@@ -13,8 +13,10 @@ pub data Contact { first: Int, second: Int }
 // still waiting for its turn.
 pub fn find(bodies: [Body]) -> List<Contact> {
   claim every contact in result { is_real(bodies, contact) }
-  claim every at in 1..result.size { result[at - 1].second >= result[at].second }
   claim every index in 0..bodies.size { times_paired(result, index) <= 1 }
+  claim every at, later in result {
+    every earlier in 0..at { spares(result[earlier], later) }
+  }
 
   var is_paired = List.filled(bodies.size, false), contacts = List<Contact>()
   for sector in sectors(bodies) {
@@ -33,7 +35,30 @@ pub fn find(bodies: [Body]) -> List<Contact> {
   }
 
   contacts.sort_by(contact => -contact.second)
+  prove every at, later in contacts {
+    every earlier in 0..at { spares(contacts[earlier], later) }
+  } by {
+    counted_twice(contacts, earlier, at, contacts[earlier].first)
+    counted_twice(contacts, earlier, at, contacts[earlier].second)
+  }
+
   contacts
+}
+
+// Whether settling one contact leaves the bodies of a later one as they were, and in their places.
+pub spec fn spares(earlier: Contact, later: Contact) -> Bool {
+  later.second < earlier.second and earlier.first != later.first and earlier.first != later.second
+}
+
+proof fn counted_twice(contacts: [Contact], earlier: Int, later: Int, index: Int) {
+  require 0 <= earlier < later < contacts.size
+  claim if (contacts[earlier].first == index or contacts[earlier].second == index)
+      and (contacts[later].first == index or contacts[later].second == index) {
+    times_paired(contacts, index) >= 2
+  }
+
+  prove times_paired(contacts[..later], index) + times_paired(contacts[later..], index)
+    == times_paired(contacts, index)
 }
 
 spec fn is_real(bodies: [Body], contact: Contact) -> Bool {

@@ -107,8 +107,10 @@ pub fn Game.advance(edit self, seconds: F64, aim: F64) -> List<Event> {
   // The collisions that the page is told of agree with their speeds, and with its two counts.
   claim go_by_speed(result, @level.sticking_speed)
   claim @dust.history.mergers.size == old @dust.history.mergers.size + count_mergers(result)
-  claim @fast_collisions
-    == old @fast_collisions + result.count(event => event.what is :shattered(_))
+  claim @fast_collisions == old @fast_collisions + count_fast(result)
+
+  // Each collision that shatters is counted once, and nothing else is.
+  claim @fast_collisions == old @fast_collisions + shatterings()
 
   // A game that's over stays as it ended.
   claim if is_over(old @dust, @level) { identical(self, old self) and result.is_empty() }
@@ -123,6 +125,7 @@ pub fn Game.advance(edit self, seconds: F64, aim: F64) -> List<Event> {
   for done in 0..steps {
     invariant accounts_for([], events, old @dust, @dust)
     invariant done == 0 or Game.step called
+    invariant count_fast(events) == shatterings()
 
     if @status() != :growing { break }
     @step(seconds / F64(steps), aim, edit events)
@@ -137,6 +140,7 @@ fn Game.step(edit self, seconds: F64, aim: F64, edit events: List<Event>) {
   proved require seconds >= 0.0 and not is_over(@dust, @level)
   claim identical(@seconds, old @seconds + seconds)
   claim accounts_for(old events, events, old @dust, @dust)
+  claim count_fast(events) == count_fast(old events) + shatterings()
 
   // Whatever merges or is lost bears the time that the clock then shows.
   claim every at in old @dust.history.mergers.size..@dust.history.mergers.size {
@@ -177,6 +181,7 @@ fn scatter_from_moon(edit dust: Dust, moon_orbit: F64, edit events: List<Event>)
   claim every index, body in old dust.bodies { has_met_moon(body, dust.bodies[index], moon_orbit) }
   claim count_blows(events) == count_blows(old events) + count_touched(old dust.bodies, moon_orbit)
   claim accounts_for(old events, events, old dust, dust)
+  claim count_fast(events) == count_fast(old events)
 
   moon = Motion.circling(moon_orbit, 0.0)
   for index in 0..dust.bodies.size {
@@ -213,6 +218,7 @@ fn lose_strays(edit dust: Dust, heat: F64, seconds: F64, edit events: List<Event
   claim identical(dust.history, old dust.history) and dust.total == old dust.total
   claim carries_on(old dust.lost, dust.lost)
   claim accounts_for(old events, events, old dust, dust)
+  claim count_fast(events) == count_fast(old events)
 
   // All that's beyond a limit is lost, and nothing else is.
   claim is_permutation(dust.bodies, those_in_bounds(old dust.bodies, heat))
@@ -244,8 +250,23 @@ fn settle_collisions(edit dust: Dust, seconds: F64, edit events: List<Event>) {
     identical(dust.history.mergers[at].seconds, seconds)
   }
 
-  for contact in contacts.find(dust.bodies) {
+  // Each contact that's found ends in one collision, between the bodies that touched.
+  claim last contacts.find(searched) returned touching
+    and identical(searched, old dust.bodies)
+    and Dust.collide.calls.size == touching.size
+  claim every Dust.collide returned outcome { outcome != :missed }
+  claim count_fast(events) == count_fast(old events) + shatterings()
+
+  found = contacts.find(dust.bodies)
+  for turn, contact in found {
     invariant accounts_for(old events, events, old dust, dust)
+    invariant Dust.collide.calls.size == turn
+    invariant count_fast(events) == count_fast(old events) + shatterings()
+    invariant every waiting in found[turn..] {
+      waiting.second < dust.bodies.size
+        and identical(dust.bodies[waiting.first], (old dust.bodies)[waiting.first])
+        and identical(dust.bodies[waiting.second], (old dust.bodies)[waiting.second])
+    }
 
     (a, b) = (dust.bodies[contact.first], dust.bodies[contact.second])
     speed = relative_speed(a.motion, b.motion)
@@ -253,7 +274,7 @@ fn settle_collisions(edit dust: Dust, seconds: F64, edit events: List<Event>) {
     match dust.collide(contact.first, contact.second, seconds) {
       :stuck => events.push(Event { what: :merged(speed), at, size })
       :shattered => events.push(Event { what: :shattered(speed), at, size })
-      :missed => {}
+      :missed => panic("an earlier collision moved a body that was waiting for its own")
     }
   }
 }
@@ -284,6 +305,11 @@ spec fn those_in_bounds(bodies: [Body], heat: F64) -> [Body] {
 spec fn count_blows(events: [Event]) -> Int {
   events.count(event => event.what is :shattered(_) | :scattered)
 }
+
+spec fn count_fast(events: [Event]) -> Int { events.count(event => event.what is :shattered(_)) }
+
+// How many collisions have ended in a shattering, during the call that's being judged.
+spec fn shatterings() -> Int { Dust.collide.calls.count(call => call.result == :shattered) }
 
 spec fn count_mergers(events: [Event]) -> Int { events.count(event => event.what is :merged(_)) }
 
