@@ -77,6 +77,7 @@ pub fn Game.status(self) -> Status {
 
 // Lets time pass while the moon heads for the orbit `aim`. It stops as soon as the game is over.
 pub fn Game.advance(edit self, seconds: F64, aim: F64) -> List<Event> {
+  claim never panics except [too_many_to_count]
   claim @dust.total == old @dust.total and identical(@level, old @level)
 
   // What has been recorded is never changed or forgotten, so a lost grain stays lost.
@@ -131,9 +132,12 @@ pub fn Game.advance(edit self, seconds: F64, aim: F64) -> List<Event> {
     @step(seconds / F64(steps), aim, edit events)
   }
 
-  @fast_collisions += events.count(event => event.what is :shattered(_))
+  fast = events.count(event => event.what is :shattered(_))
+  @fast_collisions = @fast_collisions.checked_add(fast) else too_many_to_count()
   events
 }
+
+fn too_many_to_count() -> never { panic("no game lasts for 2^63 collisions") }
 
 fn Game.step(edit self, seconds: F64, aim: F64, edit events: List<Event>) {
   // No step follows the one that ends a game, so a world isn't broken in the frame of its birth.
