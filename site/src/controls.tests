@@ -155,6 +155,23 @@ test "a double click on a button doesn't send the moon through the ring" {
   expect not tab.is_visible("Paused") and aim(tab) == 1.5
 }
 
+test "a double tap on a ring doesn't land on the slider that takes its place" {
+  tab = open_blank_tab()
+  tab.add_touch_screen()
+  tab.resize(390, 800)
+  tab.visit("/")
+  tab.set_frame_rate(10)
+  for _ in 0..2 {
+    tab.finger_down(css("main"), 200.0, 590.0)
+    tab.finger_up()
+    wait(150ms)
+  }
+
+  slider = tab.bounding_box("Moon's orbit")
+  expect tab.texts(css("h1")) == ["Snow Line"] and slider.y < 590.0 < slider.y + slider.height
+  expect aim(tab) == 1.5
+}
+
 test "the page says how to steer until the moon has been steered" {
   tab = start_game()
   expect tab.has_text(css(".coach"), "to steer the moon")
