@@ -1,4 +1,4 @@
-import test_tabs { BrowserTab, css, open_blank_tab, role, wait }
+import test_tabs { BrowserTab, css, open_blank_tab, open_tab, role, wait }
 import ./helpers { canvas, numbers, pixel_at, point_at, press_orbit, shows_moon, start_game }
 
 with test_tabs
@@ -170,6 +170,40 @@ test "a double tap on a ring doesn't land on the slider that takes its place" {
   slider = tab.bounding_box("Moon's orbit")
   expect tab.texts(css("h1")) == ["Snow Line"] and slider.y < 590.0 < slider.y + slider.height
   expect aim(tab) == 1.5
+}
+
+// Presses once or twice at a point of a button, given as shares of its width and height. Returns
+// what's then on the page, with the state of each control.
+fn after_pressing(tab: BrowserTab, button: Str, point: (F64, F64), times: Int) -> List<Text> {
+  box = tab.bounding_box(button)
+  tab.point_at(button, point.0 * box.width, point.1 * box.height)
+  for _ in 0..times {
+    tab.pointer_down()
+    tab.pointer_up()
+    wait(200ms)
+  }
+
+  wait(400ms)
+  controls = tab.screen().lines().filter(line => line.has('[') or line.has('<'))
+  tab.texts(css("h1")) + controls.map(line => "{line}")
+}
+
+test "wherever a button that changes the screen is pressed, twice does the same as once" {
+  set_time_limit(180s)
+  tab = open_tab("/")
+  tab.set_frame_rate(5)
+  (width, height) = each((390, 800), (800, 700))
+  tab.resize(width, height)
+  for ring in ["First Light", "The Divide", "Snow Line", "The Hearth", "Waking Star"] {
+    for point in [(0.15, 0.5), (0.5, 0.1), (0.85, 0.85)] {
+      [once, twice] = [1, 2].map(times => {
+        after_pressing(tab, "Play {ring}", point, times)
+          + after_pressing(tab, "Rings", point, times)
+      })[..] else panic("there are two tries")
+
+      expect twice == once
+    }
+  }
 }
 
 test "the page says how to steer until the moon has been steered" {
