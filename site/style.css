@@ -22,6 +22,10 @@ main.dark {
   background: var(--night);
 }
 
+/* For a moment after a button changes the screen, nothing takes the rest of a double click. */
+.settling { touch-action: none }
+.settling > * { pointer-events: none }
+
 body { background: var(--night); font-variant-numeric: tabular-nums }
 h1, h2, p, dl, dd { margin: 0 }
 

@@ -31,6 +31,7 @@ view Page() {
 
   <main
     class="dark"
+    class.settling={session.is_settling}
     on.keydown={press_key(event)}
     on.keyup={if helm.direction_of(event.key) is some(direction) { session.release(direction) }}
   >

@@ -1,5 +1,7 @@
 import test_tabs { BrowserTab, css, open_blank_tab, open_tab, role, wait }
-import ./helpers { canvas, numbers, pixel_at, point_at, press_orbit, shows_moon, start_game }
+import ./helpers {
+  canvas, numbers, pixel_at, point_at, press_orbit, settle, shows_moon, start_game,
+}
 
 with test_tabs
 
@@ -35,7 +37,7 @@ test "the slider and the wheel steer too" {
 
 test "the pointer steers only while it's pressed" {
   tab = start_game()
-  wait(400ms)
+  settle()
   point_at(tab, 1.0, 0.0)
   expect aim(tab) == 1.5
   tab.pointer_down()
@@ -67,8 +69,9 @@ test "leaving the window pauses the game" {
 
 test "fast forward runs the clock three times as fast" {
   tab = start_game()
+  settle()
   tab.click("Fast")
-  wait(2400ms)
+  wait(2300ms)
   expect time(tab) == "0:07" and tab.attribute("Fast", "aria-pressed") == "true"
   tab.press("f")
   wait(2s)
@@ -98,6 +101,7 @@ test "the help pauses the game, and keeps the game's keys from it" {
 
 test "without Follow the moon circles the star, and with it the moon comes back to the top" {
   tab = start_game()
+  settle()
   tab.click("Follow")
   wait(5s)
 
@@ -115,6 +119,7 @@ test "the choice to have no sound outlasts a reload" {
   tab.reload()
   tab.click("Play First Light")
   expect tab.attribute("Sound", "aria-pressed") == "false"
+  settle()
   tab.click("Sound")
   expect tab.attribute("Sound", "aria-pressed") == "true"
 }
@@ -124,7 +129,7 @@ test "the latest finger steers, and a touch that's canceled stops steering" {
   tab.add_touch_screen()
   tab.visit("/")
   tab.click("Play First Light")
-  wait(400ms)
+  settle()
   (x, first) = pixel_at(tab, 0.0, 1.4)
   (_, second) = pixel_at(tab, 0.0, -1.3)
   (_, third) = pixel_at(tab, 0.0, -1.35)
@@ -183,7 +188,7 @@ fn after_pressing(tab: BrowserTab, button: Str, point: (F64, F64), times: Int) -
     wait(200ms)
   }
 
-  wait(400ms)
+  settle()
   controls = tab.screen().lines().filter(line => line.has('[') or line.has('<'))
   tab.texts(css("h1")) + controls.map(line => "{line}")
 }
@@ -191,17 +196,14 @@ fn after_pressing(tab: BrowserTab, button: Str, point: (F64, F64), times: Int) -
 test "wherever a button that changes the screen is pressed, twice does the same as once" {
   set_time_limit(180s)
   tab = open_tab("/")
-  tab.set_frame_rate(5)
+  tab.set_frame_rate(1)
   (width, height) = each((390, 800), (800, 700))
   tab.resize(width, height)
   for ring in ["First Light", "The Divide", "Snow Line", "The Hearth", "Waking Star"] {
+    buttons = ["Play {ring}", "Rings"]
+    once = buttons.map(button => after_pressing(tab, button, (0.5, 0.5), 1))
     for point in [(0.15, 0.5), (0.5, 0.1), (0.85, 0.85)] {
-      [once, twice] = [1, 2].map(times => {
-        after_pressing(tab, "Play {ring}", point, times)
-          + after_pressing(tab, "Rings", point, times)
-      })[..] else panic("there are two tries")
-
-      expect twice == once
+      for at, button in buttons { expect after_pressing(tab, button, point, 2) == once[at] }
     }
   }
 }

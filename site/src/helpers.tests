@@ -23,9 +23,11 @@ pub fn point_at(tab: BrowserTab, right: F64, up: F64) {
   tab.point_at(canvas, x, y)
 }
 
-// The sky takes no presses for a moment after a game starts, so this waits first.
+// The page takes no presses for a moment after a button has changed the screen.
+pub fn settle() { wait(400ms) }
+
 pub fn press_orbit(tab: BrowserTab, orbit: F64) {
-  wait(400ms)
+  settle()
   point_at(tab, orbit, 0.0)
   tab.pointer_down()
   tab.pointer_up()
@@ -53,6 +55,7 @@ pub fn numbers(tab: BrowserTab, selector: Str) -> List<Int> {
 // Plays the first ring to its end, by edging inward whenever the page doesn't warn against it.
 // Returns the last size that the panel gave for the largest body.
 pub fn play_gently(tab: BrowserTab) -> Int {
+  settle()
   tab.click("Fast")
   var orbit = 1.34, largest = 0
   while tab.count(css(".result")) == 0 {

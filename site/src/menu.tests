@@ -1,5 +1,5 @@
 import test_tabs { css, open_blank_tab, open_tab, role, wait }
-import ./helpers { numbers, press_orbit, shows_moon, start_game }
+import ./helpers { numbers, press_orbit, settle, shows_moon, start_game }
 
 with test_tabs
 
@@ -31,6 +31,7 @@ test "nothing of the pilot's game, or of presses on the menu, carries into the p
 test "a ring has its own sticking speed, and is still the chosen one back at the menu" {
   tab = start_game(ring: "Snow Line")
   expect tab.is_visible("25 m/s") and tab.is_visible("All 1,400 grains")
+  settle()
   tab.click("Rings")
   expect tab.is_focused("Play Snow Line")
 }

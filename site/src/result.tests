@@ -1,5 +1,5 @@
 import test_tabs { BrowserTab, becomes_true, css, role, wait }
-import ./helpers { number_in, numbers, play_gently, start_game }
+import ./helpers { number_in, numbers, play_gently, settle, start_game }
 
 with test_tabs
 
@@ -92,6 +92,7 @@ test "a late world misses its medal, and doesn't spoil an earlier record" {
   tab = start_game()
   tab.resize(900, 500)
   tab.store(:local, "records", `{"rings":{"First Light":{"best_seconds":70,"medals":["swift"]}}}`)
+  settle()
   tab.click("Fast")
   wait(26s)
   tab.click("Fast")
@@ -107,6 +108,7 @@ test "a ring that's left to the heat is spent, and can be tried again" {
   set_time_limit(180s)
   tab = start_game(ring: "Waking Star")
   tab.resize(900, 500)
+  settle()
   tab.click("Fast")
   expect becomes_true(30s, () => tab.is_visible("The ring is spent"))
 
@@ -118,6 +120,7 @@ test "a ring that's left to the heat is spent, and can be tried again" {
 
   tab.click("Play it again")
   expect tab.texts(css("h1")) == ["Waking Star"] and numbers(tab, ".ledger dd") == [1400, 0, 0]
+  settle()
   tab.click("Rings")
   expect tab.count(css(".best")) == 0
 }

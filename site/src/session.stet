@@ -51,7 +51,7 @@ pub live screen: Screen = match @phase {
 // This is the orbit that the moon is heading for.
 pub live aim = @steering.aim
 pub live has_steered = @aim != @game.level.moon_start
-pub live takes_presses = not start_playing.running
+pub live is_settling = enter.running
 
 live sticking_speed = @game.dust.sticking_speed
 pub live rough_gap = forecast.rough_gap(@sticking_speed)
@@ -71,15 +71,15 @@ pub fn begin(number: Int) {
   @level_number = number
   set_up(levels[number])
   @turn = 0.0
-  start_playing()
+  enter(:playing)
 }
 
-// The second half of a double click on a button would land on the sky, and send the moon through
-// the ring. So the sky takes no presses while this is running.
-action start_playing() {
+// The second half of a double click lands on whatever has taken the button's place, and could send
+// the moon through the ring. So the page takes no presses while this is running.
+action enter(next: Phase) {
   restart if running
 
-  @phase = :playing
+  @phase = next
   await sleep(400ms)
 }
 
@@ -87,7 +87,7 @@ pub fn restart() { begin(@level_number) }
 
 pub fn show_menu() {
   set_up(showpiece)
-  @phase = :menu
+  enter(:menu)
 }
 
 pub fn pause() {
@@ -96,7 +96,7 @@ pub fn pause() {
 }
 
 pub fn resume() {
-  if @phase == :paused { start_playing() }
+  if @phase == :paused { enter(:playing) }
 }
 
 pub fn open_help() {

@@ -20,7 +20,7 @@ pub view Sky() {
     aria-label="The ring"
     on.mount={await animate(element)}
     on.pointerdown={
-      if event.button != 0 or not session.takes_presses { return }
+      if event.button != 0 { return }
       @held = event.id
       steer_toward(event)
     }
