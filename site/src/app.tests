@@ -76,6 +76,19 @@ test "on a phone, a game opens with the ring and its controls in view" {
   expect pause.y + pause.height <= 640.0
 }
 
+fn is_in_window(tab: BrowserTab, target: Str, window_height: Int) -> Bool {
+  box = tab.bounding_box(target)
+  box.y >= 0.0 and box.height > 0.0 and box.y + box.height <= F64(window_height)
+}
+
+test "on a phone, the help opens at its first words" {
+  tab = start_game()
+  tab.resize(360, 640)
+  tab.press("?")
+  wait(500ms)
+  expect is_in_window(tab, css(".help h2"), 640)
+}
+
 test "nothing that's pressed at random makes the page panic" {
   set_time_limit(120s)
   tab = start_game()
