@@ -89,6 +89,32 @@ test "on a phone, the help opens at its first words" {
   expect is_in_window(tab, css(".help h2"), 640)
 }
 
+test "in any window, each screen and the help open with their heading in view" {
+  set_time_limit(120s)
+  (width, height) = each((740, 360), (360, 560), (1280, 560))
+  tab = open_tab("/")
+  tab.set_frame_rate(10)
+  tab.resize(width, height)
+  var hidden = List<Text>()
+  if not is_in_window(tab, css("h1"), height) { hidden.push("menu") }
+  if tab.bounding_box("How to play").height < 10.0 { hidden.push("the help's button") }
+
+  tab.press_in("How to play", "enter")
+  wait(500ms)
+  if not is_in_window(tab, css(".help h2"), height) { hidden.push("help") }
+
+  tab.press("escape")
+  tab.click("Play The Hearth")
+  press_orbit(tab, 0.9)
+  if not is_in_window(tab, canvas, height) { hidden.push("game") }
+
+  tab.click("Fast")
+  expect becomes_true(30s, () => tab.count(css(".result")) == 1)
+  wait(1s)
+  if not is_in_window(tab, css(".summary hgroup"), height) { hidden.push("result") }
+  expect hidden == []
+}
+
 test "nothing that's pressed at random makes the page panic" {
   set_time_limit(120s)
   tab = start_game()
