@@ -211,6 +211,7 @@ h1, h2, p, dl, dd { margin: 0 }
 .welcome {
   display: grid;
   grid-area: 1 / 1;
+  grid-auto-rows: max-content;
   align-content: safe center;
   gap: 1.4rem;
   padding: 1.5rem 1rem 1.5rem 3.5rem;
@@ -250,7 +251,7 @@ h1, h2, p, dl, dd { margin: 0 }
 .emblem .star { fill: #fff8e6 }
 
 .help { width: min(34rem, 100% - 2rem); background: var(--dusk) }
-.help h2 { font: 500 1.7rem/1.2 var(--font-heading) }
+.help h2 { font: 500 1.7rem/1.2 var(--font-heading); outline: none }
 .help ol { display: grid; gap: 0.5rem; padding-left: 1.2rem }
 .help li { margin: 0 }
 .help > * + * { margin-top: 0.8rem }

@@ -5,7 +5,8 @@ import ./controls
 
 pub view Help(on.close) {
   <dialog.Dialog class="help" aria-label="How to play" on.close={on.close()}>
-    <h2>"How to play"</h2>
+    // The focus would otherwise start at the last button, and scroll the rules out of sight.
+    <h2 tabindex="-1" autofocus>"How to play"</h2>
     <p>"Grow one body to the target size, before too much of the dust is lost."</p>
     <ol>
       <li>

@@ -16,7 +16,15 @@ pub view Result(game: Game) {
   live family = game.dust.largest().map(body => family_of(game.dust.history, body.lineage))
 
   <div class="result">
-    <section class="summary" aria-label="Result">
+    // In a short window, the focused button would scroll the world out of sight.
+    <section
+      class="summary"
+      aria-label="Result"
+      on.mount={
+        await next_draw()
+        element.scroll_to(0, 0)
+      }
+    >
       if @family is some(ancestors) and game.status() == :grown {
         <World game={game} family={ancestors}/>
       } else {
