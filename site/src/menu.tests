@@ -48,6 +48,13 @@ test "a saved record shows beside its ring, and one that can't be read is passed
   expect tab.count(css(".rings li")) == 5 and tab.count(css(".best")) == 0
 }
 
+test "a ring's medal is named without a mouse" {
+  tab = open_tab("/")
+  tab.store(:local, "records", `{"rings":{"Snow Line":{"best_seconds":125,"medals":["gentle"]}}}`)
+  tab.focus("Play Snow Line")
+  expect tab.has_text(css(".rings li:nth-child(3)"), "Gentle")
+}
+
 test "the pilot's moon circles behind the menu, unless less motion is asked for" {
   is_reduced = each(false, true)
   tab = open_blank_tab()
