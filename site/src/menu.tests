@@ -55,6 +55,22 @@ test "a ring's medal is named without a mouse" {
   expect tab.has_text(css(".rings li:nth-child(3)"), "Gentle")
 }
 
+test "any record shows each medal by name, fits a phone, and leaves nothing to a tooltip" {
+  tab = open_tab("/")
+  tab.set_frame_rate(1)
+  tab.resize(320, 640)
+  names: List<Text> = ["Swift", "Gentle", "Thrifty"]
+  for bits in 0..8 {
+    earned = [0, 1, 2].filter(at => (bits >> at) % 2 == 1).map(at => names[at])
+    medals = earned.map(name => "\"{name.lower_ascii()}\"").join(",")
+    record = `{"rings":{"The Hearth":{"best_seconds":90,"medals":[` + medals + "]}}}"
+    tab.store(:local, "records", record)
+    expect tab.texts(css(".stars > span")) == names and tab.texts(css(".stars .earned")) == earned
+    expect tab.count(css("main [title]")) == 0
+    expect not tab.overflows_horizontally(css("html, .rings button"))
+  }
+}
+
 test "the pilot's moon circles behind the menu, unless less motion is asked for" {
   is_reduced = each(false, true)
   tab = open_blank_tab()
