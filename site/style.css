@@ -229,7 +229,7 @@ h1, h2, p, dl, dd { margin: 0 }
 
 .rings button {
   display: grid;
-  grid-template-columns: auto 1fr auto;
+  grid-template-columns: auto 1fr;
   align-items: center;
   gap: 0 0.9rem;
   width: 100%;
@@ -242,10 +242,12 @@ h1, h2, p, dl, dd { margin: 0 }
 
 .rings button:hover { border-color: var(--gentle); background: var(--secondary) }
 .rings strong { grid-column: 2; font: 500 1.2rem/1.2 var(--font-heading) }
-.rings small { grid-area: 2 / 2; color: var(--muted-foreground) }
+.rings .about { display: grid; grid-area: 2 / 2 }
+.rings small { color: var(--muted-foreground) }
 .rings .emblem { grid-area: 1 / 1 / 3; width: 2.6rem; height: 2.6rem }
-.best { display: grid; grid-area: 1 / 3 / 3; justify-items: end; font-size: 0.85rem }
-.stars { display: flex; gap: 0.1rem; color: #5a608a }
+.best { display: flex; flex-wrap: wrap; justify-content: space-between; gap: 0 0.6rem; font-size: 0.8rem }
+.stars { display: flex; gap: 0.6rem; color: var(--muted-foreground) }
+.stars span { display: flex; align-items: center; gap: 0.2rem }
 .stars .earned { color: var(--gentle) }
 .emblem .heat { fill: rgb(255 112 56 / 0.35) }
 .emblem .star { fill: #fff8e6 }

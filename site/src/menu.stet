@@ -32,15 +32,18 @@ view Ring(number: Int, level: Level) {
     <button
       class="plain"
       aria-label="Play {level.title}"
+      aria-describedby="about-ring-{number}"
       autofocus={number == session.level_number}
       on.click={session.begin(number)}
     >
       <Emblem level={level}/>
       <strong>{level.title}</strong>
-      <small>
-        "Gather {level.target.with_commas()} of {level.grain_count().with_commas()} grains"
-      </small>
-      if records.record_for(level.title) is some(record) { <Best record={record}/> }
+      <span class="about" id="about-ring-{number}">
+        <small>
+          "Gather {level.target.with_commas()} of {level.grain_count().with_commas()} grains"
+        </small>
+        if records.record_for(level.title) is some(record) { <Best record={record}/> }
+      </span>
     </button>
   </li>
 }
@@ -49,8 +52,9 @@ view Best(record: Record) {
   <span class="best">
     <span class="stars" role="img" aria-label="{record.medals.size} of 3 medals">
       for medal in Medal.all {
-        <span class.earned={record.medals.has(medal)} title={medal.title}>
+        <span class.earned={record.medals.has(medal)}>
           <Icon name={icons.star}/>
+          {medal.title}
         </span>
       }
     </span>

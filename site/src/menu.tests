@@ -40,7 +40,7 @@ test "a saved record shows beside its ring, and one that can't be read is passed
   tab = open_tab("/")
   tab.store(:local, "records", `{"rings":{"Snow Line":{"best_seconds":125,"medals":["gentle"]}}}`)
   expect tab.texts(css(".rings li:nth-child(3) time")) == ["2:05"]
-  expect tab.count(css(".best")) == 1 and tab.count(css(".earned[title=Gentle]")) == 1
+  expect tab.count(css(".best")) == 1 and tab.texts(css(".earned")) == ["Gentle"]
   expect tab.is_visible(role(:img, "1 of 3 medals"))
 
   tab.store(:local, "records", "[[")
