@@ -214,3 +214,9 @@ test "the page says how to steer until the moon has been steered" {
   tab.press("down")
   expect not tab.has_text(css(".coach"), "to steer the moon")
 }
+
+test "the hint stays away when the moon is steered back to where it began" {
+  tab = start_game()
+  for key in ["down", "up"] { tab.press(key) }
+  expect aim(tab) == 1.5 and not tab.has_text(css(".coach"), "to steer the moon")
+}
