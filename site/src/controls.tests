@@ -220,3 +220,36 @@ test "the hint stays away when the moon is steered back to where it began" {
   for key in ["down", "up"] { tab.press(key) }
   expect aim(tab) == 1.5 and not tab.has_text(css(".coach"), "to steer the moon")
 }
+
+type Control = keys | slider | wheel
+
+fn nudge(tab: BrowserTab, control: Control, is_outward: Bool) {
+  sign = if is_outward { 1.0 } else { -1.0 }
+  match control {
+    :keys => tab.press(if is_outward { "up" } else { "down" })
+    :slider => tab.type("Moon's orbit", (aim(tab) + 0.01 * sign).to_fixed(2))
+    :wheel => tab.scroll_by(canvas, 0.0, -50.0 * sign)
+  }
+}
+
+test "the hint shows just until a game's first steering, whichever controls follow" {
+  set_time_limit(120s)
+  tab = start_game(ring: each("First Light", "Waking Star"))
+  for first in Control.all {
+    for second in Control.all {
+      settle()
+      expect tab.count(css(".hint")) == 1
+      for (control, is_outward) in [
+        (first, false),
+        (second, true),
+        (first, true),
+        (second, false),
+      ] {
+        nudge(tab, control, is_outward)
+        expect tab.count(css(".hint")) == 0
+      }
+
+      tab.press("shift+r")
+    }
+  }
+}
