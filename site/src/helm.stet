@@ -11,7 +11,12 @@ const fastest_key = 0.6
 
 pub type Direction = inward | outward
 
-pub type Helm { pub readonly aim: F64, held: Direction? = none, held_seconds: F64 = 0.0 }
+pub type Helm {
+  pub readonly aim: F64,
+  pub readonly has_steered: Bool = false,
+  held: Direction? = none,
+  held_seconds: F64 = 0.0,
+}
 
 pub fn Helm.new(orbit: F64) -> Helm { Helm { aim: orbit } }
 
@@ -27,7 +32,10 @@ fn Direction.sign(self) -> F64 {
   if self == :outward { 1.0 } else { -1.0 }
 }
 
-pub fn Helm.aim_at(edit self, orbit: F64) { @aim = orbit.clamp(nearest_orbit, furthest_orbit) }
+pub fn Helm.aim_at(edit self, orbit: F64) {
+  @aim = orbit.clamp(nearest_orbit, furthest_orbit)
+  @has_steered = true
+}
 
 // The keyboard's own repeats are ignored, and the latest key wins.
 pub fn Helm.press(edit self, direction: Direction) {

@@ -50,7 +50,7 @@ pub live screen: Screen = match @phase {
 
 // This is the orbit that the moon is heading for.
 pub live aim = @steering.aim
-pub live has_steered = @aim != @game.level.moon_start
+pub live has_steered = @steering.has_steered
 pub live is_settling = enter.running
 
 live sticking_speed = @game.dust.sticking_speed
