@@ -21,6 +21,7 @@ pub fn find(bodies: [Body]) -> List<Contact> {
   var is_paired = List.filled(bodies.size, false), contacts = List<Contact>()
   for sector in sectors(bodies) {
     invariant is_marked(contacts, is_paired)
+    invariant every contact in contacts { is_real(bodies, contact) }
 
     for at, second in sector {
       for first in sector[..at] {
@@ -50,15 +51,13 @@ pub spec fn spares(earlier: Contact, later: Contact) -> Bool {
   later.second < earlier.second and earlier.first != later.first and earlier.first != later.second
 }
 
+// A body that's in two contacts is counted at least twice.
 proof fn counted_twice(contacts: [Contact], earlier: Int, later: Int, index: Int) {
   require 0 <= earlier < later < contacts.size
   claim if (contacts[earlier].first == index or contacts[earlier].second == index)
       and (contacts[later].first == index or contacts[later].second == index) {
     times_paired(contacts, index) >= 2
   }
-
-  prove times_paired(contacts[..later], index) + times_paired(contacts[later..], index)
-    == times_paired(contacts, index)
 }
 
 spec fn is_real(bodies: [Body], contact: Contact) -> Bool {

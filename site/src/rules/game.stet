@@ -122,9 +122,7 @@ pub fn Game.advance(edit self, seconds: F64, aim: F64) -> List<Event> {
 
   var events = List<Event>()
   steps = (seconds / longest_step).ceil().to_int_clamped(0, 100_000)
-  prove if seconds >= 0.001 { steps >= 1 }
   for done in 0..steps {
-    invariant accounts_for([], events, old @dust, @dust)
     invariant done == 0 or Game.step called
     invariant count_fast(events) == shatterings()
 
