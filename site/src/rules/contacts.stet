@@ -27,6 +27,7 @@ pub fn find(bodies: [Body]) -> List<Contact> {
       for first in sector[..at] {
         // A body that covers the star reaches all the way around, and is in a slice twice.
         if first == second or is_paired[first] or is_paired[second] { continue }
+        if are_far_apart(bodies[first], bodies[second]) { continue }
         if not bodies[first].touches(bodies[second]) { continue }
         is_paired[first] = true
         is_paired[second] = true
@@ -79,6 +80,12 @@ spec fn is_marked(contacts: [Contact], is_paired: [Bool]) -> Bool {
   every index, mark in is_paired {
     times_paired(contacts, index) == if mark { 1 } else { 0 }
   }
+}
+
+// Most bodies in a slice are many lanes apart, and this passes over them cheaply.
+fn are_far_apart(a: Body, b: Body) -> Bool {
+  crossed = (a.motion.climb - b.motion.climb).abs() * a.last_step
+  (a.motion.distance - b.motion.distance).abs() > a.radius + b.radius + crossed
 }
 
 // Cuts the ring like a pie, and lists the bodies that reach into each slice.
