@@ -12,12 +12,30 @@ It's written in Stet, whose pages are experimental. It has been tried only in Ch
     stet test           # runs the tests, many of them in Chromium
     stet release        # writes the site to site/dist
 
+## Open questions for the owner
+
+1. **Should a moon that's parked too close be able to win?** The brief says that the herder has to
+   work from a distance, but one press and no more steering can win every ring. The moon clears a
+   gap, and the dust that it has crowded together calms down and merges. Parked at 1.2, it wins
+   First Light in about 44 seconds, where the careful pilot takes 64. Parked at 1.1, in the dust
+   itself, it won 29 of 30 layouts of the first three rings. It costs the Gentle medal. To stop it,
+   a fast collision could lose grains or keep them from sticking for longer, and every target and
+   par would then need tuning again.
+2. **Should a game or a finished world be kept?** Only best times and medals are. A reload, Restart,
+   Rings or leaving the result drops the rest without asking, the family tree included. The page
+   could ask first, or save each ring's best world.
+3. **Should every screen play the same game?** A step lasts a frame, up to 0.02 seconds, so rough
+   play varies with the frame rate. With the moon parked in First Light, eight layouts lost 78 grains
+   at 60 frames a second and 44 at 144. Gentle play hardly differs. A fixed step would even that
+   out, if the picture were drawn between steps.
+
 ## Playing
 
 Press or drag on the sky to choose the moon's orbit. The wheel, the slider, ↑ and ↓, and W and S do
 the same. Keep the dust just outside the moon's red band, and follow its edge as it gives way. P
 pauses, F runs three times as fast, and ? lists the other keys. The view follows the moon, so that
-the ring streams past it, unless you turn Follow off.
+the ring streams past it, unless you turn Follow off. For 0.4 seconds after a button starts, resumes
+or leaves a game, the page ignores the pointer, so that a double click acts once.
 
 Dust is lost if it crosses the dotted limit near the star or the one far from it, and the game ends
 when what's left is too little for a world. A world can earn three medals: for its time, for at
@@ -38,8 +56,9 @@ no other module can write a game's fields.
 - **Relative speed decides whether a collision sticks or shatters.** When two bodies that touch
   collide, they stick just if their relative speed is at most the ring's sticking speed. Otherwise
   nothing merges, and each of them that's a clump breaks. No collision loses a grain or changes
-  another body. Each contact that's found is two bodies whose edges meet, and no body is in two.
-  Working out speeds and distances is only tested, and so is that no contact is overlooked.
+  another body. Each contact that's found is two bodies whose edges met during the step. No body is
+  in two, and there's a collision for each. Working out speeds and distances is only tested, and so
+  is that no contact is overlooked, which is tried at speeds of up to 400 m/s.
 - **A clump breaks only in a fast collision or at the moon's touch.** Drifting moves a body and
   leaves its grains as they were.
 - **The family tree contains only mergers that really took place.** A merger is recorded just when
@@ -51,12 +70,12 @@ no other module can write a game's fields.
   that it touches, apart from wreckage, and changes no other body. Where the pieces fly is only
   tested.
 - **A game is won just when a body has reached the target,** and is otherwise given up just when the
-  grains that are left are too few. A game that's over stays as it ended. A medal is earned just by
-  a win within that medal's limit. Counting the fast collisions is only tested.
+  grains that are left are too few. No step follows the one that ends it. A medal is earned just by
+  a win within that medal's limit, and each collision that shatters is counted once.
 
-The proofs are about calls that return, and don't rule out a panic. An index that the compiler can't
-show to be in range is checked at run time, such as a contact's after an earlier merger in its step.
-Tests look for a panic with generated steering and random presses.
+`Game.advance` is proved never to panic, short of 2^63 fast collisions. Elsewhere, such as in laying
+out a ring, reading a family tree and drawing, an index that the compiler can't show to be in range
+is checked at run time. Tests look for a panic there with generated layouts and random presses.
 
 The moon's gravity, the layouts, the advice, the saved records and the controls are only tested.
 Page tests play a quick win, a late win and a loss, and read back the figures, the medals, the tree
@@ -71,6 +90,8 @@ and parts of the canvas. A simple pilot wins each ring in a test, and a moon tha
   each piece is a body that once existed, and a merger that was undone is in nobody's tree.
 - Two single grains that meet too fast have nothing to break, so they bounce.
 - Wreckage passes through other bodies, and the moon, for 0.4 seconds while it flies clear.
+- A body has at most one collision in a step. If it met several bodies, it hits the others only if
+  they still touch in the next, so a grain that was just grazing it can get past.
 - Grains begin in lanes that don't touch, so nothing collides until the moon stirs them.
 
 ## The code

@@ -8,7 +8,7 @@ const sector_count = 360
 // Two places in the list of bodies, where `first` is the earlier.
 pub data Contact { first: Int, second: Int }
 
-// No body is in two contacts, so one that touches several meets the others in later steps. The
+// No body is in two contacts, so one that touches several has to meet the others later. The
 // contacts nearest the end of the list come first, so that a merger never moves a body that's
 // still waiting for its turn.
 pub fn find(bodies: [Body]) -> List<Contact> {
