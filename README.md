@@ -70,8 +70,9 @@ no other module can write a game's fields.
   that it touches, apart from wreckage, and changes no other body. Where the pieces fly is only
   tested.
 - **A game is won just when a body has reached the target,** and is otherwise given up just when the
-  grains that are left are too few. No step follows the one that ends it. A medal is earned just by
-  a win within that medal's limit, and each collision that shatters is counted once.
+  grains that are left are too few. No step follows the one that ends a game, so it stays as it
+  ended. A medal is earned just by a win within that medal's limit, and each collision that shatters
+  is counted once.
 
 `Game.advance` is proved never to panic, short of 2^63 fast collisions. Elsewhere, such as in laying
 out a ring, reading a family tree and drawing, an index that the compiler can't show to be in range
