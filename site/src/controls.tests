@@ -27,6 +27,22 @@ test "a held key moves the moon until it's let go" {
   expect 1.25 < stopped_at < 1.4 and aim(tab) == stopped_at and shows_moon(tab, 0.0, stopped_at)
 }
 
+test "a key that's held for 0.9 seconds of the game goes as far with Fast on as off" {
+  aims = [false, true].map(is_fast => {
+    tab = start_game()
+    if is_fast { tab.press("f") }
+    wait(550ms)
+    tab.key_down("down")
+    wait(if is_fast { 300ms } else { 900ms })
+    tab.key_up("down")
+    stopped_at = aim(tab)
+    tab.close()
+    stopped_at
+  })
+
+  expect aims[0] < 1.4 and aims[1] == aims[0]
+}
+
 test "the slider and the wheel steer too" {
   tab = start_game()
   tab.type("Moon's orbit", "1.4")

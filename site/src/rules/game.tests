@@ -289,3 +289,14 @@ test "crowding the dust ruins the first ring" {
   set_time_limit(120s)
   expect herded(levels[0], 1, clearance: -0.1).status() == :ruined
 }
+
+test "a parked moon plays the same game at 60 and at 120 frames a second" {
+  set_time_limit(120s)
+  games = [60.0, 120.0].map(rate => {
+    var game = Game(levels[0], 1)
+    while game.status() == :growing and game.seconds < 180.0 { _ = game.advance(1.0 / rate, 1.3) }
+    (game.seconds, game.dust.history.mergers.size)
+  })
+
+  expect games[0] == games[1]
+}
