@@ -116,6 +116,9 @@ pub fn Game.advance(edit self, seconds: F64, aim: F64) -> List<Event> {
   // A game that's over stays as it ended.
   claim if is_over(old @dust, @level) { identical(self, old self) and result.is_empty() }
 
+  // Every step is as long as every other, whatever the frames are.
+  claim every Game.step(_, length) returned _ { length == longest_step }
+
   // Any other game goes on, with the moon heading where it was told to.
   claim if not is_over(old @dust, @level) and seconds >= 0.001 { Game.step called }
   claim every Game.step(_, _, heading) returned _ { identical(heading, aim) }

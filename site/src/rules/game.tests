@@ -300,3 +300,32 @@ test "a parked moon plays the same game at 60 and at 120 frames a second" {
 
   expect games[0] == games[1]
 }
+
+// Plays six seconds in frames of random lengths, with a new orbit to head for each second.
+fn in_frames(layout: Int, edit rng: random.Rng) -> Game {
+  bands = [levels.Band { inner: 0.7, lanes: 4 }]
+  var game = Game(Level { ..levels[4], bands, target: 100, moon_start: 0.9 }, layout)
+  var course = random.new(layout)
+  for _ in 0..6 {
+    aim = 0.5 + 0.5 * course.float()
+    longest = 0.3 * rng.float().powi(3) + 0.002
+    var left = 1.0
+    while left > 0.0 {
+      seconds = min(longest * rng.float(), left)
+      _ = game.advance(seconds, aim)
+      left -= seconds
+    }
+  }
+
+  game
+}
+
+test "any layout and any steering give one game, however the time is cut into frames" (
+  layout: u16,
+  frames: u16,
+) {
+  set_time_limit(120s)
+  var rng = random.new(frames)
+  is_the_same = in_frames(layout, edit rng) == in_frames(layout, edit rng)
+  expect is_the_same
+}
