@@ -24,10 +24,6 @@ It's written in Stet, whose pages are experimental. It has been tried only in Ch
 2. **Should a game or a finished world be kept?** Only best times and medals are. A reload, Restart,
    Rings or leaving the result drops the rest without asking, the family tree included. The page
    could ask first, or save each ring's best world.
-3. **Should every screen play the same game?** A step lasts a frame, up to 0.02 seconds, so rough
-   play varies with the frame rate. With the moon parked in First Light, eight layouts lost 78 grains
-   at 60 frames a second and 44 at 144. Gentle play hardly differs. A fixed step would even that
-   out, if the picture were drawn between steps.
 
 ## Playing
 
@@ -36,6 +32,11 @@ the same. Keep the dust just outside the moon's red band, and follow its edge as
 pauses, F runs three times as fast, and ? lists the other keys. The view follows the moon, so that
 the ring streams past it, unless you turn Follow off. For 0.4 seconds after a button starts, resumes
 or leaves a game, the page ignores the pointer, so that a double click acts once.
+
+The game moves in steps of 0.02 seconds, and a frame decides only how many are taken. So the same
+layout, steered the same way at the same times on the game's clock, is the same game on any screen,
+with Fast on or off, and through pauses. A held key goes by that clock too, so it steers three times
+as quickly on Fast. A pause lets go of it.
 
 Dust is lost if it crosses the dotted limit near the star or the one far from it, and the game ends
 when what's left is too little for a world. A world can earn three medals: for its time, for at
@@ -101,6 +102,7 @@ and parts of the canvas. A simple pilot wins each ring in a test, and a moon tha
 |-|-|
 | rules/ | The simulation and its claims, with no page in them. Start with dust.stet. |
 | session.stet | The game that's being played, and the frame loop |
+| pace.stet | Turns frames into the game's steps |
 | sky.stet, paint/ | The canvas |
 | menu.stet, play.stet, result.stet | The three screens |
 | tree/ | The family tree's layout, picture and words |

@@ -1,10 +1,11 @@
 // Turns the player's steering into the orbit that the moon is heading for.
-import ./rules/game { furthest_orbit, nearest_orbit }
+import ./rules/game { furthest_orbit, nearest_orbit, step_seconds }
 
 // One tap of a key moves the moon this far.
 const notch = 0.01
 
 // A key that's held for longer than a tap moves the moon faster and faster, up to a limit.
+// These go by the game's clock, so that a key steers the same course with Fast on or off.
 const tap_seconds = 0.15
 const key_acceleration = 0.7
 const fastest_key = 0.6
@@ -51,20 +52,21 @@ pub fn Helm.release(edit self, direction: Direction) {
 
 pub fn Helm.let_go(edit self) { @held = none }
 
-pub fn Helm.advance(edit self, seconds: F64) {
+// Lets one of the game's steps pass.
+pub fn Helm.advance(edit self) {
   direction = @held else return
-  @held_seconds += seconds
+  @held_seconds += step_seconds
   speed = ((@held_seconds - tap_seconds) * key_acceleration).clamp(0.0, fastest_key)
-  @aim_at(@aim + speed * seconds * direction.sign())
+  @aim_at(@aim + speed * step_seconds * direction.sign())
 }
 
 test "a tap moves one notch, however the keyboard repeats it" {
   var helm = Helm(1.0)
   helm.press(:outward)
-  helm.advance(0.1)
+  for _ in 0..5 { helm.advance() }
   helm.press(:outward)
   helm.release(:outward)
-  helm.advance(1.0)
+  for _ in 0..50 { helm.advance() }
   expect helm.aim == 1.01
 }
 
@@ -73,6 +75,6 @@ test "letting go of an earlier key leaves the later one held" {
   helm.press(:outward)
   helm.press(:inward)
   helm.release(:outward)
-  for _ in 0..100 { helm.advance(0.1) }
+  for _ in 0..500 { helm.advance() }
   expect helm.aim == nearest_orbit
 }

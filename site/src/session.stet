@@ -1,6 +1,7 @@
 // The game that's on the screen, and the player's hold on it.
 import ./afterglow { Afterglow }
 import ./helm { Direction, Helm }
+import ./pace { Pace }
 import ./records
 import ./rules/forecast
 import ./rules/game { Game }
@@ -41,6 +42,7 @@ pub var is_riding = true
 pub var turn = 0.0
 
 var steering = Helm(showpiece.moon_start)
+var pace = Pace()
 
 pub live screen: Screen = match @phase {
   :menu => :menu
@@ -61,6 +63,7 @@ fn new_game(level: Level) -> Game { Game(level, Random.below(1_000_000)) }
 fn set_up(level: Level) {
   @game = new_game(level)
   @steering = Helm(level.moon_start)
+  @pace = Pace()
   @recent = Afterglow {}
   @is_hurrying = false
   @ending_share = 0.0
@@ -139,7 +142,6 @@ task run_clock {
 }
 
 fn play(seconds: F64) {
-  @steering.advance(seconds)
   advance(if @is_hurrying { seconds * hurry } else { seconds })
   if @game.status() == :growing { return }
   @phase = :ending
@@ -167,7 +169,7 @@ fn advance(seconds: F64) {
     motion.wrapped(@turn + circling_rate * seconds / @game.moon_orbit)
   }
 
-  events = @game.advance(seconds, @aim)
+  events = @pace.play(seconds, edit @game, edit @steering)
   @recent.advance(seconds, @game.moon_orbit, events)
   if @phase != :menu { sound.hear(events) }
 }

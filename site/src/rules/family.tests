@@ -43,7 +43,7 @@ test "after a rough game, the families hold each grain once, and only mergers th
   set_time_limit(120s)
   var game = Game(levels[0], each(1, 2)), seen = Set<(Int, Text)>()
   while game.seconds < 40.0 {
-    for event in game.advance(0.02, 1.0 + 0.25 * (game.seconds / 2.0).cos()) {
+    for event in game.advance(1.0 + 0.25 * (game.seconds / 2.0).cos()) {
       if event.what is :merged(speed) { seen.add((event.size, "{game.seconds} {speed}")) }
     }
   }

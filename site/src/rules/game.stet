@@ -16,8 +16,9 @@ pub const outer_limit = 1.48
 // This is the furthest that the moon's orbit can change in a second.
 const moon_speed = 0.6
 
-// A body goes straight during a step, so a longer one would cut the corners of its swing.
-const longest_step = 0.02
+// Every step is this long, on any screen. A body goes straight during one, so a longer step would
+// cut the corners of its swing.
+pub const step_seconds = 0.02
 
 pub type Status = growing | grown | ruined
 
@@ -75,8 +76,9 @@ pub fn Game.status(self) -> Status {
   if @dust.total - @dust.census().lost < @level.target { :ruined } else { :growing }
 }
 
-// Lets time pass while the moon heads for the orbit `aim`. It stops as soon as the game is over.
-pub fn Game.advance(edit self, seconds: F64, aim: F64) -> List<Event> {
+// Takes one step, in which the moon heads for the orbit `aim`, unless the game is over. It isn't
+// told of frames, so a game depends on its layout and on each step's aim alone.
+pub fn Game.advance(edit self, aim: F64) -> List<Event> {
   claim never panics except [too_many_to_count]
   claim @dust.total == old @dust.total and identical(@level, old @level)
 
@@ -116,23 +118,16 @@ pub fn Game.advance(edit self, seconds: F64, aim: F64) -> List<Event> {
   // A game that's over stays as it ended.
   claim if is_over(old @dust, @level) { identical(self, old self) and result.is_empty() }
 
-  // Every step is as long as every other, whatever the frames are.
-  claim every Game.step(_, length) returned _ { length == longest_step }
-
-  // Any other game goes on, with the moon heading where it was told to.
-  claim if not is_over(old @dust, @level) and seconds >= 0.001 { Game.step called }
-  claim every Game.step(_, _, heading) returned _ { identical(heading, aim) }
-
-  var events = List<Event>()
-  steps = (seconds / longest_step).ceil().to_int_clamped(0, 100_000)
-  for done in 0..steps {
-    invariant done == 0 or Game.step called
-    invariant count_fast(events) == shatterings()
-
-    if @status() != :growing { break }
-    @step(seconds / F64(steps), aim, edit events)
+  // Any other game goes on by a step of the one length, with the moon heading where it was told to.
+  claim if not is_over(old @dust, @level) {
+    Game.step.calls.size == 1 and identical(@seconds, old @seconds + step_seconds)
   }
 
+  claim every Game.step(_, heading) returned _ { identical(heading, aim) }
+
+  var events = List<Event>()
+  if @status() != :growing { return events }
+  @step(aim, edit events)
   fast = events.count(event => event.what is :shattered(_))
   @fast_collisions = @fast_collisions.checked_add(fast) else too_many_to_count()
   events
@@ -140,10 +135,10 @@ pub fn Game.advance(edit self, seconds: F64, aim: F64) -> List<Event> {
 
 fn too_many_to_count() -> never { panic("no game lasts for 2^63 collisions") }
 
-fn Game.step(edit self, seconds: F64, aim: F64, edit events: List<Event>) {
+fn Game.step(edit self, aim: F64, edit events: List<Event>) {
   // No step follows the one that ends a game, so a world isn't broken in the frame of its birth.
-  proved require seconds >= 0.0 and not is_over(@dust, @level)
-  claim identical(@seconds, old @seconds + seconds)
+  proved require not is_over(@dust, @level)
+  claim identical(@seconds, old @seconds + step_seconds)
   claim accounts_for(old events, events, old @dust, @dust)
   claim count_fast(events) == count_fast(old events) + shatterings()
 
@@ -161,17 +156,17 @@ fn Game.step(edit self, seconds: F64, aim: F64, edit events: List<Event>) {
   claim every scatter_from_moon(_, orbit) returned _ { identical(orbit, @moon_orbit) }
 
   // The dust moves for as long as the clock does, and is swept at the limit that then stands.
-  claim every Dust.drift(_, length, _) returned _ { identical(length, seconds) }
+  claim every Dust.drift(_, length, _) returned _ { identical(length, step_seconds) }
   claim every lose_strays(_, heat) returned _ { identical(heat, inner_limit(@level, @seconds)) }
 
   // No step leaves out a part.
   claim Dust.drift called and scatter_from_moon called
   claim lose_strays called and settle_collisions called
 
-  stride = moon_speed * seconds
+  stride = moon_speed * step_seconds
   @moon_orbit += (aim.clamp(nearest_orbit, furthest_orbit) - @moon_orbit).clamp(-stride, stride)
-  @seconds += seconds
-  @dust.drift(seconds, @moon_orbit)
+  @seconds += step_seconds
+  @dust.drift(step_seconds, @moon_orbit)
   scatter_from_moon(edit @dust, @moon_orbit, edit events)
   lose_strays(edit @dust, @heat(), @seconds, edit events)
   settle_collisions(edit @dust, @seconds, edit events)

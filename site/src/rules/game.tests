@@ -19,12 +19,19 @@ pub fn staged(
   Game { level: Level { ..levels[0], target }, dust, moon_orbit, seconds, fast_collisions }
 }
 
+// Takes all the steps in `seconds`, with one aim.
+fn Game.run(edit self, seconds: F64, aim: F64) -> List<Event> {
+  var events = List<Event>()
+  for _ in 0..(seconds / step_seconds).round().to_int_clamped() { events.extend(@advance(aim)) }
+  events
+}
+
 // Plays a whole game by following one edge of the dust, with `clearance` outside the rough band.
 pub fn herded(level: Level, seed: Int, side: Side = :outside, clearance: F64 = 0.02) -> Game {
   gap = forecast.rough_gap(level.sticking_speed) + clearance
   var game = Game(level, seed)
   while game.status() == :growing and game.seconds < 180.0 {
-    _ = game.advance(0.2, pilot.along_edge(game, side, gap))
+    _ = game.run(0.2, pilot.along_edge(game, side, gap))
   }
 
   game
@@ -32,41 +39,41 @@ pub fn herded(level: Level, seed: Int, side: Side = :outside, clearance: F64 = 0
 
 test "the moon takes time to change its orbit, and stays within its limits" {
   var game = game_of([Motion.circling(1.0, 3.0), Motion.circling(1.0, 2.0)], 2)
-  _ = game.advance(0.5, 0.0)
+  _ = game.run(0.5, 0.0)
   expect game.moon_orbit.is_near(1.25, 1e-9) and game.seconds.is_near(0.5, 1e-9)
-  _ = game.advance(1.0, 9.0)
+  _ = game.run(1.0, 9.0)
   expect game.moon_orbit.is_near(1.55, 1e-9)
 }
 
 test "the moon can't be steered into the star" {
   var game = game_of([Motion.circling(1.0, 3.0), Motion.circling(1.0, 2.0)], 2, moon_orbit: 0.4)
-  _ = game.advance(1.0, 0.0)
+  _ = game.run(1.0, 0.0)
   expect game.moon_orbit.is_near(0.25, 1e-9)
 }
 
 test "a ring that the moon can't reach never collides" {
   var game = Game(Level { ..levels[0], bands: [levels.Band { inner: 0.6, lanes: 24 }] }, 1)
-  expect game.advance(30.0, 1.5).is_empty() and game.dust.census().loose == 1200
+  expect game.run(30.0, 1.5).is_empty() and game.dust.census().loose == 1200
 }
 
 test "the moon throws a grain that it touches, and gathers nothing" {
   var game = game_of([Motion.circling(1.01, 0.0), Motion.circling(0.6, 2.0)], 2, moon_orbit: 1.0)
-  expect game.advance(0.01, 1.0).map(event => event.what) == [:scattered]
+  expect game.advance(1.0).map(event => event.what) == [:scattered]
   expect game.dust.bodies[0].motion.orbit > 1.25 and game.dust.census().loose == 2
 }
 
 test "the moon touches a grain just when their edges meet, and throws it to its own side" {
   side = each(-1.0, 1.0)
   grains = [0.033, 0.034].map(gap => Motion.circling(1.0 + side * gap, 0.0))
-  var game = game_of(grains, 2, moon_orbit: 1.0)
-  _ = game.advance(0.001, 1.0)
-  expect game.dust.bodies.map(body => body.is_wreckage()) == [true, false]
-  expect (game.dust.bodies[0].motion.orbit - 1.0) * side > 0.15
+  var dust = Dust(grains, 35.0), events = List<Event>()
+  scatter_from_moon(edit dust, 1.0, edit events)
+  expect dust.bodies.map(body => body.is_wreckage()) == [true, false]
+  expect (dust.bodies[0].motion.orbit - 1.0) * side > 0.15
 }
 
 test "aiming at a grain doesn't touch it" {
   var game = game_of([Motion.circling(1.0, 0.0), Motion.circling(0.6, 2.0)], 2)
-  expect game.advance(0.001, 1.0).is_empty()
+  expect game.advance(1.0).is_empty()
 }
 
 test "a moon that's nowhere touches nothing" {
@@ -82,7 +89,7 @@ test "the moon breaks up a clump that it touches" {
     moon_orbit: 1.0,
   )
   for second in reverse 1..4 { _ = game.dust.collide(0, second, 0.0) }
-  _ = game.advance(0.01, 1.0)
+  _ = game.advance(1.0)
   expect game.dust.census().loose == 5
 }
 
@@ -90,8 +97,8 @@ test "dust is lost to the heat and to the dark, and too much of that ends the ga
   orbits = [0.49, 0.51, 1.47, 1.49]
   var enough = game_of(orbits.map(orbit => Motion.circling(orbit, 2.0)), 2)
   var too_few = game_of(orbits.map(orbit => Motion.circling(orbit, 2.0)), 3)
-  expect enough.advance(0.01, 1.55).map(event => event.at.orbit) == [1.49, 0.49]
-  _ = too_few.advance(0.01, 1.55)
+  expect enough.advance(1.55).map(event => event.at.orbit) == [1.49, 0.49]
+  _ = too_few.advance(1.55)
   expect enough.status() == :growing and too_few.status() == :ruined
 }
 
@@ -110,19 +117,19 @@ test "each ring loses dust at its own inner limit, which moves only at the Wakin
   level = Level { ..levels[ring], target: 2 }
   grains = [limit - 0.001, limit + 0.001].map(orbit => Motion.circling(orbit, 2.0))
   var game = Game { level, dust: Dust(grains, level.sticking_speed), moon_orbit: 1.55, seconds }
-  _ = game.advance(0.01, 1.55)
+  _ = game.advance(1.55)
   expect game.dust.bodies.map(body => body.lineage.origin) == [:grain(1)]
 }
 
 test "a clump that strays is lost whole" {
   var game = game_of([0.49, 0.49, 0.7].map(orbit => Motion.circling(orbit, 2.0)), 3)
   _ = game.dust.collide(0, 1, 0.0)
-  expect game.advance(0.01, 1.55).map(event => (event.what, event.size)) == [(:lost, 2)]
+  expect game.advance(1.55).map(event => (event.what, event.size)) == [(:lost, 2)]
 }
 
 test "dust that's right on a limit is kept" {
   var game = game_of([Motion.circling(0.5, 2.0), Motion.circling(1.48, 2.0)], 2)
-  expect game.advance(0.01, 1.55).is_empty()
+  expect game.advance(1.55).is_empty()
 }
 
 test "the heat stops growing at the outer limit" {
@@ -131,35 +138,19 @@ test "the heat stops growing at the outer limit" {
 
 test "the clock stops at the merger that completes the world" {
   var game = game_of([Motion.circling(0.7, 1.0), Motion.circling(0.7, 1.005)], 2)
-  events = game.advance(1.0, 1.55)
+  events = game.run(1.0, 1.55)
   expect events.map(event => (event.what, event.size)) == [(:merged(0.0), 2)]
   expect game.status() == :grown and game.seconds == 0.02
-  expect game.advance(1.0, 1.55).is_empty() and game.seconds == 0.02
+  expect game.run(1.0, 1.55).is_empty() and game.seconds == 0.02
 }
 
-test "a merger in the middle of a long frame bears the time of its own step" {
+test "a merger bears the time of its own step" {
   // The inner grain gains 0.02 radians a second, and touches once it's within 0.01395.
   grains = [Motion.circling(0.7, 1.0), Motion.circling(0.705, 1.0201), Motion.circling(0.9, 2.0)]
   var game = game_of(grains, 3)
-  _ = game.advance(1.0, 1.55)
+  _ = game.run(1.0, 1.55)
   expect game.dust.history.mergers[0].seconds.is_near(0.32, 1e-9)
   expect game.seconds.is_near(1.0, 1e-9)
-}
-
-test "the clock keeps real time at any frame rate" {
-  rate = each(4, 24, 50, 60, 144, 500)
-  var game = game_of([Motion.circling(0.7, 1.0), Motion.circling(0.7, 2.0)], 2)
-  for _ in 0..3 * rate { _ = game.advance(1.0 / F64(rate), 1.55) }
-
-  // A grain that's 0.85 inside the moon's orbit gains 3.4 radians a second on it.
-  expect game.seconds.is_near(3.0, 1e-9)
-  expect game.dust.bodies[0].motion.angle.is_near(motion.wrapped(1.0 + 3.0 * 3.4), 1e-9)
-}
-
-test "a frame of no time, or of a time that makes no sense, changes nothing" {
-  var game = game_of([Motion.circling(0.7, 1.0), Motion.circling(0.7, 1.005)], 2)
-  expect game.advance(each(0.0, -1.0, F64.nan()), 1.0).is_empty()
-  expect game.seconds == 0.0 and game.moon_orbit == 1.55
 }
 
 test "collisions in one step are each settled, between the right bodies" {
@@ -167,7 +158,7 @@ test "collisions in one step are each settled, between the right bodies" {
   var grains = [1.0, 2.0, 3.0, 2.0, 3.0, 1.0, -2.0].map(angle => Motion.circling(0.7, angle))
   grains[3].climb = 0.5
   var game = game_of(grains, 7)
-  _ = game.advance(0.01, 1.55)
+  _ = game.advance(1.55)
   expect game.dust.history.mergers.map(merger => (merger.larger.origin, merger.smaller.origin))
     == [(:grain(0), :grain(5)), (:grain(2), :grain(4))]
   expect game.fast_collisions == 1
@@ -176,8 +167,8 @@ test "collisions in one step are each settled, between the right bodies" {
 test "fast collisions are counted" {
   bullet = Motion { ..Motion.circling(0.7, 1.0), climb: 0.5 }
   var game = game_of([Motion.circling(0.7, 1.0), bullet], 2)
-  _ = game.advance(0.01, 1.55)
-  _ = game.advance(0.01, 1.55)
+  _ = game.advance(1.55)
+  _ = game.advance(1.55)
   expect game.fast_collisions == 1
 }
 
@@ -186,7 +177,7 @@ test "a fast grain breaks a clump that it reaches between two steps" {
   bullet = Motion { orbit: 1.0, distance: 0.98, angle: 2.0, climb: 2.0 }
   var game = game_of([Motion.circling(1.0, 2.0), bullet, Motion.circling(1.0, 2.0)], 3)
   _ = game.dust.collide(0, 2, 0.0)
-  _ = game.advance(0.02, 1.55)
+  _ = game.advance(1.55)
   expect game.fast_collisions == 1 and game.dust.census().loose == 3
 }
 
@@ -209,12 +200,7 @@ fn passerby(place: Motion, reach: F64, edit rng: random.Rng) -> Motion {
   Motion { orbit: distance, distance, angle, climb: 8.0 * rng.float() - 4.0 }
 }
 
-// A step lasts from 0.004 seconds, on a fast screen, to 0.02.
-fn any_step(edit rng: random.Rng) -> F64 { 0.004 + 0.016 * rng.float() }
-
-test "two bodies collide just if their edges meet on the way, at any speed or frame rate" (
-  seed: u16,
-) {
+test "two bodies collide just if their edges meet on the way, at any speed" (seed: u16) {
   var rng = random.new(seed)
   for _ in 0..50 {
     size = if rng.chance(0.5) { 1 } else { rng.between(2, 60) }
@@ -227,10 +213,9 @@ test "two bodies collide just if their edges meet on the way, at any speed or fr
     var game = game_of([passerby(place, reach, edit rng)] + List.filled(size, place), size + 1)
     for last in reverse 2..=size { _ = game.dust.collide(1, last, 0.0) }
 
-    seconds = any_step(edit rng)
-    paths = game.dust.bodies.map(it => (it.motion, it.motion.after(seconds, 1.55, it.drag)))
+    paths = game.dust.bodies.map(it => (it.motion, it.motion.after(step_seconds, 1.55, it.drag)))
     nearest = nearest_on_the_way(paths[0], paths[1])
-    collisions = game.advance(seconds, 1.55).size
+    collisions = game.advance(1.55).size
     if nearest < 0.95 * reach { expect collisions == 1 }
     if nearest > 1.05 * reach { expect collisions == 0 }
   }
@@ -243,9 +228,8 @@ test "the moon scatters a grain just if their edges meet on the way" (seed: u16)
     grain = passerby(moon, 0.0335, edit rng)
     var game = game_of([grain, Motion.circling(1.0, 3.0)], 2, moon_orbit: moon.orbit)
 
-    seconds = any_step(edit rng)
-    nearest = nearest_on_the_way((grain, grain.after(seconds, moon.orbit, 1.0)), (moon, moon))
-    touches = game.advance(seconds, moon.orbit).size
+    nearest = nearest_on_the_way((grain, grain.after(step_seconds, moon.orbit, 1.0)), (moon, moon))
+    touches = game.advance(moon.orbit).size
     if nearest < 0.95 * 0.0335 { expect touches == 1 }
     if nearest > 1.05 * 0.0335 { expect touches == 0 }
   }
@@ -261,7 +245,7 @@ test "however the moon is steered, nothing panics and no place stops being a num
   bands = [levels.Band { inner: 0.7, lanes: 3 }]
   var game = Game(Level { ..levels[4], bands, target: 50, moon_start: 0.85 }, seed)
   for aim in course {
-    _ = game.advance(0.5, 0.4 + F64(aim) / 400.0)
+    _ = game.run(0.5, 0.4 + F64(aim) / 400.0)
     expect game.dust.bodies.all(
       body => body.motion.ripple_speed().is_finite() and body.motion.angle.abs() < 3.15
     )
@@ -281,51 +265,11 @@ test "no ring is won by leaving the moon where it starts" {
   set_time_limit(120s)
   level = levels[each(0..5)]
   var game = Game(level, 1)
-  _ = game.advance(150.0, level.moon_start)
+  _ = game.run(150.0, level.moon_start)
   expect game.status() != :grown
 }
 
 test "crowding the dust ruins the first ring" {
   set_time_limit(120s)
   expect herded(levels[0], 1, clearance: -0.1).status() == :ruined
-}
-
-test "a parked moon plays the same game at 60 and at 120 frames a second" {
-  set_time_limit(120s)
-  games = [60.0, 120.0].map(rate => {
-    var game = Game(levels[0], 1)
-    while game.status() == :growing and game.seconds < 180.0 { _ = game.advance(1.0 / rate, 1.3) }
-    (game.seconds, game.dust.history.mergers.size)
-  })
-
-  expect games[0] == games[1]
-}
-
-// Plays six seconds in frames of random lengths, with a new orbit to head for each second.
-fn in_frames(layout: Int, edit rng: random.Rng) -> Game {
-  bands = [levels.Band { inner: 0.7, lanes: 4 }]
-  var game = Game(Level { ..levels[4], bands, target: 100, moon_start: 0.9 }, layout)
-  var course = random.new(layout)
-  for _ in 0..6 {
-    aim = 0.5 + 0.5 * course.float()
-    longest = 0.3 * rng.float().powi(3) + 0.002
-    var left = 1.0
-    while left > 0.0 {
-      seconds = min(longest * rng.float(), left)
-      _ = game.advance(seconds, aim)
-      left -= seconds
-    }
-  }
-
-  game
-}
-
-test "any layout and any steering give one game, however the time is cut into frames" (
-  layout: u16,
-  frames: u16,
-) {
-  set_time_limit(120s)
-  var rng = random.new(frames)
-  is_the_same = in_frames(layout, edit rng) == in_frames(layout, edit rng)
-  expect is_the_same
 }

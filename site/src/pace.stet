@@ -1,0 +1,32 @@
+// Turns the screen's frames, which come at any rate, into the game's steps, which are all alike.
+import ./helm { Helm }
+import ./rules/game { Event, Game, step_seconds }
+
+// Frames that add up to a whole number of steps mustn't take one more for a rounding error.
+const slack = 1e-9
+
+// The game takes a step as soon as the frames have reached its start. So the picture is behind the
+// game's clock by `lag`, which is less than a step.
+pub type Pace { pub readonly lag: F64 = 0.0 }
+
+pub fn Pace.new() -> Pace { Pace {} }
+
+// Lets a frame of `seconds` pass. Its length decides how many steps are taken, and nothing else.
+pub fn Pace.play(edit self, seconds: F64, edit game: Game, edit helm: Helm) -> List<Event> {
+  // A held key moves the aim once before each step, and never between them.
+  claim before Game.advance { Helm.advance.calls.size == Game.advance.calls.size + 1 }
+  claim Helm.advance.calls.size == Game.advance.calls.size
+
+  var events = List<Event>()
+  if not seconds > 0.0 { return events }
+  @lag -= seconds
+  while @lag < -slack and game.status() == :growing {
+    helm.advance()
+    events.extend(game.advance(helm.aim))
+    @lag += step_seconds
+  }
+
+  // Once the game is over, the picture catches up with it and stays there.
+  if game.status() != :growing { @lag = max(@lag, 0.0) }
+  events
+}
