@@ -36,7 +36,8 @@ or leaves a game, the page ignores the pointer, so that a double click acts once
 The game moves in steps of 0.02 seconds, and a frame decides only how many are taken. So the same
 layout, steered the same way at the same times on the game's clock, is the same game on any screen,
 with Fast on or off, and through pauses. A held key goes by that clock too, so it steers three times
-as quickly on Fast. A pause lets go of it.
+as quickly on Fast. A pause lets go of it. The picture is drawn between steps, so it moves in every
+frame.
 
 Dust is lost if it crosses the dotted limit near the star or the one far from it, and the game ends
 when what's left is too little for a world. A world can earn three medals: for its time, for at
@@ -102,7 +103,7 @@ and parts of the canvas. A simple pilot wins each ring in a test, and a moon tha
 |-|-|
 | rules/ | The simulation and its claims, with no page in them. Start with dust.stet. |
 | session.stet | The game that's being played, and the frame loop |
-| pace.stet | Turns frames into the game's steps |
+| pace.stet | Turns frames into the game's steps, and gives the picture between two steps |
 | sky.stet, paint/ | The canvas |
 | menu.stet, play.stet, result.stet | The three screens |
 | tree/ | The family tree's layout, picture and words |

@@ -1,4 +1,4 @@
-import test_tabs { BrowserTab, becomes_true, css, open_tab, role, wait }
+import test_tabs { BrowserTab, TestColor, becomes_true, css, open_tab, role, wait }
 import ./helpers { canvas, color_at, numbers, press_orbit, shows_moon, start_game }
 
 with test_tabs
@@ -142,6 +142,27 @@ test "the dust is drawn in its bands, and the red band ends at the rough gap" {
   // The moon is at 1.5, and the gap for this ring is a little over 0.18.
   (inside, outside) = (color_at(tab, 0.0, 1.335), color_at(tab, 0.0, 1.3))
   expect inside.r > 2 * inside.g and outside.r <= 2 * outside.g
+}
+
+test "at 144 frames a second, the dust and a moving moon are drawn anew in every frame" {
+  set_time_limit(120s)
+  tab = start_game()
+  press_orbit(tab, 1.3)
+  tab.set_frame_rate(144)
+  wait(100ms)
+
+  // Only dust passes the first row of pixels, and the moon's edge crosses the second.
+  var frames = List<(List<TestColor>, List<TestColor>)>()
+  for _ in 0..8 {
+    dust = List.filled_by(25, at => color_at(tab, 0.0, -0.8 - 0.005 * F64(at)))
+    moon = List.filled_by(25, at => color_at(tab, 0.0, 1.48 - 0.005 * F64(at)))
+    frames.push((dust, moon))
+    wait(7ms)
+  }
+
+  for at in 1..frames.size {
+    expect frames[at].0 != frames[at - 1].0 and frames[at].1 != frames[at - 1].1
+  }
 }
 
 // Whether the paint comes and goes along a short arc below the star, as a dotted line's does.

@@ -1,13 +1,18 @@
 // Turns the screen's frames, which come at any rate, into the game's steps, which are all alike.
 import ./helm { Helm }
 import ./rules/game { Event, Game, step_seconds }
+import ./rules/motion { Motion }
 
 // Frames that add up to a whole number of steps mustn't take one more for a rounding error.
 const slack = 1e-9
 
 // The game takes a step as soon as the frames have reached its start. So the picture is behind the
 // game's clock by `lag`, which is less than a step.
-pub type Pace { pub readonly lag: F64 = 0.0 }
+pub type Pace {
+  lag: F64 = 0.0,
+  // This is how far the moon's orbit changed in the latest step.
+  moon_stride: F64 = 0.0,
+}
 
 pub fn Pace.new() -> Pace { Pace {} }
 
@@ -21,12 +26,26 @@ pub fn Pace.play(edit self, seconds: F64, edit game: Game, edit helm: Helm) -> L
   if not seconds > 0.0 { return events }
   @lag -= seconds
   while @lag < -slack and game.status() == :growing {
+    from = game.moon_orbit
     helm.advance()
     events.extend(game.advance(helm.aim))
+    @moon_stride = game.moon_orbit - from
     @lag += step_seconds
   }
 
   // Once the game is over, the picture catches up with it and stays there.
   if game.status() != :growing { @lag = max(@lag, 0.0) }
   events
+}
+
+// These give what the picture shows, which is the game as it was partway through its latest step.
+
+pub fn Pace.shown_seconds(self, game: Game) -> F64 { game.seconds - @lag }
+
+pub fn Pace.shown_moon(self, game: Game) -> F64 {
+  game.moon_orbit - @moon_stride * @lag / step_seconds
+}
+
+pub fn Pace.shown(self, game: Game, motion: Motion) -> Motion {
+  motion.rewound(@lag, game.moon_orbit)
 }

@@ -100,3 +100,17 @@ test "a game that ends early in a long frame stops there, and so does the pictur
   expect pace.play(0.007, edit game, edit helm).is_empty()
   expect game.seconds == 0.02 and pace.lag == 0.0
 }
+
+test "on a fast screen, a grain and the moon are shown moving evenly from frame to frame" {
+  rate = each(60.0, 144.0, 500.0)
+  var game = two_grains(1.0), helm = Helm(1.55), pace = Pace()
+  var steered = two_grains(1.0), inward = Helm(1.2), steered_pace = Pace()
+  for frame in 1..=30 {
+    seconds = F64(frame) / rate
+    _ = pace.play(1.0 / rate, edit game, edit helm)
+    _ = steered_pace.play(1.0 / rate, edit steered, edit inward)
+    expect pace.shown_seconds(game).is_near(seconds, 1e-9)
+    expect pace.shown(game, game.dust.bodies[0].motion).angle.is_near(1.0 + 3.4 * seconds, 1e-9)
+    expect steered_pace.shown_moon(steered).is_near(1.55 - 0.6 * seconds, 1e-9)
+  }
+}

@@ -29,6 +29,7 @@ pub type Screen = menu | play | result
 pub var phase = Phase.menu
 pub var level_number = 0
 pub var game = new_game(showpiece)
+pub var pace = Pace()
 pub var recent = Afterglow {}
 pub var is_hurrying = false
 pub var shows_help = false
@@ -42,7 +43,6 @@ pub var is_riding = true
 pub var turn = 0.0
 
 var steering = Helm(showpiece.moon_start)
-var pace = Pace()
 
 pub live screen: Screen = match @phase {
   :menu => :menu
@@ -169,7 +169,8 @@ fn advance(seconds: F64) {
     motion.wrapped(@turn + circling_rate * seconds / @game.moon_orbit)
   }
 
-  events = @pace.play(seconds, edit @game, edit @steering)
+  var events = @pace.play(seconds, edit @game, edit @steering)
+  for edit event in events { event.at = @pace.shown(@game, event.at) }
   @recent.advance(seconds, @game.moon_orbit, events)
   if @phase != :menu { sound.hear(events) }
 }

@@ -69,15 +69,17 @@ fn fit(canvas: HTMLCanvasElement, pen: Pen) -> Camera {
 
 fn paint(pen: Pen, camera: Camera) {
   game = session.game
-  backdrop.paint_far_stars(pen, Camera { ..camera, turn: game.seconds * -0.02 })
-  backdrop.paint_star(pen, camera, game.heat(), game.seconds)
+  pace = session.pace
+  (seconds, moon_orbit) = (pace.shown_seconds(game), pace.shown_moon(game))
+  backdrop.paint_far_stars(pen, Camera { ..camera, turn: seconds * -0.02 })
+  backdrop.paint_star(pen, camera, game.heat(), seconds)
   backdrop.paint_limits(pen, camera, game.heat())
-  wake.paint_rough_band(pen, camera, game.moon_orbit, session.rough_gap)
-  wake.paint_ripples(pen, camera, game, session.rough_gap)
-  bodies.paint_dust(pen, camera, game)
+  wake.paint_rough_band(pen, camera, moon_orbit, session.rough_gap)
+  wake.paint_ripples(pen, camera, moon_orbit, game.heat(), session.rough_gap)
+  bodies.paint_dust(pen, camera, game, pace)
   sparks.paint_sparks(pen, camera, session.recent.sparks)
-  leaders.paint_leaders(pen, camera, game)
-  moon.paint_moon(pen, camera, game, session.aim)
+  leaders.paint_leaders(pen, camera, game, pace)
+  moon.paint_moon(pen, camera, moon_orbit, session.aim)
   if game.status() == :grown and game.dust.largest() is some(world) {
     sparks.paint_birth(pen, camera, world.motion, session.ending_share)
   }

@@ -1,5 +1,6 @@
 // The grains and clumps.
 import browser
+import ../pace { Pace }
 import ../rules/body { Body }
 import ../rules/forecast { rough_share }
 import ../rules/game { Game, outer_limit }
@@ -38,7 +39,7 @@ fn color_of(shade: Int) -> Color {
   }
 }
 
-pub fn paint_dust(pen: Pen, camera: Camera, game: Game) {
+pub fn paint_dust(pen: Pen, camera: Camera, game: Game, pace: Pace) {
   var batches = List.filled(shade_count, List<Int>())
   for index, body in game.dust.bodies { batches[shade_of(body, game)].push(index) }
 
@@ -49,12 +50,12 @@ pub fn paint_dust(pen: Pen, camera: Camera, game: Game) {
     pen.stroke_style = color.css(opacity: if shade < calm_shades { 0.4 } else { 0.6 })
     pen.fill_style = color.toward(colors.white, 0.25).css()
     for index in batch {
-      paint_grain(pen, camera, game.dust.bodies[index], game.moon_orbit)
+      paint_grain(pen, camera, game.dust.bodies[index], game, pace)
     }
   }
 
   for body in game.dust.bodies {
-    if body.size() >= smallest_sphere { paint_clump(pen, camera, body, game) }
+    if body.size() >= smallest_sphere { paint_clump(pen, camera, body, game, pace) }
   }
 }
 
@@ -83,8 +84,9 @@ fn paint_haze(pen: Pen, camera: Camera, bodies: [Body]) {
 }
 
 // A grain's trail is found by running its motion backward. Side by side, trails show the ripples.
-fn paint_grain(pen: Pen, camera: Camera, body: Body, moon_orbit: F64) {
-  var motion = body.motion
+fn paint_grain(pen: Pen, camera: Camera, body: Body, game: Game, pace: Pace) {
+  moon_orbit = game.moon_orbit
+  var motion = pace.shown(game, body.motion)
   step = -0.07 / (1.0 + 4.0 * (moon_orbit - motion.orbit).abs() + motion.climb.abs())
   head = camera.point(motion.distance, motion.angle)
   pen.begin_path()
@@ -100,8 +102,9 @@ fn paint_grain(pen: Pen, camera: Camera, body: Body, moon_orbit: F64) {
   pen.fill()
 }
 
-fn paint_clump(pen: Pen, camera: Camera, body: Body, game: Game) {
-  point = camera.point(body.motion.distance, body.motion.angle)
+fn paint_clump(pen: Pen, camera: Camera, body: Body, game: Game, pace: Pace) {
+  shown = pace.shown(game, body.motion)
+  point = camera.point(shown.distance, shown.angle)
   radius = camera.pixels(body.radius)
   color = colors.of_dust(body.lineage.birth_orbit)
   shapes.glow(pen, point, radius * 3.0, color_of(shade_of(body, game)), 0.6)

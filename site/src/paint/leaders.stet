@@ -1,6 +1,7 @@
 // Marks the few largest clumps with their orbits and sizes, since those are the ones to bring
 // together.
 import browser
+import ../pace { Pace }
 import ../rules/body { Body }
 import ../rules/game { Game }
 import ./camera { Camera }
@@ -15,7 +16,7 @@ fn leaders_of(bodies: [Body]) -> List<Body> {
   ranked[..min(ranked.size, most_marked)]
 }
 
-pub fn paint_leaders(pen: Pen, camera: Camera, game: Game) {
+pub fn paint_leaders(pen: Pen, camera: Camera, game: Game, pace: Pace) {
   pen.text_align = :center
   pen.text_baseline = :middle
   pen.font = "600 12px system-ui, sans-serif"
@@ -24,7 +25,8 @@ pub fn paint_leaders(pen: Pen, camera: Camera, game: Game) {
     line = color.css(opacity: if rank == 0 { 0.3 } else { 0.1 })
     shapes.circle(pen, camera.center(), camera.pixels(body.motion.orbit), line)
 
-    point = camera.point(body.motion.distance, body.motion.angle)
+    shown = pace.shown(game, body.motion)
+    point = camera.point(shown.distance, shown.angle)
     above = point.y - camera.pixels(body.radius) - 10.0
     pen.stroke_style = colors.night.css(opacity: 0.8)
     pen.line_width = 3

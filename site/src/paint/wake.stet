@@ -2,7 +2,7 @@
 import browser
 import math { pi, tau }
 import ../rules/forecast { Pass, lead, tail }
-import ../rules/game { Game, outer_limit }
+import ../rules/game { outer_limit }
 import ./camera { Camera }
 import ./colors
 import ./shapes { Pen }
@@ -32,14 +32,14 @@ fn trace_arc(pen: Pen, camera: Camera, distance: F64, width: F64) {
 }
 
 // The gold lines are the paths of gentle passes, which show the ripples even where dust is thin.
-pub fn paint_ripples(pen: Pen, camera: Camera, game: Game, rough_gap: F64) {
+pub fn paint_ripples(pen: Pen, camera: Camera, moon_orbit: F64, heat: F64, rough_gap: F64) {
   pen.stroke_style = colors.gentle.css()
   pen.line_width = 1
   for line in 0..8 {
     gap = rough_gap + 0.004 + 0.016 * F64(line)
-    for orbit in [game.moon_orbit - gap, game.moon_orbit + gap] {
-      if not game.heat() < orbit < outer_limit - 0.1 { continue }
-      paint_pass(pen, camera, forecast.pass(orbit, game.moon_orbit), 0.5 - 0.05 * F64(line))
+    for orbit in [moon_orbit - gap, moon_orbit + gap] {
+      if not heat < orbit < outer_limit - 0.1 { continue }
+      paint_pass(pen, camera, forecast.pass(orbit, moon_orbit), 0.5 - 0.05 * F64(line))
     }
   }
 

@@ -74,6 +74,15 @@ pub fn Motion.after(self, seconds: F64, moon_orbit: F64, drag: F64) -> Motion {
   }
 }
 
+// Where the body was `ago` seconds before the end of its latest step, in which it went straight.
+pub fn Motion.rewound(self, ago: F64, moon_orbit: F64) -> Motion {
+  Motion {
+    ..self,
+    distance: @distance - @climb * ago,
+    angle: wrapped(@angle - gain_on_moon(@distance, moon_orbit) * ago),
+  }
+}
+
 // The fastest that the body moves across its orbit during its present swing, in meters a second.
 pub fn Motion.ripple_speed(self) -> F64 {
   length(@climb, swing_rate * (@distance - @orbit)) * meters_a_unit

@@ -69,3 +69,9 @@ test "a center of mass is nearer the heavier body in every way" {
   expect heavy.blended(light, 0.25)
     == Motion { orbit: 1.125, distance: 0.75, angle: 1.25, climb: -0.25 }
 }
+
+test "rewinding a whole step leads back to where the body was, so its picture never jumps" {
+  from = Motion { orbit: 1.0, distance: 1.03, angle: each(0.01, pi - 0.001), climb: -0.4 }
+  back = from.after(0.02, 1.2, 1.0).rewound(0.02, 1.2)
+  expect back.distance.is_near(from.distance, 1e-9) and back.angle.is_near(from.angle, 1e-9)
+}
