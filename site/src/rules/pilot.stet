@@ -1,5 +1,6 @@
 // A simple shepherd, which steers behind the title and shows the tests that each ring can be won.
 import ./game { Game }
+import ./levels { Level }
 
 pub type Side = inside | outside
 
@@ -15,4 +16,11 @@ pub fn along_edge(game: Game, side: Side, gap: F64) -> F64 {
   }
 
   game.moon_orbit
+}
+
+// Plays a layout with one press at the start, until it's over or `seconds` have passed.
+pub fn parked(level: Level, seed: Int, orbit: F64, seconds: F64) -> Game {
+  var game = Game(level, seed)
+  while game.status() == :growing and game.seconds < seconds { _ = game.advance(orbit) }
+  game
 }
