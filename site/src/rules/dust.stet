@@ -111,6 +111,9 @@ pub fn Dust.collide(edit self, first: Int, second: Int, seconds: F64) -> Collisi
       and (b.size() == 1 or @bodies[second].size() < b.size())
   }
 
+  // Nor is a fast collision ever free.
+  claim if result == :shattered { @lost.size > old @lost.size }
+
   // The other bodies are left alone, though after a merger the last one has a new place.
   claim if result == :stuck {
     @bodies.size == old @bodies.size - 1

@@ -1,8 +1,7 @@
 import random
 import ./body { radius_of }
-import ./forecast
 import ./levels { levels }
-import ./pilot { Side }
+import ./pilot { Herder, herded }
 
 fn game_of(grains: [Motion], target: Int, moon_orbit: F64 = 1.55) -> Game {
   staged(Dust(grains, 35.0), target, moon_orbit: moon_orbit)
@@ -24,17 +23,6 @@ fn Game.run(edit self, seconds: F64, aim: F64) -> List<Event> {
   var events = List<Event>()
   for _ in 0..(seconds / step_seconds).round().to_int_clamped() { events.extend(@advance(aim)) }
   events
-}
-
-// Plays a whole game by following one edge of the dust, with `clearance` outside the rough band.
-pub fn herded(level: Level, seed: Int, side: Side = :outside, clearance: F64 = 0.02) -> Game {
-  gap = forecast.rough_gap(level.sticking_speed) + clearance
-  var game = Game(level, seed)
-  while game.status() == :growing and game.seconds < 180.0 {
-    _ = game.run(0.2, pilot.along_edge(game, side, gap))
-  }
-
-  game
 }
 
 test "the moon takes time to change its orbit, and stays within its limits" {
@@ -256,8 +244,7 @@ test "however the moon is steered, nothing panics and no place stops being a num
 test "each ring can be won by following an edge" {
   set_time_limit(120s)
   level = levels[each(0..5)]
-  side = if level.moon_start < 1.0 { Side.inside } else { Side.outside }
-  game = herded(level, 1, side: side)
+  game = herded(level, 1)
   expect game.status() == :grown and game.seconds <= F64(level.par_seconds) + 30.0
 }
 
@@ -271,5 +258,5 @@ test "no ring is won by leaving the moon where it starts" {
 
 test "crowding the dust ruins the first ring" {
   set_time_limit(120s)
-  expect herded(levels[0], 1, clearance: -0.1).status() == :ruined
+  expect herded(levels[0], 1, herder: Herder { clearance: -0.1 }).status() == :ruined
 }
