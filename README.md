@@ -39,9 +39,11 @@ with Fast on or off, and through pauses. A held key goes by that clock too, so i
 as quickly on Fast. A pause lets go of it. The picture is drawn between steps, so it moves in every
 frame.
 
-Dust is lost if it crosses the dotted limit near the star or the one far from it, and the game ends
-when what's left is too little for a world. A world can earn three medals: for its time, for at
-most 25 fast collisions, and for losing no grain. Best times and medals are kept in the browser.
+**Each fast collision grinds away one grain,** which comes from the lighter of the two bodies. Dust
+is also lost to the heat, inside the dotted limit near the star, and to the dark, outside the far
+one. The game ends when what's left is too little for a world. A world can earn three medals: for
+its time, for at most 25 fast collisions, and for losing no grain by any cause. Best times and
+medals are kept in the browser.
 
 ## The rules that it keeps
 
@@ -51,13 +53,15 @@ no other module can write a game's fields.
 - **Every grain is loose, in one clump or recorded as lost, and the total never changes.** Each
   numbered grain is in exactly one body's family tree, whether that body is in the ring or lost. The
   counts of loose, clumped and lost grains add up to the total.
-- **Dust is lost only beyond a limit, and stays lost.** The inner limit is the ring's own, as it
-  stood at that time. Each step has a sweep that takes all that's beyond a limit, and nothing else.
-  A distance that isn't a number would count as beyond. That there never is one is only tested, as
-  are each ring's figures and where the limits are drawn.
+- **A grain is lost only beyond a limit or in a fast collision that it was part of, and stays lost.**
+  Each loss is recorded with its time and its cause. A fast collision loses exactly one grain, from
+  the lighter body's family tree, and a collision that sticks loses none. The inner limit is the
+  ring's own, as it stood at that time. Each step has a sweep that takes all that's beyond a limit,
+  and nothing else. A distance that isn't a number would count as in the dark. That there never is
+  one is only tested, as are each ring's figures and where the limits are drawn.
 - **Relative speed decides whether a collision sticks or shatters.** When two bodies that touch
   collide, they stick just if their relative speed is at most the ring's sticking speed. Otherwise
-  nothing merges, and each of them that's a clump breaks. No collision loses a grain or changes
+  nothing merges, and each of them that's a clump breaks. No collision changes
   another body. Each contact that's found is two bodies whose edges met during the step. No body is
   in two, and there's a collision for each. Working out speeds and distances is only tested, and so
   is that no contact is overlooked, which is tried at speeds of up to 400 m/s.
@@ -68,7 +72,7 @@ no other module can write a game's fields.
   record is in order of time, and is never rewritten. A body's tree has the recorded mergers that
   made it, all of them and no others. The clock's pace, drawing the tree and putting it into words
   are only tested.
-- **Touching the dust only scatters it.** The moon's touch records no merger. It breaks each clump
+- **Touching the dust only scatters it.** The moon's touch records no merger and no loss. It breaks each clump
   that it touches, apart from wreckage, and changes no other body. Where the pieces fly is only
   tested.
 - **A game is won just when a body has reached the target,** and is otherwise given up just when the
@@ -91,7 +95,8 @@ and parts of the canvas. A simple pilot wins each ring in a test, and a moon tha
   pull has a limited reach, grains don't pull on each other, and the speeds in m/s are a game's.
 - A clump breaks along the seams of its latest mergers, and a harder blow opens more of them. So
   each piece is a body that once existed, and a merger that was undone is in nobody's tree.
-- Two single grains that meet too fast have nothing to break, so they bounce.
+- When two single grains meet too fast, one is ground away and the other bounces.
+- A clump that's ground gives up its latest chip, and that chip its own, down to one grain.
 - Wreckage passes through other bodies, and the moon, for 0.4 seconds while it flies clear.
 - A body has at most one collision in a step. If it met several bodies, it hits the others only if
   they still touch in the next, so a grain that was just grazing it can get past.

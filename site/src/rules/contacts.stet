@@ -9,7 +9,7 @@ const sector_count = 360
 pub data Contact { first: Int, second: Int }
 
 // No body is in two contacts, so one that touches several has to meet the others later. The
-// contacts nearest the end of the list come first, so that a merger never moves a body that's
+// contacts nearest the end of the list come first, so that a collision never moves a body that's
 // still waiting for its turn.
 pub fn find(bodies: [Body]) -> List<Contact> {
   claim every contact in result { is_real(bodies, contact) }

@@ -3,8 +3,11 @@ import ./body { Body }
 import ./history { History, Lineage, Merger, the_past_stays, times_in }
 import ./motion { Motion, relative_speed }
 
+// Dust is lost beyond the inner limit, beyond the outer one, or by being ground away.
+pub type Cause = heat | dark | collision
+
 // A body that left the ring, with the time at which it did and how far from the star it was.
-pub data Loss { lineage: Lineage, seconds: F64, distance: F64 }
+pub data Loss { lineage: Lineage, seconds: F64, distance: F64, cause: Cause }
 
 pub type Dust {
   pub readonly total: Size,
@@ -82,13 +85,16 @@ fn Dust.drift_one(edit self, index: Int, seconds: F64, moon_orbit: F64) {
   @bodies[index].drift(seconds, moon_orbit)
 }
 
-// Settles what happens between two bodies at the time `seconds`. If they stick, the clump takes the
-// first one's place, and the last body moves to the second's. Wreckage is added at the end.
+// Settles what happens between two bodies at the time `seconds`. The clump that they make, or else
+// the heavier of them, takes the first one's place. Wreckage is added at the end, and the last body
+// moves to the second one's place if nothing is left there.
 pub fn Dust.collide(edit self, first: Int, second: Int, seconds: F64) -> Collision {
   require 0 <= first < second < @bodies.size
 
   spec a = old @bodies[first]
   spec b = old @bodies[second]
+  spec heavier = if a.size() >= b.size() { a } else { b }
+  spec lighter = if a.size() >= b.size() { b } else { a }
   spec speed = relative_speed(a.motion, b.motion)
 
   // Relative speed alone decides what comes of a touch.
@@ -107,18 +113,22 @@ pub fn Dust.collide(edit self, first: Int, second: Int, seconds: F64) -> Collisi
 
   // No clump comes whole through a fast collision.
   claim if result == :shattered {
-    (a.size() == 1 or @bodies[first].size() < a.size())
-      and (b.size() == 1 or @bodies[second].size() < b.size())
+    (heavier.size() == 1 or @bodies[first].size() < heavier.size())
+      and (lighter.size() == 1 or @bodies[second].size() < lighter.size())
   }
 
-  // Nor is a fast collision ever free.
-  claim if result == :shattered { @lost.size > old @lost.size }
+  // A fast collision grinds away one grain of the lighter body. No other collision loses any.
+  claim if result == :shattered {
+    @has_ground(old self, lighter.lineage, seconds)
+  } else {
+    identical(@lost, old @lost)
+  }
 
-  // The other bodies are left alone, though after a merger the last one has a new place.
+  // The other bodies are left alone, though the last one may have a new place.
   claim if result == :stuck {
     @bodies.size == old @bodies.size - 1
   } else {
-    @bodies.size >= old @bodies.size
+    @bodies.size >= old @bodies.size - 1
   }
 
   claim every other, body in old @bodies {
@@ -126,8 +136,8 @@ pub fn Dust.collide(edit self, first: Int, second: Int, seconds: F64) -> Collisi
     other == first or other == second or identical(@bodies[place], body)
   }
 
-  // No collision loses a grain, or changes the rules for the next.
-  claim identical(self, Dust { ..old self, bodies: @bodies, history: @history })
+  // No collision changes the total, or the rules for the next.
+  claim @total == old @total and identical(@sticking_speed, old @sticking_speed)
 
   if not @bodies[first].touches(@bodies[second]) { return :missed }
   impact = relative_speed(@bodies[first].motion, @bodies[second].motion)
@@ -135,9 +145,19 @@ pub fn Dust.collide(edit self, first: Int, second: Int, seconds: F64) -> Collisi
     @merge(first, second, seconds, impact)
     :stuck
   } else {
-    @smash(first, second, impact)
+    @smash(first, second, seconds, impact)
     :shattered
   }
+}
+
+// Whether the one new loss since `before` is a grain of `body`, ground away at the time `seconds`.
+spec fn Dust.has_ground(self, before: Dust, body: Lineage, seconds: F64) -> Bool {
+  loss = @lost.last() else return false
+  :grain(number) = loss.lineage.origin else return false
+  identical(@lost, before.lost + [loss])
+    and loss.cause == :collision
+    and identical(loss.seconds, seconds)
+    and times_in(before.history.mergers, body.origin, number) >= 1
 }
 
 fn merger_between(a: Body, b: Body, seconds: F64, speed: F64) -> Merger {
@@ -197,16 +217,61 @@ proof fn Dust.trees_outlast(self, merger: Merger, grain: Int) {
 }
 
 // A faster collision, or one between heavier bodies, opens more seams.
-fn Dust.smash(edit self, first: Int, second: Int, speed: F64) {
+fn Dust.smash(edit self, first: Int, second: Int, seconds: F64, speed: F64) {
   proved require 0 <= first < second < @bodies.size
 
   (a, b) = (@bodies[first], @bodies[second])
-  violence = 2.0 * (speed / @sticking_speed).powi(2) * F64(min(a.size(), b.size())).sqrt()
+  (heavier, lighter) = if a.size() >= b.size() { (a, b) } else { (b, a) }
+  violence = 2.0 * (speed / @sticking_speed).powi(2) * F64(lighter.size()).sqrt()
   seams = (violence - 1.0).to_int_clamped(1, 100)
-  @bodies[first] = a.bounced_off(b)
-  @bodies[second] = b.bounced_off(a)
+  @bodies[first] = heavier.bounced_off(lighter)
+  @bodies[second] = lighter.bounced_off(heavier)
   @shatter(first, seams, speed / 200.0)
-  @shatter(second, seams, speed / -200.0)
+  @grind(second, seconds, speed / -200.0)
+
+  // Grinding a clump has opened its first seam.
+  if lighter.size() > 1 and seams > 1 { @shatter(second, seams - 1, speed / 200.0) }
+}
+
+// Loses one grain of a body. A clump gives up a chip, and that chip a smaller one, until the latest
+// is a single grain. So what's left is still bodies that once existed.
+fn Dust.grind(edit self, index: Int, seconds: F64, throw: F64) {
+  proved require 0 <= index < @bodies.size
+
+  spec ground = old @bodies[index]
+  claim @has_ground(old self, ground.lineage, seconds)
+  claim identical(self, Dust { ..old self, bodies: @bodies, lost: @lost })
+  claim if ground.size() == 1 {
+    @bodies.size == old @bodies.size - 1
+  } else {
+    @bodies.size >= old @bodies.size and @bodies[index].size() < ground.size()
+  }
+
+  claim every other, body in old @bodies {
+    other == index or identical(@bodies[if other < @bodies.size { other } else { index }], body)
+  }
+
+  var chip = index
+  while @bodies[chip].size() > 1 {
+    invariant @bodies.size >= old @bodies.size
+    invariant every other, body in old @bodies { other == index or identical(@bodies[other], body) }
+    invariant if chip == index {
+      identical(@bodies, old @bodies)
+    } else {
+      old @bodies.size <= chip == @bodies.size - 1 and @bodies[index].size() < ground.size()
+    }
+
+    // The chip has only grains of the body that's being ground.
+    invariant every grain: Int {
+      times_in(@history.mergers, @bodies[chip].lineage.origin, grain)
+        <= times_in(@history.mergers, ground.lineage.origin, grain)
+    }
+
+    @crack(chip, throw)
+    chip = @bodies.size - 1
+  }
+
+  @lose(chip, seconds, :collision)
 }
 
 // A clump breaks along the seams of its latest mergers, so each piece is a body that once existed
@@ -249,11 +314,11 @@ pub fn Dust.scatter(edit self, index: Int, by: F64) {
 }
 
 // Records a body as lost at the time `seconds`. The last body moves to its place.
-pub fn Dust.lose(edit self, index: Int, seconds: F64) {
+pub fn Dust.lose(edit self, index: Int, seconds: F64, cause: Cause) {
   require 0 <= index < @bodies.size
 
   spec stray = old @bodies[index]
-  spec loss = Loss { lineage: stray.lineage, seconds, distance: stray.motion.distance }
+  spec loss = Loss { lineage: stray.lineage, seconds, distance: stray.motion.distance, cause }
   claim identical(@lost, old @lost + [loss])
   claim identical(self, Dust { ..old self, bodies: @bodies, lost: @lost })
 
@@ -264,7 +329,7 @@ pub fn Dust.lose(edit self, index: Int, seconds: F64) {
   }
 
   gone = @bodies.swap_remove(index)
-  @lost.push(Loss { lineage: gone.lineage, seconds, distance: gone.motion.distance })
+  @lost.push(Loss { lineage: gone.lineage, seconds, distance: gone.motion.distance, cause })
 }
 
 // Where the grains are.

@@ -7,8 +7,8 @@ fn sizes(dust: Dust) -> List<Int> { dust.bodies.map(body => body.size()) }
 
 test "grains stick at the sticking speed, and not above it" {
   var gentle = heap_of([0, 25]), fast = heap_of([0, 26])
-  expect gentle.collide(0, 1, 3.0) == :stuck and sizes(gentle) == [2]
-  expect fast.collide(0, 1, 3.0) == :shattered and sizes(fast) == [1, 1]
+  expect gentle.collide(0, 1, 3.0) == :stuck and sizes(gentle) == [2] and gentle.lost.is_empty()
+  expect fast.collide(0, 1, 3.0) == :shattered and sizes(fast) == [1]
   expect fast.history.mergers.is_empty()
 }
 
@@ -49,11 +49,11 @@ test "a fast grain breaks a clump into the two bodies that made it" {
   expect sizes(dust) == [5, 1]
 
   expect dust.collide(0, 1, 1.0) == :shattered
-  expect dust.bodies.map(body => body.lineage.origin) == [:merger(1), :grain(1), :merger(2)]
-  expect dust.census() == Census { loose: 1, clumped: 5, lost: 0 }
+  expect dust.bodies.map(body => body.lineage.origin) == [:merger(1), :merger(2)]
+  expect dust.census() == Census { loose: 0, clumped: 5, lost: 1 }
 
   // The pieces part, and their center of mass stays on the clump's orbit.
-  (core, chip) = (dust.bodies[0], dust.bodies[2])
+  (core, chip) = (dust.bodies[0], dust.bodies[1])
   expect chip.motion.climb > core.motion.climb and chip.is_wreckage()
   expect (3.0 * core.motion.orbit + 2.0 * chip.motion.orbit).is_near(5.0, 1e-9)
 }
@@ -62,7 +62,28 @@ test "a harder blow opens more seams" {
   var dust = heap_of([0, 37, 0, 0, 0, 0])
   for second in reverse 2..6 { _ = dust.collide(0, second, 0.0) }
   _ = dust.collide(0, 1, 1.0)
-  expect sizes(dust) == [2, 1, 1, 1, 1]
+  expect sizes(dust) == [2, 1, 1, 1]
+}
+
+test "a fast collision grinds away one grain of the lighter body, wherever that is in the list" {
+  (speeds, grain) = each(([0, 30, 0], 1), ([30, 0, 0], 0))
+  var dust = heap_of(speeds)
+  _ = dust.collide(1 - grain, 2, 0.0)
+  expect dust.collide(0, 1, 4.5) == :shattered and sizes(dust) == [1, 1]
+  expect dust.lost
+    == [Loss { lineage: Lineage.grain(grain, 1.0), seconds: 4.5, distance: 1.0, cause: :collision }]
+}
+
+test "a clump is ground by just one grain, though its latest merger was with another clump" {
+  // Grains 1 to 4 are two pairs that met, and the other five are a slower clump.
+  var dust = heap_of([0, 26, 26, 26, 26, 0, 0, 0, 0])
+  for second in reverse 5..9 { _ = dust.collide(0, second, 0.0) }
+  _ = dust.collide(3, 4, 0.0)
+  _ = dust.collide(1, 2, 0.0)
+  _ = dust.collide(1, 2, 0.0)
+  expect sizes(dust) == [5, 4] and dust.collide(0, 1, 1.0) == :shattered
+  expect dust.lost.map(loss => loss.lineage.origin) == [:grain(4)]
+  expect sizes(dust).sum() == 8
 }
 
 test "wreckage passes through other bodies until it has flown clear" {
@@ -76,14 +97,15 @@ test "wreckage passes through other bodies until it has flown clear" {
 test "a lost clump counts for all of its grains" {
   var dust = heap_of([0, 0, 0])
   _ = dust.collide(0, 1, 0.0)
-  dust.lose(0, 0.0)
+  dust.lose(0, 0.0, :heat)
   expect dust.census() == Census { loose: 1, clumped: 0, lost: 2 }
-  dust.lose(0, 0.0)
+  dust.lose(0, 0.0, :heat)
   expect dust.census() == Census { loose: 0, clumped: 0, lost: 3 } and dust.largest() is none
 }
 
-test "a loss is recorded with its time and its distance from the star" {
+test "a loss is recorded with its time, its distance from the star and its cause" {
   var dust = Dust([Motion { orbit: 0.6, distance: 0.45, angle: 0.0 }], 25.0)
-  dust.lose(0, 7.5)
-  expect dust.lost == [Loss { lineage: Lineage.grain(0, 0.6), seconds: 7.5, distance: 0.45 }]
+  dust.lose(0, 7.5, :heat)
+  expect dust.lost
+    == [Loss { lineage: Lineage.grain(0, 0.6), seconds: 7.5, distance: 0.45, cause: :heat }]
 }

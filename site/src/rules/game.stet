@@ -1,7 +1,7 @@
 // One attempt at a ring: the moon, the dust and the clock.
 import ./body { Body }
 import ./contacts
-import ./dust { Dust }
+import ./dust { Dust, Loss }
 import ./history { History }
 import ./levels { Level }
 import ./motion { Motion, relative_speed }
@@ -22,6 +22,7 @@ pub const step_seconds = 0.02
 
 pub type Status = growing | grown | ruined
 
+// Each shattering also grinds a grain away. `lost` is for a body that crossed a limit.
 pub type Happening = merged(speed: F64) | shattered(speed: F64) | scattered | lost
 
 // Something for the page to show or sound. `size` is that of the body that it happened to.
@@ -35,10 +36,9 @@ pub type Game {
   pub readonly fast_collisions: Int = 0,
 }
   claim identical(@dust.sticking_speed, @level.sticking_speed) and @seconds >= 0.0
-  // Dust is lost only beyond a limit, as that stood at the time.
-  claim every loss in @dust.lost {
-    not is_in_bounds(loss.distance, inner_limit(@level, loss.seconds))
-  }
+  // Dust is lost only beyond a limit, as that stood at the time, or a grain at a time in
+  // collisions.
+  claim every loss in @dust.lost { fits_its_cause(loss, inner_limit(@level, loss.seconds)) }
   // No merger is dated in the future, or after a later one. So no body is older than its parents.
   claim every merger in @dust.history.mergers { merger.seconds <= @seconds }
   claim every number, merger in @dust.history.mergers {
@@ -89,17 +89,19 @@ pub fn Game.advance(edit self, aim: F64) -> List<Event> {
   // Each new record bears a time within this call. It's made by a step, which claims the exact one.
   claim never uses Dust.collide except [Game.step]
   claim never uses History.record except [Dust.collide]
-  claim never uses Dust.lose except [Game.step]
+  claim never uses Dust.lose except [lose_strays, Dust.grind]
   claim @seconds >= old @seconds
   claim every at in old @dust.history.mergers.size..@dust.history.mergers.size {
     old @seconds <= @dust.history.mergers[at].seconds <= @seconds
   }
 
-  // Dust is lost only beyond a limit.
+  // Dust is lost only beyond a limit or in a collision, and each fast collision costs one grain.
+  claim never uses Dust.grind except [Dust.collide]
+  claim count_ground(@dust.lost) == count_ground(old @dust.lost) + shatterings()
   claim every at in old @dust.lost.size..@dust.lost.size {
     loss = @dust.lost[at]
     old @seconds <= loss.seconds <= @seconds
-      and not is_in_bounds(loss.distance, inner_limit(@level, loss.seconds))
+      and fits_its_cause(loss, inner_limit(@level, loss.seconds))
   }
 
   // No clump breaks without a fast collision or a touch of the moon.
@@ -141,6 +143,7 @@ fn Game.step(edit self, aim: F64, edit events: List<Event>) {
   claim identical(@seconds, old @seconds + step_seconds)
   claim accounts_for(old events, events, old @dust, @dust)
   claim count_fast(events) == count_fast(old events) + shatterings()
+  claim count_ground(@dust.lost) == count_ground(old @dust.lost) + shatterings()
 
   // Whatever merges or is lost bears the time that the clock then shows.
   claim every at in old @dust.history.mergers.size..@dust.history.mergers.size {
@@ -223,8 +226,11 @@ fn lose_strays(edit dust: Dust, heat: F64, seconds: F64, edit events: List<Event
   // All that's beyond a limit is lost, and nothing else is.
   claim is_permutation(dust.bodies, those_in_bounds(old dust.bodies, heat))
   claim every at in old dust.lost.size..dust.lost.size {
-    not is_in_bounds(dust.lost[at].distance, heat) and identical(dust.lost[at].seconds, seconds)
+    loss = dust.lost[at]
+    loss.cause != :collision and fits_its_cause(loss, heat) and identical(loss.seconds, seconds)
   }
+
+  claim count_ground(dust.lost) == count_ground(old dust.lost)
 
   for index in reverse 0..dust.bodies.size {
     invariant accounts_for(old events, events, old dust, dust)
@@ -238,16 +244,23 @@ fn lose_strays(edit dust: Dust, heat: F64, seconds: F64, edit events: List<Event
     body = dust.bodies[index]
     if heat <= body.motion.distance <= outer_limit { continue }
     events.push(Event { what: :lost, at: body.motion, size: body.size() })
-    dust.lose(index, seconds)
+    dust.lose(index, seconds, if body.motion.distance < heat { :heat } else { :dark })
   }
 }
 
 fn settle_collisions(edit dust: Dust, seconds: F64, edit events: List<Event>) {
-  claim identical(dust.lost, old dust.lost) and dust.total == old dust.total
+  claim carries_on(old dust.lost, dust.lost) and dust.total == old dust.total
   claim carries_on(old dust.history.mergers, dust.history.mergers)
   claim accounts_for(old events, events, old dust, dust)
   claim every at in old dust.history.mergers.size..dust.history.mergers.size {
     identical(dust.history.mergers[at].seconds, seconds)
+  }
+
+  // All that's lost here is one grain for each fast collision.
+  claim count_ground(dust.lost) == count_ground(old dust.lost) + shatterings()
+  claim every at in old dust.lost.size..dust.lost.size {
+    loss = dust.lost[at]
+    loss.cause == :collision and loss.lineage.size == 1 and identical(loss.seconds, seconds)
   }
 
   // Each contact that's found ends in one collision, between the bodies that touched.
@@ -261,6 +274,7 @@ fn settle_collisions(edit dust: Dust, seconds: F64, edit events: List<Event>) {
   for turn, contact in found {
     invariant accounts_for(old events, events, old dust, dust)
     invariant Dust.collide.calls.size == turn
+    invariant count_ground(dust.lost) == count_ground(old dust.lost) + shatterings()
     invariant count_fast(events) == count_fast(old events) + shatterings()
     invariant every waiting in found[turn..] {
       waiting.second < dust.bodies.size
@@ -296,6 +310,16 @@ spec fn inner_limit(level: Level, seconds: F64) -> F64 {
 }
 
 spec fn is_in_bounds(distance: F64, heat: F64) -> Bool { heat <= distance <= outer_limit }
+
+spec fn fits_its_cause(loss: Loss, heat: F64) -> Bool {
+  match loss.cause {
+    :heat => loss.distance < heat
+    :dark => not loss.distance < heat and not is_in_bounds(loss.distance, heat)
+    :collision => loss.lineage.size == 1
+  }
+}
+
+spec fn count_ground(lost: [Loss]) -> Int { lost.count(loss => loss.cause == :collision) }
 
 spec fn those_in_bounds(bodies: [Body], heat: F64) -> [Body] {
   bodies.filter(body => is_in_bounds(body.motion.distance, heat))

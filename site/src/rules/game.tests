@@ -70,15 +70,16 @@ test "a moon that's nowhere touches nothing" {
   expect events.is_empty()
 }
 
-test "the moon breaks up a clump that it touches" {
+test "the moon breaks up a clump that it touches, and in that step nothing is lost or merges" {
   var game = game_of(
     List.filled(4, Motion.circling(1.0, 0.0)) + [Motion.circling(0.6, 2.0)],
     5,
     moon_orbit: 1.0,
   )
   for second in reverse 1..4 { _ = game.dust.collide(0, second, 0.0) }
-  _ = game.advance(1.0)
+  expect game.advance(1.0).map(event => event.what) == [:scattered]
   expect game.dust.census().loose == 5
+  expect game.dust.lost.is_empty() and game.dust.history.mergers.size == 3
 }
 
 test "dust is lost to the heat and to the dark, and too much of that ends the game" {
@@ -86,6 +87,7 @@ test "dust is lost to the heat and to the dark, and too much of that ends the ga
   var enough = game_of(orbits.map(orbit => Motion.circling(orbit, 2.0)), 2)
   var too_few = game_of(orbits.map(orbit => Motion.circling(orbit, 2.0)), 3)
   expect enough.advance(1.55).map(event => event.at.orbit) == [1.49, 0.49]
+  expect enough.dust.lost.map(loss => loss.cause) == [:dark, :heat]
   _ = too_few.advance(1.55)
   expect enough.status() == :growing and too_few.status() == :ruined
 }
@@ -152,6 +154,18 @@ test "collisions in one step are each settled, between the right bodies" {
   expect game.fast_collisions == 1
 }
 
+test "grinding away the last bodies in the list leaves each waiting collision its own two" {
+  // Grains 0 and 5 are together, and so are 1 and 4, and 2 and 3. Only grains 2 and 3 are gentle.
+  var grains = [1.0, 2.0, 3.0, 3.0, 2.0, 1.0, -2.0].map(angle => Motion.circling(0.7, angle))
+  for fast in [4, 5] { grains[fast].climb = 0.5 }
+  var game = game_of(grains, 5)
+  _ = game.advance(1.55)
+  expect game.dust.lost.map(loss => (loss.lineage.origin, loss.seconds, loss.cause))
+    == [(:grain(5), 0.02, :collision), (:grain(4), 0.02, :collision)]
+  expect game.dust.history.mergers.map(merger => merger.smaller.origin) == [:grain(3)]
+  expect game.status() == :growing
+}
+
 test "fast collisions are counted" {
   bullet = Motion { ..Motion.circling(0.7, 1.0), climb: 0.5 }
   var game = game_of([Motion.circling(0.7, 1.0), bullet], 2)
@@ -166,7 +180,7 @@ test "a fast grain breaks a clump that it reaches between two steps" {
   var game = game_of([Motion.circling(1.0, 2.0), bullet, Motion.circling(1.0, 2.0)], 3)
   _ = game.dust.collide(0, 2, 0.0)
   _ = game.advance(1.55)
-  expect game.fast_collisions == 1 and game.dust.census().loose == 3
+  expect game.fast_collisions == 1 and game.dust.census().loose == 2
 }
 
 // How near two bodies come while each moves evenly from one place to another, found by looking a

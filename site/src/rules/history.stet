@@ -25,6 +25,7 @@ pub spec fn is_among(mergers: [Merger], count: Int, lineage: Lineage) -> Bool {
 
 // How many times a grain is found by following a family tree down to its leaves.
 pub spec fn times_in(mergers: [Merger], origin: Origin, grain: Int) -> Int {
+  claim result >= 0
   decreases rank(origin)
 
   match origin {

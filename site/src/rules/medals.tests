@@ -17,8 +17,8 @@ test "each medal is earned right up to its limit" {
 test "one lost grain costs a medal, and a lost world costs them all" {
   var dust = Dust(List.filled(3, Motion.circling(0.4, 0.0)), 35.0)
   _ = dust.collide(0, 1, 0.0)
-  dust.lose(1, 0.0)
+  dust.lose(1, 0.0, :heat)
   expect earned(staged(dust, 2)) == [:swift, :gentle]
-  dust.lose(0, 0.0)
+  dust.lose(0, 0.0, :heat)
   expect earned(staged(dust, 2)).is_empty()
 }
