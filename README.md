@@ -12,19 +12,6 @@ It's written in Stet, whose pages are experimental. It has been tried only in Ch
     stet test           # runs the tests, many of them in Chromium
     stet release        # writes the site to site/dist
 
-## Open questions for the owner
-
-1. **Should a moon that's parked too close be able to win?** The brief says that the herder has to
-   work from a distance, but one press and no more steering can win every ring. The moon clears a
-   gap, and the dust that it has crowded together calms down and merges. Parked at 1.2, it wins
-   First Light in about 44 seconds, where the careful pilot takes 64. Parked at 1.1, in the dust
-   itself, it won 29 of 30 layouts of the first three rings. It costs the Gentle medal. To stop it,
-   a fast collision could lose grains or keep them from sticking for longer, and every target and
-   par would then need tuning again.
-2. **Should a game or a finished world be kept?** Only best times and medals are. A reload, Restart,
-   Rings or leaving the result drops the rest without asking, the family tree included. The page
-   could ask first, or save each ring's best world.
-
 ## Playing
 
 Press or drag on the sky to choose the moon's orbit. The wheel, the slider, ↑ and ↓, and W and S do
@@ -44,6 +31,34 @@ is also lost to the heat, inside the dotted limit near the star, and to the dark
 one. The game ends when what's left is too little for a world. A world can earn three medals: for
 its time, for at most 25 fast collisions, and for losing no grain by any cause. Best times and
 medals are kept in the browser.
+
+## Limits
+
+Games and worlds aren't saved. A reload, Restart, Rings or leaving the result drops them without
+asking, the family tree included. Records go by a ring's name, so one that was set when the ring had
+a lower target still stands, and its time may be out of reach.
+
+## How the rings are tuned
+
+Herding has to be the way to win. "Parked" is one press at the start, tried every 0.05, and "herding"
+follows the dust's edge. Each figure is out of 20 layouts, and for parking it's the best orbit's.
+
+| | Required | First Light | The Divide | Snow Line | The Hearth | Waking Star |
+|-|-|-|-|-|-|-|
+| Parked in the dust, wins in 5:00 | at most 1 | 0 | 0 | 0 | 0 | 0 |
+| Parked anywhere, wins in 3:00 | at most 5, after First Light | 20 | 0 | 0 | 0 | 0 |
+| Parked anywhere, all three medals | at most 5 | 0 | 0 | 0 | 0 | 0 |
+| Herding, wins | at least 17 | 20, 20 | 20, 18 | 20, 20 | 20, 20 | 20, 19 |
+| Herding, median seconds | at most 150 | 78, 85 | 130, 129 | 100, 108 | 96, 103 | 108, 119 |
+| Herding, all three medals | at least 5 | 16, 17 | 15, 17 | 13, 13 | 20, 17 | 17, 16 |
+| Herding with one slip, wins | most | 20, 20 | 20, 20 | 19, 20 | 20, 20 | 18, 19 |
+
+Each pair is for two herders. The first keeps the red band 0.02 clear of all but a tenth of the
+grains, and the second keeps it 0.005 clear of every grain. A slip is a second at the dust's edge,
+and its figure is for the worst of four times. These are measured, and not proved. The tests try
+only some of them, so after changing a ring or a force, measure them all, which takes three minutes:
+
+    stet build slow/balance.stet && tmp/balance
 
 ## The rules that it keeps
 

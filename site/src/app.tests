@@ -14,21 +14,21 @@ test "the moon is drawn on the orbit that the pointer presses" {
 
 test "a new ring is all loose grains" {
   tab = start_game()
-  expect tab.texts(css(".headline")) == ["1 of 600 grains"]
-  expect tab.texts(css(".ledger dd")) == ["1,200", "0", "0"]
-  expect tab.is_visible("All 1,200 grains") and tab.is_visible("You can spare 600 more.")
-  expect tab.is_visible("par 1:15") and tab.has_text(css(".coach"), "can barely feel you")
+  expect tab.texts(css(".headline")) == ["1 of 950 grains"]
+  expect tab.texts(css(".ledger dd")) == ["1,400", "0", "0"]
+  expect tab.is_visible("All 1,400 grains") and tab.is_visible("You can spare 450 more.")
+  expect tab.is_visible("par 1:35") and tab.has_text(css(".coach"), "can barely feel you")
 }
 
 test "a gentle pass gathers clumps and loses nothing" {
   tab = start_game()
-  press_orbit(tab, 1.33)
+  press_orbit(tab, 1.39)
   wait(8s)
   expect tab.has_text(css(".coach"), "Gentle ripples") and tab.texts(role(:timer)) == ["0:08"]
   [loose, clumped, lost] = numbers(tab, ".ledger dd")[..] else panic("the ledger has three figures")
-  expect clumped > 50 and lost == 0 and loose + clumped == 1200
+  expect clumped > 50 and lost == 0 and loose + clumped == 1400
   largest = numbers(tab, ".headline strong")[0]
-  expect 2 <= largest < clumped and tab.attribute(css("progress"), "max") == "600"
+  expect 2 <= largest < clumped and tab.attribute(css("progress"), "max") == "950"
   expect tab.attribute(css("progress"), "value") == "{largest}"
 }
 
@@ -37,11 +37,11 @@ test "plowing through the ring loses grains, and the ledger always adds up" {
   press_orbit(tab, 0.9)
   for _ in 0..8 {
     wait(500ms)
-    expect numbers(tab, ".ledger dd").sum() == 1200
+    expect numbers(tab, ".ledger dd").sum() == 1400
   }
 
   lost = numbers(tab, ".ledger .lost dd")[0]
-  expect lost > 0 and tab.is_visible("You can spare {600 - lost} more.")
+  expect lost > 0 and tab.is_visible("You can spare {450 - lost} more.")
   expect tab.has_text(css(".coach"), "Too close!")
 }
 
@@ -135,9 +135,9 @@ fn paint_at(tab: BrowserTab, distance: F64) -> Int {
 test "the dust is drawn in its bands, and the red band ends at the rough gap" {
   tab = start_game(ring: "The Divide")
   wait(200ms)
-  expect paint_at(tab, 0.76) > 2 * paint_at(tab, 0.92)
-    and paint_at(tab, 1.08) > 2 * paint_at(tab, 0.92)
-  expect paint_at(tab, 1.08) > 2 * paint_at(tab, 1.25)
+  expect paint_at(tab, 0.8) > 2 * paint_at(tab, 0.95)
+    and paint_at(tab, 1.1) > 2 * paint_at(tab, 0.95)
+  expect paint_at(tab, 1.1) > 2 * paint_at(tab, 1.25)
 
   // The moon is at 1.5, and the gap for this ring is a little over 0.18.
   (inside, outside) = (color_at(tab, 0.0, 1.335), color_at(tab, 0.0, 1.3))

@@ -72,7 +72,7 @@ test "a pause stops the clock and the steering, and forgets a held key" {
   wait(2s)
   expect tab.is_visible("Paused") and time(tab) == "0:01" and aim(tab) == 1.49
   tab.click("Resume")
-  wait(1200ms)
+  wait(1400ms)
   expect not tab.is_visible("Paused") and time(tab) == "0:02" and aim(tab) == 1.49
 }
 
@@ -98,10 +98,10 @@ test "a restart brings back every grain, even from a pause" {
   tab = start_game()
   press_orbit(tab, 1.0)
   wait(3s)
-  expect numbers(tab, ".ledger dd")[0] < 1200
+  expect numbers(tab, ".ledger dd")[0] < 1400
   tab.click("Pause")
   tab.click("Restart")
-  expect numbers(tab, ".ledger dd") == [1200, 0, 0] and time(tab) == "0:00" and aim(tab) == 1.5
+  expect numbers(tab, ".ledger dd") == [1400, 0, 0] and time(tab) == "0:00" and aim(tab) == 1.5
   expect tab.count(css(".paused")) == 0
 }
 

@@ -57,7 +57,7 @@ pub fn numbers(tab: BrowserTab, selector: Str) -> List<Int> {
 pub fn play_gently(tab: BrowserTab) -> Int {
   settle()
   tab.click("Fast")
-  var orbit = 1.34, largest = 0
+  var orbit = 1.4, largest = 0
   while tab.count(css(".result")) == 0 {
     if tab.count(css(".coach.rough")) == 0 { orbit -= 0.005 }
     if tab.is_enabled("Moon's orbit") { tab.type("Moon's orbit", orbit.to_fixed(3)) }

@@ -8,11 +8,11 @@ test "the menu lists each ring with its target" {
   expect tab.texts(css(".rings strong"))
     == ["First Light", "The Divide", "Snow Line", "The Hearth", "Waking Star"]
   expect tab.texts(css(".rings small")) == [
-    "Gather 600 of 1,200 grains",
-    "Gather 700 of 1,200 grains",
-    "Gather 780 of 1,400 grains",
+    "Gather 950 of 1,400 grains",
+    "Gather 860 of 1,200 grains",
+    "Gather 1,180 of 1,400 grains",
     "Gather 1,250 of 1,600 grains",
-    "Gather 1,000 of 1,400 grains",
+    "Gather 950 of 1,400 grains",
   ]
 }
 
@@ -24,13 +24,13 @@ test "nothing of the pilot's game, or of presses on the menu, carries into the p
   wait(3s)
   tab.click("Play First Light")
   expect tab.texts(css("h1")) == ["First Light"] and tab.texts(role(:timer)) == ["0:00"]
-  expect numbers(tab, ".ledger dd") == [1200, 0, 0] and tab.count(css(".collisions circle")) == 0
+  expect numbers(tab, ".ledger dd") == [1400, 0, 0] and tab.count(css(".collisions circle")) == 0
   expect tab.value("Moon's orbit") == "1.5" and tab.attribute("Fast", "aria-pressed") == "false"
 }
 
 test "a ring has its own sticking speed, and is still the chosen one back at the menu" {
   tab = start_game(ring: "Snow Line")
-  expect tab.is_visible("25 m/s") and tab.is_visible("All 1,400 grains")
+  expect tab.is_visible("30 m/s") and tab.is_visible("All 1,400 grains")
   settle()
   tab.click("Rings")
   expect tab.is_focused("Play Snow Line")
@@ -46,6 +46,15 @@ test "a saved record shows beside its ring, and one that can't be read is passed
   tab.store(:local, "records", "[[")
   tab.reload()
   expect tab.count(css(".rings li")) == 5 and tab.count(css(".best")) == 0
+}
+
+test "a record from a ring that had another target and par still shows" {
+  tab = open_tab("/")
+  record = `{"rings":{"First Light":{"best_seconds":44,"medals":["swift","thrifty"]}}}`
+  tab.store(:local, "records", record)
+  tab.reload()
+  expect tab.texts(css(".rings li:first-child time")) == ["0:44"]
+  expect tab.texts(css(".rings li:first-child .earned")) == ["Swift", "Thrifty"]
 }
 
 test "a ring's medal is named without a mouse" {

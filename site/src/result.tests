@@ -19,9 +19,10 @@ fn told_merger(tab: BrowserTab) -> (Int, Int, F64, Int) {
 }
 
 fn expect_summary(tab: BrowserTab, size: Int) {
-  expect size >= 600 and tab.is_visible("A world is born")
-  expect tab.texts(css(".verdict")) == ["{size} grains, joined by {size - 1} mergers"]
-  expect numbers(tab, ".figures div:nth-child(n + 3) dd") == [size, 1200 - size, 0, 1200]
+  expect size >= 950 and tab.is_visible("A world is born")
+  expect tab.texts(css(".verdict"))
+    == ["{size.with_commas()} grains, joined by {(size - 1).with_commas()} mergers"]
+  expect numbers(tab, ".figures div:nth-child(n + 3) dd") == [size, 1400 - size, 0, 1400]
   expect tab.texts(css(".earned strong")) == ["Swift", "Gentle", "Thrifty"]
   expect tab.color_at(css(".portrait"), 100.0, 100.0).a == 255
 }
@@ -110,12 +111,12 @@ test "a ring that's left to the heat is spent, and can be tried again" {
   tab.resize(900, 500)
   settle()
   tab.click("Fast")
-  expect becomes_true(30s, () => tab.is_visible("The ring is spent"))
+  expect becomes_true(40s, () => tab.is_visible("The ring is spent"))
 
   [largest, elsewhere, lost, total] = numbers(tab, ".figures div:nth-child(n + 3) dd")[..]
     else panic("there are four figures of grains")
-  expect lost > 400 and largest + elsewhere + lost == total and total == 1400
-  expect tab.is_visible("A world needs 1,000 grains, and the ring is down to {1400 - lost}.")
+  expect lost > 450 and largest + elsewhere + lost == total and total == 1400
+  expect tab.is_visible("A world needs 950 grains, and the ring is down to {1400 - lost}.")
   expect tab.count(css(".medals")) == 0 and not tab.has_text(css(".next"), "Next ring")
 
   tab.click("Play it again")

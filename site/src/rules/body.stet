@@ -32,7 +32,7 @@ pub fn Body.new(lineage: Lineage, motion: Motion) -> Body {
 }
 
 pub fn radius_of(size: Int) -> F64 { grain_radius * F64(size).pow(bulk) }
-fn drag_of(size: Int) -> F64 { grain_drag * F64(size).pow(-0.15) }
+fn drag_of(size: Int) -> F64 { grain_drag * F64(size).pow(-0.08) }
 
 pub fn Body.size(self) -> Int { @lineage.size }
 pub fn Body.is_wreckage(self) -> Bool { @clearing > 0.0 }

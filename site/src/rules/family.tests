@@ -51,7 +51,7 @@ test "after a rough game, the families hold each grain once, and only mergers th
   dust = game.dust
   expect game.fast_collisions > 100 and not dust.lost.is_empty()
   everything = dust.bodies.map(body => body.lineage) + dust.lost.map(loss => loss.lineage)
-  expect everything.flat_map(it => grains_in(dust, it)).sorted() == List.filled_by(1200, n => n)
+  expect everything.flat_map(it => grains_in(dust, it)).sorted() == List.filled_by(1400, n => n)
   for ancestor in everything.flat_map(it => family_of(dust.history, it)) {
     merger = ancestor.birth?.merger else continue
     expect seen.has((ancestor.lineage.size, "{merger.seconds} {merger.speed}"))

@@ -8,7 +8,7 @@ pub const tail = 2.4
 
 // Grains in a ripple swing against each other, so they begin to shatter once it's at about this
 // share of the sticking speed.
-pub const rough_share = 0.8
+pub const rough_share = 0.7
 
 pub data Pass { motions: List<Motion>, ripple_speed: F64 }
 

@@ -101,7 +101,7 @@ test "each ring loses dust at its own inner limit, which moves only at the Wakin
     (3, 0.0, 0.68),
     (3, 100.0, 0.68),
     (4, 0.0, 0.5),
-    (4, 100.0, 0.85),
+    (4, 100.0, 0.8),
   )
 
   level = Level { ..levels[ring], target: 2 }

@@ -34,24 +34,24 @@ pub const levels: List<Level> = [
   Level {
     title: "First Light",
     story: "One calm ring. Ease up to its edge, and follow the edge as it gives way.",
-    bands: [Band { inner: 0.8, lanes: 24 }],
-    target: 600,
-    par_seconds: 75,
+    bands: [Band { inner: 0.8, lanes: 28 }],
+    target: 950,
+    par_seconds: 95,
   },
   Level {
     title: "The Divide",
     story: "Neither band holds enough for a world. Herd one across the gap to the other.",
-    bands: [Band { inner: 0.68, lanes: 12 }, Band { inner: 1.0, lanes: 12 }],
-    target: 700,
-    par_seconds: 115,
+    bands: [Band { inner: 0.72, lanes: 12 }, Band { inner: 1.02, lanes: 12 }],
+    target: 860,
+    par_seconds: 140,
   },
   Level {
     title: "Snow Line",
     story: "These grains are brittle ice, and break at a lower speed. Keep your distance.",
     bands: [Band { inner: 0.76, lanes: 28 }],
-    target: 780,
-    sticking_speed: 25.0,
-    par_seconds: 95,
+    target: 1180,
+    sticking_speed: 30.0,
+    par_seconds: 120,
   },
   Level {
     title: "The Hearth",
@@ -59,16 +59,16 @@ pub const levels: List<Level> = [
     bands: [Band { inner: 0.72, lanes: 32 }],
     target: 1250,
     heat: 0.68,
-    par_seconds: 95,
+    par_seconds: 115,
   },
   Level {
     title: "Waking Star",
     story: "The star is growing hotter. Start from inside, and drive the dust out ahead of the heat.",
-    bands: [Band { inner: 0.62, lanes: 14 }, Band { inner: 0.92, lanes: 14 }],
-    target: 1000,
+    bands: [Band { inner: 0.62, lanes: 14 }, Band { inner: 0.9, lanes: 14 }],
+    target: 950,
     moon_start: 0.3,
-    heat_growth: 0.0035,
-    par_seconds: 110,
+    heat_growth: 0.003,
+    par_seconds: 130,
   },
 ]
 

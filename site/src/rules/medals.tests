@@ -9,9 +9,9 @@ fn won(seconds: F64, fast_collisions: Int) -> Game {
 }
 
 test "each medal is earned right up to its limit" {
-  expect earned(won(75.9, 25)) == [:swift, :gentle, :thrifty]
-  expect earned(won(76.0, 25)) == [:gentle, :thrifty]
-  expect earned(won(75.9, 26)) == [:swift, :thrifty]
+  expect earned(won(95.9, 25)) == [:swift, :gentle, :thrifty]
+  expect earned(won(96.0, 25)) == [:gentle, :thrifty]
+  expect earned(won(95.9, 26)) == [:swift, :thrifty]
 }
 
 test "one lost grain costs a medal, and a lost world costs them all" {

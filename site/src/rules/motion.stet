@@ -25,7 +25,7 @@ const foreshortening = 2.5
 
 // A pass trades momentum between the moon and a body, which drives their orbits apart. This is how
 // far the body's orbit moves for each unit of speed that the pass gives it.
-const herding = 0.11
+const herding = 0.09
 
 const meters_a_unit = 100.0
 
