@@ -32,6 +32,9 @@ one. The game ends when what's left is too little for a world. A world can earn 
 its time, for at most 25 fast collisions, and for losing no grain by any cause. Best times and
 medals are kept in the browser.
 
+The result says how many grains each cause took. After a lost game it also gives the largest size
+that any body reached, and advice about the greatest cause. A tie goes to collisions, then the heat.
+
 ## Limits
 
 Games and worlds aren't saved. A reload, Restart, Rings or leaving the result drops them without
@@ -94,6 +97,10 @@ no other module can write a game's fields.
   grains that are left are too few. No step follows the one that ends a game, so it stays as it
   ended. A medal is earned just by a win within that medal's limit, and each collision that shatters
   is counted once.
+- **The three causes add up to what was lost,** and each counts just its own losses. The one that's
+  called the greatest took at least as much as the others. The largest size ever is that of the
+  largest recorded merger, or 1, and no body in the ring or lost is larger. Showing these is only
+  tested.
 
 `Game.advance` is proved never to panic, short of 2^63 fast collisions. Elsewhere, such as in laying
 out a ring, reading a family tree and drawing, an index that the compiler can't show to be in range

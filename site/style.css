@@ -166,6 +166,7 @@ h1, h2, p, dl, dd { margin: 0 }
 .figures { display: grid; gap: 0.15rem }
 .figures div { display: flex; justify-content: space-between }
 .figures div:nth-child(3) { margin-top: 0.4rem }
+.figures .cause { padding-inline-start: 1rem; color: var(--muted-foreground); font-size: 0.9em }
 .figures div:last-child { padding-top: 0.2rem; border-top: 1px solid var(--hairline) }
 .figures dt { color: var(--muted-foreground); font-size: inherit }
 .next { display: flex; flex-wrap: wrap; gap: 0.4rem; margin-top: auto }

@@ -2,6 +2,7 @@
 import browser
 import icons { Icon }
 import ./paint/portrait
+import ./rules/advice
 import ./rules/family { Ancestor, family_of }
 import ./rules/game { Game }
 import ./rules/levels { levels }
@@ -111,23 +112,35 @@ view Ruin(game: Game) {
     <p class="verdict">
       "A world needs {game.level.target.with_commas()} grains, and the ring is down to {@left.with_commas()}."
     </p>
-    <p>"Keep the dust out of the red band, and away from the two dotted limits."</p>
+    <p class="peak">
+      "The largest body there ever was had {game.dust.largest_ever().with_noun("grain", "grains")}."
+    </p>
+    <p class="lesson">{advice.lesson(game.dust.toll().greatest())}</p>
   </hgroup>
 }
 
 view Figures(game: Game) {
   live census = game.dust.census()
   live largest = game.dust.largest()?.lineage.size else 0
+  live toll = game.dust.toll()
+  live causes = [
+    ("To the heat", @toll.heat),
+    ("To the dark", @toll.dark),
+    ("To collisions", @toll.collision),
+  ]
   live figures = [
     ("Time", words.clock(game.seconds)),
     ("Fast collisions", game.fast_collisions.with_commas()),
     ("In the largest body", @largest.with_commas()),
     ("Elsewhere in the ring", (@census.loose + @census.clumped - @largest).with_commas()),
     ("Lost", @census.lost.with_commas()),
-    ("All grains", game.dust.total.with_commas()),
   ]
 
   <dl class="figures">
     for (label, figure) in @figures key label { <div><dt>{label}</dt><dd>{figure}</dd></div> }
+    for (label, grains) in @causes key label {
+      <div class="cause"><dt>{label}</dt><dd>{grains.with_commas()}</dd></div>
+    }
+    <div><dt>"All grains"</dt><dd>{game.dust.total.with_commas()}</dd></div>
   </dl>
 }

@@ -1,5 +1,5 @@
 import test_tabs { BrowserTab, becomes_true, css, role, wait }
-import ./helpers { number_in, numbers, play_gently, settle, start_game }
+import ./helpers { number_in, numbers, play_gently, press_orbit, settle, start_game }
 
 with test_tabs
 
@@ -22,7 +22,8 @@ fn expect_summary(tab: BrowserTab, size: Int) {
   expect size >= 950 and tab.is_visible("A world is born")
   expect tab.texts(css(".verdict"))
     == ["{size.with_commas()} grains, joined by {(size - 1).with_commas()} mergers"]
-  expect numbers(tab, ".figures div:nth-child(n + 3) dd") == [size, 1400 - size, 0, 1400]
+  expect numbers(tab, ".figures div:nth-child(n + 3) dd") == [size, 1400 - size, 0, 0, 0, 0, 1400]
+  expect tab.count(css(".peak, .lesson")) == 0
   expect tab.texts(css(".earned strong")) == ["Swift", "Gentle", "Thrifty"]
   expect tab.color_at(css(".portrait"), 100.0, 100.0).a == 255
 }
@@ -113,10 +114,18 @@ test "a ring that's left to the heat is spent, and can be tried again" {
   tab.click("Fast")
   expect becomes_true(40s, () => tab.is_visible("The ring is spent"))
 
-  [largest, elsewhere, lost, total] = numbers(tab, ".figures div:nth-child(n + 3) dd")[..]
-    else panic("there are four figures of grains")
+  [largest, elsewhere, lost, heat, dark, ground, total] = numbers(
+    tab,
+    ".figures div:nth-child(n + 3) dd",
+  )[..] else panic("there are seven figures of grains")
   expect lost > 450 and largest + elsewhere + lost == total and total == 1400
   expect tab.is_visible("A world needs 950 grains, and the ring is down to {1400 - lost}.")
+  expect tab.texts(css(".cause dt")) == ["To the heat", "To the dark", "To collisions"]
+  expect heat + dark + ground == lost and heat > dark + ground
+  expect tab.has_text(css(".lesson"), "The heat took the most. Herd the dust outward")
+
+  // The clump that the moon gathered at the inner edge was the first to go.
+  expect numbers(tab, ".peak")[0] > largest
   expect tab.count(css(".medals")) == 0 and not tab.has_text(css(".next"), "Next ring")
 
   tab.click("Play it again")
@@ -124,4 +133,18 @@ test "a ring that's left to the heat is spent, and can be tried again" {
   settle()
   tab.click("Rings")
   expect tab.count(css(".best")) == 0
+}
+
+test "a moon that's parked in the dust grinds the ring away, and the result says so" {
+  set_time_limit(180s)
+  tab = start_game()
+  tab.resize(900, 500)
+  press_orbit(tab, 1.0)
+  tab.click("Fast")
+  expect becomes_true(40s, () => tab.is_visible("The ring is spent"))
+
+  [fast, _, _, lost, heat, dark, ground, _] = numbers(tab, ".figures div:nth-child(n + 2) dd")[..]
+    else panic("there are eight figures after the time")
+  expect ground == fast and heat + dark + ground == lost and ground > heat + dark
+  expect tab.has_text(css(".lesson"), "Fast collisions took the most")
 }

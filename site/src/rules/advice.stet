@@ -1,4 +1,5 @@
 // What a shepherd most needs to hear just now.
+import ./dust { Cause }
 import ./game { Game, outer_limit }
 
 // This much beyond the rough band, the moon still raises ripples that are worth having.
@@ -7,7 +8,7 @@ const gentle_width = 0.11
 pub table Advice | words: Str                                         | tone: Literal {
   too_far        | "The dust can barely feel you. Steer closer, until the red band is at its edge." | "calm"
   gentle         | "Gentle ripples. Follow the edge as it gives way." | "gentle"
-  too_close      | "Too close! Dust in the red band is stirred hard enough to shatter." | "rough"
+  too_close      | "Too close! Dust in the red band is stirred hard enough to grind itself away." | "rough"
   near_heat      | "The dust is close to the fire. Herd it outward, from its inner edge." | "rough"
   near_dark      | "The dust is close to the dark. Herd it inward, from its outer edge." | "rough"
   rivals         | "Two great clumps share an orbit, so neither gains. Dip closer as one goes by." | "calm"
@@ -36,6 +37,13 @@ pub fn advise(game: Game, rough_gap: F64) -> Advice {
 
   if has_rivals(game) { return :rivals }
   if grains_near(game, moon, rough_gap + gentle_width) > plenty { :gentle } else { :too_far }
+}
+
+// What to do differently after a game that lost the most dust to this cause.
+pub table lesson(cause: Cause) -> Str {
+  :heat      => "The heat took the most. Herd the dust outward, from its inner edge, before it gets there."
+  :dark      => "The dark took the most. Herd the dust inward, from its outer edge, before it gets there."
+  :collision => "Fast collisions took the most. Stay further off, with the dust outside the red band."
 }
 
 fn grains_near(game: Game, orbit: F64, within: F64) -> Int {

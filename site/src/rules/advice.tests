@@ -28,3 +28,10 @@ test "two clumps on one orbit are pointed out, if together they'd be enough" {
   expect advise(staged(dust, 6, moon_orbit: 1.2), 0.18) == :ruined
   expect advise(staged(dust, 2, moon_orbit: 1.2), 0.18) == :grown
 }
+
+test "each lesson names its cause, and the way to steer" {
+  expect lesson(:heat).starts_with("The heat") and lesson(:heat).contains("outward")
+  expect lesson(:dark).starts_with("The dark") and lesson(:dark).contains("inward")
+  expect lesson(:collision).starts_with("Fast collisions")
+    and lesson(:collision).contains("red band")
+}

@@ -350,6 +350,53 @@ pub fn Dust.census(self) -> Census {
   Census { loose, clumped, lost: @lost.sum(gone => gone.lineage.size) }
 }
 
+// How many of the lost grains each cause took.
+pub data Toll { heat: Int = 0, dark: Int = 0, collision: Int = 0 }
+
+pub fn Dust.toll(self) -> Toll {
+  claim result.heat + result.dark + result.collision == @lost.sum(gone => gone.lineage.size)
+  claim result.heat == lost_to(@lost, :heat) and result.dark == lost_to(@lost, :dark)
+  claim result.collision == lost_to(@lost, :collision)
+
+  var toll = Toll {}
+  for gone in @lost {
+    match gone.cause {
+      :heat => toll.heat += gone.lineage.size
+      :dark => toll.dark += gone.lineage.size
+      :collision => toll.collision += gone.lineage.size
+    }
+  }
+
+  toll
+}
+
+spec fn lost_to(lost: [Loss], cause: Cause) -> Int {
+  lost.sum(gone => if gone.cause == cause { gone.lineage.size } else { 0 })
+}
+
+// A tie goes to collisions, which throw dust toward both limits, and then to the heat.
+pub fn Toll.greatest(self) -> Cause {
+  claim max(@heat, max(@dark, @collision)) == match result {
+    :heat => @heat
+    :dark => @dark
+    :collision => @collision
+  }
+
+  if @collision >= max(@heat, @dark) { :collision } else if @heat >= @dark { :heat } else { :dark }
+}
+
+// The most grains that any body has had, even if it has since been broken or lost.
+pub fn Dust.largest_ever(self) -> Int {
+  claim every merger in @history.mergers { merger.larger.size + merger.smaller.size <= result }
+  claim every body in @bodies { body.size() <= result }
+  claim every gone in @lost { gone.lineage.size <= result }
+  claim result == 1
+    or any merger in @history.mergers { merger.larger.size + merger.smaller.size == result }
+
+  greatest = @history.mergers.max_by(it => it.larger.size + it.smaller.size) else return 1
+  greatest.larger.size + greatest.smaller.size
+}
+
 // The body with the most grains, or none if they've all been lost.
 pub fn Dust.largest(self) -> Body? {
   claim (result is none) == @bodies.is_empty()

@@ -109,3 +109,29 @@ test "a loss is recorded with its time, its distance from the star and its cause
   expect dust.lost
     == [Loss { lineage: Lineage.grain(0, 0.6), seconds: 7.5, distance: 0.45, cause: :heat }]
 }
+
+test "the toll counts each lost grain for its own cause" {
+  var dust = heap_of([0, 30, 0, 0, 0, 0, 0])
+  _ = dust.collide(5, 6, 0.0)
+  _ = dust.collide(4, 5, 0.0)
+  dust.lose(4, 0.0, :dark)
+  _ = dust.collide(2, 3, 0.0)
+  dust.lose(2, 0.0, :heat)
+  _ = dust.collide(0, 1, 0.0)
+  expect dust.toll() == Toll { heat: 2, dark: 3, collision: 1 } and dust.toll().greatest() == :dark
+}
+
+test "a tie for the greatest cause goes to collisions, and then to the heat" {
+  expect Toll { heat: 4, dark: 4, collision: 4 }.greatest() == :collision
+  expect Toll { heat: 4, dark: 4, collision: 3 }.greatest() == :heat
+}
+
+test "the largest body ever still counts once it's been broken or lost" {
+  var dust = heap_of([0, 0, 0, 0, 0])
+  expect dust.largest_ever() == 1
+  for second in reverse 3..5 { _ = dust.collide(2, second, 0.0) }
+  _ = dust.collide(0, 1, 0.0)
+  expect sizes(dust) == [2, 3]
+  if each(true, false) { dust.scatter(1, 0.0) } else { dust.lose(1, 0.0, :heat) }
+  expect sizes(dust).max() == 2 and dust.largest_ever() == 3
+}
