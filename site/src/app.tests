@@ -45,6 +45,31 @@ test "plowing through the ring loses grains, and the ledger always adds up" {
   expect tab.has_text(css(".coach"), "Too close!")
 }
 
+// Looks for the color of a grain that's being ground away, in the wake of a moon at 1.1.
+fn shows_ember(tab: BrowserTab) -> Bool {
+  for across in 0..40 {
+    for along in 0..30 {
+      color = color_at(tab, -0.6 + 0.03 * F64(across), 0.8 + 0.015 * F64(along))
+      if color == TestColor { r: 255, g: 128, b: 0, a: 255 } { return true }
+    }
+  }
+
+  false
+}
+
+test "grains are seen to go as they're ground away, and the help says that they will" {
+  set_time_limit(120s)
+  tab = start_game()
+  wait(500ms)
+  expect not shows_ember(tab)
+  press_orbit(tab, 1.1)
+  wait(4s)
+  expect shows_ember(tab)
+  expect numbers(tab, ".ledger .lost dd")[0] >= numbers(tab, "span.shattered")[0] > 20
+  tab.press("?")
+  expect tab.has_text(css(".help"), "Fast collisions cost dust")
+}
+
 fn dots(tab: BrowserTab, outcome: Str) -> List<F64> {
   scale = tab.bounding_box(css(".collisions svg"))
   boxes = tab.bounding_boxes(css("circle.{outcome}"))

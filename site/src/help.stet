@@ -19,7 +19,8 @@ pub view Help(on.close) {
       </li>
       <li>
         <strong class="shattered">"Red ripples shatter. "</strong>
-        "Keep the dust just outside the red band. A fast collision undoes a clump's latest mergers."
+        "Keep the dust just outside the red band. Fast collisions cost dust: "
+        "each one grinds a grain away, as an orange ember, and undoes a clump's latest mergers."
       </li>
       <li>
         <strong>"Every pass herds. "</strong>

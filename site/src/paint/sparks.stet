@@ -1,4 +1,4 @@
-// A gold ring for a merger, red rays for a shattering, and an ember for what's lost.
+// A gold ring for a merger, red rays and a burning grain for a shattering, and a glow for a stray.
 import browser
 import math { tau }
 import ../afterglow { Spark }
@@ -16,7 +16,10 @@ pub fn paint_sparks(pen: Pen, camera: Camera, sparks: [Spark]) {
     opacity = 1.0 - spark.age
     match spark.event.what {
       :merged(_) => shapes.circle(pen, point, radius, colors.gentle.css(opacity: 0.7 * opacity))
-      :shattered(_) => paint_rays(pen, point, radius, colors.rough, opacity)
+      :shattered(_) => {
+        paint_rays(pen, point, radius, colors.rough, opacity)
+        paint_ground_grain(pen, camera, point, spark.age)
+      }
       :scattered => paint_rays(pen, point, radius, colors.moonlight, opacity)
       :lost => shapes.glow(pen, point, 2.0 * radius, colors.rough, opacity)
     }
@@ -32,6 +35,13 @@ pub fn paint_birth(pen: Pen, camera: Camera, world: Motion, share: F64) {
     radius = camera.pixels(1.2 * (share - delay).sqrt())
     shapes.circle(pen, point, radius, colors.gentle.css(opacity: 1.0 - share))
   }
+}
+
+// The grain that a fast collision cost flares up, lifts out of the ring and burns down to nothing.
+fn paint_ground_grain(pen: Pen, camera: Camera, from: Point, age: F64) {
+  point = Point { x: from.x, y: from.y - camera.pixels(0.09 * age) }
+  radius = max(camera.pixels(0.014), 2.5) * (1.0 - age).sqrt()
+  shapes.disc(pen, point, radius, colors.ember.css())
 }
 
 fn paint_rays(pen: Pen, center: Point, radius: F64, color: Color, opacity: F64) {
