@@ -3,7 +3,7 @@
 A game for the browser, in which you steer a small moon along the edge of a dusty ring. Each pass
 raises ripples and herds the dust away from the moon's orbit. Grains that meet gently stick, and
 fast collisions break clumps apart. Grow one body to the target size, and you're shown the new
-world with its family tree of mergers. There are five rings, and each takes a minute or two.
+world with its family tree of mergers. There are five rings, and each takes about two minutes.
 
 It's written in Stet, whose pages are experimental. It has been tried only in Chromium.
 
@@ -65,7 +65,7 @@ only some of them, so after changing a ring or a force, measure them all, which 
 
 ## The rules that it keeps
 
-These are proved, in site/src/rules. The page can only start a game and call `Game.advance`, since
+These are proved, in site/src/rules and site/src/pace.stet. The page can only start a game and call `Game.advance`, since
 no other module can write a game's fields.
 
 - **Every grain is loose, in one clump or recorded as lost, and the total never changes.** Each
@@ -97,6 +97,10 @@ no other module can write a game's fields.
   grains that are left are too few. No step follows the one that ends a game, so it stays as it
   ended. A medal is earned just by a win within that medal's limit, and each collision that shatters
   is counted once.
+- **The frame rate never changes what happens in a game.** `Game.advance` is given only the moon's
+  aim, and moves the clock by exactly one step. A held key is applied once before each step. That
+  frames add up to the right number of steps, and that the page steers at the right ones, is only
+  tested, by comparing whole games that were played in different frames. So is the smooth picture.
 - **The three causes add up to what was lost,** and each counts just its own losses. The one that's
   called the greatest took at least as much as the others. The largest size ever is that of the
   largest recorded merger, or 1, and no body in the ring or lost is larger. Showing these is only
@@ -108,8 +112,9 @@ is checked at run time. Tests look for a panic there with generated layouts and 
 
 The moon's gravity, the layouts, the advice, the saved records and the controls are only tested.
 Page tests play a quick win, a late win and a loss, and read back the figures, the medals, the tree
-and parts of the canvas. A simple pilot wins each ring in a test, and a moon that's left alone for
-150 seconds wins none, though both try just one layout of each ring. No test listens to the sound.
+and parts of the canvas. A simple pilot wins each ring in a test, even with a slip, and a moon that's
+left alone for 150 seconds wins none, though those try just one layout of each ring. Other tests park
+in the dust, and herd 20 layouts of Snow Line. No test listens to the sound.
 
 ## Where the brief was silent
 

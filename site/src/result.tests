@@ -1,5 +1,7 @@
 import test_tabs { BrowserTab, becomes_true, css, role, wait }
 import ./helpers { number_in, numbers, play_gently, press_orbit, settle, start_game }
+import ./rules/levels { levels }
+import ./rules/pilot
 
 with test_tabs
 
@@ -147,4 +149,30 @@ test "a moon that's parked in the dust grinds the ring away, and the result says
     else panic("there are eight figures after the time")
   expect ground == fast and heat + dark + ground == lost and ground > heat + dark
   expect tab.has_text(css(".lesson"), "Fast collisions took the most")
+}
+
+// Random numbers are the same in every test, so this is the layout of each one's first game.
+const first_layout = 639468
+
+test "the page plays the rules' own game at any frame rate, on Fast and through a pause" {
+  set_time_limit(180s)
+  (rate, is_fast) = each((12, false), (29, true))
+  tab = start_game()
+  tab.type("Moon's orbit", "1.0")
+  tab.resize(900, 500)
+  tab.set_frame_rate(rate)
+  if is_fast {
+    tab.press("f")
+    wait(2s)
+    tab.press("p")
+    wait(1s)
+    tab.press("p")
+  }
+
+  expect becomes_true(60s, () => tab.is_visible("The ring is spent"))
+  game = pilot.parked(levels[0], first_layout, 1.0, 300.0)
+  toll = game.dust.toll()
+  expect tab.texts(css(".figures div:first-child dd")) == [words.clock(game.seconds)]
+  expect numbers(tab, ".cause dd") == [toll.heat, toll.dark, toll.collision]
+  expect numbers(tab, ".peak") == [game.dust.largest_ever()]
 }
