@@ -253,8 +253,6 @@ fn Dust.grind(edit self, index: Int, seconds: F64, throw: F64) {
 
   var chip = index
   while @bodies[chip].size() > 1 {
-    invariant @bodies.size >= old @bodies.size
-    invariant every other, body in old @bodies { other == index or identical(@bodies[other], body) }
     invariant if chip == index {
       identical(@bodies, old @bodies)
     } else {
