@@ -29,8 +29,8 @@ frame.
 **Each fast collision grinds away one grain,** which comes from the lighter of the two bodies. Dust
 is also lost to the heat, inside the dotted limit near the star, and to the dark, outside the far
 one. The game ends when what's left is too little for a world. A world can earn three medals: for
-its time, for at most 25 fast collisions, and for losing no grain by any cause. Best times and
-medals are kept in the browser.
+its time, for at most 25 fast collisions, and for losing no grain by any cause, which leaves room
+for no fast collision at all. Best times and medals are kept in the browser.
 
 The result says how many grains each cause took. After a lost game it also gives the largest size
 that any body reached, and advice about the greatest cause. A tie goes to collisions, then the heat.
@@ -43,8 +43,9 @@ a lower target still stands, and its time may be out of reach.
 
 ## How the rings are tuned
 
-Herding has to be the way to win. "Parked" is one press at the start, tried every 0.05, and "herding"
-follows the dust's edge. Each figure is out of 20 layouts, and for parking it's the best orbit's.
+Herding has to be the way to win. "Parked" is one press at the start, tried every 0.05, and
+"herding" follows the dust's edge. Each figure is out of 20 layouts, and for parking it's the best
+orbit's.
 
 | | Required | First Light | The Divide | Snow Line | The Hearth | Waking Star |
 |-|-|-|-|-|-|-|
@@ -65,24 +66,24 @@ only some of them, so after changing a ring or a force, measure them all, which 
 
 ## The rules that it keeps
 
-These are proved, in site/src/rules and site/src/pace.stet. The page can only start a game and call `Game.advance`, since
-no other module can write a game's fields.
+These are proved, in site/src/rules and site/src/pace.stet. The page can only start a game and call
+`Game.advance`, since no other module can write a game's fields.
 
 - **Every grain is loose, in one clump or recorded as lost, and the total never changes.** Each
   numbered grain is in exactly one body's family tree, whether that body is in the ring or lost. The
   counts of loose, clumped and lost grains add up to the total.
-- **A grain is lost only beyond a limit or in a fast collision that it was part of, and stays lost.**
-  Each loss is recorded with its time and its cause. A fast collision loses exactly one grain, from
-  the lighter body's family tree, and a collision that sticks loses none. The inner limit is the
-  ring's own, as it stood at that time. Each step has a sweep that takes all that's beyond a limit,
-  and nothing else. A distance that isn't a number would count as in the dark. That there never is
-  one is only tested, as are each ring's figures and where the limits are drawn.
+- **A grain is lost only beyond a limit or in a fast collision that it was part of, and stays
+  lost.** Each loss is recorded with its time and its cause. A fast collision loses exactly one
+  grain, from the lighter body's family tree, and a collision that sticks loses none. The inner
+  limit is the ring's own, as it stood at that time. Each step has a sweep that takes all that's
+  beyond a limit, and nothing else. A distance that isn't a number would count as in the dark. That
+  there never is one is only tested, as are each ring's figures and where the limits are drawn.
 - **Relative speed decides whether a collision sticks or shatters.** When two bodies that touch
   collide, they stick just if their relative speed is at most the ring's sticking speed. Otherwise
-  nothing merges, and each of them that's a clump breaks. No collision changes
-  another body. Each contact that's found is two bodies whose edges met during the step. No body is
-  in two, and there's a collision for each. Working out speeds and distances is only tested, and so
-  is that no contact is overlooked, which is tried at speeds of up to 400 m/s.
+  nothing merges, and each of them that's a clump breaks. No collision changes another body. Each
+  contact that's found is two bodies whose edges met during the step. No body is in two, and there's
+  a collision for each. Working out speeds and distances is only tested, and so is that no contact
+  is overlooked, which is tried at speeds of up to 400 m/s.
 - **A clump breaks only in a fast collision or at the moon's touch.** Drifting moves a body and
   leaves its grains as they were.
 - **The family tree contains only mergers that really took place.** A merger is recorded just when
@@ -90,17 +91,17 @@ no other module can write a game's fields.
   record is in order of time, and is never rewritten. A body's tree has the recorded mergers that
   made it, all of them and no others. The clock's pace, drawing the tree and putting it into words
   are only tested.
-- **Touching the dust only scatters it.** The moon's touch records no merger and no loss. It breaks each clump
-  that it touches, apart from wreckage, and changes no other body. Where the pieces fly is only
-  tested.
+- **Touching the dust only scatters it.** The moon's touch records no merger and no loss. It breaks
+  each clump that it touches, apart from wreckage, and changes no other body. Where the pieces fly
+  is only tested.
 - **A game is won just when a body has reached the target,** and is otherwise given up just when the
   grains that are left are too few. No step follows the one that ends a game, so it stays as it
   ended. A medal is earned just by a win within that medal's limit, and each collision that shatters
   is counted once.
-- **The frame rate never changes what happens in a game.** `Game.advance` is given only the moon's
-  aim, and moves the clock by exactly one step. A held key is applied once before each step. That
-  frames add up to the right number of steps, and that the page steers at the right ones, is only
-  tested, by comparing whole games that were played in different frames. So is the smooth picture.
+- **The frame rate never changes what a step does.** `Game.advance` is given only the moon's aim,
+  and moves the clock by exactly one step. A held key is applied once before each step. That frames
+  add up to the right number of steps, and that the page steers at the right ones, is only tested,
+  by comparing whole games that were played in different frames. So is the smooth picture.
 - **The three causes add up to what was lost,** and each counts just its own losses. The one that's
   called the greatest took at least as much as the others. The largest size ever is that of the
   largest recorded merger, or 1, and no body in the ring or lost is larger. Showing these is only
@@ -111,10 +112,10 @@ out a ring, reading a family tree and drawing, an index that the compiler can't 
 is checked at run time. Tests look for a panic there with generated layouts and random presses.
 
 The moon's gravity, the layouts, the advice, the saved records and the controls are only tested.
-Page tests play a quick win, a late win and a loss, and read back the figures, the medals, the tree
-and parts of the canvas. A simple pilot wins each ring in a test, even with a slip, and a moon that's
-left alone for 150 seconds wins none, though those try just one layout of each ring. Other tests park
-in the dust, and herd 20 layouts of Snow Line. No test listens to the sound.
+Page tests play a quick win, a late win and two kinds of loss, and read back the figures, the
+medals, the tree and parts of the canvas. A simple pilot wins each ring in a test, even with a slip,
+and a moon that's left alone for 150 seconds wins none, though those try just one layout of each
+ring. Other tests park in the dust, and herd 20 layouts of Snow Line. No test listens to the sound.
 
 ## Where the brief was silent
 
