@@ -35,11 +35,32 @@ for no fast collision at all. Best times and medals are kept in the browser.
 The result says how many grains each cause took. After a lost game it also gives the largest size
 that any body reached, and advice about the greatest cause. A tie goes to collisions, then the heat.
 
+## Keeping and watching
+
+**Continue.** One unfinished game is kept in the browser, and the menu offers it with its ring and
+clock. It opens paused, with the moon's aim as it was. It's saved as it starts, at a pause, at Rings
+and every four seconds of its clock. Starting another in its place asks first, except by Restart. A
+game that has ended can't be continued, and the ring behind the menu is never kept.
+
+**Worlds.** Each world is kept at birth, and Worlds lists them, newest first. Opening one shows its
+result and family tree as they were. A world goes only when you delete it and confirm, and best
+times and medals stay. A lost game lasts only until you leave its result.
+
+**Watch** replays a result's game, and changes nothing that's kept. Pause, Fast and Follow work, and
+steering doesn't. The timeline goes to any moment, and marks when grains were lost. Watch this
+merger begins three seconds before the merger that's picked in the family tree, and points out each
+of its two bodies while that body exists. Same layout starts a new game with the grains as they
+began, and it counts like any other.
+
+**When keeping fails,** play goes on, the page says what wasn't kept, and nothing is dropped to make
+room. A kept game that's damaged, or no longer plays out as it did, is never shown: opening it says
+so, and offers to delete it. With two tabs, no world is lost, and the unfinished game is the one
+saved last.
+
 ## Limits
 
-Games and worlds aren't saved. A reload, Restart, Rings or leaving the result drops them without
-asking, the family tree included. Records go by a ring's name, so one that was set when the ring had
-a lower target still stands, and its time may be out of reach.
+Records go by a ring's name, so one that was set when the ring had a lower target still stands, and
+its time may be out of reach.
 
 ## How the rings are tuned
 
