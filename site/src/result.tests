@@ -114,6 +114,8 @@ test "a ring that's left to the heat is spent, and can be tried again" {
   tab.resize(900, 500)
   settle()
   tab.click("Fast")
+  expect becomes_true(20s, () => tab.has_text(css(".coach"), "close to the fire"))
+  expect numbers(tab, ".ledger .lost dd") == [0]
   expect becomes_true(40s, () => tab.is_visible("The ring is spent"))
 
   [largest, elsewhere, lost, heat, dark, ground, total] = numbers(

@@ -27,9 +27,10 @@ pub fn advise(game: Game, rough_gap: F64) -> Advice {
   plenty = game.dust.total / 25
   moon = game.moon_orbit
   if grains_near(game, moon, rough_gap - 0.015) > plenty { return :too_close }
-  if moon > game.heat() + 0.1 and grains_near(game, game.heat(), 0.035) > plenty {
-    return :near_heat
-  }
+
+  // A moon on the star's side drives the dust away from the heat, but a growing heat follows it.
+  is_closing_in = moon > game.heat() + 0.1 or game.level.heat_growth > 0.0
+  if is_closing_in and grains_near(game, game.heat(), 0.035) > plenty { return :near_heat }
 
   if moon < outer_limit - 0.1 and grains_near(game, outer_limit, 0.13) > plenty {
     return :near_dark

@@ -1,5 +1,7 @@
 import ./dust { Dust }
-import ./game { staged }
+import ./game { staged, step_seconds }
+import ./forecast
+import ./levels { levels }
 import ./motion { Motion }
 
 fn advice_at(moon_orbit: F64, dust_orbit: F64) -> Advice {
@@ -17,6 +19,20 @@ test "the advice goes by the gap, on either side of the dust" {
 test "dust near a limit is warned of, unless the moon is already herding it away" {
   expect advice_at(0.72, 0.52) == :near_heat and advice_at(0.32, 0.52) == :gentle
   expect advice_at(1.22, 1.42) == :near_dark and advice_at(1.55, 1.42) == :too_close
+}
+
+test "on Waking Star, a moon inside the heat is warned of it well before any dust burns" {
+  set_time_limit(120s)
+  (aim, layout) = (each(0.25, levels[4].moon_start, 0.4, 0.5), each(1, 2))
+  gap = forecast.rough_gap(levels[4].sticking_speed)
+  var game = Game(levels[4], layout), warnings = 0
+  expect advise(game, gap) == :too_far
+  while game.status() == :growing and game.dust.toll().heat == 0 {
+    if advise(game, gap) == :near_heat { warnings += 1 }
+    _ = game.advance(aim)
+  }
+
+  expect game.moon_orbit < game.heat() and F64(warnings) * step_seconds > 5.0
 }
 
 test "two clumps on one orbit are pointed out, if together they'd be enough" {
