@@ -184,7 +184,8 @@ h1, h2, p, dl, dd { margin: 0 }
 .explorer h2 { font: 500 1.7rem/1.2 var(--font-heading) }
 .explorer header button { grid-area: 1 / 2 }
 .told { grid-column: 1 / -1; color: #b9c2ea }
-.chart { position: relative; min-height: 0 }
+.chart { position: relative; min-height: 0; margin-bottom: 2.4rem }
+.chart .zoomable-buttons { inset: calc(100% + 0.4rem) 0 auto auto }
 .mergers { display: grid; grid-template-rows: auto minmax(0, 1fr); gap: 0.4rem }
 .mergers h3 { margin: 0 }
 
@@ -193,10 +194,10 @@ h1, h2, p, dl, dd { margin: 0 }
 .family-tree .grain { opacity: 0.6 }
 .family-tree .dim { opacity: 0.22 }
 .family-tree .tick { stroke: var(--hairline) }
-.family-tree text { font-size: 16px; text-anchor: middle }
+.family-tree text { text-anchor: middle }
 .family-tree .time { fill: var(--muted-foreground) }
 .family-tree .world { fill: var(--gentle); filter: drop-shadow(0 0 10px var(--gentle)) }
-.landmark { fill: white; stroke: var(--night); stroke-width: 3; paint-order: stroke; cursor: pointer }
+.landmark { fill: white; stroke: var(--night); stroke-width: 0.19em; paint-order: stroke; cursor: pointer }
 .landmark:focus:not(:focus-visible) { outline: none }
 .landmark text { font-weight: 600 }
 .landmark .reach { fill: transparent; stroke: none }
@@ -303,5 +304,9 @@ h1, h2, p, dl, dd { margin: 0 }
   .explorer { padding: 1rem }
   .told { min-height: 3em }
 }
+
+/* A phone has no arrow keys. */
+
+@media (pointer: coarse), (max-width: 38rem) { .hint .keys { display: none } }
 
 @media (prefers-reduced-motion: reduce) { .result { animation: none } }

@@ -231,6 +231,17 @@ test "the page says how to steer until the moon has been steered" {
   expect not tab.has_text(css(".coach"), "to steer the moon")
 }
 
+test "the hint names the arrow keys only where there are likely to be some" {
+  (is_touched, width) = each((false, 1000), (true, 1000), (false, 320))
+  tab = open_blank_tab()
+  if is_touched { tab.add_touch_screen() }
+  tab.resize(width, 640)
+  tab.visit("/")
+  tab.click("Play First Light")
+  keys = if is_touched or width == 320 { "" } else { ", or hold ↑ and ↓," }
+  expect tab.texts(css(".hint")) == ["Drag on the sky{keys} to steer the moon."]
+}
+
 test "the hint stays away when the moon is steered back to where it began" {
   tab = start_game()
   for key in ["down", "up"] { tab.press(key) }

@@ -76,7 +76,11 @@ pub view Coach() {
 
   <p class="coach {@advice.tone}" role="status">
     if not session.has_steered and session.phase == :playing {
-      <strong class="hint">"Drag on the sky, or hold ↑ and ↓, to steer the moon."</strong>
+      <strong class="hint">
+        "Drag on the sky"
+        <span class="keys">", or hold ↑ and ↓,"</span>
+        " to steer the moon."
+      </strong>
     }
     {@advice.words}
   </p>

@@ -70,6 +70,34 @@ fn expect_streams_to_join(tab: BrowserTab, size: Int, time: Str) {
   expect 30.0 / (age + 1.0) <= (tick - 22.0) / 824.0 <= 30.01 / age
 }
 
+// A label of 12 pixels has a box that's at least 13 high.
+fn expect_legible_tree(tab: BrowserTab) {
+  picture = tab.bounding_box(css(".family-tree"))
+  labels = tab.bounding_boxes(css(".family-tree text"))
+  expect labels.size >= 5
+  for at, label in labels {
+    expect label.height >= 13.0 and not labels[..at].any(other => other.overlaps(label))
+    expect picture.x <= label.x and label.x + label.width <= picture.x + picture.width
+    expect picture.y <= label.y
+  }
+
+  expect not tab.bounding_box(css(".zoomable-buttons")).overlaps(tab.bounding_box(css(".chart")))
+}
+
+test "on a phone, the tree's labels can be read, and the zoom buttons are clear of it" {
+  set_time_limit(180s)
+  tab = start_game()
+  tab.resize(320, 640)
+  tab.type("Moon's orbit", "1.3")
+  tab.press("f")
+  expect becomes_true(60s, () => tab.is_visible("A world is born"))
+  for (width, height) in [(320, 640), (390, 800), (740, 360)] {
+    tab.resize(width, height)
+    wait(1s)
+    expect_legible_tree(tab)
+  }
+}
+
 test "following the page's advice grows a world, whose family tree adds up" {
   set_time_limit(180s)
   tab = start_game()

@@ -51,8 +51,9 @@ pub fn branch_of(family: [Ancestor], root: Int) -> List<Bool> {
 }
 
 // The last merger, and then the greatest mergers of two clumps, as many as have room for a label.
-// Each is given by the place of its smaller partner.
-pub fn landmarks(family: [Ancestor], spots: [Spot], count: Size) -> List<Int> {
+// Each is given by the place of its smaller partner. `room` is the share of the picture that a
+// label takes each way.
+pub fn landmarks(family: [Ancestor], spots: [Spot], count: Size, room: F64) -> List<Int> {
   var found = List<Int>(), taken = List<Spot>()
   partners = family.filter_map(it => it.birth?.smaller).filter(at => family[at].lineage.size > 1)
   last = family[..1].filter_map(it => it.birth?.smaller)
@@ -60,7 +61,10 @@ pub fn landmarks(family: [Ancestor], spots: [Spot], count: Size) -> List<Int> {
     if found.size == count { break }
     child = family[place].child else continue
     spot = spots[child]
-    if taken.any(other => (other.x - spot.x).abs() < 0.06 and (other.y - spot.y).abs() < 0.06) {
+
+    // A label is above its dot, and would run into the times along the top.
+    if spot.y < 0.65 * room { continue }
+    if taken.any(other => (other.x - spot.x).abs() < room and (other.y - spot.y).abs() < room) {
       continue
     }
 

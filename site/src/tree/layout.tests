@@ -24,5 +24,5 @@ test "a branch has a clump, the clumps that made it and its grains" {
 
 test "only mergers of two clumps are landmarks" {
   family = seven_grains()
-  expect landmarks(family, lay_out(family), 5) == [2]
+  expect landmarks(family, lay_out(family), 5, 0.06) == [2]
 }

@@ -1,4 +1,5 @@
 // The picture of a family tree, in which each body is a stream that flows into the one it joined.
+import browser
 import ../paint/colors
 import ../rules/family { Ancestor }
 import ../words
@@ -14,6 +15,10 @@ const top = 36.0
 const bottom = 730.0
 
 const widest_stream = 18.0
+
+// Labels and dots have their usual size in a picture that's at least this many pixels wide. In a
+// narrower one they shrink no further, so that they can still be read and pressed.
+const roomy_pixels = 720.0
 
 fn x_of(share: F64) -> F64 { (left + share * (right - left)).round_to(1) }
 fn y_of(spot: Spot) -> F64 { (top + spot.y * (bottom - top)).round_to(1) }
@@ -44,12 +49,22 @@ expect ticks(0.5) == [0.0] and ticks(500.0) == [0.0, 120.0, 240.0, 360.0, 480.0]
 
 // `selected` is the place of an ancestor whose branch is picked out.
 pub view Picture(family: List<Ancestor>, selected: Int?, on.select: Int) {
+  var pixels = roomy_pixels
+  live enlargement = roomy_pixels / @pixels.clamp(200.0, roomy_pixels)
+
+  // Larger labels need a margin above and to the left.
+  live margin = 16.0 * (@enlargement - 1.0)
   live spots = layout.lay_out(family)
   live is_lit = layout.branch_of(family, selected else 0)
   live world_size = family[0].lineage.size
   live age = max(family[0].born_at(), 0.001)
 
-  <svg class="family-tree" viewBox="0 0 {width} {height}">
+  <svg
+    class="family-tree"
+    viewBox="{-@margin} {-@margin} {width + @margin} {height + @margin}"
+    style.font-size="{16.0 * @enlargement}px"
+    on.mount={ResizeObserver(_ => @pixels = F64(element.client_width)).observe(element)}
+  >
     for time in ticks(@age) key "{time}" {
       x = x_of(time / @age)
       <line class="tick" x1={x} x2={x} y1={top - 8.0} y2={bottom}/>
@@ -70,7 +85,7 @@ pub view Picture(family: List<Ancestor>, selected: Int?, on.select: Int) {
       />
     }
     <circle class="world" cx={x_of(1.0)} cy={y_of(@spots[0])} r="13"/>
-    for place in layout.landmarks(family, @spots, 12) {
+    for place in layout.landmarks(family, @spots, 12, 0.06 * @enlargement) {
       child = family[place].child else continue
       (x, y) = (x_of(@spots[child].x), y_of(@spots[child]))
       size = family[child].lineage.size.with_commas()
@@ -83,9 +98,9 @@ pub view Picture(family: List<Ancestor>, selected: Int?, on.select: Int) {
         on.click={on.select(place)}
         on.keydown.enter={on.select(place)}
       >
-        <circle class="reach" cx={x} cy={y} r="16"/>
-        <circle cx={x} cy={y} r="4.5"/>
-        <text x={x} y={y - if child == 0 { 20.0 } else { 12.0 }}>
+        <circle class="reach" cx={x} cy={y} r={16.0 * @enlargement}/>
+        <circle cx={x} cy={y} r={4.5 * @enlargement}/>
+        <text x={x} y={y - @enlargement * if child == 0 { 20.0 } else { 12.0 }}>
           {size}
         </text>
       </g>
