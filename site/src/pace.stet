@@ -2,6 +2,7 @@
 import ./helm { Helm }
 import ./rules/game { Event, Game, step_seconds }
 import ./rules/motion { Motion }
+import ./rules/recording { Recording }
 
 // Frames that add up to a whole number of steps mustn't take one more for a rounding error.
 const slack = 1e-9
@@ -17,7 +18,12 @@ pub type Pace {
 pub fn Pace.new() -> Pace { Pace {} }
 
 // Lets a frame of `seconds` pass. Its length decides how many steps are taken, and nothing else.
-pub fn Pace.play(edit self, seconds: F64, edit game: Game, edit helm: Helm) -> List<Event> {
+pub fn Pace.play(
+  edit self,
+  seconds: F64,
+  edit recording: Recording,
+  edit helm: Helm,
+) -> List<Event> {
   // A held key moves the aim once before each step, and never between them.
   claim before Game.advance { Helm.advance.calls.size == Game.advance.calls.size + 1 }
   claim Helm.advance.calls.size == Game.advance.calls.size
@@ -25,16 +31,16 @@ pub fn Pace.play(edit self, seconds: F64, edit game: Game, edit helm: Helm) -> L
   var events = List<Event>()
   if not seconds > 0.0 { return events }
   @lag -= seconds
-  while @lag < -slack and game.status() == :growing {
-    from = game.moon_orbit
+  while @lag < -slack and recording.game.status() == :growing {
+    from = recording.game.moon_orbit
     helm.advance()
-    events.extend(game.advance(helm.aim))
-    @moon_stride = game.moon_orbit - from
+    events.extend(recording.advance(helm.aim))
+    @moon_stride = recording.game.moon_orbit - from
     @lag += step_seconds
   }
 
   // Once the game is over, the picture catches up with it and stays there.
-  if game.status() != :growing { @lag = max(@lag, 0.0) }
+  if recording.game.status() != :growing { @lag = max(@lag, 0.0) }
   events
 }
 

@@ -7,12 +7,12 @@ import ./rules/motion { Motion }
 
 // Plays the first ring to its end, in frames whose lengths repeat those of `frames`.
 fn parked_in_frames(orbit: F64, frames: [F64]) -> Game {
-  var game = Game(levels[0], 1), helm = Helm(orbit), pace = Pace()
-  while game.status() == :growing {
-    for seconds in frames { _ = pace.play(seconds, edit game, edit helm) }
+  var recording = Recording(Game(levels[0], 1)), helm = Helm(orbit), pace = Pace()
+  while recording.game.status() == :growing {
+    for seconds in frames { _ = pace.play(seconds, edit recording, edit helm) }
   }
 
-  game
+  recording.game
 }
 
 test "a parked moon plays the same game at 60 and at 120 frames a second" {
@@ -41,7 +41,8 @@ test "every merger and loss is the same at any rate, in uneven frames, and on Fa
 // Plays six seconds in frames of random lengths. The pointer or a key steers twice a second.
 fn in_frames(layout: Int, edit rng: random.Rng) -> Game {
   bands = [Band { inner: 0.7, lanes: 4 }]
-  var game = Game(Level { ..levels[4], bands, target: 100, moon_start: 0.9 }, layout)
+  level = Level { ..levels[4], bands, target: 100, moon_start: 0.9 }
+  var recording = Recording(Game(level, layout))
   var course = random.new(layout), helm = Helm(0.9), pace = Pace()
   for _ in 0..12 {
     match course.below(4) {
@@ -55,12 +56,12 @@ fn in_frames(layout: Int, edit rng: random.Rng) -> Game {
     var left = 0.5
     while left > 0.0 {
       seconds = min(longest * rng.float(), left)
-      _ = pace.play(seconds, edit game, edit helm)
+      _ = pace.play(seconds, edit recording, edit helm)
       left -= seconds
     }
   }
 
-  game
+  recording.game
 }
 
 test "any layout and any steering give one game, however the time is cut into frames" (
@@ -73,15 +74,16 @@ test "any layout and any steering give one game, however the time is cut into fr
   expect is_the_same
 }
 
-fn two_grains(apart: F64) -> Game {
+fn two_grains(apart: F64) -> Recording {
   grains = [Motion.circling(0.7, 1.0), Motion.circling(0.7, 1.0 + apart)]
-  staged(Dust(grains, 35.0), 2, moon_orbit: 1.55)
+  Recording(staged(Dust(grains, 35.0), 2, moon_orbit: 1.55))
 }
 
 test "the clock keeps real time at any frame rate" {
   rate = each(4, 24, 50, 60, 144, 500)
-  var game = two_grains(1.0), helm = Helm(1.55), pace = Pace()
-  for _ in 0..3 * rate { _ = pace.play(1.0 / F64(rate), edit game, edit helm) }
+  var recording = two_grains(1.0), helm = Helm(1.55), pace = Pace()
+  for _ in 0..3 * rate { _ = pace.play(1.0 / F64(rate), edit recording, edit helm) }
+  game = recording.game
 
   // A grain that's 0.85 inside the moon's orbit gains 3.4 radians a second on it.
   expect game.seconds.is_near(3.0, 1e-9)
@@ -89,28 +91,29 @@ test "the clock keeps real time at any frame rate" {
 }
 
 test "a frame of no time, or of a time that makes no sense, changes nothing" {
-  var game = two_grains(0.005), helm = Helm(1.0), pace = Pace()
-  expect pace.play(each(0.0, -1.0, F64.nan()), edit game, edit helm).is_empty()
-  expect game.seconds == 0.0 and game.moon_orbit == 1.55 and pace.lag == 0.0
+  var recording = two_grains(0.005), helm = Helm(1.0), pace = Pace()
+  expect pace.play(each(0.0, -1.0, F64.nan()), edit recording, edit helm).is_empty()
+  expect recording.game.seconds == 0.0 and recording.game.moon_orbit == 1.55 and pace.lag == 0.0
 }
 
 test "a game that ends early in a long frame stops there, and so does the picture" {
-  var game = two_grains(0.005), helm = Helm(1.55), pace = Pace()
-  expect pace.play(1.0, edit game, edit helm).size == 1
-  expect pace.play(0.007, edit game, edit helm).is_empty()
-  expect game.seconds == 0.02 and pace.lag == 0.0
+  var recording = two_grains(0.005), helm = Helm(1.55), pace = Pace()
+  expect pace.play(1.0, edit recording, edit helm).size == 1
+  expect pace.play(0.007, edit recording, edit helm).is_empty()
+  expect recording.game.seconds == 0.02 and pace.lag == 0.0
 }
 
 test "on a fast screen, a grain and the moon are shown moving evenly from frame to frame" {
   rate = each(60.0, 144.0, 500.0)
-  var game = two_grains(1.0), helm = Helm(1.55), pace = Pace()
+  var recording = two_grains(1.0), helm = Helm(1.55), pace = Pace()
   var steered = two_grains(1.0), inward = Helm(1.2), steered_pace = Pace()
   for frame in 1..=30 {
     seconds = F64(frame) / rate
-    _ = pace.play(1.0 / rate, edit game, edit helm)
+    _ = pace.play(1.0 / rate, edit recording, edit helm)
     _ = steered_pace.play(1.0 / rate, edit steered, edit inward)
+    game = recording.game
     expect pace.shown_seconds(game).is_near(seconds, 1e-9)
     expect pace.shown(game, game.dust.bodies[0].motion).angle.is_near(1.0 + 3.4 * seconds, 1e-9)
-    expect steered_pace.shown_moon(steered).is_near(1.55 - 0.6 * seconds, 1e-9)
+    expect steered_pace.shown_moon(steered.game).is_near(1.55 - 0.6 * seconds, 1e-9)
   }
 }

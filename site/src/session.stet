@@ -8,6 +8,7 @@ import ./rules/game { Game }
 import ./rules/levels { Level, levels }
 import ./rules/motion
 import ./rules/pilot
+import ./rules/recording { Recording }
 import ./sound
 
 // Fast forward runs the game this many times as fast.
@@ -28,7 +29,7 @@ pub type Screen = menu | play | result
 
 pub var phase = Phase.menu
 pub var level_number = 0
-pub var game = new_game(showpiece)
+var recording = new_game(showpiece)
 pub var pace = Pace()
 pub var recent = Afterglow {}
 pub var is_hurrying = false
@@ -50,6 +51,8 @@ pub live screen: Screen = match @phase {
   :over => :result
 }
 
+pub live game = @recording.game
+
 // This is the orbit that the moon is heading for.
 pub live aim = @steering.aim
 pub live has_steered = @steering.has_steered
@@ -58,10 +61,10 @@ pub live is_settling = enter.running
 live sticking_speed = @game.dust.sticking_speed
 pub live rough_gap = forecast.rough_gap(@sticking_speed)
 
-fn new_game(level: Level) -> Game { Game(level, Random.below(1_000_000)) }
+fn new_game(level: Level) -> Recording { Recording(Game(level, Random.below(1_000_000))) }
 
 fn set_up(level: Level) {
-  @game = new_game(level)
+  @recording = new_game(level)
   @steering = Helm(level.moon_start)
   @pace = Pace()
   @recent = Afterglow {}
@@ -169,7 +172,7 @@ fn advance(seconds: F64) {
     motion.wrapped(@turn + circling_rate * seconds / @game.moon_orbit)
   }
 
-  var events = @pace.play(seconds, edit @game, edit @steering)
+  var events = @pace.play(seconds, edit @recording, edit @steering)
   for edit event in events { event.at = @pace.shown(@game, event.at) }
   @recent.advance(seconds, @game.moon_orbit, events)
   if @phase != :menu { sound.hear(events) }

@@ -1,0 +1,85 @@
+// A game together with how it was steered, from which any of its moments can be had again.
+import ./game { Event, Game }
+
+// At first there's a still for every five seconds. A long game keeps no more than `most_stills`,
+// which are then further apart.
+const first_spacing = 250
+const most_stills = 128
+
+// The game as it stood after this many steps.
+pub data Still { step: Int, game: Game }
+
+// An event, with the number of steps that had been taken once it had happened.
+pub data Entry { step: Int, event: Event }
+
+pub type Recording {
+  pub readonly start: Game,
+  // This has the orbit that the moon was heading for in each step.
+  pub readonly aims: List<F64> = [],
+  pub readonly game: Game,
+  pub readonly log: List<Entry> = [],
+  stills: List<Still> = [],
+  spacing: Int = first_spacing,
+}
+  // The game and each still are just what the recorded steering makes of the start.
+  claim identical(some(@game), played(@start, @aims))
+  claim every still in @stills { is_true_to(still, @start, @aims) }
+
+pub fn Recording.new(start: Game) -> Recording {
+  claim identical(result.start, start) and result.aims.is_empty()
+
+  Recording { start, game: start }
+}
+
+pub fn Recording.steps(self) -> Int { @aims.size }
+
+// Takes one step of the game, unless it's over.
+pub fn Recording.advance(edit self, aim: F64) -> List<Event> {
+  claim identical(@start, old @start)
+  claim if old @game.status() == :growing {
+    identical(@aims, old @aims + [aim])
+  } else {
+    identical(self, old self)
+  }
+
+  if @game.status() != :growing { return [] }
+  events = @game.advance(aim)
+  @aims.push(aim)
+  step = @aims.size
+  for event in events { @log.push(Entry { step, event }) }
+  if step % @spacing == 0 { @stills.push(Still { step, game: @game }) }
+  if @stills.size > most_stills {
+    spacing = 2 * @spacing
+    @stills.retain(still => still.step % spacing == 0)
+    @spacing = spacing
+  }
+
+  events
+}
+
+// The latest still that's no later than `step`, or else the start.
+pub fn Recording.still_by(self, step: Int) -> Still {
+  require step >= 0
+  claim result.step <= step and is_true_to(result, @start, @aims)
+
+  if step >= @steps() { return Still { step: @steps(), game: @game } }
+  @stills.last_where(still => still.step <= step) else Still { step: 0, game: @start }
+}
+
+// An unbroken game, which takes one step for each aim. It's optional only because a claim can't
+// count on ordinary code to return.
+pub spec fn played(start: Game, aims: [F64]) -> Game? {
+  decreases aims.size
+
+  aim = aims.last() else return start
+  stepped(try played(start, aims[..aims.size - 1]), aim)
+}
+
+fn stepped(take game: Game, aim: F64) -> Game? {
+  _ = game.advance(aim)
+  game
+}
+
+pub spec fn is_true_to(still: Still, start: Game, aims: [F64]) -> Bool {
+  0 <= still.step <= aims.size and identical(some(still.game), played(start, aims[..still.step]))
+}
