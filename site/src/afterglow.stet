@@ -1,6 +1,7 @@
 // What the page remembers of recent events, to show them for a moment.
-import ./rules/game { Event }
+import ./rules/game { Event, step_seconds }
 import ./rules/motion
+import ./rules/recording { Entry }
 
 const spark_seconds = 0.8
 const most_sparks = 120
@@ -35,6 +36,19 @@ pub fn Afterglow.advance(edit self, seconds: F64, moon_orbit: F64, events: [Even
   keep_latest(edit @impacts, most_impacts)
 }
 
+// What would be remembered after `step` steps of the game that wrote this log.
+pub fn Afterglow.recalled(log: [Entry], step: Int, moon_orbit: F64) -> Afterglow {
+  var afterglow = Afterglow {}, reached = 0
+  for entry in log {
+    if entry.step > step { break }
+    afterglow.advance(F64(entry.step - reached) * step_seconds, moon_orbit, [entry.event])
+    reached = entry.step
+  }
+
+  afterglow.advance(F64(step - reached) * step_seconds, moon_orbit, [])
+  afterglow
+}
+
 fn keep_latest<T>(edit items: List<T>, count: Size) {
   if items.size > count { items.remove_range(0, items.size - count) }
 }
@@ -49,4 +63,15 @@ test "sparks fade, and the latest impacts stay" {
   expect afterglow.sparks.size == 1 and afterglow.impacts.size == 60
   expect afterglow.impacts[0] == Impact { speed: 11.0, has_stuck: true }
   expect afterglow.impacts[59] == Impact { speed: 99.0, has_stuck: false }
+}
+
+test "a moment recalls the impacts up to it, and the sparks that hadn't yet faded" {
+  at = motion.Motion.circling(1.0, 0.0)
+  log = [10, 80, 100, 101].map(step => {
+    Entry { step, event: Event { what: :merged(F64(step)), at, size: 2 } }
+  })
+
+  afterglow = Afterglow.recalled(log, 100, 1.2)
+  expect afterglow.impacts.map(impact => impact.speed) == [10.0, 80.0, 100.0]
+  expect afterglow.sparks.map(spark => spark.age) == [0.5, 0.0]
 }

@@ -3,6 +3,7 @@ import ./helm { Helm }
 import ./rules/game { Event, Game, step_seconds }
 import ./rules/motion { Motion }
 import ./rules/recording { Recording }
+import ./rules/replay { Replay }
 
 // Frames that add up to a whole number of steps mustn't take one more for a rounding error.
 const slack = 1e-9
@@ -41,6 +42,24 @@ pub fn Pace.play(
 
   // Once the game is over, the picture catches up with it and stays there.
   if recording.game.status() != :growing { @lag = max(@lag, 0.0) }
+  events
+}
+
+// Lets a frame of a replay pass, in the same way.
+pub fn Pace.watch(edit self, seconds: F64, edit replay: Replay) -> List<Event> {
+  claim identical(replay.recording, old replay.recording)
+
+  var events = List<Event>()
+  if not seconds > 0.0 { return events }
+  @lag -= seconds
+  while @lag < -slack and not replay.is_at_end() {
+    from = replay.game.moon_orbit
+    events.extend(replay.advance())
+    @moon_stride = replay.game.moon_orbit - from
+    @lag += step_seconds
+  }
+
+  if replay.is_at_end() { @lag = max(@lag, 0.0) }
   events
 }
 

@@ -4,6 +4,7 @@ import ./rules/dust { Dust }
 import ./rules/game { staged }
 import ./rules/levels { Band, Level, levels }
 import ./rules/motion { Motion }
+import ./rules/recording { wandering }
 
 // Plays the first ring to its end, in frames whose lengths repeat those of `frames`.
 fn parked_in_frames(orbit: F64, frames: [F64]) -> Game {
@@ -116,4 +117,15 @@ test "on a fast screen, a grain and the moon are shown moving evenly from frame 
     expect pace.shown(game, game.dust.bodies[0].motion).angle.is_near(1.0 + 3.4 * seconds, 1e-9)
     expect steered_pace.shown_moon(steered.game).is_near(1.55 - 0.6 * seconds, 1e-9)
   }
+}
+
+test "a replay keeps real time at any frame rate, tells of every event, and stops at its end" {
+  rate = each(4, 60, 144)
+  (recording, _) = wandering(1, 150)
+  var replay = Replay(recording), pace = Pace(), events = List<Event>()
+  for _ in 0..2 * rate { events.extend(pace.watch(1.0 / F64(rate), edit replay)) }
+  expect replay.step == 100
+  events.extend(pace.watch(5.0, edit replay))
+  expect replay.step == 150 and pace.lag == 0.0
+  expect not events.is_empty() and events == recording.log.map(entry => entry.event)
 }
