@@ -103,7 +103,7 @@ h1, h2, p, dl, dd { margin: 0 }
 .orbit input { flex: 1; min-width: 0 }
 .buttons { display: grid; grid-template-columns: repeat(3, minmax(0, 1fr)); gap: 0.4rem }
 .buttons button { padding-inline: 0.3rem }
-.buttons.minor { grid-template-columns: repeat(4, minmax(0, 1fr)) }
+.buttons.minor { grid-template-columns: none; grid-auto-flow: column; grid-auto-columns: minmax(0, 1fr) }
 .minor button { flex-direction: column; gap: 0.1rem; height: auto; padding-block: 0.35rem; font-size: 0.75rem }
 .buttons [aria-pressed=true] { color: var(--gentle) }
 .minor [aria-pressed=true] { background: none }
@@ -118,6 +118,27 @@ h1, h2, p, dl, dd { margin: 0 }
 }
 
 .paused h2 { font: 500 2.4rem/1.2 var(--font-heading) }
+
+/* A replay is marked on the sky, and has a timeline in place of the moon's slider. */
+
+.replay .sky { cursor: auto; touch-action: auto }
+
+.replay-mark {
+  position: absolute;
+  inset: 0.8rem auto auto 0.8rem;
+  padding: 0.25rem 0.7rem;
+  border-radius: 1rem;
+  background: var(--gentle);
+  color: var(--night);
+}
+
+.timeline { display: grid; gap: 0.15rem }
+.timeline input { width: 100%; margin: 0 }
+.timeline p { display: flex; justify-content: space-between; gap: 0.6rem }
+.timeline time { white-space: nowrap }
+
+/* The slider's thumb stops half its width short of each end, and so do the marks. */
+.timeline svg { width: calc(100% - 1rem); height: 1rem; margin-inline: auto; fill: var(--rough) }
 
 /* The result has a summary down one side, and the family tree beside it. */
 

@@ -7,6 +7,7 @@ import ./menu { Menu }
 import ./play { Play }
 import ./result { Result }
 import ./session
+import ./timeline
 
 // On a phone the page scrolls, and each screen should open at its top.
 task open_at_top {
@@ -20,10 +21,12 @@ view Page() {
   var listener = shortcuts.Listener()
 
   fn press_key(key: KeyEvent) {
-    if key.ctrl or key.meta or key.alt or session.screen != :play { return }
+    if key.ctrl or key.meta or key.alt or session.screen is not :play | :replay { return }
     if helm.direction_of(key.key) is some(direction) and session.phase == :playing {
       key.prevent_default()
       session.press(direction)
+    } else if session.screen == :replay and @listener.press(key, timeline.commands) is some(jump) {
+      timeline.run(jump)
     } else if not key.repeat and @listener.press(key, controls.commands) is some(chosen) {
       controls.run(chosen)
     }
@@ -37,7 +40,7 @@ view Page() {
   >
     match session.screen {
       :menu => <Menu/>
-      :play => <Play/>
+      :play | :replay => <Play/>
       :result => <Result game={session.game}/>
     }
     if session.shows_help { <Help on.close={session.close_help()}/> }

@@ -4,10 +4,11 @@ import widgets/shortcuts
 import ./rules/game { furthest_orbit, nearest_orbit }
 import ./session
 import ./sound
+import ./timeline { Timeline }
 
-pub type Action = pause | hurry | restart | leave | ride | mute | help
+pub type Action = pause | hurry | restart | leave | stop_watching | ride | mute | help
 
-pub const commands: List<shortcuts.Command<Action>> = [
+const game_commands: List<shortcuts.Command<Action>> = [
   shortcuts.Command { id: Action.pause, label: "Pause or resume", keys: "p" },
   shortcuts.Command { id: Action.hurry, label: "Fast forward", keys: "f" },
   shortcuts.Command { id: Action.restart, label: "Start the ring again", keys: "shift+r" },
@@ -17,12 +18,18 @@ pub const commands: List<shortcuts.Command<Action>> = [
   shortcuts.Command { id: Action.help, label: "How to play", keys: "?" },
 ]
 
+const replay_commands = game_commands.filter(command => command.id is not :restart | :leave)
+  + [shortcuts.Command { id: Action.stop_watching, label: "Back to the result", keys: "escape" }]
+
+pub live commands = if session.screen == :replay { replay_commands } else { game_commands }
+
 pub fn run(chosen: Action) {
   match chosen {
-    :pause => if session.phase == :paused { session.resume() } else { session.pause() }
+    :pause => if session.is_paused { session.resume() } else { session.pause() }
     :hurry => session.toggle_hurry()
     :restart => session.restart()
     :leave => session.show_menu()
+    :stop_watching => session.stop_watching()
     :ride => session.toggle_riding()
     :mute => sound.toggle()
     :help => session.open_help()
@@ -30,26 +37,13 @@ pub fn run(chosen: Action) {
 }
 
 pub view Controls() {
-  live is_paused = session.phase == :paused
+  live is_replay = session.screen == :replay
 
   <section class="controls" aria-label="Controls">
-    <div class="orbit">
-      <span aria-hidden="true">"Inward"</span>
-      <input
-        type="range"
-        aria-label="Moon's orbit"
-        min={nearest_orbit}
-        max={furthest_orbit}
-        step="0.005"
-        disabled={session.phase != :playing}
-        value={session.aim}
-        on.input={session.steer_to(value)}
-      />
-      <span aria-hidden="true">"Outward"</span>
-    </div>
+    if @is_replay { <Timeline/> } else { <Orbit/> }
     <div class="buttons">
-      <button on.click={run(:pause)}>
-        if @is_paused {
+      <button autofocus={@is_replay} on.click={run(:pause)}>
+        if session.is_paused {
           <Icon name={icons.play}/> "Play"
         } else {
           <Icon name={icons.pause}/> "Pause"
@@ -59,10 +53,16 @@ pub view Controls() {
         <Icon name={icons.fast_forward}/>
         "Fast"
       </button>
-      <button on.click={run(:restart)}><Icon name={icons.rotate_ccw}/>"Restart"</button>
+      if @is_replay {
+        <button on.click={run(:stop_watching)}><Icon name={icons.undo_2}/>"Result"</button>
+      } else {
+        <button on.click={run(:restart)}><Icon name={icons.rotate_ccw}/>"Restart"</button>
+      }
     </div>
     <div class="buttons minor">
-      <button class="ghost" on.click={run(:leave)}><Icon name={icons.orbit}/>"Rings"</button>
+      if not @is_replay {
+        <button class="ghost" on.click={run(:leave)}><Icon name={icons.orbit}/>"Rings"</button>
+      }
       <button class="ghost" aria-pressed={session.is_riding} on.click={run(:ride)}>
         <Icon name={icons.locate_fixed}/>
         "Follow"
@@ -76,4 +76,21 @@ pub view Controls() {
       </button>
     </div>
   </section>
+}
+
+view Orbit() {
+  <div class="orbit">
+    <span aria-hidden="true">"Inward"</span>
+    <input
+      type="range"
+      aria-label="Moon's orbit"
+      min={nearest_orbit}
+      max={furthest_orbit}
+      step="0.005"
+      disabled={session.phase != :playing}
+      value={session.aim}
+      on.input={session.steer_to(value)}
+    />
+    <span aria-hidden="true">"Outward"</span>
+  </div>
 }

@@ -2,6 +2,8 @@
 import widgets/dialog
 import widgets/shortcuts
 import ./controls
+import ./session
+import ./timeline
 
 pub view Help(on.close) {
   <dialog.Dialog class="help" aria-label="How to play" on.close={on.close()}>
@@ -29,6 +31,7 @@ pub view Help(on.close) {
       </li>
     </ol>
     <shortcuts.Sheet commands={controls.commands}/>
+    if session.screen == :replay { <shortcuts.Sheet commands={timeline.commands}/> }
     <button class="primary" on.click={on.close()}>"Got it"</button>
   </dialog.Dialog>
 }

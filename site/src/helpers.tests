@@ -1,7 +1,12 @@
 // What the page tests share.
-import test_tabs { BrowserTab, TestColor, css, open_tab, role, wait }
+import test_tabs { BrowserTab, TestColor, becomes_true, css, open_tab, role, wait }
+import ./rules/game { Game }
+import ./words
 
 pub const canvas = role(:img, "The ring")
+
+// Random numbers are the same in every test, so this is the layout of each one's first game.
+pub const first_layout = 639468
 
 // Every frame has to be painted, so the tests get by with ten a second.
 pub fn start_game(ring: Str = "First Light") -> BrowserTab {
@@ -50,6 +55,34 @@ pub fn number_in(text: Str) -> Int {
 
 pub fn numbers(tab: BrowserTab, selector: Str) -> List<Int> {
   tab.texts(css(selector)).map(text => number_in(text))
+}
+
+// What the panel says of the clock, the largest body, the grains and the collisions.
+pub fn figures(tab: BrowserTab) -> (List<Text>, List<Int>) {
+  (tab.texts(role(:timer)), numbers(tab, ".headline strong, .ledger dd, span.stuck, span.shattered"))
+}
+
+// What it should say of this game.
+pub fn figures_of(game: Game) -> (List<Text>, List<Int>) {
+  census = game.dust.census()
+  largest = game.dust.largest()?.lineage.size else 0
+  (stuck, fast) = (game.dust.history.mergers.size, game.fast_collisions)
+  ([words.clock(game.seconds)], [largest, census.loose, census.clumped, census.lost, stuck, fast])
+}
+
+pub fn finish_on_fast(tab: BrowserTab) {
+  tab.press("f")
+  expect becomes_true(60s, () => tab.count(css(".result")) == 1)
+  wait(1s)
+}
+
+// Parks the moon in First Light's dust before the first step, and returns at the result.
+pub fn lose_game() -> BrowserTab {
+  tab = start_game()
+  tab.type("Moon's orbit", "1.0")
+  tab.resize(900, 600)
+  finish_on_fast(tab)
+  tab
 }
 
 // Plays the first ring to its end, by edging inward whenever the page doesn't warn against it.

@@ -1,14 +1,15 @@
-// The screen on which a game is played.
+// The screen on which a game is played, or replayed.
 import ./controls
 import ./panel
 import ./session
 import ./sky { Sky }
 
 pub view Play() {
-  <div class="game">
+  <div class="game" class.replay={session.screen == :replay}>
     <div class="stage">
       <Sky/>
       <panel.Coach/>
+      if session.screen == :replay { <p class="replay-mark eyebrow">"Replay"</p> }
       if session.phase == :paused {
         <div class="paused">
           <h2>"Paused"</h2>

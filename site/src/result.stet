@@ -41,6 +41,7 @@ pub view Result(game: Game) {
         } else {
           <button class="primary" autofocus on.click={session.restart()}>"Play it again"</button>
         }
+        <button on.click={session.watch()}>"Watch"</button>
         <button on.click={session.show_menu()}>"All rings"</button>
       </div>
     </section>

@@ -1,5 +1,5 @@
 import test_tabs { BrowserTab, becomes_true, css, role, wait }
-import ./helpers { number_in, numbers, play_gently, press_orbit, settle, start_game }
+import ./helpers { first_layout, number_in, numbers, play_gently, press_orbit, settle, start_game }
 import ./rules/levels { levels }
 import ./rules/pilot
 
@@ -180,9 +180,6 @@ test "a moon that's parked in the dust grinds the ring away, and the result says
   expect ground == fast and heat + dark + ground == lost and ground > heat + dark
   expect tab.has_text(css(".lesson"), "Fast collisions took the most")
 }
-
-// Random numbers are the same in every test, so this is the layout of each one's first game.
-const first_layout = 639468
 
 test "the page plays the rules' own game at any frame rate, on Fast and through a pause" {
   set_time_limit(180s)

@@ -9,6 +9,7 @@ import ./rules/levels { Level, levels }
 import ./rules/motion
 import ./rules/pilot
 import ./rules/recording { Recording }
+import ./rules/replay { Replay }
 import ./sound
 
 // Fast forward runs the game this many times as fast.
@@ -23,13 +24,15 @@ const ending_seconds = 2.0
 const showpiece = Level { ..levels[3], heat: 0.5, moon_start: 1.36, target: 900 }
 
 // While a game is `ending`, its last moment stays on the screen, before the result is shown.
-pub type Phase = menu | playing | paused | ending | over
+// The last two are for the replay of a game that's over.
+pub type Phase = menu | playing | paused | ending | over | watching | watching_paused
 
-pub type Screen = menu | play | result
+pub type Screen = menu | play | result | replay
 
 pub var phase = Phase.menu
 pub var level_number = 0
 var recording = new_game(showpiece)
+pub var watched: Replay? = none
 pub var pace = Pace()
 pub var recent = Afterglow {}
 pub var is_hurrying = false
@@ -49,12 +52,16 @@ pub live screen: Screen = match @phase {
   :menu => :menu
   :playing | :paused | :ending => :play
   :over => :result
+  :watching | :watching_paused => :replay
 }
 
-pub live game = @recording.game
+// `game` is the moment that's shown, which in a replay may be earlier than `whole_game`.
+pub live whole_game = @recording.game
+pub live game = if @watched is some(replay) { replay.game } else { @whole_game }
+pub live is_paused = @phase is :paused | :watching_paused
 
 // This is the orbit that the moon is heading for.
-pub live aim = @steering.aim
+pub live aim = @watched?.aim() else @steering.aim
 pub live has_steered = @steering.has_steered
 pub live is_settling = enter.running
 
@@ -66,6 +73,11 @@ fn new_game(level: Level) -> Recording { Recording(Game(level, Random.below(1_00
 fn set_up(level: Level) {
   @recording = new_game(level)
   @steering = Helm(level.moon_start)
+  reset_picture()
+}
+
+fn reset_picture() {
+  @watched = none
   @pace = Pace()
   @recent = Afterglow {}
   @is_hurrying = false
@@ -99,10 +111,43 @@ pub fn show_menu() {
 pub fn pause() {
   @steering.let_go()
   if @phase == :playing { @phase = :paused }
+  if @phase == :watching { @phase = :watching_paused }
 }
 
 pub fn resume() {
   if @phase == :paused { enter(:playing) }
+  if @phase == :watching_paused {
+    if @watched?.is_at_end() == true { show_step(0) }
+    @phase = :watching
+  }
+}
+
+// Replays the game whose result is showing.
+pub fn watch() {
+  sound.wake()
+  reset_picture()
+  @watched = Replay(@recording)
+  @turn = 0.0
+  enter(:watching)
+}
+
+pub fn stop_watching() {
+  @watched = none
+  enter(:over)
+}
+
+// The replay pauses at a moment that's chosen, so that it can be looked at.
+pub fn go_to(step: Int) {
+  pause()
+  show_step(step)
+}
+
+fn show_step(step: Int) {
+  if edit @watched is some(replay) {
+    replay.go_to(step)
+    @pace = Pace()
+    @recent = Afterglow.recalled(replay.recording.log, replay.step, replay.game.moon_orbit)
+  }
 }
 
 pub fn open_help() {
@@ -125,7 +170,7 @@ pub fn press(direction: Direction) {
 pub fn release(direction: Direction) { @steering.release(direction) }
 
 task run_clock {
-  run while @phase is :menu | :playing | :ending
+  run while @phase is :menu | :playing | :ending | :watching
 
   var last_frame = await Window.next_frame()
   loop {
@@ -137,7 +182,8 @@ task run_clock {
       :menu => show_off(seconds)
       :playing => play(seconds)
       :ending => linger(seconds)
-      :paused | :over => {}
+      :watching => play_back(seconds)
+      :paused | :over | :watching_paused => {}
     }
 
     last_frame = now
@@ -150,6 +196,11 @@ fn play(seconds: F64) {
   @phase = :ending
   records.remember(@game)
   if @game.status() == :grown { sound.celebrate() }
+}
+
+fn play_back(seconds: F64) {
+  advance(if @is_hurrying { seconds * hurry } else { seconds })
+  if @watched?.is_at_end() == true { pause() }
 }
 
 fn linger(seconds: F64) {
@@ -172,7 +223,12 @@ fn advance(seconds: F64) {
     motion.wrapped(@turn + circling_rate * seconds / @game.moon_orbit)
   }
 
-  var events = @pace.play(seconds, edit @recording, edit @steering)
+  var events = if edit @watched is some(replay) {
+    @pace.watch(seconds, edit replay)
+  } else {
+    @pace.play(seconds, edit @recording, edit @steering)
+  }
+
   for edit event in events { event.at = @pace.shown(@game, event.at) }
   @recent.advance(seconds, @game.moon_orbit, events)
   if @phase != :menu { sound.hear(events) }

@@ -1,0 +1,76 @@
+// The slider and the keys that go to any moment of a replay, and the marks of its losses.
+import widgets/shortcuts
+import ./rules/game { Game }
+import ./rules/replay { losses_over_time, steps_until }
+import ./session
+import ./words
+
+const mark_count = 120
+
+// A jump by seconds lands on a whole second of the clock.
+pub type Jump = seconds(F64) | steps(Int) | start | end
+
+pub const commands: List<shortcuts.Command<Jump>> = [
+  shortcuts.Command { id: Jump.seconds(-1.0), label: "Back a second", keys: "left" },
+  shortcuts.Command { id: Jump.seconds(1.0), label: "On a second", keys: "right" },
+  shortcuts.Command { id: Jump.seconds(-10.0), label: "Back ten seconds", keys: "pagedown" },
+  shortcuts.Command { id: Jump.seconds(10.0), label: "On ten seconds", keys: "pageup" },
+  shortcuts.Command { id: Jump.steps(-1), label: "Back one step", keys: "shift+left" },
+  shortcuts.Command { id: Jump.steps(1), label: "On one step", keys: "shift+right" },
+  shortcuts.Command { id: Jump.start, label: "To the start", keys: "home" },
+  shortcuts.Command { id: Jump.end, label: "To the end", keys: "end" },
+]
+
+pub fn run(jump: Jump) {
+  replay = session.watched else return
+  session.go_to(match jump {
+    :seconds(by) => steps_until(replay.game.seconds.floor() + by)
+    :steps(by) => replay.step + by
+    :start => 0
+    :end => replay.recording.steps()
+  })
+}
+
+pub view Timeline() {
+  live length = session.whole_game.seconds
+
+  <div class="timeline">
+    <Marks game={session.whole_game}/>
+    <input
+      type="range"
+      aria-label="Timeline"
+      aria-valuetext={words.clock(session.game.seconds)}
+      aria-describedby="losses"
+      min="0"
+      max={@length}
+      step="any"
+      value={session.game.seconds}
+      on.input={session.go_to(steps_until(value))}
+    />
+    <p class="muted">
+      <span id="losses">{told_losses(session.whole_game)}</span>
+      <time>"{words.clock(session.game.seconds)} / {words.clock(@length)}"</time>
+    </p>
+  </div>
+}
+
+// A mark is taller where more grains were lost, and even a single grain's can be seen.
+view Marks(game: Game) {
+  live spans = losses_over_time(game, mark_count)
+  live most = @spans.max() else 0
+
+  <svg viewBox="0 0 {mark_count} 10" preserveAspectRatio="none" aria-hidden="true">
+    for at, grains in @spans key at {
+      if grains == 0 { continue }
+      height = 4.0 + 6.0 * F64(grains) / F64(@most)
+      <rect x={at} y={10.0 - height} width="1" height={height}/>
+    }
+  </svg>
+}
+
+fn told_losses(game: Game) -> Text {
+  lost = game.dust.lost
+  if lost.is_empty() { return "No grain was lost" }
+  (from, to) = (words.clock(lost[0].seconds), words.clock(lost[lost.size - 1].seconds))
+  if from == to { "Lost grains at {from}" } else { "Lost grains from {from} to {to}" }
+}

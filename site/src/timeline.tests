@@ -1,0 +1,94 @@
+import test_tabs { BrowserTab, becomes_true, css, role, wait }
+import ./helpers {
+  figures, figures_of, first_layout, lose_game, numbers, press_orbit, settle, shows_moon,
+}
+import ./rules/levels { levels }
+import ./rules/pilot
+
+with test_tabs
+
+// The game that `lose_game` plays, as it was at this time.
+fn lost_game_at(seconds: F64) -> Game { pilot.parked(levels[0], first_layout, 1.0, seconds) }
+
+fn time(tab: BrowserTab) -> Text { tab.texts(role(:timer)).join("") }
+
+test "each moment of a lost game is as it was, whatever is pressed on the sky" {
+  set_time_limit(120s)
+  tab = lose_game()
+  result = tab.texts(css(".summary"))
+  [largest, elsewhere, lost, ..] =
+    numbers(tab, ".figures div:nth-child(n + 3) dd")[..] else panic("the result has its figures")
+  tab.click("Watch")
+  expect tab.is_visible(css(".replay-mark")) and figures(tab) == figures_of(lost_game_at(0.0))
+
+  for seconds in [10.0, 300.0, 5.0] {
+    if seconds == 300.0 { tab.press("end") } else { tab.type("Timeline", "{seconds}") }
+    press_orbit(tab, 1.4)
+    wait(500ms)
+    expect figures(tab) == figures_of(lost_game_at(seconds)) and shows_moon(tab, 0.0, 1.0)
+    expect tab.count(css(".collisions circle")) == 60
+  }
+
+  tab.press("end")
+  [shown_largest, loose, clumped, shown_lost, ..] = figures(tab).1[..] else panic("there are six")
+  expect (shown_largest, loose + clumped, shown_lost) == (largest, largest + elsewhere, lost)
+  tab.click("Result")
+  expect tab.texts(css(".summary")) == result and tab.count(css(".replay-mark")) == 0
+}
+
+test "a replay has Pause, Fast and Follow, takes no steering, and stops at the end" {
+  set_time_limit(120s)
+  tab = lose_game()
+  tab.click("Watch")
+  for key in ["up", "w", "shift+r", "shift+q"] { tab.press(key) }
+  press_orbit(tab, 1.4)
+  wait(2s)
+  tab.click("Pause")
+  wait(1s)
+  expect time(tab) == "0:02" and shows_moon(tab, 0.0, 1.0) and tab.count(css(".hint")) == 0
+
+  for button in ["Fast", "Follow", "Play"] { tab.click(button) }
+  wait(1s)
+  expect time(tab) == "0:05" and not shows_moon(tab, 0.0, 1.0)
+
+  expect becomes_true(10s, () => tab.is_visible("Play"))
+  wait(3s)
+  expect figures(tab) == figures_of(lost_game_at(300.0))
+  tab.press("p")
+  expect time(tab) == "0:00"
+  tab.press("escape")
+  expect tab.is_visible("The ring is spent")
+}
+
+test "keys and the pointer move along the timeline, which marks the losses and fits a phone" {
+  set_time_limit(120s)
+  tab = lose_game()
+  whole = lost_game_at(300.0)
+  tab.resize(320, 640)
+  tab.press_in("Watch", "enter")
+  for (key, seconds) in [("pageup", 10.0), ("left", 9.0), ("home", 0.0), ("right", 1.0)] {
+    tab.press(key)
+    expect figures(tab) == figures_of(lost_game_at(seconds))
+  }
+
+  for key in ["right", "shift+left", "shift+left", "shift+right"] { tab.press_in("Timeline", key) }
+  expect figures(tab) == figures_of(lost_game_at(1.97))
+
+  settle()
+  slider = tab.bounding_box("Timeline")
+  tab.point_at("Timeline", slider.width / 2.0, slider.height / 2.0)
+  tab.pointer_down()
+  tab.pointer_up()
+  middle = tab.value("Timeline").to_float() else panic("a slider's value is a number")
+  expect middle.is_near(whole.seconds / 2.0, 0.2)
+  expect figures(tab) == figures_of(lost_game_at(middle - 0.01))
+
+  // Nothing is lost until the moon has reached the dust, and the last loss ends the game.
+  marks = tab.bounding_boxes(css(".timeline rect"))
+  strip = tab.bounding_box(css(".timeline svg"))
+  shares = marks.map(mark => (mark.x - strip.x) / strip.width)
+  expect shares[0].is_near(whole.dust.lost[0].seconds / whole.seconds, 0.01) and shares[0] > 0.02
+  expect shares[shares.size - 1] > 0.99
+  expect tab.has_text(css("#losses"), "to {words.clock(whole.seconds)}")
+  expect not tab.overflows_horizontally(css("html")) and slider.y + slider.height < 640.0
+}
