@@ -10,6 +10,7 @@
   --gentle: #ffd678;
   --rough: #ff7580;
   --dust: #809cff;
+  --pointer: #6eff96;
 }
 
 main.dark {
@@ -132,6 +133,18 @@ h1, h2, p, dl, dd { margin: 0 }
   color: var(--night);
 }
 
+.partners {
+  position: absolute;
+  inset: 0.8rem 0.8rem auto auto;
+  color: var(--pointer);
+  font-size: 0.85rem;
+  line-height: 1.3;
+  text-align: end;
+  text-shadow: 0 0 0.4rem var(--night), 0 0 0.4rem var(--night);
+}
+
+.partners h2 { color: white; font: inherit }
+
 .timeline { display: grid; gap: 0.15rem }
 .timeline input { width: 100%; margin: 0 }
 .timeline p { display: flex; justify-content: space-between; gap: 0.6rem }
@@ -191,7 +204,7 @@ h1, h2, p, dl, dd { margin: 0 }
 .figures div:last-child { padding-top: 0.2rem; border-top: 1px solid var(--hairline) }
 .figures dt { color: var(--muted-foreground); font-size: inherit }
 .next { display: flex; flex-wrap: wrap; gap: 0.4rem; margin-top: auto }
-.next button { flex: 1 }
+.next button { flex: 1 1 40% }
 .next .primary { flex-basis: 100% }
 
 .explorer {
@@ -207,6 +220,7 @@ h1, h2, p, dl, dd { margin: 0 }
 .told { grid-column: 1 / -1; color: #b9c2ea }
 .chart { position: relative; min-height: 0; margin-bottom: 2.4rem }
 .chart .zoomable-buttons { inset: calc(100% + 0.4rem) 0 auto auto }
+.chart .watch { position: absolute; inset: calc(100% + 0.4rem) auto auto 0 }
 .mergers { display: grid; grid-template-rows: auto minmax(0, 1fr); gap: 0.4rem }
 .mergers h3 { margin: 0 }
 

@@ -59,7 +59,10 @@ pub fn numbers(tab: BrowserTab, selector: Str) -> List<Int> {
 
 // What the panel says of the clock, the largest body, the grains and the collisions.
 pub fn figures(tab: BrowserTab) -> (List<Text>, List<Int>) {
-  (tab.texts(role(:timer)), numbers(tab, ".headline strong, .ledger dd, span.stuck, span.shattered"))
+  (
+    tab.texts(role(:timer)),
+    numbers(tab, ".headline strong, .ledger dd, span.stuck, span.shattered"),
+  )
 }
 
 // What it should say of this game.

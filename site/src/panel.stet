@@ -1,6 +1,8 @@
 // The figures beside the ring.
 import ./rules/advice { advise }
+import ./rules/history { Merger }
 import ./session
+import ./tree/story
 import ./words
 
 pub view Progress() {
@@ -84,4 +86,15 @@ pub view Coach() {
     }
     {@advice.words}
   </p>
+}
+
+// Names the bodies that the sky points out, for as long as it does.
+pub view Partners(merger: Merger) {
+  <section class="partners" aria-label="The merger that's pointed out">
+    <h2>"Merger at {words.clock(merger.seconds)}"</h2>
+    for side, lineage in [merger.larger, merger.smaller] key side {
+      if session.game.dust.body_of(lineage) is none { continue }
+      <p>{story.capitalized(story.name_of(lineage))}</p>
+    }
+  </section>
 }

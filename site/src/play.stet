@@ -9,7 +9,10 @@ pub view Play() {
     <div class="stage">
       <Sky/>
       <panel.Coach/>
-      if session.screen == :replay { <p class="replay-mark eyebrow">"Replay"</p> }
+      if session.screen == :replay {
+        <p class="replay-mark eyebrow">"Replay"</p>
+        if session.picked is some(merger) { <panel.Partners merger={merger}/> }
+      }
       if session.phase == :paused {
         <div class="paused">
           <h2>"Paused"</h2>

@@ -41,6 +41,9 @@ pub view Result(game: Game) {
         } else {
           <button class="primary" autofocus on.click={session.restart()}>"Play it again"</button>
         }
+        <button on.click={session.begin(session.level_number, layout: game.layout)}>
+          "Same layout"
+        </button>
         <button on.click={session.watch()}>"Watch"</button>
         <button on.click={session.show_menu()}>"All rings"</button>
       </div>
@@ -51,6 +54,8 @@ pub view Result(game: Game) {
           if game.status() == :grown { "Family tree" } else { "Family tree of the largest body" }
         }
         family={ancestors}
+        first_picked={session.picked}
+        on.watch={session.watch(merger: value)}
       />
     } else {
       <p class="empty">"No clump is left, so there's no family tree."</p>

@@ -1,5 +1,8 @@
 import test_tabs { BrowserTab, becomes_true, css, role, wait }
-import ./helpers { first_layout, number_in, numbers, play_gently, press_orbit, settle, start_game }
+import ./helpers {
+  finish_on_fast, first_layout, lose_game, number_in, numbers, play_gently, press_orbit, settle,
+  start_game,
+}
 import ./rules/levels { levels }
 import ./rules/pilot
 
@@ -202,4 +205,18 @@ test "the page plays the rules' own game at any frame rate, on Fast and through 
   expect tab.texts(css(".figures div:first-child dd")) == [words.clock(game.seconds)]
   expect numbers(tab, ".cause dd") == [toll.heat, toll.dark, toll.collision]
   expect numbers(tab, ".peak") == [game.dust.largest_ever()]
+}
+
+test "Same layout plays the same game again, and Play it again draws another" {
+  set_time_limit(120s)
+  tab = lose_game()
+  first = tab.texts(css(".result"))
+  repeats = ["Same layout", "Play it again"].map(button => {
+    tab.click(button)
+    tab.type("Moon's orbit", "1.0")
+    finish_on_fast(tab)
+    tab.texts(css(".result")) == first
+  })
+
+  expect repeats == [true, false]
 }

@@ -5,11 +5,12 @@ import ./pace { Pace }
 import ./records
 import ./rules/forecast
 import ./rules/game { Game }
+import ./rules/history { Merger }
 import ./rules/levels { Level, levels }
 import ./rules/motion
 import ./rules/pilot
 import ./rules/recording { Recording }
-import ./rules/replay { Replay }
+import ./rules/replay { Replay, step_to_watch }
 import ./sound
 
 // Fast forward runs the game this many times as fast.
@@ -33,6 +34,9 @@ pub var phase = Phase.menu
 pub var level_number = 0
 var recording = new_game(showpiece)
 pub var watched: Replay? = none
+
+// The replay points out this merger's two bodies, and it's still picked back at the result.
+pub var picked: Merger? = none
 pub var pace = Pace()
 pub var recent = Afterglow {}
 pub var is_hurrying = false
@@ -68,11 +72,15 @@ pub live is_settling = enter.running
 live sticking_speed = @game.dust.sticking_speed
 pub live rough_gap = forecast.rough_gap(@sticking_speed)
 
-fn new_game(level: Level) -> Recording { Recording(Game(level, Random.below(1_000_000))) }
+// With no `layout`, a new one is drawn.
+fn new_game(level: Level, layout: Int? = none) -> Recording {
+  Recording(Game(level, layout else Random.below(1_000_000)))
+}
 
-fn set_up(level: Level) {
-  @recording = new_game(level)
-  @steering = Helm(level.moon_start)
+fn set_up(take next: Recording) {
+  @steering = Helm(next.game.moon_orbit)
+  @recording = next
+  @picked = none
   reset_picture()
 }
 
@@ -84,10 +92,10 @@ fn reset_picture() {
   @ending_share = 0.0
 }
 
-pub fn begin(number: Int) {
+pub fn begin(number: Int, layout: Int? = none) {
   sound.wake()
   @level_number = number
-  set_up(levels[number])
+  set_up(new_game(levels[number], layout: layout))
   @turn = 0.0
   enter(:playing)
 }
@@ -104,7 +112,7 @@ action enter(next: Phase) {
 pub fn restart() { begin(@level_number) }
 
 pub fn show_menu() {
-  set_up(showpiece)
+  set_up(new_game(showpiece))
   enter(:menu)
 }
 
@@ -122,11 +130,13 @@ pub fn resume() {
   }
 }
 
-// Replays the game whose result is showing.
-pub fn watch() {
+// Replays the game whose result is showing, from its start or from just before one of its mergers.
+pub fn watch(merger: Merger? = none) {
   sound.wake()
   reset_picture()
   @watched = Replay(@recording)
+  @picked = merger
+  if merger is some(it) { show_step(step_to_watch(it)) }
   @turn = 0.0
   enter(:watching)
 }
@@ -211,7 +221,7 @@ fn linger(seconds: F64) {
 
 fn show_off(seconds: F64) {
   if Window.matches_media("(prefers-reduced-motion: reduce)") { return }
-  if @game.status() != :growing { set_up(showpiece) }
+  if @game.status() != :growing { set_up(new_game(showpiece)) }
   @steering.aim_at(pilot.along_edge(@game, :outside, @rough_gap + 0.02))
   advance(seconds)
 }

@@ -5,6 +5,7 @@ import ./paint/bodies
 import ./paint/camera { Camera, Point }
 import ./paint/leaders
 import ./paint/moon
+import ./paint/partners
 import ./paint/shapes { Pen }
 import ./paint/sparks
 import ./paint/wake
@@ -79,6 +80,7 @@ fn paint(pen: Pen, camera: Camera) {
   bodies.paint_dust(pen, camera, game, pace)
   sparks.paint_sparks(pen, camera, session.recent.sparks)
   leaders.paint_leaders(pen, camera, game, pace)
+  if session.picked is some(merger) { partners.paint_partners(pen, camera, game, pace, merger) }
   moon.paint_moon(pen, camera, moon_orbit, session.aim)
   if game.status() == :grown and game.dust.largest() is some(world) {
     sparks.paint_birth(pen, camera, world.motion, session.ending_share)

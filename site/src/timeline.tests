@@ -1,9 +1,13 @@
 import test_tabs { BrowserTab, becomes_true, css, role, wait }
 import ./helpers {
-  figures, figures_of, first_layout, lose_game, numbers, press_orbit, settle, shows_moon,
+  canvas, color_at, figures, figures_of, first_layout, lose_game, numbers, press_orbit, settle,
+  shows_moon,
 }
+import ./rules/body { Body }
 import ./rules/levels { levels }
 import ./rules/pilot
+import ./tree/story
+import ./paint/partners
 
 with test_tabs
 
@@ -91,4 +95,48 @@ test "keys and the pointer move along the timeline, which marks the losses and f
   expect shares[shares.size - 1] > 0.99
   expect tab.has_text(css("#losses"), "to {words.clock(whole.seconds)}")
   expect not tab.overflows_horizontally(css("html")) and slider.y + slider.height < 640.0
+}
+
+// Whether the sky has a green circle round the place where this body is.
+fn is_circled(tab: BrowserTab, body: Body) -> Bool {
+  box = tab.bounding_box(canvas)
+  reach = body.radius + partners.clearance * 3.2 / min(box.width, box.height)
+  (distance, angle) = (body.motion.distance, body.motion.angle)
+  [-reach, reach].all(side => {
+    color = color_at(tab, side - distance * angle.sin(), distance * angle.cos())
+    color.g > 220 and color.g > color.r + 80 and color.g > color.b + 50
+  })
+}
+
+test "a picked merger is watched from three seconds before, with its bodies circled until they join" {
+  set_time_limit(120s)
+  tab = lose_game()
+  whole = lost_game_at(300.0)
+  largest = whole.dust.largest() else panic("a clump is left")
+  merger = whole.dust.history.merger_of(largest.lineage) else panic("a merger made it")
+  expect tab.count("Watch this merger") == 0
+  tab.click(css("[role=treeitem][aria-level='1'][aria-posinset='1']"))
+  told = tab.texts(css(".told"))
+  tab.press_in("Watch this merger", "enter")
+  expect figures(tab) == figures_of(lost_game_at(merger.seconds - 3.01))
+
+  tab.type("Timeline", (merger.seconds - 0.03).to_fixed(2))
+  wait(200ms)
+  before = lost_game_at(merger.seconds - 0.03)
+  bodies = [merger.larger, merger.smaller].filter_map(it => before.dust.body_of(it))
+  names = bodies.map(body => story.capitalized(story.name_of(body.lineage)))
+  expect bodies.size == 2 and bodies.all(body => is_circled(tab, body))
+  expect tab.texts(css(".partners p")) == names
+
+  tab.press("shift+right")
+  wait(200ms)
+  expect tab.count(css(".partners p")) == 0 and not bodies.any(body => is_circled(tab, body))
+
+  // At the start there are only grains.
+  tab.press("home")
+  expect tab.texts(css(".partners p")) == names.filter(name => name.starts_with("Grain"))
+  tab.press("escape")
+  expect tab.texts(css(".told")) == told
+  tab.press_in("Watch", "enter")
+  expect tab.count(css(".partners")) == 0 and time(tab) == "0:00"
 }

@@ -7,6 +7,7 @@ pub const night = Color { red: 8.0, green: 9.0, blue: 22.0 }
 pub const gentle = Color { red: 255.0, green: 214.0, blue: 120.0 }
 pub const rough = Color { red: 255.0, green: 84.0, blue: 96.0 }
 pub const ember = Color { red: 255.0, green: 128.0, blue: 0.0 }
+pub const pointer = Color { red: 110.0, green: 255.0, blue: 150.0 }
 pub const moonlight = Color { red: 214.0, green: 226.0, blue: 255.0 }
 
 const inner_dust = Color { red: 214.0, green: 140.0, blue: 232.0 }

@@ -395,6 +395,17 @@ pub fn Dust.largest_ever(self) -> Int {
   greatest.larger.size + greatest.smaller.size
 }
 
+// The body in the ring that has this lineage. There's none before it's made, or while it's part of
+// another, in pieces or lost.
+pub fn Dust.body_of(self, lineage: Lineage) -> Body? {
+  claim (result is none) == every body in @bodies { body.lineage.origin != lineage.origin }
+  claim if result is some(found) {
+    found.lineage.origin == lineage.origin and any body in @bodies { identical(body, found) }
+  }
+
+  @bodies.first_where(body => body.lineage.origin == lineage.origin)
+}
+
 // The body with the most grains, or none if they've all been lost.
 pub fn Dust.largest(self) -> Body? {
   claim (result is none) == @bodies.is_empty()

@@ -30,6 +30,8 @@ pub data Event { what: Happening, at: Motion, size: Int }
 
 pub type Game {
   pub readonly level: Level,
+  // This is the seed that the grains were laid out by.
+  pub readonly layout: Int = 0,
   pub readonly dust: Dust,
   pub readonly moon_orbit: F64,
   pub readonly seconds: F64 = 0.0,
@@ -47,10 +49,11 @@ pub type Game {
 
 pub fn Game.new(level: Level, seed: Int) -> Game {
   claim identical(result.level, level) and identical(result.moon_orbit, level.moon_start)
-  claim result.seconds == 0.0 and result.fast_collisions == 0
+  claim result.layout == seed and result.seconds == 0.0 and result.fast_collisions == 0
   claim result.dust.lost.is_empty() and result.dust.history.mergers.is_empty()
 
-  Game { level, dust: Dust(level.grains(seed), level.sticking_speed), moon_orbit: level.moon_start }
+  dust = Dust(level.grains(seed), level.sticking_speed)
+  Game { level, layout: seed, dust, moon_orbit: level.moon_start }
 }
 
 // Dust that comes nearer the star than this boils away.

@@ -1,12 +1,19 @@
 // A family tree as a picture and as a list, either of which picks out a merger.
+import icons { Icon }
 import extra/tree_view
 import extra/zoomable { Zoomable }
 import ../rules/family { Ancestor }
+import ../rules/history { Merger }
 import ./picture { Picture }
 import ./story
 
-pub view Explorer(title: Str, family: List<Ancestor>) {
-  var selected: Int? = none
+pub view Explorer(title: Str, family: List<Ancestor>, first_picked: Merger?, on.watch: Merger) {
+  var selected: Int? = if first_picked is some(merger) {
+    story.place_of(family, merger)
+  } else {
+    none
+  }
+
   live items = story.outline(family)
   live selected_id: Text? = if @selected is some(place) { "{place}" } else { none }
   live told = if @selected is some(place) { story.tell(family, place) } else { none }
@@ -28,6 +35,12 @@ pub view Explorer(title: Str, family: List<Ancestor>) {
       <Zoomable label="Picture of the family tree" fills>
         <Picture family={family} selected={@selected} on.select={@selected = value}/>
       </Zoomable>
+      if @selected is some(place) and story.merger_at(family, place) is some(merger) {
+        <button class="watch" on.click={on.watch(merger)}>
+          <Icon name={icons.play}/>
+          "Watch this merger"
+        </button>
+      }
     </div>
     <div class="mergers">
       <h3 class="eyebrow">"What it took in, latest first"</h3>

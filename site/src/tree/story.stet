@@ -1,7 +1,7 @@
 // A family tree in words.
 import extra/tree_view { Item }
 import ../rules/family { Ancestor }
-import ../rules/history { Lineage }
+import ../rules/history { Lineage, Merger }
 import ../words
 
 // Lists what a body took in, with the latest first, and under each clump what that had taken in.
@@ -23,6 +23,16 @@ pub fn outline(family: [Ancestor], body: Int = 0) -> List<Item> {
   items
 }
 
+// The merger in which the ancestor at `place` was taken in.
+pub fn merger_at(family: [Ancestor], place: Int) -> Merger? {
+  family[try family[place].child].birth?.merger
+}
+
+// The place of the ancestor that this merger took in, if it's in the family.
+pub fn place_of(family: [Ancestor], merger: Merger) -> Int? {
+  family.first_where(ancestor => ancestor.birth?.merger == merger)?.birth?.smaller
+}
+
 // Tells of the merger in which the ancestor at `place` was taken in.
 pub fn tell(family: [Ancestor], place: Int) -> Text? {
   child = family[try family[place].child]
@@ -31,7 +41,7 @@ pub fn tell(family: [Ancestor], place: Int) -> Text? {
     + "at {merger.speed.to_fixed(1)} m/s, and they became a {name_of(child.lineage)}."
 }
 
-fn name_of(lineage: Lineage) -> Text {
+pub fn name_of(lineage: Lineage) -> Text {
   match lineage.origin {
     :grain(number) => "grain #{number + 1}"
     :merger(_) => "clump of {lineage.size.with_commas()}"
@@ -42,4 +52,4 @@ fn described(lineage: Lineage) -> Text {
   if lineage.size == 1 { name_of(lineage) } else { "a {name_of(lineage)}" }
 }
 
-fn capitalized(name: Str) -> Text { name[..1].upper_ascii() + name[1..] }
+pub fn capitalized(name: Str) -> Text { name[..1].upper_ascii() + name[1..] }
