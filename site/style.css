@@ -261,6 +261,10 @@ h1, h2, p, dl, dd { margin: 0 }
 
 .welcome .link { justify-self: start }
 
+.continue { height: auto; padding: 0.7rem 0.9rem; border-radius: 0.7rem }
+.continue strong { font: 500 1.2rem/1.2 var(--font-heading) }
+.continue span { margin-inline-start: auto }
+
 .rings { display: grid; gap: 0.4rem; margin: 0; padding: 0; list-style: none }
 .rings li { margin: 0 }
 
@@ -288,6 +292,10 @@ h1, h2, p, dl, dd { margin: 0 }
 .stars .earned { color: var(--gentle) }
 .emblem .heat { fill: rgb(255 112 56 / 0.35) }
 .emblem .star { fill: #fff8e6 }
+
+/* Most games open so quickly that this would only flicker. */
+.opening, .opening::backdrop { animation: appear 0.2s 0.3s backwards }
+.opening progress { width: 100%; margin-block: 1rem }
 
 .help { width: min(34rem, 100% - 2rem); background: var(--dusk) }
 .help h2 { font: 500 1.7rem/1.2 var(--font-heading); outline: none }

@@ -4,6 +4,7 @@ import ./controls
 import ./helm
 import ./help { Help }
 import ./menu { Menu }
+import ./opening
 import ./play { Play }
 import ./result { Result }
 import ./session
@@ -44,5 +45,6 @@ view Page() {
       :result => <Result game={session.game}/>
     }
     if session.shows_help { <Help on.close={session.close_help()}/> }
+    <opening.Dialogs/>
   </main>
 }

@@ -1,6 +1,7 @@
 import test_tabs { BrowserTab, css, open_blank_tab, open_tab, role, wait }
 import ./helpers {
-  canvas, numbers, pixel_at, point_at, press_orbit, settle, shows_moon, start_game,
+  answer, canvas, drop_unfinished, numbers, pixel_at, point_at, press_orbit, settle, shows_moon,
+  start_game,
 }
 
 with test_tabs
@@ -36,6 +37,7 @@ test "a key that's held for 0.9 seconds of the game goes as far with Fast on as 
     wait(if is_fast { 300ms } else { 900ms })
     tab.key_up("down")
     stopped_at = aim(tab)
+    drop_unfinished(tab)
     tab.close()
     stopped_at
   })
@@ -134,6 +136,7 @@ test "the choice to have no sound outlasts a reload" {
   tab.press("m")
   tab.reload()
   tab.click("Play First Light")
+  answer(tab, "Start new game")
   expect tab.attribute("Sound", "aria-pressed") == "false"
   settle()
   tab.click("Sound")
@@ -196,6 +199,7 @@ test "a double tap on a ring doesn't land on the slider that takes its place" {
 // Presses once or twice at a point of a button, given as shares of its width and height. Returns
 // what's then on the page, with the state of each control.
 fn after_pressing(tab: BrowserTab, button: Str, point: (F64, F64), times: Int) -> List<Text> {
+  drop_unfinished(tab)
   box = tab.bounding_box(button)
   tab.point_at(button, point.0 * box.width, point.1 * box.height)
   for _ in 0..times {

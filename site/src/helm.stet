@@ -19,7 +19,7 @@ pub type Helm {
   held_seconds: F64 = 0.0,
 }
 
-pub fn Helm.new(orbit: F64) -> Helm { Helm { aim: orbit } }
+pub fn Helm.new(orbit: F64, has_steered: Bool = false) -> Helm { Helm { aim: orbit, has_steered } }
 
 pub fn direction_of(key: Str) -> Direction? {
   match key.lower_ascii() {

@@ -1,6 +1,10 @@
 // What the page tests share.
 import test_tabs { BrowserTab, TestColor, becomes_true, css, open_tab, role, wait }
 import ./rules/game { Game }
+import ./rules/kept { keep }
+import ./rules/recording { Recording }
+import ./sealed
+import ./unfinished { Unfinished }
 import ./words
 
 pub const canvas = role(:img, "The ring")
@@ -71,6 +75,32 @@ pub fn figures_of(game: Game) -> (List<Text>, List<Int>) {
   largest = game.dust.largest()?.lineage.size else 0
   (stuck, fast) = (game.dust.history.mergers.size, game.fast_collisions)
   ([words.clock(game.seconds)], [largest, census.loose, census.clumped, census.lost, stuck, fast])
+}
+
+// What the menu offers to continue, if anything.
+pub fn offered(tab: BrowserTab) -> List<Text> { tab.texts(css(".continue span")) }
+
+// The next game then starts with no question.
+pub fn drop_unfinished(tab: BrowserTab) { tab.store(:unsent, "unfinished", none) }
+
+// Presses a button that opens a kept game, and waits until it has opened or been refused.
+pub fn open_by(tab: BrowserTab, button: Str) {
+  settle()
+  tab.click(button)
+  expect becomes_true(10s, () => tab.count(css(".opening")) == 0)
+  settle()
+}
+
+// Presses a button of the question that has just been asked.
+pub fn answer(tab: BrowserTab, button: Str) {
+  settle()
+  tab.click(button)
+}
+
+// What the page would have saved of this game.
+pub fn saved_game(recording: Recording) -> Text {
+  (seconds, aim) = (recording.game.seconds, recording.aims.last() else recording.game.moon_orbit)
+  sealed.write(Unfinished { id: "staged", seconds, aim, has_steered: true, game: keep(recording) })
 }
 
 pub fn finish_on_fast(tab: BrowserTab) {

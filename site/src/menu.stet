@@ -1,11 +1,13 @@
 // The first screen, where a ring is chosen while a pilot herds another in the background.
 import icons { Icon }
+import ./opening
 import ./paint/colors
 import ./records { Record }
 import ./rules/levels { Level, levels }
 import ./rules/medals { Medal }
 import ./session
 import ./sky { Sky }
+import ./unfinished
 import ./words
 
 pub view Menu() {
@@ -19,12 +21,32 @@ pub view Menu() {
           "so gather a world with your passing gravity alone."
         </p>
       </hgroup>
+      if unfinished.line is not none { <Continue/> }
       <ol class="rings" aria-label="Rings">
         for number, level in levels key number { <Ring number={number} level={level}/> }
       </ol>
       <button class="link" on.click={session.open_help()}>"How to play"</button>
     </div>
   </div>
+}
+
+view Continue() {
+  <button
+    class="primary continue"
+    aria-label="Continue"
+    aria-describedby="about-unfinished"
+    on.click={opening.continue_game()}
+  >
+    <Icon name={icons.play}/>
+    <strong>"Continue"</strong>
+    <span id="about-unfinished">
+      if unfinished.found is some(saved) {
+        "{saved.game.ring} at {words.clock(saved.seconds)}"
+      } else {
+        "A damaged game"
+      }
+    </span>
+  </button>
 }
 
 view Ring(number: Int, level: Level) {
@@ -34,7 +56,7 @@ view Ring(number: Int, level: Level) {
       aria-label="Play {level.title}"
       aria-describedby="about-ring-{number}"
       autofocus={number == session.level_number}
-      on.click={session.begin(number)}
+      on.click={opening.begin(number)}
     >
       <Emblem level={level}/>
       <strong>{level.title}</strong>

@@ -1,6 +1,7 @@
 // The screen that ends a game, with the world or what's left of the attempt.
 import browser
 import icons { Icon }
+import ./opening
 import ./paint/portrait
 import ./rules/advice
 import ./rules/family { Ancestor, family_of }
@@ -34,14 +35,16 @@ pub view Result(game: Game) {
       <Figures game={game}/>
       <div class="next">
         if game.status() == :grown and levels.get(session.level_number + 1) is some(next) {
-          <button class="primary" autofocus on.click={session.begin(session.level_number + 1)}>
+          <button class="primary" autofocus on.click={opening.begin(session.level_number + 1)}>
             "Next ring: {next.title}"
           </button>
-          <button on.click={session.restart()}>"Play it again"</button>
+          <button on.click={opening.begin(session.level_number)}>"Play it again"</button>
         } else {
-          <button class="primary" autofocus on.click={session.restart()}>"Play it again"</button>
+          <button class="primary" autofocus on.click={opening.begin(session.level_number)}>
+            "Play it again"
+          </button>
         }
-        <button on.click={session.begin(session.level_number, layout: game.layout)}>
+        <button on.click={opening.begin(session.level_number, layout: game.layout)}>
           "Same layout"
         </button>
         <button on.click={session.watch()}>"Watch"</button>

@@ -1,4 +1,5 @@
 // The game that's on the screen, and the player's hold on it.
+import page
 import ./afterglow { Afterglow }
 import ./helm { Direction, Helm }
 import ./pace { Pace }
@@ -6,12 +7,14 @@ import ./records
 import ./rules/forecast
 import ./rules/game { Game }
 import ./rules/history { Merger }
+import ./rules/kept { keep }
 import ./rules/levels { Level, levels }
 import ./rules/motion
 import ./rules/pilot
 import ./rules/recording { Recording }
 import ./rules/replay { Replay, step_to_watch }
 import ./sound
+import ./unfinished { Unfinished }
 
 // Fast forward runs the game this many times as fast.
 const hurry = 3.0
@@ -20,6 +23,9 @@ const hurry = 3.0
 const circling_rate = 0.3
 
 const ending_seconds = 2.0
+
+// A game that's being played is saved this often, by its own clock.
+const seconds_between_saves = 4.0
 
 // This is the ring that's herded behind the menu.
 const showpiece = Level { ..levels[3], heat: 0.5, moon_start: 1.36, target: 900 }
@@ -51,6 +57,8 @@ pub var is_riding = true
 pub var turn = 0.0
 
 var steering = Helm(showpiece.moon_start)
+var game_id = ""
+var saved_at = 0.0
 
 pub live screen: Screen = match @phase {
   :menu => :menu
@@ -67,7 +75,7 @@ pub live is_paused = @phase is :paused | :watching_paused
 // This is the orbit that the moon is heading for.
 pub live aim = @watched?.aim() else @steering.aim
 pub live has_steered = @steering.has_steered
-pub live is_settling = enter.running
+pub live is_settling = settle.running
 
 live sticking_speed = @game.dust.sticking_speed
 pub live rough_gap = forecast.rough_gap(@sticking_speed)
@@ -97,29 +105,66 @@ pub fn begin(number: Int, layout: Int? = none) {
   @level_number = number
   set_up(new_game(levels[number], layout: layout))
   @turn = 0.0
+  @game_id = page.uuid()
   enter(:playing)
+  save()
+}
+
+// Opens the unfinished game, which has been played again as far as it was saved.
+pub fn take_up(take restored: Recording, saved: Unfinished) {
+  sound.wake()
+  @level_number = levels.find_where(level => level.title == saved.game.ring)
+    else panic("a game is restored only on one of the rings")
+  set_up(restored)
+  @steering = Helm(saved.aim, has_steered: saved.has_steered)
+  @recent = Afterglow.recalled(@recording.log, @recording.steps(), @game.moon_orbit)
+  @turn = 0.0
+  @game_id = saved.id
+  @saved_at = @game.seconds
+  enter(:paused)
+}
+
+// Only the player's own game is kept, and only until it has ended.
+fn save() {
+  if @phase is not :playing | :paused { return }
+  @saved_at = @recording.game.seconds
+  unfinished.save(Unfinished {
+    id: @game_id,
+    seconds: @saved_at,
+    aim: @steering.aim,
+    has_steered: @steering.has_steered,
+    game: keep(@recording),
+  })
+}
+
+fn enter(next: Phase) {
+  @phase = next
+  settle()
 }
 
 // The second half of a double click lands on whatever has taken the button's place, and could send
 // the moon through the ring. So the page takes no presses while this is running.
-action enter(next: Phase) {
+pub action settle() {
   restart if running
 
-  @phase = next
   await sleep(400ms)
 }
 
 pub fn restart() { begin(@level_number) }
 
 pub fn show_menu() {
+  save()
   set_up(new_game(showpiece))
   enter(:menu)
 }
 
 pub fn pause() {
   @steering.let_go()
-  if @phase == :playing { @phase = :paused }
   if @phase == :watching { @phase = :watching_paused }
+  if @phase == :playing {
+    @phase = :paused
+    save()
+  }
 }
 
 pub fn resume() {
@@ -202,8 +247,13 @@ task run_clock {
 
 fn play(seconds: F64) {
   advance(if @is_hurrying { seconds * hurry } else { seconds })
-  if @game.status() == :growing { return }
+  if @game.status() != :growing { return finish() }
+  if @game.seconds >= @saved_at + seconds_between_saves { save() }
+}
+
+fn finish() {
   @phase = :ending
+  unfinished.forget(@game_id)
   records.remember(@game)
   if @game.status() == :grown { sound.celebrate() }
 }
