@@ -259,7 +259,7 @@ h1, h2, p, dl, dd { margin: 0 }
 .welcome h1 { max-width: 6em; color: var(--gentle); font-size: 3.6rem; font-weight: 500; line-height: 1 }
 .welcome hgroup p { color: #b9c2ea; font-size: 1.05rem }
 
-.welcome .link { justify-self: start }
+.welcome .row { --gap: 1.2rem }
 
 .continue { height: auto; padding: 0.7rem 0.9rem; border-radius: 0.7rem }
 .continue strong { font: 500 1.2rem/1.2 var(--font-heading) }
@@ -292,6 +292,35 @@ h1, h2, p, dl, dd { margin: 0 }
 .stars .earned { color: var(--gentle) }
 .emblem .heat { fill: rgb(255 112 56 / 0.35) }
 .emblem .star { fill: #fff8e6 }
+
+/* The kept worlds are a table, whose rows become cards in a narrow window. */
+
+.gallery {
+  display: grid;
+  grid-template-columns: minmax(0, 1fr);
+  align-content: start;
+  gap: 1rem;
+  max-width: 64rem;
+  min-height: 100dvh;
+  margin-inline: auto;
+  padding: 1.5rem 1rem;
+  outline: none;
+}
+
+.gallery > header { display: flex; align-items: center; justify-content: space-between }
+.gallery h1 { color: var(--gentle); font-size: 2.3rem; font-weight: 500 }
+.gallery :is(.in-pane, table, tr, th, td) { background: var(--night) }
+.gallery .stars { display: inline-flex; flex-wrap: wrap; gap: 0 0.6rem; font-size: 0.8rem; white-space: nowrap }
+
+.named {
+  display: inline-flex;
+  align-items: center;
+  gap: 0.5rem;
+  font: 500 1.2rem/1.2 var(--font-heading);
+  vertical-align: middle;
+}
+
+.miniature { width: 3.5rem; height: 3.5rem }
 
 /* Most games open so quickly that this would only flicker. */
 .opening, .opening::backdrop { animation: appear 0.2s 0.3s backwards }

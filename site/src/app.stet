@@ -1,6 +1,7 @@
 import browser
 import widgets/shortcuts
 import ./controls
+import ./gallery { Gallery }
 import ./helm
 import ./help { Help }
 import ./menu { Menu }
@@ -41,6 +42,7 @@ view Page() {
   >
     match session.screen {
       :menu => <Menu/>
+      :worlds => <Gallery/>
       :play | :replay => <Play/>
       :result => <Result game={session.game}/>
     }

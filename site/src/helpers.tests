@@ -1,7 +1,8 @@
 // What the page tests share.
 import test_tabs { BrowserTab, TestColor, becomes_true, css, open_tab, role, wait }
 import ./rules/game { Game }
-import ./rules/kept { keep }
+import ./rules/kept { keep, parked }
+import ./rules/levels { levels }
 import ./rules/recording { Recording }
 import ./sealed
 import ./unfinished { Unfinished }
@@ -101,6 +102,26 @@ pub fn answer(tab: BrowserTab, button: Str) {
 pub fn saved_game(recording: Recording) -> Text {
   (seconds, aim) = (recording.game.seconds, recording.aims.last() else recording.game.moon_orbit)
   sealed.write(Unfinished { id: "staged", seconds, aim, has_steered: true, game: keep(recording) })
+}
+
+// First Light, with the moon parked at 1.3 until it's won or `seconds` have passed.
+pub fn won_game(layout: Int, seconds: F64 = 300.0) -> Recording {
+  parked(levels[0], layout, 1.3, seconds)
+}
+
+// Continues such a game from just before its end, and returns in the frame of the world's birth.
+pub fn win_game(tab: BrowserTab, layout: Int) {
+  tab.store(:unsent, "unfinished", saved_game(won_game(layout, seconds: won_game(layout).game.seconds - 0.5)))
+  open_by(tab, "Continue")
+  tab.press("p")
+  expect becomes_true(2s, () => tab.has_text(css(".coach"), "A world is born!"))
+}
+
+pub fn show_worlds(tab: BrowserTab) {
+  settle()
+  tab.click("Worlds")
+  expect becomes_true(10s, () => tab.count(css(".named, .gallery > .empty")) > 0)
+  settle()
 }
 
 pub fn finish_on_fast(tab: BrowserTab) {

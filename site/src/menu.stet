@@ -25,7 +25,10 @@ pub view Menu() {
       <ol class="rings" aria-label="Rings">
         for number, level in levels key number { <Ring number={number} level={level}/> }
       </ol>
-      <button class="link" on.click={session.open_help()}>"How to play"</button>
+      <div class="row">
+        <button on.click={session.show_worlds()}><Icon name={icons.earth}/>"Worlds"</button>
+        <button class="link" on.click={session.open_help()}>"How to play"</button>
+      </div>
     </div>
   </div>
 }
@@ -72,15 +75,19 @@ view Ring(number: Int, level: Level) {
 
 view Best(record: Record) {
   <span class="best">
-    <span class="stars" role="img" aria-label="{record.medals.size} of 3 medals">
-      for medal in Medal.all {
-        <span class.earned={record.medals.has(medal)}>
-          <Icon name={icons.star}/>
-          {medal.title}
-        </span>
-      }
-    </span>
+    <Stars medals={record.medals}/>
     <time>{words.clock(F64(record.best_seconds))}</time>
+  </span>
+}
+
+pub view Stars(medals: List<Medal>) {
+  <span class="stars" role="img" aria-label="{medals.size} of 3 medals">
+    for medal in Medal.all {
+      <span class.earned={medals.has(medal)}>
+        <Icon name={icons.star}/>
+        {medal.title}
+      </span>
+    }
   </span>
 }
 

@@ -1,4 +1,5 @@
 // Starts games and opens kept ones, with the questions that come first.
+import locale
 import widgets/dialog
 import ./rules/game { Status }
 import ./rules/kept { Flaw, Kept, Restoring }
@@ -6,6 +7,7 @@ import ./rules/recording { Recording }
 import ./session
 import ./unfinished
 import ./words
+import ./worlds { World }
 
 // This many steps take a few hundredths of a second, after which the page gets a turn.
 const steps_at_a_time = 400
@@ -40,6 +42,16 @@ pub action continue_game() {
     session.take_up(await restore(saved.game, :growing), saved)
   } catch Flaw(flaw) {
     if await may_delete_flawed("game", flaw) { unfinished.discard(seen) }
+  }
+}
+
+pub action delete_world(world: World) {
+  skip if running
+
+  name = world.card?.name else "this damaged world"
+  born = if world.born is some(at) { "It was born on {locale.date_time(at)}. " } else { "" }
+  if await ask("Delete {name}?", "{born}Your best times and medals will stay.", "Delete it") {
+    await worlds.erase(world.key)
   }
 }
 

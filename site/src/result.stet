@@ -11,6 +11,7 @@ import ./rules/medals { Medal, most_fast_collisions }
 import ./session
 import ./tree/explorer { Explorer }
 import ./words
+import ./worlds
 
 const portrait_pixels = 480.0
 
@@ -68,7 +69,7 @@ pub view Result(game: Game) {
 
 view World(game: Game, family: List<Ancestor>) {
   live size = family[0].lineage.size
-  live name = words.world_name(@size + game.dust.history.mergers.size)
+  live name = worlds.name_of(game)
 
   <canvas
     class="portrait"

@@ -15,6 +15,7 @@ import ./rules/recording { Recording }
 import ./rules/replay { Replay, step_to_watch }
 import ./sound
 import ./unfinished { Unfinished }
+import ./worlds
 
 // Fast forward runs the game this many times as fast.
 const hurry = 3.0
@@ -32,9 +33,9 @@ const showpiece = Level { ..levels[3], heat: 0.5, moon_start: 1.36, target: 900 
 
 // While a game is `ending`, its last moment stays on the screen, before the result is shown.
 // The last two are for the replay of a game that's over.
-pub type Phase = menu | playing | paused | ending | over | watching | watching_paused
+pub type Phase = menu | worlds | playing | paused | ending | over | watching | watching_paused
 
-pub type Screen = menu | play | result | replay
+pub type Screen = menu | worlds | play | result | replay
 
 pub var phase = Phase.menu
 pub var level_number = 0
@@ -62,6 +63,7 @@ var saved_at = 0.0
 
 pub live screen: Screen = match @phase {
   :menu => :menu
+  :worlds => :worlds
   :playing | :paused | :ending => :play
   :over => :result
   :watching | :watching_paused => :replay
@@ -158,6 +160,8 @@ pub fn show_menu() {
   enter(:menu)
 }
 
+pub fn show_worlds() { enter(:worlds) }
+
 pub fn pause() {
   @steering.let_go()
   if @phase == :watching { @phase = :watching_paused }
@@ -238,7 +242,7 @@ task run_clock {
       :playing => play(seconds)
       :ending => linger(seconds)
       :watching => play_back(seconds)
-      :paused | :over | :watching_paused => {}
+      :worlds | :paused | :over | :watching_paused => {}
     }
 
     last_frame = now
@@ -255,7 +259,10 @@ fn finish() {
   @phase = :ending
   unfinished.forget(@game_id)
   records.remember(@game)
-  if @game.status() == :grown { sound.celebrate() }
+  if @game.status() == :grown {
+    worlds.add(@recording)
+    sound.celebrate()
+  }
 }
 
 fn play_back(seconds: F64) {

@@ -43,16 +43,41 @@ fn dabs(family: [Ancestor]) -> List<Dab> {
 }
 
 pub fn paint_portrait(pen: Pen, side: F64, family: [Ancestor]) {
+  paint_dabs(pen, side, dabs(family), family[0].lineage.birth_orbit)
+}
+
+// A portrait that's small enough to save, with a byte for each of a dab's four numbers.
+pub fn miniature(family: [Ancestor]) -> List<u8> {
+  numbers = dabs(family).flat_map(dab => [dab.seat.x, dab.seat.y, dab.birth_orbit - 1.0, dab.shade])
+  numbers.map(number => u8((127.5 * (number + 1.0)).round().to_int_clamped(0, 255)))
+}
+
+fn dabs_in(bytes: [u8]) -> List<Dab> {
+  numbers = bytes.map(byte => F64(byte) / 127.5 - 1.0)
+  List.filled_by(numbers.size / 4, n => Dab {
+    seat: Point { x: numbers[4 * n], y: numbers[4 * n + 1] },
+    birth_orbit: numbers[4 * n + 2] + 1.0,
+    shade: numbers[4 * n + 3],
+  })
+}
+
+pub fn paint_miniature(pen: Pen, side: F64, bytes: [u8]) {
+  found = dabs_in(bytes)
+  if found.is_empty() { return }
+  paint_dabs(pen, side, found, found.sum(dab => dab.birth_orbit) / F64(found.size))
+}
+
+fn paint_dabs(pen: Pen, side: F64, grains: [Dab], birth_orbit: F64) {
   (center, radius) = (Point { x: side / 2.0, y: side / 2.0 }, side * 0.36)
-  air = colors.of_dust(family[0].lineage.birth_orbit)
+  air = colors.of_dust(birth_orbit)
   shapes.glow(pen, center, side * 0.5, air, 1.0)
   shapes.disc(pen, center, radius * 1.035, air.css(opacity: 0.25))
   shapes.disc(pen, center, radius, air.css())
 
   pen.save()
   pen.clip()
-  dab_radius = 1.5 * radius / F64(family[0].lineage.size).sqrt()
-  for dab in dabs(family) {
+  dab_radius = 1.5 * radius / F64(grains.size).sqrt()
+  for dab in grains {
     tint = if dab.shade > 0.0 { colors.gentle } else { colors.night }
     color = colors.of_dust(dab.birth_orbit).toward(tint, dab.shade.abs() * 0.45)
 

@@ -1,0 +1,108 @@
+// The worlds that are kept in the browser. Each has a key of its own and is never rewritten, so no
+// tab can lose another's.
+import json { Json }
+import page
+import storage
+import ./paint/portrait
+import ./rules/family { family_of }
+import ./rules/game { Game }
+import ./rules/kept { Kept, keep }
+import ./rules/medals { Medal }
+import ./rules/recording { Recording }
+import ./sealed
+import ./words
+
+// A key goes on with the time of the birth, so even a damaged world has its date.
+const prefix = "world/"
+
+// What the list shows of a world, without playing its game again.
+pub data Card {
+  name: Text,
+  ring: Text,
+  size: Int,
+  seconds: F64,
+  medals: List<Medal>,
+  portrait: List<u8>,
+}
+
+pub Card is Json { is_saved = true }
+
+// A world that's too damaged to name has no card.
+pub data World { key: Text, born: Moment?, card: Card? }
+
+// This goes up whenever any tab keeps or deletes a world.
+pub var changes = 0
+
+live other_tabs = storage.watch(prefix, on.outside_change: @changes += 1)
+
+pub fn name_of(game: Game) -> Text {
+  words.world_name((game.dust.largest()?.lineage.size else 0) + game.dust.history.mergers.size)
+}
+
+// A world is saved as two lines, which are its card and its game.
+pub fn text_of(recording: Recording) -> Text {
+  game = recording.game
+  world = game.dust.largest() else panic("a game that's won has a body")
+  card = Card {
+    name: name_of(game),
+    ring: game.level.title,
+    size: world.size(),
+    seconds: game.seconds,
+    medals: medals.earned(game),
+    portrait: portrait.miniature(family_of(game.dust.history, world.lineage)),
+  }
+
+  "{sealed.write(card)}\n{sealed.write(keep(recording))}"
+}
+
+// Files have room for any number of worlds, but take a moment to write. So a world is first held as
+// text, which is written at once, in case the tab is closed just as it's born.
+pub action add(recording: Recording) {
+  overlap if running
+
+  key = "{prefix}{Clock.now().ms()}-{page.uuid()}"
+  text = text_of(recording)
+  _ = Storage.set(:local, key, text)
+  _ = await file_away(key, text)
+  @changes += 1
+}
+
+fn file_away(key: Str, text: Str) -> Bool {
+  is_filed = await Storage.set_file(key, Files.from_bytes("world", "text/plain", text))
+  if is_filed { _ = Storage.set(:local, key, none) }
+  is_filed
+}
+
+fn held_keys() -> List<Text> { Storage.keys(:local).filter(key => key.starts_with(prefix)) }
+
+task file_leftovers {
+  for key in held_keys() {
+    if Storage.get(:local, key) is some(text) { _ = await file_away(key, text) }
+  }
+}
+
+// Gives none if the browser won't let the files be read.
+pub fn list() -> List<World>? {
+  // Text is read first, so that a world that's being filed meanwhile is in one or the other.
+  var worlds = Map.of(held_keys(), key => (key, world_of(key, Storage.get(:local, key))))
+  for (key, file) in try await Storage.files(prefix) {
+    worlds[key] = world_of(key, await Files.read_text(file))
+  }
+
+  worlds.values()
+}
+
+fn world_of(key: Str, text: Str?) -> World {
+  born = key[prefix.size..].cut('-').0.to_int()
+  World {
+    key,
+    born: if born is some(ms) { Moment.checked_from_ms(ms) } else { none },
+    card: if text is some(lines) { sealed.read<Card>(lines.cut('\n').0) } else { none },
+  }
+}
+
+pub fn erase(key: Str) {
+  _ = Storage.set(:local, key, none)
+  _ = await Storage.set_file(key, none)
+  @changes += 1
+}
