@@ -204,7 +204,8 @@ h1, h2, p, dl, dd { margin: 0 }
 .figures div:last-child { padding-top: 0.2rem; border-top: 1px solid var(--hairline) }
 .figures dt { color: var(--muted-foreground); font-size: inherit }
 .next { display: flex; flex-wrap: wrap; gap: 0.4rem; margin-top: auto }
-.next button { flex: 1 1 40% }
+.next button { flex: auto; padding-inline: 0.5rem }
+.next .half { flex-basis: 45% }
 .next .primary { flex-basis: 100% }
 
 .explorer {
@@ -320,6 +321,7 @@ h1, h2, p, dl, dd { margin: 0 }
   vertical-align: middle;
 }
 
+.named:hover { color: var(--gentle) }
 .miniature { width: 3.5rem; height: 3.5rem }
 
 /* Most games open so quickly that this would only flicker. */

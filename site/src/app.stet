@@ -1,5 +1,6 @@
 import browser
 import widgets/shortcuts
+import widgets/toasts
 import ./controls
 import ./gallery { Gallery }
 import ./helm
@@ -48,5 +49,6 @@ view Page() {
     }
     if session.shows_help { <Help on.close={session.close_help()}/> }
     <opening.Dialogs/>
+    <toasts.ToastList/>
   </main>
 }

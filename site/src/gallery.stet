@@ -85,7 +85,14 @@ pub view Gallery() {
 
 view Cell(world: World, name: Str, field: Str) {
   match (field, world.card) {
-    ("name", _) => <span class="named"><Miniature dabs={world.card?.portrait else []}/>{name}</span>
+    ("name", _) => <button
+      class="plain named"
+      aria-label="Open {name}"
+      on.click={opening.open_world(world.key)}
+    >
+      <Miniature dabs={world.card?.portrait else []}/>
+      {name}
+    </button>
     ("ring", some(card)) => "{card.ring}"
     ("size", some(card)) => "{card.size.with_commas()}"
     ("seconds", some(card)) => "{words.clock(card.seconds)}"

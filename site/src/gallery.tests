@@ -1,6 +1,13 @@
-import test_tabs { BrowserTab, becomes_true, css, open_tab, wait }
-import ./helpers { answer, offered, open_by, saved_game, settle, show_worlds, win_game, won_game }
+import test_tabs { BrowserTab, TestColor, becomes_true, css, open_tab, wait }
+import ./helpers {
+  answer, figures, figures_of, finish_on_fast, number_in, offered, open_by, saved_game, settle,
+  show_worlds, win_game, won_game,
+}
+import ./rules/family { family_of }
+import ./rules/kept { parked }
+import ./rules/levels { Level, levels }
 import ./rules/medals
+import ./tree/story
 
 with test_tabs
 
@@ -25,7 +32,19 @@ fn delete_row(tab: BrowserTab, row: Int, reply: Str) {
   wait(1s)
 }
 
-test "a world is kept at birth, listed newest first, and goes only when that's confirmed" {
+// The result's words and figures, with samples of its portrait and of its tree's streams.
+fn result_of(tab: BrowserTab) -> (List<Text>, List<TestColor>, List<Text?>) {
+  (
+    tab.texts(css(".result")),
+    List.filled_by(8, at => tab.color_at(css(".portrait"), 40.0 + 10.0 * F64(at), 80.0)),
+    List.filled_by(
+      8,
+      at => tab.attribute(css(".family-tree path:nth-of-type({1 + 250 * at})"), "d"),
+    ),
+  )
+}
+
+test "a world is kept at birth, listed newest first, opens as it was, and goes only when that's confirmed" {
   set_time_limit(180s)
   tab = open_menu()
   win_game(tab, 1)
@@ -36,11 +55,17 @@ test "a world is kept at birth, listed newest first, and goes only when that's c
 
   tab.click("All rings")
   win_game(tab, 2)
-  wait(3s)
+  expect becomes_true(10s, () => tab.is_visible("A world is born"))
+  wait(1s)
+  born = result_of(tab)
   tab.reload()
   record = tab.texts(css(".best"))
   show_worlds(tab)
   expect name_of(1) != name_of(2) and names(tab) == [name_of(2), name_of(1)]
+  open_by(tab, "Open {name_of(2)}")
+  wait(1s)
+  expect result_of(tab) == born
+  show_worlds(tab)
 
   delete_row(tab, 1, "Keep it")
   expect names(tab).size == 2
@@ -114,4 +139,104 @@ test "a hundred worlds are listed a page at a time" {
   tab.resize(320, 640)
   wait(500ms)
   expect not tab.overflows_horizontally(css("html"))
+}
+
+// All the text that's stored, and the one world's file.
+fn all_stored(tab: BrowserTab) -> List<Text?> {
+  local = tab.stored_keys(:local).map(key => tab.stored(:local, key))
+  local + [tab.stored(:unsent, "unfinished"), tab.stored_file(key_of(0))?.text()]
+}
+
+test "watching a kept world's merger at 0:55 changes no world, record or unfinished game" {
+  set_time_limit(180s)
+  tab = open_menu()
+  world = won_game(2)
+  tab.store_file(key_of(0), worlds.text_of(world).bytes)
+  tab.store(:unsent, "unfinished", saved_game(parked(levels[2], 1, 1.4, 20.01)))
+  stored = all_stored(tab)
+  show_worlds(tab)
+  open_by(tab, "Open {name_of(2)}")
+
+  largest = world.game.dust.largest() else panic("there's a world")
+  family = family_of(world.game.dust.history, largest.lineage)
+  rows = story.outline(family)
+  row = rows.find_where(it => it.detail == "0:55") else panic("the world took in a body at 0:55")
+  tab.press_in(css("[role=tree]"), "home")
+  for _ in 0..row { tab.press("down") }
+  tab.press("enter")
+  merger = story.merger_at(family, number_in(rows[row].id)) else panic("a row is a merger")
+  (smaller, larger) = (story.name_of(merger.smaller), story.name_of(merger.larger))
+  expect tab.has_text(css(".told"), "At 0:55")
+    and tab.has_text(css(".told"), "{smaller} met a {larger}")
+  tab.press_in("Watch this merger", "enter")
+  expect figures(tab) == figures_of(won_game(2, seconds: merger.seconds - 3.01).game)
+  expect figures(tab).0 == ["0:52"]
+
+  tab.type("Timeline", (merger.seconds - 0.03).to_fixed(2))
+  expect tab.texts(css(".partners p")) == [larger, smaller].map(name => story.capitalized(name))
+  tab.resize(320, 640)
+  tab.press("shift+right")
+  expect figures(tab).0 == ["0:55"] and tab.count(css(".partners p")) == 0
+
+  for key in ["f", "p"] { tab.press(key) }
+  expect becomes_true(20s, () => tab.is_visible("Play"))
+  expect figures(tab) == figures_of(world.game)
+  wait(3s)
+  tab.click("Result")
+  expect tab.is_visible("Watch this merger") and not tab.overflows_horizontally(css("html"))
+  show_worlds(tab)
+  expect names(tab) == [name_of(2)] and all_stored(tab) == stored
+  tab.click("All rings")
+  expect offered(tab) == ["Snow Line at 0:20"] and tab.count(css(".best")) == 0
+}
+
+test "Same layout grows the same world again, which is listed and deleted by itself" {
+  set_time_limit(180s)
+  tab = open_menu()
+  tab.set_frame_rate(10)
+  tab.store_file(key_of(0), worlds.text_of(won_game(1)).bytes)
+  tab.store(:unsent, "unfinished", saved_game(parked(levels[2], 1, 1.4, 1.0)))
+  show_worlds(tab)
+  open_by(tab, "Open {name_of(1)}")
+  wait(1s)
+  first = result_of(tab)
+
+  tab.click("Same layout")
+  answer(tab, "Start new game")
+  tab.type("Moon's orbit", "1.3")
+  finish_on_fast(tab)
+  expect result_of(tab) == first
+  show_worlds(tab)
+  expect names(tab) == [name_of(1), name_of(1)]
+  delete_row(tab, 2, "Delete it")
+  expect names(tab) == [name_of(1)] and tab.stored_file(key_of(0)) is none
+  open_by(tab, "Open {name_of(1)}")
+  tab.click("All rings")
+  expect tab.texts(css(".best time")) == [words.clock(won_game(1).game.seconds)]
+}
+
+test "a world that's cut short or from a retuned ring isn't opened, and the others still are" {
+  set_time_limit(180s)
+  tab = open_menu()
+  (cut, good) = (worlds.text_of(won_game(2)), worlds.text_of(won_game(1)))
+  retuned = parked(Level { ..levels[0], sticking_speed: 40.0 }, 3, 1.3, 300.0)
+  expect retuned.game.status() == :grown
+  texts = [good, worlds.text_of(retuned), cut[..cut.size - 20], cut[..100]]
+  for day, text in texts { tab.store_file(key_of(day), text.bytes) }
+  show_worlds(tab)
+
+  for left, reason in ["damaged", "damaged", "no longer plays out"] {
+    for reply in ["Keep it", "Delete it"] {
+      expect names(tab).size == 4 - left
+      open_by(tab, css("tbody tr:first-child .named"))
+      expect tab.has_text(css("dialog"), "This world can't be opened")
+      expect tab.has_text(css("dialog"), reason) and tab.count(css(".result")) == 0
+      tab.click(reply)
+      wait(1s)
+    }
+  }
+
+  expect names(tab) == [name_of(1)]
+  open_by(tab, "Open {name_of(1)}")
+  expect tab.texts(css("h1")) == [name_of(1)]
 }

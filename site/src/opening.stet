@@ -1,6 +1,7 @@
 // Starts games and opens kept ones, with the questions that come first.
 import locale
 import widgets/dialog
+import widgets/toasts
 import ./rules/game { Status }
 import ./rules/kept { Flaw, Kept, Restoring }
 import ./rules/recording { Recording }
@@ -45,6 +46,21 @@ pub action continue_game() {
   }
 }
 
+pub action open_world(key: Text) {
+  skip if running
+
+  session.settle()
+  {
+    kept = await worlds.game_of(key) else {
+      return toasts.show("That world couldn't be read just now.", kind: :error)
+    }
+
+    session.show_world(await restore(kept, :grown))
+  } catch Flaw(flaw) {
+    if await may_delete_flawed("world", flaw) { await worlds.erase(key) }
+  }
+}
+
 pub action delete_world(world: World) {
   skip if running
 
@@ -72,6 +88,7 @@ fn restore(kept: Kept, status: Status) -> Recording {
 
 fn cancel() {
   continue_game.stop()
+  open_world.stop()
   @share_done = none
 }
 

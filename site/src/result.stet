@@ -34,23 +34,7 @@ pub view Result(game: Game) {
         <Ruin game={game}/>
       }
       <Figures game={game}/>
-      <div class="next">
-        if game.status() == :grown and levels.get(session.level_number + 1) is some(next) {
-          <button class="primary" autofocus on.click={opening.begin(session.level_number + 1)}>
-            "Next ring: {next.title}"
-          </button>
-          <button on.click={opening.begin(session.level_number)}>"Play it again"</button>
-        } else {
-          <button class="primary" autofocus on.click={opening.begin(session.level_number)}>
-            "Play it again"
-          </button>
-        }
-        <button on.click={opening.begin(session.level_number, layout: game.layout)}>
-          "Same layout"
-        </button>
-        <button on.click={session.watch()}>"Watch"</button>
-        <button on.click={session.show_menu()}>"All rings"</button>
-      </div>
+      <Next game={game}/>
     </section>
     if @family is some(ancestors) and ancestors.size > 1 {
       <Explorer
@@ -64,6 +48,26 @@ pub view Result(game: Game) {
     } else {
       <p class="empty">"No clump is left, so there's no family tree."</p>
     }
+  </div>
+}
+
+view Next(game: Game) {
+  live ring = session.level_number
+  live next = if game.status() == :grown { levels.get(@ring + 1) } else { none }
+
+  <div class="next">
+    if @next is some(level) {
+      <button class="primary" autofocus on.click={opening.begin(@ring + 1)}>
+        "Next ring: {level.title}"
+      </button>
+    } else {
+      <button class="primary" autofocus on.click={opening.begin(@ring)}>"Play it again"</button>
+    }
+    <button class="half" on.click={session.watch()}>"Watch"</button>
+    <button class="half" on.click={opening.begin(@ring, layout: game.layout)}>"Same layout"</button>
+    if @next is not none { <button on.click={opening.begin(@ring)}>"Play it again"</button> }
+    if game.status() == :grown { <button on.click={session.show_worlds()}>"Worlds"</button> }
+    <button on.click={session.show_menu()}>"All rings"</button>
   </div>
 }
 

@@ -115,15 +115,25 @@ pub fn begin(number: Int, layout: Int? = none) {
 // Opens the unfinished game, which has been played again as far as it was saved.
 pub fn take_up(take restored: Recording, saved: Unfinished) {
   sound.wake()
-  @level_number = levels.find_where(level => level.title == saved.game.ring)
-    else panic("a game is restored only on one of the rings")
-  set_up(restored)
+  reopen(restored)
   @steering = Helm(saved.aim, has_steered: saved.has_steered)
   @recent = Afterglow.recalled(@recording.log, @recording.steps(), @game.moon_orbit)
   @turn = 0.0
   @game_id = saved.id
   @saved_at = @game.seconds
   enter(:paused)
+}
+
+// Opens a kept world at its result. It isn't born again, so it sets no record.
+pub fn show_world(take restored: Recording) {
+  reopen(restored)
+  enter(:over)
+}
+
+fn reopen(take restored: Recording) {
+  @level_number = levels.find_where(level => level.title == restored.game.level.title)
+    else panic("a game is restored only on one of the rings")
+  set_up(restored)
 }
 
 // Only the player's own game is kept, and only until it has ended.

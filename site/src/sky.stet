@@ -79,8 +79,8 @@ fn paint(pen: Pen, camera: Camera) {
   wake.paint_ripples(pen, camera, moon_orbit, game.heat(), session.rough_gap)
   bodies.paint_dust(pen, camera, game, pace)
   sparks.paint_sparks(pen, camera, session.recent.sparks)
-  leaders.paint_leaders(pen, camera, game, pace)
   if session.picked is some(merger) { partners.paint_partners(pen, camera, game, pace, merger) }
+  leaders.paint_leaders(pen, camera, game, pace)
   moon.paint_moon(pen, camera, moon_orbit, session.aim)
   if game.status() == :grown and game.dust.largest() is some(world) {
     sparks.paint_birth(pen, camera, world.motion, session.ending_share)

@@ -6,7 +6,7 @@ import storage
 import ./paint/portrait
 import ./rules/family { family_of }
 import ./rules/game { Game }
-import ./rules/kept { Kept, keep }
+import ./rules/kept { Flaw, Kept, keep }
 import ./rules/medals { Medal }
 import ./rules/recording { Recording }
 import ./sealed
@@ -99,6 +99,18 @@ fn world_of(key: Str, text: Str?) -> World {
     born: if born is some(ms) { Moment.checked_from_ms(ms) } else { none },
     card: if text is some(lines) { sealed.read<Card>(lines.cut('\n').0) } else { none },
   }
+}
+
+// Gives none if the world has gone, or the browser can't read it just now. Neither is damage.
+pub fn game_of(key: Str) -> Kept? fails Flaw {
+  text = Storage.get(:local, key) else {
+    :found(file) = await Storage.get_file(key) else return none
+    (try await Files.read_bytes(file)).utf8_lossy()
+  }
+
+  (card, some(game)) = text.cut('\n') else fail Flaw.damaged
+  if sealed.read<Card>(card) is none { fail Flaw.damaged }
+  sealed.read<Kept>(game) else fail Flaw.damaged
 }
 
 pub fn erase(key: Str) {
