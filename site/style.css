@@ -324,6 +324,9 @@ h1, h2, p, dl, dd { margin: 0 }
 .named:hover { color: var(--gentle) }
 .miniature { width: 3.5rem; height: 3.5rem }
 
+/* Notices keep clear of the controls, and on a phone of the sky. */
+@media (min-width: 38rem) { .toasts { --toasts-inset: 0.5rem 0.5rem auto auto } }
+
 /* Most games open so quickly that this would only flicker. */
 .opening, .opening::backdrop { animation: appear 0.2s 0.3s backwards }
 .opening progress { width: 100%; margin-block: 1rem }

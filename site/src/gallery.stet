@@ -56,8 +56,9 @@ pub view Gallery() {
   task load {
     restart on worlds.changes
 
-    @listed = await worlds.list()
-    @is_refused = @listed is none
+    listing = await worlds.list()
+    @listed = listing.worlds
+    @is_refused = not listing.has_files
   }
 
   <div class="gallery" tabindex="-1">
@@ -68,8 +69,11 @@ pub view Gallery() {
       </button>
     </header>
     if @is_refused {
-      <p class="empty">"This browser won't let the page read its worlds."</p>
-    } else if @listed?.size == 0 {
+      <p class="alert warning">
+        "The browser won't let the page read its files, so worlds may be missing."
+      </p>
+    }
+    if @listed?.size == 0 {
       <p class="empty">"This list is empty. Grow a world, and it will be kept here."</p>
     } else {
       <data_table.Table table={@table} label="Worlds" class="in-pane">

@@ -240,3 +240,30 @@ test "a world that's cut short or from a retuned ring isn't opened, and the othe
   open_by(tab, "Open {name_of(1)}")
   expect tab.texts(css("h1")) == [name_of(1)]
 }
+
+test "with storage full, a world is shown and watched, isn't kept, and takes no other's place" {
+  set_time_limit(120s)
+  tab = open_menu()
+  tab.store_file(key_of(0), worlds.text_of(won_game(1)).bytes)
+  nearly_won = won_game(2, seconds: won_game(2).game.seconds - 0.5)
+  tab.store(:unsent, "unfinished", saved_game(nearly_won))
+  tab.set_storage_full(true)
+  open_by(tab, "Continue")
+  tab.press("p")
+  expect becomes_true(10s, () => tab.is_visible("A world is born"))
+  wait(30s)
+  expect tab.has_text(css(".toasts"), "The world {name_of(2)} wasn't kept")
+  expect tab.has_text(css(".toasts"), "time and medals for First Light wasn't kept")
+  tab.click("Watch")
+  tab.press("end")
+  expect figures(tab) == figures_of(won_game(2).game)
+
+  tab.press("escape")
+  show_worlds(tab)
+  expect names(tab) == [name_of(1)]
+  tab.reload()
+  expect offered(tab) == []
+  show_worlds(tab)
+  delete_row(tab, 1, "Delete it")
+  expect names(tab) == []
+}

@@ -111,7 +111,11 @@ pub fn won_game(layout: Int, seconds: F64 = 300.0) -> Recording {
 
 // Continues such a game from just before its end, and returns in the frame of the world's birth.
 pub fn win_game(tab: BrowserTab, layout: Int) {
-  tab.store(:unsent, "unfinished", saved_game(won_game(layout, seconds: won_game(layout).game.seconds - 0.5)))
+  tab.store(
+    :unsent,
+    "unfinished",
+    saved_game(won_game(layout, seconds: won_game(layout).game.seconds - 0.5)),
+  )
   open_by(tab, "Continue")
   tab.press("p")
   expect becomes_true(2s, () => tab.has_text(css(".coach"), "A world is born!"))

@@ -1,7 +1,7 @@
 // Starts games and opens kept ones, with the questions that come first.
 import locale
 import widgets/dialog
-import widgets/toasts
+import ./notices
 import ./rules/game { Status }
 import ./rules/kept { Flaw, Kept, Restoring }
 import ./rules/recording { Recording }
@@ -51,9 +51,7 @@ pub action open_world(key: Text) {
 
   session.settle()
   {
-    kept = await worlds.game_of(key) else {
-      return toasts.show("That world couldn't be read just now.", kind: :error)
-    }
+    kept = await worlds.game_of(key) else return notices.warn("That world couldn't be read.")
 
     session.show_world(await restore(kept, :grown))
   } catch Flaw(flaw) {
@@ -104,8 +102,13 @@ fn may_delete_flawed(noun: Str, flaw: Flaw) -> Bool {
 // The second half of a double click must neither answer the question nor land on what's under it.
 fn ask(title: Str, detail: Str, accept: Str) -> Bool {
   session.settle()
-  is_accepted =
-    await dialog.confirm(title, detail: detail, accept: accept, decline: "Keep it", is_destructive: true)
+  is_accepted = await dialog.confirm(
+    title,
+    detail: detail,
+    accept: accept,
+    decline: "Keep it",
+    is_destructive: true,
+  )
   session.settle()
   is_accepted
 }

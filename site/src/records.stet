@@ -1,6 +1,7 @@
 // The best time and the medals for each ring, which are kept in the browser.
 import json { Json }
 import storage
+import ./notices
 import ./rules/game { Game }
 import ./rules/medals { Medal }
 
@@ -11,7 +12,7 @@ Record is Json
 pub data Records { rings: Map<Text, Record> = Map() }
 Records is Json
 
-live saved = storage.slot("records", Records {})
+live saved = storage.slot("records", Records {}, shows_notice: false)
 
 pub fn record_for(title: Str) -> Record? { @saved.value.rings.get(title) }
 
@@ -24,6 +25,9 @@ pub fn remember(game: Game) {
   }
 
   @saved.change(it => it.rings[title] = best_of(it.rings.get(title) else latest, latest))
+  if @saved.has_failed {
+    notices.not_kept("Your record of time and medals for {title}")
+  }
 }
 
 // Medals add up over several games, so they needn't all be earned in one.

@@ -65,7 +65,9 @@ view Next(game: Game) {
     }
     <button class="half" on.click={session.watch()}>"Watch"</button>
     <button class="half" on.click={opening.begin(@ring, layout: game.layout)}>"Same layout"</button>
-    if @next is not none { <button on.click={opening.begin(@ring)}>"Play it again"</button> }
+    if @next is not none {
+      <button on.click={opening.begin(@ring)}>"Play it again"</button>
+    }
     if game.status() == :grown { <button on.click={session.show_worlds()}>"Worlds"</button> }
     <button on.click={session.show_menu()}>"All rings"</button>
   </div>

@@ -137,16 +137,18 @@ fn reopen(take restored: Recording) {
 }
 
 // Only the player's own game is kept, and only until it has ended.
-fn save() {
+fn save(is_routine: Bool = false) {
   if @phase is not :playing | :paused { return }
   @saved_at = @recording.game.seconds
-  unfinished.save(Unfinished {
+  moment = Unfinished {
     id: @game_id,
     seconds: @saved_at,
     aim: @steering.aim,
     has_steered: @steering.has_steered,
     game: keep(@recording),
-  })
+  }
+
+  unfinished.save(moment, is_routine)
 }
 
 fn enter(next: Phase) {
@@ -262,7 +264,7 @@ task run_clock {
 fn play(seconds: F64) {
   advance(if @is_hurrying { seconds * hurry } else { seconds })
   if @game.status() != :growing { return finish() }
-  if @game.seconds >= @saved_at + seconds_between_saves { save() }
+  if @game.seconds >= @saved_at + seconds_between_saves { save(is_routine: true) }
 }
 
 fn finish() {

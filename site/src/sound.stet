@@ -1,6 +1,7 @@
 // A chime for each merger, which is deeper for a larger clump, and a knock for each shattering.
 import browser
 import storage
+import ./notices
 import ./rules/game { Event }
 
 // These are the semitones of a pentatonic scale, in which any notes sound well together.
@@ -10,7 +11,7 @@ const lowest_pitch = 130.81
 // Mergers can come by the dozen, so there's a rest of this long after each note.
 const rest_seconds = 0.11
 
-live muting = storage.slot("is_muted", false)
+live muting = storage.slot("is_muted", false, shows_notice: false)
 pub live is_muted = @muting.value
 
 var audio: AudioContext? = none
@@ -25,6 +26,7 @@ pub fn wake() {
 
 pub fn toggle() {
   @muting.set(not @is_muted)
+  if @muting.has_failed { notices.warn(notices.words_for("Your choice of sound")) }
   wake()
 }
 

@@ -189,3 +189,29 @@ test "with two tabs, the game saved last is kept, and the other's ending leaves 
   wait(100ms)
   expect offered(second) == ["First Light at 0:00"]
 }
+
+test "if the browser won't save, play goes on, and the page says so until it will again" {
+  set_time_limit(120s)
+  tab = start_game()
+  tab.resize(900, 500)
+  wait(4500ms)
+  tab.set_storage_full(true)
+  wait(8s)
+  notice = "Your unfinished game of First Light wasn't kept"
+  expect clock(tab) == "0:12" and tab.count(css(".toast")) == 1
+  expect tab.has_text(css(".toast"), notice)
+
+  // Once it's dismissed, only a pause or Rings brings it back.
+  tab.click("OK")
+  wait(4s)
+  expect tab.count(css(".toast")) == 0
+  tab.press("shift+q")
+  wait(1s)
+  expect tab.has_text(css(".toast"), notice) and offered(tab) == ["First Light at 0:04"]
+
+  tab.set_storage_full(false)
+  open_by(tab, "Continue")
+  for _ in 0..2 { tab.press("p") }
+  wait(1s)
+  expect tab.count(css(".toast")) == 0
+}

@@ -3,6 +3,7 @@
 import json { Json }
 import page
 import storage
+import ./notices
 import ./paint/portrait
 import ./rules/family { family_of }
 import ./rules/game { Game }
@@ -62,8 +63,9 @@ pub action add(recording: Recording) {
 
   key = "{prefix}{Clock.now().ms()}-{page.uuid()}"
   text = text_of(recording)
-  _ = Storage.set(:local, key, text)
-  _ = await file_away(key, text)
+  is_held = Storage.set(:local, key, text)
+  is_filed = await file_away(key, text)
+  if not (is_held or is_filed) { notices.not_kept("The world {name_of(recording.game)}") }
   @changes += 1
 }
 
@@ -81,15 +83,18 @@ task file_leftovers {
   }
 }
 
-// Gives none if the browser won't let the files be read.
-pub fn list() -> List<World>? {
+// A browser may refuse the page its files. Worlds then stay held as text, for as long as they fit.
+pub data Listing { worlds: List<World>, has_files: Bool }
+
+pub fn list() -> Listing {
   // Text is read first, so that a world that's being filed meanwhile is in one or the other.
   var worlds = Map.of(held_keys(), key => (key, world_of(key, Storage.get(:local, key))))
-  for (key, file) in try await Storage.files(prefix) {
+  files = await Storage.files(prefix)
+  for (key, file) in files else [] {
     worlds[key] = world_of(key, await Files.read_text(file))
   }
 
-  worlds.values()
+  Listing { worlds: worlds.values(), has_files: files is not none }
 }
 
 fn world_of(key: Str, text: Str?) -> World {
@@ -114,7 +119,11 @@ pub fn game_of(key: Str) -> Kept? fails Flaw {
 }
 
 pub fn erase(key: Str) {
-  _ = Storage.set(:local, key, none)
-  _ = await Storage.set_file(key, none)
+  was_held = Storage.get(:local, key) is not none and Storage.set(:local, key, none)
+  was_filed = await Storage.set_file(key, none)
+  if not (was_held or was_filed) {
+    notices.warn("The browser wouldn't delete that world.")
+  }
+
   @changes += 1
 }

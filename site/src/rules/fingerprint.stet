@@ -12,7 +12,9 @@ pub fn fingerprint(game: Game) -> u32 {
   put(edit bytes, [F64(level.target), level.sticking_speed, level.moon_start])
   put(edit bytes, [level.heat, level.heat_growth])
   put(edit bytes, [game.seconds, game.moon_orbit, F64(game.fast_collisions)])
-  for medal in Medal.all { bytes.push(if earns(game, medal) { 1 } else { 0 }) }
+  for medal in Medal.all {
+    bytes.push(if earns(game, medal) { 1 } else { 0 })
+  }
 
   for body in dust.bodies {
     motion = body.motion
@@ -23,7 +25,9 @@ pub fn fingerprint(game: Game) -> u32 {
     put(edit bytes, [tag(merger.larger), tag(merger.smaller), merger.seconds, merger.speed])
   }
 
-  for loss in dust.lost { put(edit bytes, [tag(loss.lineage), loss.seconds, F64(Int(loss.cause))]) }
+  for loss in dust.lost {
+    put(edit bytes, [tag(loss.lineage), loss.seconds, F64(Int(loss.cause))])
+  }
 
   fnv.hash_32(bytes)
 }
