@@ -1,7 +1,7 @@
 import test_tabs { BrowserTab, becomes_true, css, role, wait }
 import ./helpers {
-  canvas, color_at, figures, figures_of, first_layout, lose_game, numbers, press_orbit, settle,
-  shows_moon,
+  canvas, color_at, figures, figures_of, first_layout, lose_game, numbers, offered, show_worlds,
+  press_orbit, settle, shows_moon,
 }
 import ./rules/body { Body }
 import ./rules/levels { levels }
@@ -38,6 +38,13 @@ test "each moment of a lost game is as it was, whatever is pressed on the sky" {
   expect (shown_largest, loose + clumped, shown_lost) == (largest, largest + elsewhere, lost)
   tab.click("Result")
   expect tab.texts(css(".summary")) == result and tab.count(css(".replay-mark")) == 0
+
+  // Nothing is left of a lost game once its result has been left.
+  settle()
+  tab.click("All rings")
+  expect offered(tab) == [] and tab.count(css(".best")) == 0
+  show_worlds(tab)
+  expect tab.has_text(css(".empty"), "This list is empty")
 }
 
 test "a replay has Pause, Fast and Follow, takes no steering, and stops at the end" {
@@ -77,6 +84,10 @@ test "keys and the pointer move along the timeline, which marks the losses and f
 
   for key in ["right", "shift+left", "shift+left", "shift+right"] { tab.press_in("Timeline", key) }
   expect figures(tab) == figures_of(lost_game_at(1.97))
+  tab.key_down("right")
+  for _ in 0..2 { tab.key_repeat("right") }
+  tab.key_up("right")
+  expect figures(tab) == figures_of(lost_game_at(4.0))
 
   settle()
   slider = tab.bounding_box("Timeline")
