@@ -1,4 +1,5 @@
 import browser
+import widgets/dialog
 import widgets/shortcuts
 import widgets/toasts
 import ./controls
@@ -10,7 +11,24 @@ import ./opening
 import ./play { Play }
 import ./result { Result }
 import ./session
+import ./records
+import ./sound
 import ./timeline
+import ./unfinished
+import ./worlds
+
+// A world goes only after a yes, and nothing else that's kept is written or removed by another way.
+claim before worlds.erase(_) { dialog.confirm returned true }
+
+claim never uses Storage.set except [
+  worlds.add,
+  worlds.file_away,
+  worlds.erase,
+  unfinished.save,
+  unfinished.discard,
+  records.remember,
+  sound.toggle,
+]
 
 // On a phone the page scrolls, and each screen should open at its top.
 task open_at_top {

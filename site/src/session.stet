@@ -126,6 +126,8 @@ pub fn take_up(take restored: Recording, saved: Unfinished) {
 
 // Opens a kept world at its result. It isn't born again, so it sets no record.
 pub fn show_world(take restored: Recording) {
+  claim never uses Storage.set
+
   reopen(restored)
   enter(:over)
 }
@@ -184,6 +186,8 @@ pub fn pause() {
 }
 
 pub fn resume() {
+  claim never uses Storage.set
+
   if @phase == :paused { enter(:playing) }
   if @phase == :watching_paused {
     if @watched?.is_at_end() == true { show_step(0) }
@@ -193,6 +197,8 @@ pub fn resume() {
 
 // Replays the game whose result is showing, from its start or from just before one of its mergers.
 pub fn watch(merger: Merger? = none) {
+  claim never uses Storage.set
+
   sound.wake()
   reset_picture()
   @watched = Replay(@recording)
@@ -203,13 +209,17 @@ pub fn watch(merger: Merger? = none) {
 }
 
 pub fn stop_watching() {
+  claim never uses Storage.set
+
   @watched = none
   enter(:over)
 }
 
 // The replay pauses at a moment that's chosen, so that it can be looked at.
 pub fn go_to(step: Int) {
-  pause()
+  claim never uses Storage.set
+
+  if @phase == :watching { @phase = :watching_paused }
   show_step(step)
 }
 
@@ -278,8 +288,10 @@ fn finish() {
 }
 
 fn play_back(seconds: F64) {
+  claim never uses Storage.set
+
   advance(if @is_hurrying { seconds * hurry } else { seconds })
-  if @watched?.is_at_end() == true { pause() }
+  if @watched?.is_at_end() == true { @phase = :watching_paused }
 }
 
 fn linger(seconds: F64) {

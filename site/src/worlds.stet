@@ -90,9 +90,7 @@ pub fn list() -> Listing {
   // Text is read first, so that a world that's being filed meanwhile is in one or the other.
   var worlds = Map.of(held_keys(), key => (key, world_of(key, Storage.get(:local, key))))
   files = await Storage.files(prefix)
-  for (key, file) in files else [] {
-    worlds[key] = world_of(key, await Files.read_text(file))
-  }
+  for (key, file) in files else [] { worlds[key] = world_of(key, await Files.read_text(file)) }
 
   Listing { worlds: worlds.values(), has_files: files is not none }
 }
@@ -121,9 +119,7 @@ pub fn game_of(key: Str) -> Kept? fails Flaw {
 pub fn erase(key: Str) {
   was_held = Storage.get(:local, key) is not none and Storage.set(:local, key, none)
   was_filed = await Storage.set_file(key, none)
-  if not (was_held or was_filed) {
-    notices.warn("The browser wouldn't delete that world.")
-  }
+  if not (was_held or was_filed) { notices.warn("The browser wouldn't delete that world.") }
 
   @changes += 1
 }

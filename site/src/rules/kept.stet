@@ -43,7 +43,9 @@ fn course_of(aims: [F64]) -> List<Stint> {
   claim identical(aims_of(result), aims)
 
   var course = List<Stint>()
-  for aim in aims {
+  for at, aim in aims {
+    invariant identical(aims_of(course), aims[..at])
+
     if course.last() is some(latest) and latest.aim.bits() == aim.bits() {
       course[course.size - 1].steps += 1
     } else {
