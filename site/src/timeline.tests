@@ -68,7 +68,7 @@ test "a replay has Pause, Fast and Follow, takes no steering, and stops at the e
   tab.press("p")
   expect time(tab) == "0:00"
   tab.press("escape")
-  expect tab.is_visible("The ring is spent")
+  expect tab.is_visible("The ring is spent") and tab.stored(:unsent, "unfinished") is none
 }
 
 test "keys and the pointer move along the timeline, which marks the losses and fits a phone" {

@@ -215,3 +215,17 @@ test "if the browser won't save, play goes on, and the page says so until it wil
   wait(1s)
   expect tab.count(css(".toast")) == 0
 }
+
+test "opening a game can be canceled, and it still opens afterward" {
+  set_time_limit(120s)
+  tab = open_tab("/")
+  tab.set_frame_rate(1)
+  tab.store(:unsent, key, saved_game(parked(levels[0], 1, 1.4, 60.01)))
+  tab.press_in("Continue", "enter")
+  expect tab.count(css(".opening")) == 1
+  tab.press("escape")
+  wait(1s)
+  expect tab.count(css("dialog, .game")) == 0
+  open_by(tab, "Continue")
+  expect tab.is_visible("Paused") and clock(tab) == "1:00"
+}
