@@ -18,7 +18,8 @@ Press or drag on the sky to choose the moon's orbit. The wheel, the slider, ↑ 
 the same. Keep the dust just outside the moon's red band, and follow its edge as it gives way. P
 pauses, F runs three times as fast, and ? lists the other keys. The view follows the moon, so that
 the ring streams past it, unless you turn Follow off. For 0.4 seconds after a button starts, resumes
-or leaves a game, the page ignores the pointer, so that a double click acts once.
+or leaves a game, or asks or answers a question, the page ignores the pointer, so that a double
+click acts once.
 
 The game moves in steps of 0.02 seconds, and a frame decides only how many are taken. So the same
 layout, steered the same way at the same times on the game's clock, is the same game on any screen,
@@ -47,17 +48,29 @@ result and family tree as they were. A world goes only when you delete it and co
 times and medals stay. A lost game lasts only until you leave its result.
 
 **Watch** replays a result's game, and changes nothing that's kept. Pause, Fast and Follow work, and
-steering doesn't. The timeline goes to any moment, and marks when grains were lost. Watch this
-merger begins three seconds before the merger that's picked in the family tree, and points out each
-of its two bodies while that body exists. Same layout starts a new game with the grains as they
-began, and it counts like any other.
+steering doesn't. The timeline goes to any moment, pauses there, and marks when grains were lost. ←
+and → move a second, or one step with Shift. Page Up and Page Down move ten seconds, Home and End go
+to the ends, and Escape goes back to the result. At the end, Play starts over. Watch this merger
+begins three seconds before the merger that's picked in the family tree, and circles each of its two
+bodies while that body exists. Same layout starts a new game with the grains as they began, and it
+counts like any other.
 
 **When keeping fails,** play goes on, the page says what wasn't kept, and nothing is dropped to make
 room. A kept game that's damaged, or no longer plays out as it did, is never shown: opening it says
 so, and offers to delete it. With two tabs, no world is lost, and the unfinished game is the one
-saved last.
+saved last. Each tab's game is its own, so one that's open in two tabs and ends in one can still be
+played on and saved in the other.
+
+What's saved is a game's layout and steering, with a checksum, and a fingerprint of how the game
+stood. Opening it plays it again and compares the fingerprints. **So retuning a ring stops its kept
+games from opening, and so does changing a force, on every ring.** They stay listed until they're
+deleted. A new par or story does no harm, since a game keeps the par that it began with.
 
 ## Limits
+
+Opening takes longer for a longer game. That was half a second for a usual world, and 15 seconds for
+a ring that was left alone for half an hour, so it shows its progress and can be canceled. In those
+two, the timeline reached a moment within 0.03 and 0.1 seconds. Listing 100 worlds took 0.2 seconds.
 
 Records go by a ring's name, so one that was set when the ring had a lower target still stands, and
 its time may be out of reach.
@@ -87,8 +100,9 @@ only some of them, so after changing a ring or a force, measure them all, which 
 
 ## The rules that it keeps
 
-These are proved, in site/src/rules and site/src/pace.stet. The page can only start a game and call
-`Game.advance`, since no other module can write a game's fields.
+These are proved, mostly in site/src/rules. The page can only start a game and call `Game.advance`,
+since no other module can write a game's fields. That goes for a kept game too, so the rules about
+grains and mergers hold whatever was saved.
 
 - **Every grain is loose, in one clump or recorded as lost, and the total never changes.** Each
   numbered grain is in exactly one body's family tree, whether that body is in the ring or lost. The
@@ -127,6 +141,21 @@ These are proved, in site/src/rules and site/src/pace.stet. The page can only st
   called the greatest took at least as much as the others. The largest size ever is that of the
   largest recorded merger, or 1, and no body in the ring or lost is larger. Showing these is only
   tested.
+- **However a moment of a replay is reached, it's that moment of the game that was played.** The
+  game in play, and a replay after any steps and jumps, are just what an unbroken game with the
+  recorded steering would be. A jump lands on the step that was asked for, or the nearer end.
+  Turning times into steps, and what's drawn and circled, are only tested.
+- **A saved game has every step's steering.** From one start, two games that are saved alike are the
+  same game. That a reopened game would be saved just as the original was is checked on every
+  opening. The fingerprint and the checksum have 32 bits, so they could miss one change in four
+  billion. That they notice retuning and damage, that a sound game does open, and when a game is
+  saved are only tested.
+- **Watching saves nothing.** Opening a world's result, and starting, playing, moving along and
+  leaving a replay, can't write to storage. That pausing it saves nothing, and that Restart and
+  Rings are out of reach there, are only tested.
+- **A world is deleted only after a yes,** and only the code that saves worlds, the unfinished game,
+  records and the choice of sound writes to storage. That the yes was for that world, that the other
+  code leaves worlds alone, and what two tabs do are only tested.
 
 `Game.advance` is proved never to panic, short of 2^63 fast collisions. Elsewhere, such as in laying
 out a ring, reading a family tree and drawing, an index that the compiler can't show to be in range
@@ -136,7 +165,9 @@ The moon's gravity, the layouts, the advice, the saved records and the controls 
 Page tests play a quick win, a late win and two kinds of loss, and read back the figures, the
 medals, the tree and parts of the canvas. A simple pilot wins each ring in a test, even with a slip,
 and a moon that's left alone for 150 seconds wins none, though those try just one layout of each
-ring. Other tests park in the dust, and herd 20 layouts of Snow Line. No test listens to the sound.
+ring. Other tests park in the dust, and herd 20 layouts of Snow Line. Others continue, reopen and
+watch games, with damaged saves, full storage and several tabs. No test listens to the sound, and a
+browser that refuses the page its storage altogether was tried only by hand.
 
 ## Where the brief was silent
 
@@ -156,12 +187,16 @@ ring. Other tests park in the dust, and herd 20 layouts of Snow Line. No test li
 | In site/src | What's there |
 |-|-|
 | rules/ | The simulation and its claims, with no page in them. Start with dust.stet. |
-| session.stet | The game that's being played, and the frame loop |
+| rules/recording.stet, replay.stet, kept.stet | A game's steering, going to any moment, and what's saved |
+| session.stet | The game that's being played or watched, and the frame loop |
+| unfinished.stet, worlds.stet, records.stet | What's kept in the browser |
+| opening.stet | Starting, opening and deleting, with their questions |
 | pace.stet | Turns frames into the game's steps, and gives the picture between two steps |
 | sky.stet, paint/ | The canvas |
-| menu.stet, play.stet, result.stet | The three screens |
+| menu.stet, gallery.stet, play.stet, result.stet | The screens. A replay uses play.stet, with timeline.stet. |
 | tree/ | The family tree's layout, picture and words |
 
-The page uses Stet's look, icons, dialog and shortcuts, with extra/tree_view and extra/zoomable for
-the family tree. It leaves out extra/data_table, since its few figures are labeled values and not
-rows to sort. It leaves out toasts too, since the advice is one line that changes in place.
+The page uses Stet's look, icons, dialog, toasts and shortcuts, with extra/data_table for Worlds,
+and extra/tree_view and extra/zoomable for the family tree. Worlds are kept as Storage's files and
+not in `storage.records`, which would read every world's steering as the page opens, and list a
+world that it had failed to save.
