@@ -36,12 +36,29 @@ for no fast collision at all. Best times and medals are kept in the browser.
 The result says how many grains each cause took. After a lost game it also gives the largest size
 that any body reached, and advice about the greatest cause. A tie goes to collisions, then the heat.
 
+## Going back
+
+**Back 10 s,** or B, takes the game back ten seconds of its clock, or to its start if less has
+passed. The ring, the moon, its aim and the figures are as they were then. It works while the game
+is running or paused, and leaves it paused, with Fast and Follow as they're set. Each press goes
+back ten seconds more, so a double click goes back twenty, and a held key is one press. At the very
+start it does nothing, and it isn't offered in a replay or once the game has ended.
+
+Ten seconds is 500 steps. But rounding can leave the clock a hair short of a whole second, so that
+500 steps before the first instant of 0:45 it read 0:34. At such an instant it goes one step less or
+more, and the clock always reads just ten seconds earlier.
+
+The game earns medals and best times as usual. Its result, won or lost, says how often the player
+went back, if they ever did. A press that did nothing isn't counted, and each new game starts from
+none. The count is kept with an unfinished game and with a world. What was taken back is gone, so
+it's in no replay or family tree.
+
 ## Keeping and watching
 
 **Continue.** One unfinished game is kept in the browser, and the menu offers it with its ring and
-clock. It opens paused, with the moon's aim as it was. It's saved as it starts, at a pause, at Rings
-and every four seconds of its clock. Starting another in its place asks first, except by Restart. A
-game that has ended can't be continued, and the ring behind the menu is never kept.
+clock. It opens paused, with the moon's aim as it was. It's saved as it starts, at a pause, on going
+back, at Rings and every four seconds of its clock. Starting another in its place asks first, except
+by Restart. A game that has ended can't be continued, and the ring behind the menu is never kept.
 
 **Worlds.** Each world is kept at birth, and Worlds lists them, newest first. Opening one shows its
 result and family tree as they were. A world goes only when you delete it and confirm, and best
