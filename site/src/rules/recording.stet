@@ -18,6 +18,8 @@ pub type Recording {
   pub readonly aims: List<F64> = [],
   pub readonly game: Game,
   pub readonly log: List<Entry> = [],
+  // This is how often the player has gone back. What was taken back leaves no other trace.
+  pub readonly times_back: Int = 0,
   stills: List<Still> = [],
   spacing: Int = first_spacing,
 }
@@ -26,7 +28,7 @@ pub type Recording {
   claim every still in @stills { is_true_to(still, @start, @aims) }
 
 pub fn Recording.new(start: Game) -> Recording {
-  claim identical(result.start, start) and result.aims.is_empty()
+  claim identical(result.start, start) and result.aims.is_empty() and result.times_back == 0
 
   Recording { start, game: start }
 }
@@ -35,7 +37,7 @@ pub fn Recording.steps(self) -> Int { @aims.size }
 
 // Takes one step of the game, unless it's over.
 pub fn Recording.advance(edit self, aim: F64) -> List<Event> {
-  claim identical(@start, old @start)
+  claim identical(@start, old @start) and @times_back == old @times_back
   claim if old @game.status() == :growing {
     identical(@aims, old @aims + [aim])
   } else {
@@ -55,6 +57,38 @@ pub fn Recording.advance(edit self, aim: F64) -> List<Event> {
   }
 
   events
+}
+
+// Takes back every step after `step`. Returns false if there's none, or the game is over.
+pub fn Recording.go_back(edit self, step: Int) -> Bool {
+  require step >= 0
+  claim result == (step < old @aims.size and old @game.status() == :growing)
+  claim if not result { identical(self, old self) }
+  claim if result {
+    identical(@start, old @start)
+      and identical(@aims, (old @aims)[..step])
+      and @times_back == old @times_back + 1
+  }
+
+  // The game is just as it stood then, and nothing that happened later is remembered.
+  claim if result {
+    is_true_to(Still { step, game: @game }, old @start, old @aims)
+  }
+
+  claim if result {
+    identical(@log, (old @log).filter(entry => entry.step <= step))
+  }
+
+  if step >= @steps() or @game.status() != :growing { return false }
+  earlier = @still_by(step)
+  var game = earlier.game
+  for at in earlier.step..step { _ = game.advance(@aims[at]) }
+  @game = game
+  @aims.truncate(step)
+  @log.retain(entry => entry.step <= step)
+  @stills.retain(still => still.step <= step)
+  @times_back += 1
+  true
 }
 
 // The latest still that's no later than `step`, or else the start.

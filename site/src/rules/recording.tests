@@ -1,4 +1,5 @@
 import random
+import ./game { Status }
 import ./levels { Band, Level, levels }
 
 // A ring that's quick to play, and that a moon at 0.9 is near enough to shatter.
@@ -40,6 +41,54 @@ test "nothing is recorded after a game's end" {
   while recording.game.status() == :growing { _ = recording.advance(0.9) }
   steps = recording.steps()
   expect recording.advance(1.2).is_empty() and recording.steps() == steps
+}
+
+test "going back and steering afresh is the game in which nothing else was ever tried" (
+  layout: u16,
+  lengths: List<u8>,
+) {
+  set_time_limit(120s)
+  var (recording, _) = wandering(layout, 600)
+  var aims = copy recording.aims, times_back = 0
+  for turn, length in lengths[..min(lengths.size, 4)] {
+    step = max(aims.size - 2 * Int(length), 0)
+    can_go = step < aims.size and recording.game.status() == :growing
+    expect recording.go_back(step) == can_go
+    if can_go {
+      aims.truncate(step)
+      times_back += 1
+    }
+
+    aim = 0.93 + 0.01 * F64(turn)
+    for _ in 0..length {
+      if recording.game.status() == :growing { aims.push(aim) }
+      _ = recording.advance(aim)
+    }
+  }
+
+  var unbroken = Recording(recording.start)
+  for aim in aims { _ = unbroken.advance(aim) }
+  is_the_same = recording == Recording { ..unbroken, times_back }
+  expect is_the_same
+}
+
+test "going back finds the game as it stood, on either side of a still and at the start" {
+  var (recording, moments) = wandering(1, 600)
+  for step in [599, 501, 500, 499, 250, 1, 0] {
+    expect recording.go_back(step)
+    is_the_same = recording.game == moments[step]
+    expect is_the_same
+  }
+
+  expect not recording.go_back(0) and recording.times_back == 7
+}
+
+test "a game that has ended can't be taken back" {
+  (target, aim, ending) = each((2, 0.9, Status.grown), (149, 0.72, Status.ruined))
+  var recording = Recording(Game(Level { ..small_ring, target }, 1))
+  while recording.game.status() == :growing { _ = recording.advance(aim) }
+  expect not recording.go_back(0) and recording.times_back == 0
+  expect recording.game.status() == ending
 }
 
 test "a game of half an hour has few stills, and one within 20 seconds of any moment" {

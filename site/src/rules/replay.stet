@@ -6,6 +6,8 @@ import ./recording { Recording, Still, is_true_to }
 // A merger is watched from three seconds before it.
 const lead_steps = 150
 
+const steps_in_ten_seconds = 500
+
 pub type Replay {
   pub readonly recording: Recording,
   pub readonly step: Int = 0,
@@ -62,6 +64,18 @@ pub fn steps_until(seconds: F64) -> Int {
 }
 
 pub fn step_to_watch(merger: Merger) -> Int { max(steps_until(merger.seconds) - lead_steps, 0) }
+
+// The step at which the clock read ten seconds less than it does after `steps`, or else the start.
+pub fn step_ten_seconds_before(steps: Int, seconds: F64) -> Int {
+  claim if steps <= 500 { result == 0 } else { 499 <= steps - result <= 501 }
+
+  if steps <= steps_in_ten_seconds { return 0 }
+  (step, reading) = (steps - steps_in_ten_seconds, seconds.floor() - 10.0)
+
+  // Rounding leaves the clock a hair over 0:45 after 2,250 steps, but short of 0:35 after 1,750.
+  if step < steps_until(reading) { return step + 1 }
+  if step >= steps_until(reading + 1.0) { step - 1 } else { step }
+}
 
 // Cuts a game's time into `count` equal spans, and gives the grains that were lost in each.
 pub fn losses_over_time(game: Game, count: Size) -> List<Int> {
