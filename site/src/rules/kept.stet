@@ -18,6 +18,8 @@ pub data Kept {
   par_seconds: Int,
   course: List<Stint>,
   fingerprint: u32,
+  // The course has none of the steps that were taken back, so it can't tell this.
+  times_back: Int = 0,
 }
 
 pub Kept is Json
@@ -28,6 +30,7 @@ pub type Flaw = damaged | plays_differently
 pub fn keep(recording: Recording) -> Kept {
   claim identical(aims_of(result.course), recording.aims)
   claim result.ring == recording.start.level.title and result.layout == recording.start.layout
+  claim result.times_back == recording.times_back
 
   start = recording.start
   Kept {
@@ -36,6 +39,7 @@ pub fn keep(recording: Recording) -> Kept {
     par_seconds: start.level.par_seconds,
     course: course_of(recording.aims),
     fingerprint: fingerprint(recording.game),
+    times_back: recording.times_back,
   }
 }
 
@@ -69,7 +73,7 @@ pub type Restoring {
 pub fn Restoring.new(kept: Kept, rings: [Level] = levels) -> Restoring fails Flaw {
   ring = rings.first_where(level => level.title == kept.ring) else fail Flaw.plays_differently
   start = Game(Level { ..ring, par_seconds: kept.par_seconds }, kept.layout)
-  Restoring { kept, recording: Recording(start) }
+  Restoring { kept, recording: Recording(start, times_back: kept.times_back) }
 }
 
 pub fn Restoring.is_done(self) -> Bool {
@@ -104,6 +108,7 @@ pub proof fn nothing_is_left_out(played: Recording, restored: Recording) {
   require identical(played.start, restored.start)
   require identical(keep(played), keep(restored))
   claim identical(played.aims, restored.aims) and identical(played.game, restored.game)
+  claim played.times_back == restored.times_back
 }
 
 spec fn aims_of(course: [Stint]) -> [F64] {

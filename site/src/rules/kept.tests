@@ -28,6 +28,15 @@ test "a game that's saved at any moment and played on is the unbroken game" (lay
   expect is_the_same and ends_the_same
 }
 
+test "a game that went back opens as it stood, and still knows how often" {
+  var (recording, _) = wandering(1, 600)
+  expect recording.go_back(400) and recording.go_back(100)
+  for _ in 0..200 { _ = recording.advance(0.95) }
+  again = restored(json.decode<Kept>(json.encode(keep(recording))), [small_ring])
+  is_the_same = again == recording
+  expect is_the_same and again.times_back == 2
+}
+
 test "a parked moon is saved as one stint" {
   expect keep(parked(small_ring, 1, 0.9, 1.99)).course == [Stint { aim: 0.9, steps: 100 }]
   expect keep(parked(small_ring, 1, 0.9, 0.0)).course == []
@@ -76,5 +85,6 @@ test "a game with another layout or other steering doesn't open, and nor does on
 // changed.
 test "a game that this version saved still opens" {
   text = `{"ring":"First Light","layout":7,"par_seconds":95,"course":[{"aim":1.1,"steps":300}],"fingerprint":2737688643}`
-  expect restored(json.decode<Kept>(text), levels).game.fast_collisions > 0
+  opened = restored(json.decode<Kept>(text), levels)
+  expect opened.game.fast_collisions > 0 and opened.times_back == 0
 }

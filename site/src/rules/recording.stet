@@ -27,10 +27,11 @@ pub type Recording {
   claim identical(some(@game), played(@start, @aims))
   claim every still in @stills { is_true_to(still, @start, @aims) }
 
-pub fn Recording.new(start: Game) -> Recording {
-  claim identical(result.start, start) and result.aims.is_empty() and result.times_back == 0
+pub fn Recording.new(start: Game, times_back: Int = 0) -> Recording {
+  claim identical(result.start, start) and result.aims.is_empty()
+  claim result.times_back == times_back
 
-  Recording { start, game: start }
+  Recording { start, game: start, times_back }
 }
 
 pub fn Recording.steps(self) -> Int { @aims.size }
