@@ -104,6 +104,8 @@ h1, h2, p, dl, dd { margin: 0 }
 .orbit input { flex: 1; min-width: 0 }
 .buttons { display: grid; grid-template-columns: repeat(3, minmax(0, 1fr)); gap: 0.4rem }
 .buttons button { padding-inline: 0.3rem }
+.buttons.four { grid-template-columns: 4fr 5fr 4fr 4fr }
+.four button { flex-direction: column; gap: 0.1rem; height: auto; padding: 0.35rem 0; font-size: 0.8rem }
 .buttons.minor { grid-template-columns: none; grid-auto-flow: column; grid-auto-columns: minmax(0, 1fr) }
 .minor button { flex-direction: column; gap: 0.1rem; height: auto; padding-block: 0.35rem; font-size: 0.75rem }
 .buttons [aria-pressed=true] { color: var(--gentle) }

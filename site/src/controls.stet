@@ -6,10 +6,11 @@ import ./session
 import ./sound
 import ./timeline { Timeline }
 
-pub type Action = pause | hurry | restart | leave | stop_watching | ride | mute | help
+pub type Action = pause | go_back | hurry | restart | leave | stop_watching | ride | mute | help
 
 const game_commands: List<shortcuts.Command<Action>> = [
   shortcuts.Command { id: Action.pause, label: "Pause or resume", keys: "p" },
+  shortcuts.Command { id: Action.go_back, label: "Go back ten seconds", keys: "b" },
   shortcuts.Command { id: Action.hurry, label: "Fast forward", keys: "f" },
   shortcuts.Command { id: Action.restart, label: "Start the ring again", keys: "shift+r" },
   shortcuts.Command { id: Action.leave, label: "Choose another ring", keys: "shift+q" },
@@ -18,7 +19,7 @@ const game_commands: List<shortcuts.Command<Action>> = [
   shortcuts.Command { id: Action.help, label: "How to play", keys: "?" },
 ]
 
-const replay_commands = game_commands.filter(command => command.id is not :restart | :leave)
+const replay_commands = game_commands.filter(command => command.id is not :go_back | :restart | :leave)
   + [shortcuts.Command { id: Action.stop_watching, label: "Back to the result", keys: "escape" }]
 
 pub live commands = if session.screen == :replay { replay_commands } else { game_commands }
@@ -26,6 +27,7 @@ pub live commands = if session.screen == :replay { replay_commands } else { game
 pub fn run(chosen: Action) {
   match chosen {
     :pause => if session.is_paused { session.resume() } else { session.pause() }
+    :go_back => session.go_back()
     :hurry => session.toggle_hurry()
     :restart => session.restart()
     :leave => session.show_menu()
@@ -41,7 +43,7 @@ pub view Controls() {
 
   <section class="controls" aria-label="Controls">
     if @is_replay { <Timeline/> } else { <Orbit/> }
-    <div class="buttons">
+    <div class="buttons" class.four={not @is_replay}>
       <button autofocus={@is_replay} on.click={run(:pause)}>
         if session.is_paused {
           <Icon name={icons.play}/> "Play"
@@ -49,6 +51,7 @@ pub view Controls() {
           <Icon name={icons.pause}/> "Pause"
         }
       </button>
+      if not @is_replay { <Back/> }
       <button aria-pressed={session.is_hurrying} on.click={run(:hurry)}>
         <Icon name={icons.fast_forward}/>
         "Fast"
@@ -76,6 +79,18 @@ pub view Controls() {
       </button>
     </div>
   </section>
+}
+
+view Back() {
+  if session.phase == :ending {
+    // The button leaves a gap, so that a late press doesn't land on another.
+    <span></span>
+  } else {
+    <button on.click={run(:go_back)} on.keydown.enter={if event.repeat { event.prevent_default() }}>
+      <Icon name={icons.rewind}/>
+      "Back 10 s"
+    </button>
+  }
 }
 
 view Orbit() {

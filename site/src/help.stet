@@ -29,6 +29,10 @@ pub view Help(on.close) {
         "Dust ends up further from the moon's orbit, so follow the edge to crowd it together. "
         "Anything that crosses the inner or the outer dotted limit is lost."
       </li>
+      <li>
+        <strong>"A slip can be taken back. "</strong>
+        "Back 10 s returns to ten seconds ago, and pauses there. You can still earn every medal."
+      </li>
     </ol>
     <shortcuts.Sheet commands={controls.commands}/>
     if session.screen == :replay { <shortcuts.Sheet commands={timeline.commands}/> }

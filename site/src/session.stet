@@ -12,7 +12,7 @@ import ./rules/levels { Level, levels }
 import ./rules/motion
 import ./rules/pilot
 import ./rules/recording { Recording }
-import ./rules/replay { Replay, step_to_watch }
+import ./rules/replay { Replay, step_ten_seconds_before, step_to_watch }
 import ./sound
 import ./unfinished { Unfinished }
 import ./worlds
@@ -193,6 +193,19 @@ pub fn resume() {
     if @watched?.is_at_end() == true { show_step(0) }
     @phase = :watching
   }
+}
+
+// The page doesn't settle after this, since each of several quick presses has to count.
+pub fn go_back() {
+  if @phase is not :playing | :paused { return }
+  step = step_ten_seconds_before(@recording.steps(), @game.seconds)
+  if not @recording.go_back(step) { return }
+  aim_then = @recording.aims.last() else @game.moon_orbit
+  @steering = Helm(aim_then, has_steered: @steering.has_steered)
+  @pace = Pace()
+  @recent = Afterglow.recalled(@recording.log, step, @game.moon_orbit)
+  @phase = :paused
+  save()
 }
 
 // Replays the game whose result is showing, from its start or from just before one of its mergers.

@@ -1,0 +1,177 @@
+import test_tabs { BrowserTab, becomes_true, css, open_tab, role, wait }
+import ./helpers {
+  figures, figures_of, first_layout, offered, open_by, saved_game, settle, shows_moon, start_game,
+}
+import ./rules/kept { parked }
+import ./rules/levels { levels }
+
+with test_tabs
+
+const back = "Back 10 s"
+
+fn clock(tab: BrowserTab) -> Text { tab.texts(role(:timer)).join("") }
+
+// Everything on the panel, down to where each collision's dot is.
+fn panel(tab: BrowserTab) -> List<Text> {
+  dots = List.filled_by(tab.count(css(".collisions circle")), at => {
+    tab.attribute(css(".collisions circle:nth-of-type({at + 1})"), "cx") else ""
+  })
+
+  tab.texts(css(".progress, .ledger, .collisions")) + [tab.value("Moon's orbit")] + dots
+}
+
+// Parks the moon on First Light before the first step.
+fn start_parked(orbit: Str) -> BrowserTab {
+  tab = start_game()
+  tab.type("Moon's orbit", orbit)
+  tab.resize(900, 600)
+  tab
+}
+
+// Opens a game in which the moon was parked, paused at the first step that reached `seconds`.
+fn continue_parked(ring: Int, orbit: F64, seconds: F64) -> BrowserTab {
+  tab = open_tab("/")
+  tab.set_frame_rate(10)
+  tab.resize(900, 600)
+  tab.store(:unsent, "unfinished", saved_game(parked(levels[ring], 1, orbit, seconds)))
+  open_by(tab, "Continue")
+  tab
+}
+
+test "each press goes back ten seconds more, to the figures that the game had then" {
+  set_time_limit(120s)
+  tab = start_parked("1.3")
+  [at_5, at_15, _] = ["0:05", "0:15", "0:25"].map(time => {
+    expect becomes_true(11s, () => clock(tab) == time)
+    panel(tab)
+  })[..] else panic("there are three")
+
+  // The second press comes at once, and the game stays where it landed.
+  tab.click(back)
+  expect tab.is_visible("Paused") and panel(tab) == at_15
+  tab.click(back)
+  wait(1s)
+  expect tab.is_visible("Paused") and panel(tab) == at_5
+}
+
+test "within ten seconds of the start it goes to the start, where it does nothing" {
+  set_time_limit(120s)
+  tab = start_game()
+  fresh = panel(tab)
+  tab.press("b")
+  expect not tab.is_visible("Paused")
+  tab.type("Moon's orbit", "1.3")
+  expect becomes_true(7s, () => clock(tab) == "0:06")
+  for _ in 0..2 {
+    tab.press("b")
+    expect tab.is_visible("Paused") and panel(tab) == fresh
+    expect figures(tab) == (["0:00"], [1, 1400, 0, 0, 0, 0]) and tab.value("Moon's orbit") == "1.5"
+  }
+
+  wait(200ms)
+  expect shows_moon(tab, 0.0, 1.5) and not shows_moon(tab, 0.0, 1.3)
+}
+
+test "a slip is taken back with its aim, and Fast stays on" {
+  set_time_limit(120s)
+  tab = start_parked("1.3")
+  tab.press("f")
+  expect becomes_true(11s, () => clock(tab) == "0:30")
+  tab.type("Moon's orbit", "1.0")
+  tab.key_down("down")
+  expect becomes_true(2s, () => clock(tab) == "0:33")
+  tab.press("b")
+  expect tab.is_visible("Paused") and clock(tab) == "0:23" and tab.value("Moon's orbit") == "1.3"
+  expect tab.attribute("Fast", "aria-pressed") == "true"
+  expect tab.attribute("Follow", "aria-pressed") == "true"
+
+  // The key that was held has been let go, so the game goes on as if the moon had never left.
+  tab.press("p")
+  wait(4s)
+  expect figures(tab) == figures_of(parked(levels[0], first_layout, 1.3, 35.29).game)
+}
+
+test "a held key is one press, and even the first instant of 0:45 goes back to 0:35" {
+  set_time_limit(120s)
+  tab = continue_parked(1, 1.4, 45.0)
+  expect clock(tab) == "0:45"
+  for (key, time) in [("b", "0:35"), ("enter", "0:25")] {
+    tab.focus(back)
+    tab.key_down(key)
+    for _ in 0..10 {
+      wait(200ms)
+      tab.key_repeat(key)
+    }
+
+    tab.key_up(key)
+    expect tab.is_visible("Paused") and clock(tab) == time
+  }
+}
+
+test "going back is saved at once, and the game is saved as often afterward" {
+  set_time_limit(120s)
+  tab = continue_parked(0, 1.3, 25.5)
+  tab.press("b")
+  landed = panel(tab)
+  other = open_tab("/")
+  other.set_frame_rate(10)
+  other.resize(900, 600)
+  expect offered(other) == ["First Light at 0:15"]
+  open_by(other, "Continue")
+  expect panel(other) == landed
+  other.close()
+
+  tab.press("p")
+  wait(4300ms)
+  expect clock(tab) == "0:19"
+  tab.reload()
+  expect offered(tab) == ["First Light at 0:19"]
+}
+
+test "it's offered neither as a game ends, nor at its result, nor in its replay" {
+  set_time_limit(120s)
+  (orbit, ending) = each((1.3, "A world is born"), (1.0, "The ring is spent"))
+  whole = parked(levels[0], 1, orbit, 300.0).game
+  tab = continue_parked(0, orbit, whole.seconds - 0.5)
+  places = ["Fast", "Restart"].map(button => tab.bounding_box(button).x)
+  tab.press("p")
+  expect becomes_true(1s, () => not tab.is_visible(back))
+  tab.press("b")
+  expect figures(tab) == figures_of(whole) and not tab.is_visible("Paused")
+  expect ["Fast", "Restart"].map(button => tab.bounding_box(button).x) == places
+
+  expect becomes_true(3s, () => tab.is_visible(ending))
+  summary = tab.texts(css(".summary"))
+  tab.press("b")
+  expect tab.texts(css(".summary")) == summary and not tab.is_visible(back)
+
+  tab.click("Watch")
+  tab.press("end")
+  tab.press("b")
+  expect figures(tab) == figures_of(whole) and not tab.is_visible(back)
+  tab.press("?")
+  expect not tab.has_text(css(".help"), "Go back ten seconds")
+}
+
+test "in a small window every control can be read and pressed, and the help lists B" {
+  set_time_limit(120s)
+  (width, height) = each((320, 640), (740, 360))
+  tab = start_game()
+  tab.resize(width, height)
+  wait(1s)
+  expect not tab.overflows_horizontally(css("html, .panel, .buttons, .buttons button"))
+  boxes = tab.bounding_boxes(css(".buttons button"))
+  expect boxes.size == 8
+  for at, box in boxes {
+    expect box.width >= 40.0 and 40.0 <= box.height < 60.0
+    expect box.x + box.width <= F64(width) and box.y + box.height <= F64(height)
+    expect not boxes[..at].any(other => other.overlaps(box))
+  }
+
+  tab.click(back)
+  expect tab.is_visible("Paused") and clock(tab) == "0:00"
+  tab.click("Help")
+  expect tab.has_text(css(".help ol"), back)
+    and tab.has_text(css(".help dl"), "Go back ten seconds")
+  expect tab.texts(css(".help kbd")).has("B")
+}
