@@ -63,7 +63,7 @@ view Page() {
       :menu => <Menu/>
       :worlds => <Gallery/>
       :play | :replay => <Play/>
-      :result => <Result game={session.game}/>
+      :result => <Result game={session.game} times_back={session.times_back}/>
     }
     if session.shows_help { <Help on.close={session.close_help()}/> }
     <opening.Dialogs/>

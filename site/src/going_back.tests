@@ -1,9 +1,12 @@
 import test_tabs { BrowserTab, becomes_true, css, open_tab, role, wait }
 import ./helpers {
-  figures, figures_of, first_layout, offered, open_by, saved_game, settle, shows_moon, start_game,
+  figures, figures_of, finish_on_fast, first_layout, offered, open_by, saved_game, show_worlds,
+  shows_moon, start_game, won_game,
 }
 import ./rules/kept { parked }
 import ./rules/levels { levels }
+import ./words
+import ./worlds
 
 with test_tabs
 
@@ -19,6 +22,8 @@ fn panel(tab: BrowserTab) -> List<Text> {
 
   tab.texts(css(".progress, .ledger, .collisions")) + [tab.value("Moon's orbit")] + dots
 }
+
+fn went_back(tab: BrowserTab) -> List<Text> { tab.texts(css(".went-back")) }
 
 // Parks the moon on First Light before the first step.
 fn start_parked(orbit: Str) -> BrowserTab {
@@ -54,7 +59,7 @@ test "each press goes back ten seconds more, to the figures that the game had th
   expect tab.is_visible("Paused") and panel(tab) == at_5
 }
 
-test "within ten seconds of the start it goes to the start, where it does nothing" {
+test "within ten seconds of the start it goes to the start, where it does nothing and isn't counted" {
   set_time_limit(120s)
   tab = start_game()
   fresh = panel(tab)
@@ -70,6 +75,15 @@ test "within ten seconds of the start it goes to the start, where it does nothin
 
   wait(200ms)
   expect shows_moon(tab, 0.0, 1.5) and not shows_moon(tab, 0.0, 1.3)
+  tab.click("Resume")
+  tab.type("Moon's orbit", "1.0")
+  finish_on_fast(tab)
+  expect tab.is_visible("The ring is spent") and went_back(tab) == ["Went back once"]
+
+  tab.click("Same layout")
+  tab.type("Moon's orbit", "1.0")
+  finish_on_fast(tab)
+  expect tab.is_visible("The ring is spent") and went_back(tab) == []
 }
 
 test "a slip is taken back with its aim, and Fast stays on" {
@@ -128,6 +142,46 @@ test "going back is saved at once, and the game is saved as often afterward" {
   expect offered(tab) == ["First Light at 0:19"]
 }
 
+test "a world that went back twice earns its medals and time, and says so whenever it's opened" {
+  set_time_limit(180s)
+  world = won_game(1).game
+  tab = continue_parked(0, 1.3, world.seconds - 2.0)
+  tab.press("p")
+  tab.type("Moon's orbit", "1.0")
+  wait(500ms)
+  tab.press("b")
+
+  // The count outlasts a reload.
+  tab.reload()
+  open_by(tab, "Continue")
+  tab.press("b")
+  tab.press("p")
+  finish_on_fast(tab)
+  expect went_back(tab) == ["Went back 2 times"] and tab.texts(css(".earned strong")).has("Swift")
+  summary = tab.texts(css(".summary"))
+
+  // Its replay has only the steps that were kept.
+  tab.click("Watch")
+  tab.press("end")
+  expect figures(tab) == figures_of(world)
+
+  tab.reload()
+  expect tab.texts(css(".best time")) == [words.clock(world.seconds)]
+  show_worlds(tab)
+  open_by(tab, "Open {worlds.name_of(world)}")
+  expect tab.texts(css(".summary")) == summary
+}
+
+test "Restart begins the count again" {
+  set_time_limit(180s)
+  tab = continue_parked(0, 1.3, 12.0)
+  tab.press("b")
+  tab.click("Restart")
+  tab.type("Moon's orbit", "1.3")
+  finish_on_fast(tab)
+  expect tab.is_visible("A world is born") and not tab.has_text(css(".result"), "Went back")
+}
+
 test "it's offered neither as a game ends, nor at its result, nor in its replay" {
   set_time_limit(120s)
   (orbit, ending) = each((1.3, "A world is born"), (1.0, "The ring is spent"))
@@ -143,7 +197,7 @@ test "it's offered neither as a game ends, nor at its result, nor in its replay"
   expect becomes_true(3s, () => tab.is_visible(ending))
   summary = tab.texts(css(".summary"))
   tab.press("b")
-  expect tab.texts(css(".summary")) == summary and not tab.is_visible(back)
+  expect tab.texts(css(".summary")) == summary and not tab.is_visible(back) and went_back(tab) == []
 
   tab.click("Watch")
   tab.press("end")

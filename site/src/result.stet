@@ -15,7 +15,7 @@ import ./worlds
 
 const portrait_pixels = 480.0
 
-pub view Result(game: Game) {
+pub view Result(game: Game, times_back: Int) {
   live family = game.dust.largest().map(body => family_of(game.dust.history, body.lineage))
 
   <div class="result">
@@ -34,6 +34,7 @@ pub view Result(game: Game) {
         <Ruin game={game}/>
       }
       <Figures game={game}/>
+      if times_back > 0 { <p class="went-back muted">"Went back {words.how_often(times_back)}"</p> }
       <Next game={game}/>
     </section>
     if @family is some(ancestors) and ancestors.size > 1 {

@@ -72,6 +72,7 @@ pub live screen: Screen = match @phase {
 // `game` is the moment that's shown, which in a replay may be earlier than `whole_game`.
 pub live whole_game = @recording.game
 pub live game = if @watched is some(replay) { replay.game } else { @whole_game }
+pub live times_back = @recording.times_back
 pub live is_paused = @phase is :paused | :watching_paused
 
 // This is the orbit that the moon is heading for.

@@ -8,6 +8,12 @@ pub fn clock(seconds: F64) -> Text {
 
 expect clock(0.0) == "0:00" and clock(59.9) == "0:59" and clock(605.0) == "10:05"
 
+pub fn how_often(times: Int) -> Text {
+  if times == 1 { "once" } else { "{times.with_commas()} times" }
+}
+
+expect how_often(1) == "once" and how_often(2) == "2 times" and how_often(1000) == "1,000 times"
+
 const name_starts = [
   "Al", "Bre", "Cal", "Do", "El", "Fen", "Is", "Ka", "Lu", "Mer", "Or", "Sel", "Tha", "Ves",
 ]
