@@ -105,6 +105,21 @@ test "a slip is taken back with its aim, and Fast stays on" {
   expect figures(tab) == figures_of(parked(levels[0], first_layout, 1.3, 35.29).game)
 }
 
+test "with Follow off it stays off, and the moon goes back around the star" {
+  set_time_limit(120s)
+  tab = start_parked("1.5")
+  tab.press("v")
+  expect becomes_true(16s, () => clock(tab) == "0:15")
+
+  // The first frame that read 0:05 came at 5.1 seconds, when it had gone 1.02 radians.
+  for (right, up) in [(-1.278, 0.785), (0.0, 1.5)] {
+    expect not shows_moon(tab, right, up)
+    tab.press("b")
+    wait(200ms)
+    expect shows_moon(tab, right, up) and tab.attribute("Follow", "aria-pressed") == "false"
+  }
+}
+
 test "a held key is one press, and even the first instant of 0:45 goes back to 0:35" {
   set_time_limit(120s)
   tab = continue_parked(1, 1.4, 45.0)

@@ -57,6 +57,9 @@ pub var ending_share = 0.0
 pub var is_riding = true
 pub var turn = 0.0
 
+// This has the turn at each step of the game in play, so that going back can put the moon back.
+var turns: List<F64> = []
+
 var steering = Helm(showpiece.moon_start)
 var game_id = ""
 var saved_at = 0.0
@@ -90,6 +93,7 @@ fn new_game(level: Level, layout: Int? = none) -> Recording {
 
 fn set_up(take next: Recording) {
   @steering = Helm(next.game.moon_orbit)
+  @turns = List.filled(next.steps() + 1, 0.0)
   @recording = next
   @picked = none
   reset_picture()
@@ -205,6 +209,8 @@ pub fn go_back() {
   @steering = Helm(aim_then, has_steered: @steering.has_steered)
   @pace = Pace()
   @recent = Afterglow.recalled(@recording.log, step, @game.moon_orbit)
+  @turns.truncate(step + 1)
+  if not @is_riding { @turn = @turns[step] }
   @phase = :paused
   save()
 }
@@ -287,6 +293,7 @@ task run_clock {
 
 fn play(seconds: F64) {
   advance(if @is_hurrying { seconds * hurry } else { seconds })
+  while @turns.size <= @recording.steps() { @turns.push(@turn) }
   if @game.status() != :growing { return finish() }
   if @game.seconds >= @saved_at + seconds_between_saves { save(is_routine: true) }
 }
