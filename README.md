@@ -16,10 +16,10 @@ It's written in Stet, whose pages are experimental. It has been tried only in Ch
 
 Press or drag on the sky to choose the moon's orbit. The wheel, the slider, ↑ and ↓, and W and S do
 the same. Keep the dust just outside the moon's red band, and follow its edge as it gives way. P
-pauses, F runs three times as fast, and ? lists the other keys. The view follows the moon, so that
-the ring streams past it, unless you turn Follow off. For 0.4 seconds after a button starts, resumes
-or leaves a game, or asks or answers a question, the page ignores the pointer, so that a double
-click acts once.
+pauses, B goes back ten seconds, F runs three times as fast, and ? lists the other keys. The view
+follows the moon, so that the ring streams past it, unless you turn Follow off. For 0.4 seconds
+after a button starts, resumes or leaves a game, or asks or answers a question, the page ignores the
+pointer, so that a double click acts once.
 
 The game moves in steps of 0.02 seconds, and a frame decides only how many are taken. So the same
 layout, steered the same way at the same times on the game's clock, is the same game on any screen,
@@ -88,6 +88,7 @@ deleted. A new par or story does no harm, since a game keeps the par that it beg
 Opening takes longer for a longer game. That was half a second for a usual world, and 15 seconds for
 a ring that was left alone for half an hour, so it shows its progress and can be canceled. In those
 two, the timeline reached a moment within 0.03 and 0.1 seconds. Listing 100 worlds took 0.2 seconds.
+Going back took at most 0.15 seconds in a game of a minute, and 0.2 in one of half an hour.
 
 Records go by a ring's name, so one that was set when the ring had a lower target still stands, and
 its time may be out of reach.
@@ -119,7 +120,8 @@ only some of them, so after changing a ring or a force, measure them all, which 
 
 These are proved, mostly in site/src/rules. The page can only start a game and call `Game.advance`,
 since no other module can write a game's fields. That goes for a kept game too, so the rules about
-grains and mergers hold whatever was saved.
+grains and mergers hold whatever was saved. Going back undoes no single loss or merger. It swaps the
+whole game for its earlier self, of which all these rules hold.
 
 - **Every grain is loose, in one clump or recorded as lost, and the total never changes.** Each
   numbered grain is in exactly one body's family tree, whether that body is in the ring or lost. The
@@ -162,11 +164,17 @@ grains and mergers hold whatever was saved.
   game in play, and a replay after any steps and jumps, are just what an unbroken game with the
   recorded steering would be. A jump lands on the step that was asked for, or the nearer end.
   Turning times into steps, and what's drawn and circled, are only tested.
-- **A saved game has every step's steering.** From one start, two games that are saved alike are the
-  same game. That a reopened game would be saved just as the original was is checked on every
-  opening. The fingerprint and the checksum have 32 bits, so they could miss one change in four
-  billion. That they notice retuning and damage, that a sound game does open, and when a game is
-  saved are only tested.
+- **Going back gives the game just as it stood at an earlier step,** and from there it's an unbroken
+  game in which the later steps were never taken. It's refused, and changes nothing, just when the
+  game is over or there's no step to take back. Otherwise it's counted once, and no step changes the
+  count. Ten seconds before is 499 to 501 steps earlier, or the start within the first 500. That the
+  page goes to that step, that the clock then reads ten seconds less, and the aim, the picture and
+  the result's words are only tested.
+- **A saved game has every step's steering,** and how often it went back. From one start, two games
+  that are saved alike are the same game. That a reopened game would be saved just as the original
+  was is checked on every opening. The fingerprint and the checksum have 32 bits, so they could miss
+  one change in four billion. That they notice retuning and damage, that a sound game does open, and
+  when a game is saved are only tested.
 - **Watching saves nothing.** Opening a world's result, and starting, playing, moving along and
   leaving a replay, can't write to storage. That pausing it saves nothing, and that Restart and
   Rings are out of reach there, are only tested.
@@ -183,8 +191,8 @@ Page tests play a quick win, a late win and two kinds of loss, and read back the
 medals, the tree and parts of the canvas. A simple pilot wins each ring in a test, even with a slip,
 and a moon that's left alone for 150 seconds wins none, though those try just one layout of each
 ring. Other tests park in the dust, and herd 20 layouts of Snow Line. Others continue, reopen and
-watch games, with damaged saves, full storage and several tabs. No test listens to the sound, and a
-browser that refuses the page its storage altogether was tried only by hand.
+watch games, with damaged saves, full storage and several tabs, and others go back. No test listens
+to the sound, and a browser that refuses the page its storage altogether was tried only by hand.
 
 ## Where the brief was silent
 
@@ -204,7 +212,7 @@ browser that refuses the page its storage altogether was tried only by hand.
 | In site/src | What's there |
 |-|-|
 | rules/ | The simulation and its claims, with no page in them. Start with dust.stet. |
-| rules/recording.stet, replay.stet, kept.stet | A game's steering, going to any moment, and what's saved |
+| rules/recording.stet, replay.stet, kept.stet | A game's steering, going back or to any moment, and what's saved |
 | session.stet | The game that's being played or watched, and the frame loop |
 | unfinished.stet, worlds.stet, records.stet | What's kept in the browser |
 | opening.stet | Starting, opening and deleting, with their questions |
