@@ -19,8 +19,9 @@ const game_commands: List<shortcuts.Command<Action>> = [
   shortcuts.Command { id: Action.help, label: "How to play", keys: "?" },
 ]
 
-const replay_commands = game_commands.filter(command => command.id is not :go_back | :restart | :leave)
-  + [shortcuts.Command { id: Action.stop_watching, label: "Back to the result", keys: "escape" }]
+const replay_commands = game_commands.filter(
+  command => command.id is not :go_back | :restart | :leave
+) + [shortcuts.Command { id: Action.stop_watching, label: "Back to the result", keys: "escape" }]
 
 pub live commands = if session.screen == :replay { replay_commands } else { game_commands }
 

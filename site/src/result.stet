@@ -34,7 +34,9 @@ pub view Result(game: Game, times_back: Int) {
         <Ruin game={game}/>
       }
       <Figures game={game}/>
-      if times_back > 0 { <p class="went-back muted">"Went back {words.how_often(times_back)}"</p> }
+      if times_back > 0 {
+        <p class="went-back muted">"Went back {words.how_often(times_back)}"</p>
+      }
       <Next game={game}/>
     </section>
     if @family is some(ancestors) and ancestors.size > 1 {
