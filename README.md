@@ -118,69 +118,68 @@ only some of them, so after changing a ring or a force, measure them all, which 
 
 ## The rules that it keeps
 
-These are proved, mostly in site/src/rules. The page can only start a game and call `Game.advance`,
-since no other module can write a game's fields. That goes for a kept game too, so the rules about
-grains and mergers hold whatever was saved. Going back undoes no single loss or merger. It swaps the
-whole game for its earlier self, of which all these rules hold.
+These are proved, mostly in site/src/rules, apart from what's called only tested. The page can't
+write a game's fields. It can only start a game and take a step by `Game.advance`, so the rules
+about grains and mergers hold whatever was saved. Going back swaps the whole game for its earlier
+self, so "stays lost" and "never rewritten" are about the steps that weren't taken back.
+
+Two gaps apply throughout. The proofs take speeds and distances as the code works them out, and that
+arithmetic is only tested. So is everything that the page shows: its figures, words and pictures.
 
 - **Every grain is loose, in one clump or recorded as lost, and the total never changes.** Each
   numbered grain is in exactly one body's family tree, whether that body is in the ring or lost. The
   counts of loose, clumped and lost grains add up to the total.
 - **A grain is lost only beyond a limit or in a fast collision that it was part of, and stays
   lost.** Each loss is recorded with its time and its cause. A fast collision loses exactly one
-  grain, from the lighter body's family tree, and a collision that sticks loses none. The inner
-  limit is the ring's own, as it stood at that time. Each step has a sweep that takes all that's
-  beyond a limit, and nothing else. A distance that isn't a number would count as in the dark. That
-  there never is one is only tested, as are each ring's figures and where the limits are drawn.
-- **Relative speed decides whether a collision sticks or shatters.** When two bodies that touch
-  collide, they stick just if their relative speed is at most the ring's sticking speed. Otherwise
-  nothing merges, and each of them that's a clump breaks. No collision changes another body. Each
-  contact that's found is two bodies whose edges met during the step. No body is in two, and there's
-  a collision for each. Working out speeds and distances is only tested, and so is that no contact
-  is overlooked, which is tried at speeds of up to 400 m/s.
+  grain, from the lighter body, and a collision that sticks loses none. Each step takes away all
+  that's beyond a limit, using the ring's own inner limit as it stands at that time. That each
+  ring's limits are set rightly is only tested, as is that a distance is always a number. One that
+  wasn't would count as in the dark.
+- **Relative speed decides whether a collision sticks or shatters.** Two bodies stick just if their
+  relative speed is at most the ring's sticking speed. Otherwise nothing merges, and each of them
+  that's a clump breaks. No collision changes another body. Bodies collide only if their edges met
+  during the step, and each at most once in a step. Every pair that's found touching does collide.
+  That the search overlooks no pair is only tested, at speeds of up to 400 m/s.
 - **A clump breaks only in a fast collision or at the moon's touch.** Drifting moves a body and
   leaves its grains as they were.
 - **The family tree contains only mergers that really took place.** A merger is recorded just when
   two bodies stick, with those two bodies, their speed and the time on the clock in that step. The
   record is in order of time, and is never rewritten. A body's tree has the recorded mergers that
-  made it, all of them and no others. The clock's pace, drawing the tree and putting it into words
-  are only tested.
+  made it, all of them and no others.
 - **Touching the dust only scatters it.** The moon's touch records no merger and no loss. It breaks
   each clump that it touches, apart from wreckage, and changes no other body. Where the pieces fly
   is only tested.
-- **A game is won just when a body has reached the target,** and is otherwise given up just when the
-  grains that are left are too few. No step follows the one that ends a game, so it stays as it
-  ended. A medal is earned just by a win within that medal's limit, and each collision that shatters
-  is counted once.
-- **The frame rate never changes what a step does.** `Game.advance` is given only the moon's aim,
-  and moves the clock by exactly one step. A held key is applied once before each step. That frames
-  add up to the right number of steps, and that the page steers at the right ones, is only tested,
-  by comparing whole games that were played in different frames. So is the smooth picture.
+- **A game is won just when a body has reached the target,** and is otherwise lost just when too few
+  grains are left. No step follows the one that ends a game, so it stays as it ended. A medal is
+  earned just by a win within that medal's limit, with time counted in whole seconds. Each fast
+  collision is counted once. Keeping best times and medals is only tested.
+- **The frame rate never changes what a step does.** A step is given only the moon's aim, and always
+  adds 0.02 seconds to the clock. A held key is applied once before each step. That frames add up to
+  the right number of steps, and that the page steers at the right ones, is only tested, by
+  comparing whole games that were played in different frames.
 - **The three causes add up to what was lost,** and each counts just its own losses. The one that's
   called the greatest took at least as much as the others. The largest size ever is that of the
-  largest recorded merger, or 1, and no body in the ring or lost is larger. Showing these is only
-  tested.
+  largest recorded merger, or 1, and no body in the ring or lost is larger.
 - **However a moment of a replay is reached, it's that moment of the game that was played.** The
-  game in play, and a replay after any steps and jumps, are just what an unbroken game with the
-  recorded steering would be. A jump lands on the step that was asked for, or the nearer end.
-  Turning times into steps, and what's drawn and circled, are only tested.
-- **Going back gives the game just as it stood at an earlier step,** and from there it's an unbroken
-  game in which the later steps were never taken. It's refused, and changes nothing, just when the
-  game is over or there's no step to take back. Otherwise it's counted once, and no step changes the
-  count. Ten seconds before is 499 to 501 steps earlier, or the start within the first 500. That the
-  page goes to that step, that the clock then reads ten seconds less, and the aim, the picture and
-  the result's words are only tested.
-- **A saved game has every step's steering,** and how often it went back. From one start, two games
-  that are saved alike are the same game. That a reopened game would be saved just as the original
-  was is checked on every opening. The fingerprint and the checksum have 32 bits, so they could miss
-  one change in four billion. That they notice retuning and damage, that a sound game does open, and
-  when a game is saved are only tested.
-- **Watching saves nothing.** Opening a world's result, and starting, playing, moving along and
-  leaving a replay, can't write to storage. That pausing it saves nothing, and that Restart and
-  Rings are out of reach there, are only tested.
-- **A world is deleted only after a yes,** and only the code that saves worlds, the unfinished game,
-  records and the choice of sound writes to storage. That the yes was for that world, that the other
-  code leaves worlds alone, and what two tabs do are only tested.
+  game in play, and a replay after any steps and jumps, are just what the recorded steering gives
+  when it's played straight through. A jump lands on the step that was asked for, or the nearer end.
+  Turning a time into a step is only tested.
+- **Going back gives the game just as it stood at an earlier step,** as if the later steps had never
+  been taken. It's refused, and changes nothing, just when the game is over or there's no step to
+  take back. Otherwise it's counted once, and playing on doesn't change the count. "Ten seconds" is
+  499 to 501 steps, or all of them if there are at most 500. That the button and B go back that far,
+  restore the aim and leave the clock ten seconds earlier is only tested.
+- **What's handed over to be saved has every step's steering,** and how often the game went back. So
+  two games that began alike and are saved alike are the same game. Every opening checks that the
+  game, played again, would be saved just as the original was. The rest is only tested: when a game
+  is saved, writing it and reading it back, that a sound one opens, and that a damaged or retuned
+  one doesn't. The fingerprint and the checksum could each miss one change in four billion.
+- **Watching saves nothing.** Starting, playing, moving along and leaving a replay can't write to
+  storage. That opening a kept world and pausing a replay save nothing is only tested, and so is
+  that a replay has no Restart or Rings.
+- **Delete removes a world only after a yes.** Nothing else writes to storage but the code that
+  keeps worlds, the unfinished game, records and the choice of sound. That this code removes no
+  world, that the yes was for the world that goes, and what two tabs do are only tested.
 
 `Game.advance` is proved never to panic, short of 2^63 fast collisions. Elsewhere, such as in laying
 out a ring, reading a family tree and drawing, an index that the compiler can't show to be in range
