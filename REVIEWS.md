@@ -54,3 +54,62 @@ but every Back 10 s ends in a resume.
 - Full and refused storage, a world cut short, deleting the only world on the list's last page, two
   tabs, Watch this merger, Same layout, and killing the browser with a game paused.
 - slow/balance.stet gives every figure in README.md's table.
+
+## 2027-01-09, a second look, of 5424230
+
+The code is as it was for the review above, so its two bugs are still open. I looked where it didn't:
+at the family tree, the list of worlds, sound, the keyboard and the search for collisions. I drove
+the built page in Chromium 156, and found two more bugs. Neither loses anything.
+
+### Bugs, worst first
+
+**1. In a small window, picking a dot in the family tree scrolls its story out of sight.**
+
+- Input: park at 1.3 on First Light until the world is born, and open it in a window of 844 by 390,
+  as on a phone on its side. Scroll until the line "Pick a dot or a row to read more" is at the top,
+  with the picture under it, and tap a dot.
+- Right answer: the sentence about that merger can be read, and the picture stays where it was. The
+  page offers the dots for just that, and the sentence's place was in view before the tap.
+- What it did: the view jumped down to the list of mergers. For all 12 dots the sentence was wholly
+  off the screen, and for five only an eighth of the picture was left. So each pick means scrolling
+  back. The sentence also vanished for 12 dots at 1080 by 600 with a mouse, for 6 at 1024 by 768 and
+  for 4 at 320 by 568. Nothing went out of view at 1280 by 800 or 390 by 844.
+
+**2. Sound that's turned on in another tab shows as on, but the game stays silent.** This is minor.
+
+- Input: start First Light, turn Sound off, press Rings, reload, and press Continue. In a second
+  tab, press Continue and turn Sound on. Close that tab, resume in the first, and park at 1.3.
+- Right answer: the first tab's Sound button is now lit, so its mergers should chime.
+- What it did: it started no note in 1,108 mergers, nor at the world's birth. With Sound turned on in
+  the same tab, the same steps started 47. Sound came back with the next game, or by turning it off
+  and on.
+
+### For the owner to decide
+
+- After a click on Back 10 s or Restart, the focus stays there. So a player who tries Space to resume
+  or pause goes back ten seconds more (0:24 to 0:14), or starts over. Neither can be undone.
+- Hold ↓ and tap ↑, and the moon stops, though ↓ is still held.
+- On a Russian keyboard layout, the keys in the places of P and S do nothing.
+- A dot in the family tree is announced as a button, but only Enter picks it, and Space doesn't.
+- At 568 by 320, the ring fills a quarter of the width, and all the controls are below the fold.
+
+### Tried, with nothing found
+
+- 100 games of rough steering, on all five rings. At every fifth step I compared the search for
+  collisions with trying every pair, and it overlooked none. No distance stopped being a number, and
+  the fastest collision was 361 m/s, within the 400 that's tested. None of those games was won.
+- Every row of a world's family tree. Its 962 mergers name 963 different grains, their sizes add up,
+  and none is over the sticking speed. Picking, watching and scrubbing wrote nothing to storage.
+- Sorting Worlds by name, grains, time, medals and date, with each portrait staying by its world.
+  Wins in two tabs kept the better time and the medals of both.
+- Killing the browser after deleting a world, replacing a game, going back and losing, and killing
+  the browser or the tab in mid-play. Nothing came back, and at most two seconds were lost. My one
+  kill after a win kept the record, so the first review's bug 1 doesn't strike every time.
+- Half an hour with the pointer moving in every step, by scripted events and with the painting
+  stubbed out. That saves 3.3 million characters, the worst frame that I sampled took 0.06 seconds,
+  and the game went back and continued.
+- Opening a world with the browser's `Math.pow`, `sin`, `cos`, `exp` or `hypot` off in the last bit.
+- Double taps on Got it over other buttons, drags that end off the sky or behind Help, Caps Lock with
+  R and Q, Help as a game ends, switching tabs, and a larger default font.
+
+I counted the notes that the page started, and didn't listen to them.
