@@ -1,7 +1,7 @@
 import test_tabs { BrowserTab, TestColor, becomes_true, css, open_tab, wait }
 import ./helpers {
-  answer, figures, figures_of, finish_on_fast, number_in, offered, open_by, saved_game, settle,
-  show_worlds, win_game, won_game,
+  answer, delete_row, figures, figures_of, finish_on_fast, key_of, number_in, offered, open_by,
+  open_menu, saved_game, show_worlds, win_game, won_game,
 }
 import ./rules/family { family_of }
 import ./rules/kept { parked }
@@ -11,26 +11,9 @@ import ./tree/story
 
 with test_tabs
 
-fn open_menu() -> BrowserTab {
-  tab = open_tab("/")
-  tab.set_frame_rate(4)
-  tab.resize(1100, 600)
-  tab
-}
-
 fn names(tab: BrowserTab) -> List<Text> { tab.texts(css(".named")) }
 
 fn name_of(layout: Int) -> Text { worlds.name_of(won_game(layout).game) }
-
-// The key of a world that was born this many days after noon on February 1, 2027.
-fn key_of(day: Int) -> Text { "world/{1_801_483_200_000 + day * 86_400_000}-staged" }
-
-fn delete_row(tab: BrowserTab, row: Int, reply: Str) {
-  settle()
-  tab.press_in(css("tbody tr:nth-child({row}) .delete"), "enter")
-  answer(tab, reply)
-  wait(1s)
-}
 
 // The result's words and figures, with samples of its portrait and of its tree's streams.
 fn result_of(tab: BrowserTab) -> (List<Text>, List<TestColor>, List<Text?>) {

@@ -21,6 +21,13 @@ pub fn start_game(ring: Str = "First Light") -> BrowserTab {
   tab
 }
 
+pub fn open_menu() -> BrowserTab {
+  tab = open_tab("/")
+  tab.set_frame_rate(4)
+  tab.resize(1100, 600)
+  tab
+}
+
 // The pixel that's this far to the right of the star and this far above it.
 pub fn pixel_at(tab: BrowserTab, right: F64, up: F64) -> (F64, F64) {
   box = tab.bounding_box(canvas)
@@ -126,6 +133,16 @@ pub fn show_worlds(tab: BrowserTab) {
   tab.click("Worlds")
   expect becomes_true(10s, () => tab.count(css(".named, .gallery > .empty")) > 0)
   settle()
+}
+
+// The key of a world that was born this many days after noon on February 1, 2027.
+pub fn key_of(day: Int) -> Text { "world/{1_801_483_200_000 + day * 86_400_000}-staged" }
+
+pub fn delete_row(tab: BrowserTab, row: Int, reply: Str) {
+  settle()
+  tab.press_in(css("tbody tr:nth-child({row}) .delete"), "enter")
+  answer(tab, reply)
+  wait(1s)
 }
 
 pub fn finish_on_fast(tab: BrowserTab) {

@@ -1,0 +1,77 @@
+import test_tabs { BrowserTab, css, wait }
+import ./helpers { delete_row, key_of, open_menu, show_worlds, win_game, won_game }
+import ./rules/medals
+import ./sealed
+import ./words
+import ./worlds { Card }
+
+with test_tabs
+
+// A ring's time on the menu, and then its medals.
+fn shown(tab: BrowserTab, ring: Int = 0) -> List<Text> {
+  row = ".rings li:nth-child({ring + 1})"
+  tab.texts(css("{row} time")) + tab.texts(css("{row} .earned"))
+}
+
+fn reload(tab: BrowserTab) {
+  tab.reload()
+  wait(1s)
+}
+
+// A browser that's killed loses the last minute's text, but not its files. test/crash.py kills one.
+fn crash(tab: BrowserTab) {
+  for key in tab.stored_keys(:local) { tab.store(:local, key, none, is_heard: false) }
+  reload(tab)
+}
+
+// A world that can be listed, but has no game to open.
+fn world_with(ring: Str, seconds: F64, earned: List<Medal>) -> Text {
+  sealed.write(Card { name: "Staged", ring, size: 950, seconds, medals: earned, portrait: [] })
+}
+
+fn delete_newest(tab: BrowserTab) {
+  show_worlds(tab)
+  delete_row(tab, 1, "Delete it")
+  tab.click("All rings")
+}
+
+test "a win's time and medals outlast a crash, even if its world was deleted" {
+  set_time_limit(120s)
+  tab = open_menu()
+  win_game(tab, 1)
+  if each(false, true) {
+    wait(3s)
+    delete_newest(tab)
+  }
+
+  crash(tab)
+  game = won_game(1).game
+  expect shown(tab) == [words.clock(game.seconds)] + medals.earned(game).map(it => "{it.title}")
+}
+
+test "a world whose record was lost gives it back for good, and spoils no better one" {
+  set_time_limit(120s)
+  better = `{"rings":{"First Light":{"best_seconds":80,"medals":["swift","gentle"]}}}`
+  tab = open_menu()
+  has_better = each(false, true)
+  if has_better { tab.store(:local, "records", better) }
+  expected: List<Text> = if has_better { ["1:20", "Swift", "Gentle"] } else { ["1:25", "Swift"] }
+  tab.store_file(key_of(0), world_with("First Light", 85.9, [:swift]).bytes)
+  reload(tab)
+  expect shown(tab) == expected
+  delete_newest(tab)
+  reload(tab)
+  expect tab.stored_file(key_of(0)) is none and shown(tab) == expected
+}
+
+test "a world that's too damaged to be named gives no record" {
+  tab = open_menu()
+  whole = world_with("First Light", 85.9, [:swift])
+  tab.store_file(key_of(0), whole.replace("85.9", "15.9").bytes)
+  tab.store_file(key_of(1), whole[..whole.size - 1].bytes)
+  reload(tab)
+  expect shown(tab) == []
+  tab.store_file(key_of(2), whole.bytes)
+  reload(tab)
+  expect shown(tab) == ["1:25", "Swift"]
+}
