@@ -1,5 +1,7 @@
+import random
 import test_tabs { BrowserTab, css, wait }
 import ./helpers { delete_row, key_of, open_menu, show_worlds, win_game, won_game }
+import ./rules/levels { levels }
 import ./rules/medals
 import ./sealed
 import ./words
@@ -74,4 +76,44 @@ test "a world that's too damaged to be named gives no record" {
   tab.store_file(key_of(2), whole.bytes)
   reload(tab)
   expect shown(tab) == ["1:25", "Swift"]
+}
+
+data Win { ring: Int, seconds: F64, medals: List<Medal> }
+
+// What the menu should show for a ring, after these wins.
+fn deserved(wins: [Win], ring: Int) -> List<Text> {
+  here = wins.filter(win => win.ring == ring)
+  quickest = here.min_by(win => win.seconds) else return []
+  earned = Medal.all.filter(medal => here.any(win => win.medals.has(medal)))
+  [words.clock(quickest.seconds)] + earned.map(medal => "{medal.title}")
+}
+
+test "through any worlds, deletions and crashes, each tab's menu has just the best that was earned" {
+  set_time_limit(240s)
+  var rng = random.new(each(1, 2))
+  tabs = [open_menu(), open_menu()]
+  var wins = List<Win>(), kept = 0
+  for day in 0..25 {
+    tab = tabs[rng.below(2)]
+    match rng.below(5) {
+      0 | 1 if kept > 0 => {
+        delete_newest(tab)
+        kept -= 1
+      }
+      2 => crash(tab)
+      else => {
+        bits = rng.below(8) & rng.below(8)
+        earned = Medal.all.filter(medal => (bits >> Int(medal)) % 2 == 1)
+        win = Win { ring: rng.below(3), seconds: 50.0 + 100.0 * rng.float(), medals: earned }
+        tab.store_file(key_of(day), world_with(levels[win.ring].title, win.seconds, earned).bytes)
+        wins.push(win)
+        kept += 1
+      }
+    }
+
+    wait(1s)
+    for it in tabs {
+      for ring in 0..3 { expect shown(it, ring: ring) == deserved(wins, ring) }
+    }
+  }
 }
