@@ -64,6 +64,11 @@ by Restart. A game that has ended can't be continued, and the ring behind the me
 result and family tree as they were. A world goes only when you delete it and confirm, and best
 times and medals stay. A lost game lasts only until you leave its result.
 
+**Records.** The menu gives each ring's best time and all its medals, counting every kept world
+that Worlds can name, even one that no longer opens. A record outlasts a crash of the browser, and
+the deletion of its world. If the browser has no room for it even once that world has gone, the page
+says so.
+
 **Watch** replays a result's game, and changes nothing that's kept. Pause, Fast and Follow work, and
 steering doesn't. The timeline goes to any moment, pauses there, and marks when grains were lost. ←
 and → move a second, or one step with Shift. Page Up and Page Down move ten seconds, Home and End go
@@ -152,7 +157,10 @@ arithmetic is only tested. So is everything that the page shows: its figures, wo
 - **A game is won just when a body has reached the target,** and is otherwise lost just when too few
   grains are left. No step follows the one that ends a game, so it stays as it ended. A medal is
   earned just by a win within that medal's limit, with time counted in whole seconds. Each fast
-  collision is counted once. Keeping best times and medals is only tested.
+  collision is counted once.
+- **Putting two records together gives the better time, and just the medals of both.** A world is
+  never deleted before the page has tried to save its record. That the saving works, and that the
+  menu counts every win and every world, is only tested.
 - **The frame rate never changes what a step does.** A step is given only the moon's aim, and always
   adds 0.02 seconds to the clock. A held key is applied once before each step. That frames add up to
   the right number of steps, and that the page steers at the right ones, is only tested, by
@@ -222,5 +230,5 @@ to the sound, and a browser that refuses the page its storage altogether was tri
 
 The page uses Stet's look, icons, dialog, toasts and shortcuts, with extra/data_table for Worlds,
 and extra/tree_view and extra/zoomable for the family tree. Worlds are kept as Storage's files and
-not in `storage.records`, which would read every world's steering as the page opens, and list a
-world that it had failed to save.
+not in `storage.records`, which would hold every world's steering in memory, and list a world that
+it had failed to save. Records are files too, so that a deletion can wait until one is on disk.

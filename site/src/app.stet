@@ -20,13 +20,16 @@ import ./worlds
 // A world goes only after a yes, and nothing else that's kept is written or removed by another way.
 claim before worlds.erase(_) { dialog.confirm returned true }
 
+// Nor does it go before the page has tried to save its time and medals apart from it.
+claim before worlds.erase(key) { any records.keep_apart(world) returned _ { world.key == key } }
+
 claim never uses Storage.set except [
   worlds.add,
   worlds.file_away,
   worlds.erase,
   unfinished.save,
   unfinished.discard,
-  records.remember,
+  records.keep,
   sound.toggle,
 ]
 

@@ -92,7 +92,7 @@ view Cell(world: World, name: Str, field: Str) {
     ("name", _) => <button
       class="plain named"
       aria-label="Open {name}"
-      on.click={opening.open_world(world.key)}
+      on.click={opening.open_world(world)}
     >
       <Miniature dabs={world.card?.portrait else []}/>
       {name}

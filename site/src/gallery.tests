@@ -136,8 +136,8 @@ test "watching a kept world's merger at 0:55 changes no world, record or unfinis
   world = won_game(2)
   tab.store_file(key_of(0), worlds.text_of(world).bytes)
   tab.store(:unsent, "unfinished", saved_game(parked(levels[2], 1, 1.4, 20.01)))
-  stored = all_stored(tab)
   show_worlds(tab)
+  stored = all_stored(tab)
   open_by(tab, "Open {name_of(2)}")
 
   largest = world.game.dust.largest() else panic("there's a world")
@@ -170,7 +170,8 @@ test "watching a kept world's merger at 0:55 changes no world, record or unfinis
   show_worlds(tab)
   expect names(tab) == [name_of(2)] and all_stored(tab) == stored
   tab.click("All rings")
-  expect offered(tab) == ["Snow Line at 0:20"] and tab.count(css(".best")) == 0
+  expect offered(tab) == ["Snow Line at 0:20"]
+  expect tab.texts(css(".best time")) == [words.clock(world.game.seconds)]
 }
 
 test "Same layout grows the same world again, which is listed and deleted by itself" {

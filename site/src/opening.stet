@@ -2,6 +2,7 @@
 import locale
 import widgets/dialog
 import ./notices
+import ./records
 import ./rules/game { Status }
 import ./rules/kept { Flaw, Kept, Restoring }
 import ./rules/recording { Recording }
@@ -46,16 +47,16 @@ pub action continue_game() {
   }
 }
 
-pub action open_world(key: Text) {
+pub action open_world(world: World) {
   skip if running
 
   session.settle()
   {
-    kept = await worlds.game_of(key) else return notices.warn("That world couldn't be read.")
+    kept = await worlds.game_of(world.key) else return notices.warn("That world couldn't be read.")
 
     session.show_world(await restore(kept, :grown))
   } catch Flaw(flaw) {
-    if await may_delete_flawed("world", flaw) { await worlds.erase(key) }
+    if await may_delete_flawed("world", flaw) { await erase(world) }
   }
 }
 
@@ -65,7 +66,17 @@ pub action delete_world(world: World) {
   name = world.card?.name else "this damaged world"
   born = if world.born is some(at) { "It was born on {locale.date_time(at)}. " } else { "" }
   if await ask("Delete {name}?", "{born}Your best times and medals will stay.", "Delete it") {
-    await worlds.erase(world.key)
+    await erase(world)
+  }
+}
+
+fn erase(world: World) {
+  _ = await records.keep_apart(world)
+  await worlds.erase(world.key)
+
+  // Deleting may have made the room that its record needed.
+  if world.card is some(card) and not await records.keep_apart(world) {
+    records.report_unkept(card.ring)
   }
 }
 

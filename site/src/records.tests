@@ -34,7 +34,7 @@ fn world_with(ring: Str, seconds: F64, earned: List<Medal>) -> Text {
 fn delete_newest(tab: BrowserTab) {
   show_worlds(tab)
   delete_row(tab, 1, "Delete it")
-  tab.click("All rings")
+  tab.press_in("All rings", "enter")
 }
 
 test "a win's time and medals outlast a crash, even if its world was deleted" {
@@ -78,6 +78,25 @@ test "a world that's too damaged to be named gives no record" {
   expect shown(tab) == ["1:25", "Swift"]
 }
 
+test "with storage full, a world's record shows, and the page says so if it goes with the world" {
+  set_time_limit(120s)
+  tab = open_menu()
+  tab.store_file(key_of(0), world_with("First Light", 85.9, [:swift]).bytes)
+  reload(tab)
+  tab.store_file("record/First Light/85/swift", none)
+  tab.set_storage_full(true)
+  crash(tab)
+  expect shown(tab) == ["1:25", "Swift"] and tab.count(css(".toast")) == 0
+
+  has_room = each(false, true)
+  tab.set_storage_full(not has_room)
+  delete_newest(tab)
+  notice = "Your record of time and medals for First Light wasn't kept"
+  expect tab.count(css(".toast"), showing: notice) == (if has_room { 0 } else { 1 })
+  crash(tab)
+  expect tab.stored_file(key_of(0)) is none and shown(tab).size == (if has_room { 2 } else { 0 })
+}
+
 data Win { ring: Int, seconds: F64, medals: List<Medal> }
 
 // What the menu should show for a ring, after these wins.
@@ -92,6 +111,7 @@ test "through any worlds, deletions and crashes, each tab's menu has just the be
   set_time_limit(240s)
   var rng = random.new(each(1, 2))
   tabs = [open_menu(), open_menu()]
+  for tab in tabs { tab.set_frame_rate(1) }
   var wins = List<Win>(), kept = 0
   for day in 0..25 {
     tab = tabs[rng.below(2)]
