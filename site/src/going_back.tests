@@ -244,3 +244,35 @@ test "in a small window every control can be read and pressed, and the help list
     and tab.has_text(css(".help dl"), "Go back ten seconds")
   expect tab.texts(css(".help kbd")).has("B")
 }
+
+test "after a click on Back 10 s or Restart, Space and Enter pause or resume" {
+  set_time_limit(120s)
+  tab = continue_parked(0, 1.3, 34.01)
+  tab.click(back)
+  tab.press("space")
+  wait(1500ms)
+  expect not tab.is_visible("Paused") and clock(tab) == "0:25"
+
+  tab.click("Restart")
+  tab.press("down")
+  expect becomes_true(7s, () => clock(tab) == "0:06")
+  tab.press("enter")
+  expect tab.is_visible("Paused") and clock(tab) == "0:06"
+}
+
+test "Back 10 s and Restart can be reached by Tab, and pressed by Space or Enter again and again" {
+  set_time_limit(120s)
+  key = each("space", "enter")
+  tab = continue_parked(0, 1.3, 34.01)
+  tab.focus("Play")
+  tab.press("tab")
+  for _ in 0..2 { tab.press(key) }
+  expect tab.is_visible("Paused") and clock(tab) == "0:14"
+
+  for _ in 0..2 { tab.press("tab") }
+  for _ in 0..2 {
+    tab.press(key)
+    expect not tab.is_visible("Paused") and clock(tab) == "0:00"
+    wait(1500ms)
+  }
+}
