@@ -1,7 +1,7 @@
 import test_tabs { BrowserTab, becomes_true, css, open_tab, role, wait }
 import ./helpers {
-  figures, figures_of, finish_on_fast, first_layout, offered, open_by, saved_game, show_worlds,
-  shows_moon, start_game, won_game,
+  canvas, figures, figures_of, finish_on_fast, first_layout, offered, open_by, press_orbit,
+  saved_game, settle, show_worlds, shows_moon, start_game, won_game,
 }
 import ./rules/kept { parked }
 import ./rules/levels { levels }
@@ -274,5 +274,58 @@ test "Back 10 s and Restart can be reached by Tab, and pressed by Space or Enter
     tab.press(key)
     expect not tab.is_visible("Paused") and clock(tab) == "0:00"
     wait(1500ms)
+  }
+}
+
+type Gesture =
+  | click
+  | tap
+  | double_click
+  | slide_off
+  | after_tab
+  | after_fast
+  | then_sky
+  | then_slider
+
+fn make_gesture(tab: BrowserTab, gesture: Gesture, button: Str) {
+  if gesture == :after_tab { tab.focus(button) }
+  if gesture == :after_fast { tab.click("Fast") }
+  match gesture {
+    :tap => tab.tap(button)
+    :double_click => tab.double_click(button)
+    :slide_off => {
+      tab.hover(button)
+      tab.pointer_down()
+      tab.point_at(canvas, 5.0, 5.0)
+      tab.pointer_up()
+    }
+    else => tab.click(button)
+  }
+
+  settle()
+  if gesture is :then_sky | :then_slider and tab.is_visible("Paused") { tab.click("Resume") }
+  if gesture == :then_sky { press_orbit(tab, 1.45) }
+  if gesture == :then_slider {
+    settle()
+    tab.click("Moon's orbit")
+  }
+}
+
+test "however a pointer has pressed either button, Space and Enter just pause or resume" {
+  set_time_limit(180s)
+  tab = start_parked("1.5")
+  button = each(back, "Restart")
+  for gesture in Gesture.all {
+    wait(1s)
+    make_gesture(tab, gesture, button)
+    for key in ["space", "enter", "enter", "space"] {
+      (was_paused, before) = (tab.is_visible("Paused"), figures(tab))
+      tab.key_down(key)
+      tab.key_repeat(key)
+      tab.key_up(key)
+      expect (gesture, tab.is_visible("Paused"), figures(tab)) == (gesture, not was_paused, before)
+    }
+
+    tab.press("shift+r")
   }
 }
