@@ -21,6 +21,10 @@ follows the moon, so that the ring streams past it, unless you turn Follow off. 
 after a button starts, resumes or leaves a game, or asks or answers a question, the page ignores the
 pointer, so that a double click acts once.
 
+In a game, Space and Enter press the button that has the focus, and pause or resume if none has. A
+click or a tap on Back 10 s or Restart gives the focus to Pause, so those two take these keys only
+when they're reached by Tab.
+
 The game moves in steps of 0.02 seconds, and a frame decides only how many are taken. So the same
 layout, steered the same way at the same times on the game's clock, is the same game on any screen,
 with Fast on or off, and through pauses. A held key goes by that clock too, so it steers three times

@@ -41,6 +41,8 @@ task open_at_top {
   window.scroll_to(0, 0)
 }
 
+fn is_on_button() -> Bool { not Window.find("button:focus", "").is_empty() }
+
 view Page() {
   var listener = shortcuts.Listener()
 
@@ -49,6 +51,9 @@ view Page() {
     if helm.direction_of(key.key) is some(direction) and session.phase == :playing {
       key.prevent_default()
       session.press(direction)
+    } else if session.screen == :play and key.key is " " | "Enter" and not is_on_button() {
+      key.prevent_default()
+      if not key.repeat { controls.run(:pause) }
     } else if session.screen == :replay and @listener.press(key, timeline.commands) is some(jump) {
       timeline.run(jump)
     } else if not key.repeat and @listener.press(key, controls.commands) is some(chosen) {

@@ -45,7 +45,7 @@ pub view Controls() {
   <section class="controls" aria-label="Controls">
     if @is_replay { <Timeline/> } else { <Orbit/> }
     <div class="buttons" class.four={not @is_replay}>
-      <button autofocus={@is_replay} on.click={run(:pause)}>
+      <button id="pause" autofocus={@is_replay} on.click={run(:pause)}>
         if session.is_paused {
           <Icon name={icons.play}/> "Play"
         } else {
@@ -60,7 +60,7 @@ pub view Controls() {
       if @is_replay {
         <button on.click={run(:stop_watching)}><Icon name={icons.undo_2}/>"Result"</button>
       } else {
-        <button on.click={run(:restart)}><Icon name={icons.rotate_ccw}/>"Restart"</button>
+        <Drastic on.click={run(:restart)}><Icon name={icons.rotate_ccw}/>"Restart"</Drastic>
       }
     </div>
     <div class="buttons minor">
@@ -87,11 +87,17 @@ view Back() {
     // The button leaves a gap, so that a late press doesn't land on another.
     <span></span>
   } else {
-    <button on.click={run(:go_back)} on.keydown.enter={if event.repeat { event.prevent_default() }}>
+    <Drastic on.click={run(:go_back)} on.keydown.enter={if event.repeat { event.prevent_default() }}>
       <Icon name={icons.rewind}/>
       "Back 10 s"
-    </button>
+    </Drastic>
   }
+}
+
+// A button that throws away some of the game. A pointer gives the focus to Pause in its place, so
+// that Space and Enter press it only if it was reached by Tab.
+view Drastic(children: view(), ...button) {
+  <button on.mousedown.prevent={Window.focus("pause")} ...>children()</button>
 }
 
 view Orbit() {
