@@ -1,0 +1,63 @@
+import test_tabs { BoundingBox, BrowserTab, css, wait }
+import ../helpers { key_of, number_in, open_by, open_menu, show_worlds, won_game }
+import ../worlds
+
+with test_tabs
+
+const sentence = css(".told")
+
+fn open_world() -> BrowserTab {
+  tab = open_menu()
+  tab.store_file(key_of(0), worlds.text_of(won_game(1)).bytes)
+  show_worlds(tab)
+  open_by(tab, css(".named"))
+  wait(1s)
+  tab
+}
+
+// Scrolls until the sentence is this far below the top of the window, or as near as it goes.
+fn scroll_sentence_to(tab: BrowserTab, top: F64) {
+  tab.hover(sentence)
+  tab.scroll_by(sentence, 0.0, (tab.bounding_box(sentence).y - top).floor())
+  wait(1s)
+}
+
+fn is_in_view(box: BoundingBox, window_height: Int) -> Bool {
+  box.y >= 0.0 and box.y + box.height <= F64(window_height)
+}
+
+// Picks each dot that's in view, and expects its story, with nothing moved.
+fn pick_each_dot(tab: BrowserTab, window_height: Int) {
+  dots = tab.bounding_boxes(css(".landmark circle:not(.reach)"))
+  place = tab.bounding_box(sentence)
+  expect dots.any(dot => is_in_view(dot, window_height))
+  for at, dot in dots {
+    if not is_in_view(dot, window_height) { continue }
+    page_top = tab.bounding_box(css("main")).y
+    tab.point_at(css("main"), dot.x + dot.width / 2.0, dot.y + dot.height / 2.0 - page_top)
+    tab.pointer_down()
+    tab.pointer_up()
+    wait(1s)
+    expect tab.bounding_boxes(css(".landmark circle:not(.reach)")) == dots
+    expect tab.bounding_box(sentence) == place
+
+    told = tab.texts(sentence).join("")
+    expect told.ends_with("became a clump of {tab.texts(css(".landmark text"))[at]}.")
+    taken_in = number_in(told.cut_text(" met ").0.replace("#", ""))
+    expect tab.texts(css("[role=treeitem][aria-selected=true]"))
+        .map(it => number_in(it.replace("#", "")))
+      == [taken_in]
+  }
+}
+
+test "in a small window, a dot's story can be read where it's picked" {
+  set_time_limit(180s)
+  tab = open_world()
+  for (width, height) in [(844, 390), (1080, 600), (1024, 768), (320, 568)] {
+    tab.resize(width, height)
+    wait(1s)
+    scroll_sentence_to(tab, 0.0)
+    pick_each_dot(tab, height)
+    expect is_in_view(tab.bounding_box(sentence), height)
+  }
+}
