@@ -1,3 +1,4 @@
+import random
 import test_tabs { BoundingBox, BrowserTab, css, wait }
 import ../helpers { key_of, number_in, open_by, open_menu, show_worlds, won_game }
 import ../worlds
@@ -59,5 +60,21 @@ test "in a small window, a dot's story can be read where it's picked" {
     scroll_sentence_to(tab, 0.0)
     pick_each_dot(tab, height)
     expect is_in_view(tab.bounding_box(sentence), height)
+  }
+}
+
+test "in any window, however it's scrolled, picking a dot moves nothing" {
+  set_time_limit(240s)
+  tab = open_world()
+  var rng = random.new(1)
+  for narrowest in 320..1300 by 70 {
+    (width, height) = (narrowest + rng.below(70), 320 + rng.below(500))
+    tab.resize(width, height)
+    wait(1s)
+    scroll_sentence_to(tab, 150.0 * rng.float() - 50.0)
+    pick_each_dot(tab, height)
+
+    // The first pick also takes the place of the words that invite it.
+    tab.click("Whole tree")
   }
 }
