@@ -39,6 +39,7 @@ for no fast collision at all. Best times and medals are kept in the browser.
 
 The result says how many grains each cause took. After a lost game it also gives the largest size
 that any body reached, and advice about the greatest cause. A tie goes to collisions, then the heat.
+Picking a dot in the family tree tells of that merger and picks its row, and the picture stays put.
 
 ## Going back
 

@@ -220,7 +220,11 @@ h1, h2, p, dl, dd { margin: 0 }
 .explorer header { display: grid; grid-column: 1 / -1; grid-template-columns: 1fr auto; gap: 0.2rem 1rem }
 .explorer h2 { font: 500 1.7rem/1.2 var(--font-heading) }
 .explorer header button { grid-area: 1 / 2 }
-.told { grid-column: 1 / -1; color: #b9c2ea }
+.told { display: grid; grid-column: 1 / -1; color: #b9c2ea }
+.told span, .told::before, .told::after { grid-area: 1 / 1 }
+.told::before { content: attr(data-invitation) }
+.told::after { content: attr(data-longest) }
+.told::before, .told::after, .explorer .unseen { visibility: hidden }
 .chart { position: relative; min-height: 0; margin-bottom: 2.4rem }
 .chart .zoomable-buttons { inset: calc(100% + 0.4rem) 0 auto auto }
 .chart .watch { position: absolute; inset: calc(100% + 0.4rem) auto auto 0 }
@@ -381,7 +385,6 @@ h1, h2, p, dl, dd { margin: 0 }
 
   .summary { border-right: 0 }
   .explorer { padding: 1rem }
-  .told { min-height: 3em }
 }
 
 /* A phone has no arrow keys. */

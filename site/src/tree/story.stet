@@ -33,6 +33,10 @@ pub fn place_of(family: [Ancestor], merger: Merger) -> Int? {
   family.first_where(ancestor => ancestor.birth?.merger == merger)?.birth?.smaller
 }
 
+// No merger's sentence takes more room than this one.
+pub const longest =
+  "At 00:00, a clump of 000 met a clump of 0,000 at 00.0 m/s, and they became a clump of 0,000."
+
 // Tells of the merger in which the ancestor at `place` was taken in.
 pub fn tell(family: [Ancestor], place: Int) -> Text? {
   child = family[try family[place].child]
