@@ -1,5 +1,5 @@
-import test_tabs { BrowserTab, css, open_tab, wait }
-import ./helpers { canvas, pixel_at, point_at, settle, start_game }
+import test_tabs { BrowserTab, css, wait }
+import ./helpers { canvas, pixel_at, settle, start_game }
 
 with test_tabs
 
@@ -88,4 +88,102 @@ test "a second press on Resume that's held for a second, and drifts two pixels, 
   pointer.slide(tab, (spot.0 + 2.0, spot.1))
   pointer.lift(tab)
   expect not tab.is_visible("Paused") and aim(tab) == 1.45
+}
+
+type Opener = p | space | shift_r | enter_on_resume | enter_on_ring | resume | play | restart | ring
+
+// Sets a paused game going, or starts another.
+fn Opener.use(self, tab: BrowserTab, pointer: Pointer) {
+  if self is :enter_on_ring | :ring {
+    tab.press("shift+q")
+    settle()
+    tab.press_in("Play First Light", "enter")
+    settle()
+  }
+
+  match self {
+    :p | :space => tab.press(@name)
+    :shift_r => tab.press("shift+r")
+    :enter_on_resume => tab.press_in("Resume", "enter")
+    :enter_on_ring => tab.press_in("Start new game", "enter")
+    :resume => pointer.click(tab, middle_of(tab, "Resume"))
+    :play => pointer.click(tab, middle_of(tab, "Play"))
+    :restart => pointer.click(tab, middle_of(tab, "Restart"))
+    :ring => pointer.click(tab, middle_of(tab, "Start new game"))
+  }
+}
+
+// Each begins at the orbit 1.3, and those that move go to 1.1. A flick is over within the 0.4
+// seconds.
+type Stroke = click | hold | flick | move_then_hold | hold_then_move
+
+// The slider's thumb is 16 pixels wide.
+fn on_slider(tab: BrowserTab, orbit: F64) -> Spot {
+  box = tab.bounding_box("Moon's orbit")
+  (box.x + 8.0 + (box.width - 16.0) * (orbit - 0.25) / 1.3, box.y + box.height / 2.0)
+}
+
+fn Stroke.make(self, tab: BrowserTab, pointer: Pointer, from: Spot, to: Spot) {
+  pointer.press(tab, from)
+  if self is :flick | :move_then_hold { pointer.slide(tab, to) }
+  if self is not :click | :flick { wait(500ms) }
+  if self == :hold { pointer.slide(tab, (from.0, from.1 + 4.0)) }
+  if self == :hold_then_move { pointer.slide(tab, to) }
+  pointer.lift(tab)
+}
+
+test "any early press steers after a key, and after a button just a drag that outlasts the wait" {
+  set_time_limit(240s)
+  (pointer, is_slider) = (each(Pointer.mouse, Pointer.finger), each(false, true))
+  tab = paused_game("1.5")
+  tab.set_frame_rate(2)
+  (from, to) = if is_slider {
+    (on_slider(tab, 1.3), on_slider(tab, 1.1))
+  } else {
+    (on_sky(tab, 1.3), on_sky(tab, 1.1))
+  }
+
+  for opener in Opener.all {
+    is_key = opener is not :resume | :play | :restart | :ring
+    for stroke in Stroke.all {
+      opener.use(tab, pointer)
+      wait(100ms)
+      stroke.make(tab, pointer, from, to)
+      settle()
+      meant = match stroke {
+        :click | :hold => if is_key { 1.3 } else { 1.5 }
+        :flick => if is_key { 1.1 } else { 1.5 }
+        :move_then_hold | :hold_then_move => 1.1
+      }
+
+      // A pixel of the slider is nearly 0.01.
+      expect (opener, stroke, (aim(tab) - meant).abs() < 0.011) == (opener, stroke, true)
+      for key in ["shift+r", "p"] { tab.press(key) }
+      settle()
+    }
+  }
+}
+
+test "neither a drag nor the wheel steers before the 0.4 seconds are over" {
+  tab = paused_game("1.5")
+  tab.click("Resume")
+  Pointer.mouse.press(tab, on_sky(tab, 1.3))
+  Pointer.mouse.slide(tab, on_sky(tab, 1.1))
+  tab.scroll_by(css("main"), 0.0, 100.0)
+  wait(390ms)
+  expect aim(tab) == 1.5
+  wait(20ms)
+  expect aim(tab) == 1.1
+}
+
+test "an early press on a button does nothing, however late it's let go" {
+  pointer = each(Pointer.mouse, Pointer.finger)
+  tab = paused_game("1.45")
+  spot = middle_of(tab, "Restart")
+  pointer.click(tab, middle_of(tab, "Resume"))
+  wait(250ms)
+  pointer.press(tab, spot)
+  wait(200ms)
+  pointer.lift(tab)
+  expect aim(tab) == 1.45
 }
