@@ -17,9 +17,13 @@ It's written in Stet, whose pages are experimental. It has been tried only in Ch
 Press or drag on the sky to choose the moon's orbit. The wheel, the slider, ↑ and ↓, and W and S do
 the same. Keep the dust just outside the moon's red band, and follow its edge as it gives way. P
 pauses, B goes back ten seconds, F runs three times as fast, and ? lists the other keys. The view
-follows the moon, so that the ring streams past it, unless you turn Follow off. For 0.4 seconds
-after a button starts, resumes or leaves a game, or asks or answers a question, the page ignores the
-pointer, so that a double click acts once.
+follows the moon, so that the ring streams past it, unless you turn Follow off.
+
+For 0.4 seconds after a click or a tap starts, resumes or leaves a game, or asks or answers a
+question, the page ignores the pointer, so that a double click acts once. A press from that time
+does nothing, however long it's held, unless it's on the sky or the slider and moves more than eight
+pixels. Then it steers once the 0.4 seconds are over, if it's still down. After a key, even one that
+presses a button, the pointer steers at once.
 
 In a game, Space and Enter press the button that has the focus, and pause or resume if none has. A
 click or a tap on Back 10 s or Restart gives the focus to Pause, so those two take these keys only

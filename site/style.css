@@ -23,9 +23,10 @@ main.dark {
   background: var(--night);
 }
 
-/* For a moment after a button changes the screen, nothing takes the rest of a double click. */
+/* For a moment after a button changes the screen, only what can be dragged to steer hears a press. */
 .settling { touch-action: none }
 .settling > * { pointer-events: none }
+.settling .game :is(.sky, .cover) { pointer-events: auto }
 
 body { background: var(--night); font-variant-numeric: tabular-nums }
 h1, h2, p, dl, dd { margin: 0 }
@@ -101,7 +102,9 @@ h1, h2, p, dl, dd { margin: 0 }
 
 .panel .controls { gap: 0.7rem; margin-top: auto }
 .orbit { display: flex; align-items: center; gap: 0.6rem; color: var(--muted-foreground); font-size: 0.8rem }
-.orbit input { flex: 1; min-width: 0 }
+.track { position: relative; display: flex; flex: 1; min-width: 0 }
+.track input { flex: 1; min-width: 0 }
+.track .cover { position: absolute; inset: 0; touch-action: none }
 .buttons { display: grid; grid-template-columns: repeat(3, minmax(0, 1fr)); gap: 0.4rem }
 .buttons button { padding-inline: 0.3rem }
 .buttons.four { grid-template-columns: 4fr 5fr 4fr 4fr }

@@ -12,6 +12,7 @@ import ./play { Play }
 import ./result { Result }
 import ./session
 import ./records
+import ./settling
 import ./sound
 import ./timeline
 import ./unfinished
@@ -48,6 +49,7 @@ view Page() {
 
   fn press_key(key: KeyEvent) {
     if key.ctrl or key.meta or key.alt or session.screen is not :play | :replay { return }
+    settling.note_key()
     if helm.direction_of(key.key) is some(direction) and session.phase == :playing {
       key.prevent_default()
       session.press(direction)
@@ -63,7 +65,7 @@ view Page() {
 
   <main
     class="dark"
-    class.settling={session.is_settling}
+    class.settling={settling.is_settling}
     on.keydown={press_key(event)}
     on.keyup={if helm.direction_of(event.key) is some(direction) { session.release(direction) }}
   >

@@ -1,10 +1,15 @@
 // The buttons, the slider and the keys.
 import icons { Icon }
 import widgets/shortcuts
+import ./grip { grip }
 import ./rules/game { furthest_orbit, nearest_orbit }
 import ./session
+import ./settling
 import ./sound
 import ./timeline { Timeline }
+
+// The slider's thumb is this wide, and stops half of that short of each end.
+const thumb_pixels = 16.0
 
 pub type Action = pause | go_back | hurry | restart | leave | stop_watching | ride | mute | help
 
@@ -87,7 +92,10 @@ view Back() {
     // The button leaves a gap, so that a late press doesn't land on another.
     <span></span>
   } else {
-    <Drastic on.click={run(:go_back)} on.keydown.enter={if event.repeat { event.prevent_default() }}>
+    <Drastic
+      on.click={run(:go_back)}
+      on.keydown.enter={if event.repeat { event.prevent_default() }}
+    >
       <Icon name={icons.rewind}/>
       "Back 10 s"
     </Drastic>
@@ -101,18 +109,38 @@ view Drastic(children: view(), ...button) {
 }
 
 view Orbit() {
+  live hold = grip()
+
   <div class="orbit">
     <span aria-hidden="true">"Inward"</span>
-    <input
-      type="range"
-      aria-label="Moon's orbit"
-      min={nearest_orbit}
-      max={furthest_orbit}
-      step="0.005"
-      disabled={session.phase != :playing}
-      value={session.aim}
-      on.input={session.steer_to(value)}
-    />
+    <div class="track">
+      <input
+        type="range"
+        aria-label="Moon's orbit"
+        min={nearest_orbit}
+        max={furthest_orbit}
+        step="0.005"
+        disabled={session.phase != :playing}
+        value={session.aim}
+        on.input={session.steer_to(value)}
+      />
+
+      // The slider itself would jump to an early press, so this takes it until it's let go.
+      if settling.is_settling or @hold.is_held {
+        <div
+          class="cover"
+          on.pointerdown={@hold.press(event, orbit_along(event))}
+          on.pointermove={@hold.drag(event, orbit_along(event))}
+          on.pointerup={@hold.release(event)}
+          on.pointercancel={@hold.release(event)}
+        ></div>
+      }
+    </div>
     <span aria-hidden="true">"Outward"</span>
   </div>
+}
+
+fn orbit_along(event: PointerEvent) -> F64 {
+  share = (event.x - thumb_pixels / 2.0) / (event.width - thumb_pixels)
+  nearest_orbit + share * (furthest_orbit - nearest_orbit)
 }

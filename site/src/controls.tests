@@ -48,6 +48,7 @@ test "a key that's held for 0.9 seconds of the game goes as far with Fast on as 
 test "the slider and the wheel steer too" {
   tab = start_game()
   tab.type("Moon's orbit", "1.4")
+  settle()
   tab.scroll_by(canvas, 0.0, 100.0)
   wait(1s)
   expect aim(tab) == 1.38 and shows_moon(tab, 0.0, 1.38)

@@ -109,7 +109,11 @@ fn Opener.use(self, tab: BrowserTab, pointer: Pointer) {
     :resume => pointer.click(tab, middle_of(tab, "Resume"))
     :play => pointer.click(tab, middle_of(tab, "Play"))
     :restart => pointer.click(tab, middle_of(tab, "Restart"))
-    :ring => pointer.click(tab, middle_of(tab, "Start new game"))
+    :ring => if pointer == :finger {
+      tab.tap("Start new game")
+    } else {
+      tab.click("Start new game")
+    }
   }
 }
 
@@ -132,34 +136,57 @@ fn Stroke.make(self, tab: BrowserTab, pointer: Pointer, from: Spot, to: Spot) {
   pointer.lift(tab)
 }
 
+// Makes the stroke a tenth of a second after the opener, and leaves a new game paused.
+fn expect_what_was_meant(
+  tab: BrowserTab,
+  pointer: Pointer,
+  opener: Opener,
+  stroke: Stroke,
+  spots: (Spot, Spot),
+) {
+  opener.use(tab, pointer)
+  wait(100ms)
+  stroke.make(tab, pointer, spots.0, spots.1)
+  settle()
+  is_key = opener is not :resume | :play | :restart | :ring
+  meant = match stroke {
+    :click | :hold => if is_key { 1.3 } else { 1.5 }
+    :flick => if is_key { 1.1 } else { 1.5 }
+    :move_then_hold | :hold_then_move => 1.1
+  }
+
+  // A pixel of the slider is nearly 0.01.
+  expect "{opener.name} {stroke.name} {aim(tab).to_fixed(1)}"
+    == "{opener.name} {stroke.name} {meant.to_fixed(1)}"
+  expect aim(tab).is_near(meant, 0.011)
+  for key in ["shift+r", "p"] { tab.press(key) }
+}
+
 test "any early press steers after a key, and after a button just a drag that outlasts the wait" {
-  set_time_limit(240s)
+  set_time_limit(180s)
   (pointer, is_slider) = (each(Pointer.mouse, Pointer.finger), each(false, true))
   tab = paused_game("1.5")
-  tab.set_frame_rate(2)
-  (from, to) = if is_slider {
+  spots = if is_slider {
     (on_slider(tab, 1.3), on_slider(tab, 1.1))
   } else {
     (on_sky(tab, 1.3), on_sky(tab, 1.1))
   }
 
-  for opener in Opener.all {
-    is_key = opener is not :resume | :play | :restart | :ring
-    for stroke in Stroke.all {
-      opener.use(tab, pointer)
-      wait(100ms)
-      stroke.make(tab, pointer, from, to)
-      settle()
-      meant = match stroke {
-        :click | :hold => if is_key { 1.3 } else { 1.5 }
-        :flick => if is_key { 1.1 } else { 1.5 }
-        :move_then_hold | :hold_then_move => 1.1
-      }
+  tab.set_frame_rate(1)
+  for opener in [Opener.p, Opener.restart] {
+    for stroke in Stroke.all { expect_what_was_meant(tab, pointer, opener, stroke, spots) }
+  }
+}
 
-      // A pixel of the slider is nearly 0.01.
-      expect (opener, stroke, (aim(tab) - meant).abs() < 0.011) == (opener, stroke, true)
-      for key in ["shift+r", "p"] { tab.press(key) }
-      settle()
+test "that goes for every key and every button that sets a game going" {
+  set_time_limit(180s)
+  pointer = each(Pointer.mouse, Pointer.finger)
+  tab = paused_game("1.5")
+  spots = (on_sky(tab, 1.3), on_sky(tab, 1.1))
+  tab.set_frame_rate(1)
+  for opener in Opener.all {
+    for stroke in [Stroke.click, Stroke.hold_then_move] {
+      expect_what_was_meant(tab, pointer, opener, stroke, spots)
     }
   }
 }

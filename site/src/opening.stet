@@ -7,6 +7,7 @@ import ./rules/game { Status }
 import ./rules/kept { Flaw, Kept, Restoring }
 import ./rules/recording { Recording }
 import ./session
+import ./settling
 import ./unfinished
 import ./words
 import ./worlds { World }
@@ -50,7 +51,7 @@ pub action continue_game() {
 pub action open_world(world: World) {
   skip if running
 
-  session.settle()
+  settling.begin()
   {
     kept = await worlds.game_of(world.key) else return notices.warn("That world couldn't be read.")
 
@@ -81,7 +82,7 @@ fn erase(world: World) {
 }
 
 fn restore(kept: Kept, status: Status) -> Recording {
-  session.settle()
+  settling.begin()
   var restoring = Restoring(kept)
   while not restoring.is_done() {
     @share_done = restoring.share_done()
@@ -112,7 +113,7 @@ fn may_delete_flawed(noun: Str, flaw: Flaw) -> Bool {
 
 // The second half of a double click must neither answer the question nor land on what's under it.
 fn ask(title: Str, detail: Str, accept: Str) -> Bool {
-  session.settle()
+  settling.begin()
   is_accepted = await dialog.confirm(
     title,
     detail: detail,
@@ -120,7 +121,7 @@ fn ask(title: Str, detail: Str, accept: Str) -> Bool {
     decline: "Keep it",
     is_destructive: true,
   )
-  session.settle()
+  settling.begin()
   is_accepted
 }
 

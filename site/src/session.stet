@@ -13,6 +13,7 @@ import ./rules/motion
 import ./rules/pilot
 import ./rules/recording { Recording }
 import ./rules/replay { Replay, step_ten_seconds_before, step_to_watch }
+import ./settling
 import ./sound
 import ./unfinished { Unfinished }
 import ./worlds
@@ -81,7 +82,6 @@ pub live is_paused = @phase is :paused | :watching_paused
 // This is the orbit that the moon is heading for.
 pub live aim = @watched?.aim() else @steering.aim
 pub live has_steered = @steering.has_steered
-pub live is_settling = settle.running
 
 live sticking_speed = @game.dust.sticking_speed
 pub live rough_gap = forecast.rough_gap(@sticking_speed)
@@ -160,15 +160,7 @@ fn save(is_routine: Bool = false) {
 
 fn enter(next: Phase) {
   @phase = next
-  settle()
-}
-
-// The second half of a double click lands on whatever has taken the button's place, and could send
-// the moon through the ring. So the page takes no presses while this is running.
-pub action settle() {
-  restart if running
-
-  await sleep(400ms)
+  settling.begin()
 }
 
 pub fn restart() { begin(@level_number) }

@@ -1,5 +1,6 @@
 // The canvas, on which the ring is painted and the moon is steered.
 import browser
+import ./grip { grip }
 import ./paint/backdrop
 import ./paint/bodies
 import ./paint/camera { Camera, Point }
@@ -10,36 +11,32 @@ import ./paint/shapes { Pen }
 import ./paint/sparks
 import ./paint/wake
 import ./session
+import ./settling
 
 pub view Sky() {
-  // This is the pointer that's steering. A second finger takes over from the first.
-  var held: Int? = none
+  live hold = grip()
 
   <canvas
     class="sky"
     role="img"
     aria-label="The ring"
     on.mount={await animate(element)}
-    on.pointerdown={
-      if event.button != 0 { return }
-      @held = event.id
-      steer_toward(event)
-    }
-    on.pointermove={if @held == event.id { steer_toward(event) }}
-    on.pointerup={if @held == event.id { @held = none }}
-    on.pointercancel={if @held == event.id { @held = none }}
+    on.pointerdown={@hold.press(event, orbit_under(event))}
+    on.pointermove={@hold.drag(event, orbit_under(event))}
+    on.pointerup={@hold.release(event)}
+    on.pointercancel={@hold.release(event)}
     on.wheel={roll(event)}
   ></canvas>
 }
 
-fn steer_toward(event: PointerEvent) {
+fn orbit_under(event: PointerEvent) -> F64 {
   camera = Camera { width: event.width, height: event.height }
-  session.steer_to(camera.distance_at(Point { x: event.x, y: event.y }))
+  camera.distance_at(Point { x: event.x, y: event.y })
 }
 
 // With Ctrl, the wheel is left to zoom the page.
 fn roll(event: PointerEvent) {
-  if event.ctrl or session.phase != :playing { return }
+  if event.ctrl or session.phase != :playing or settling.is_settling { return }
   event.prevent_default()
   session.steer_to(session.aim - (event.dy / 5000.0).clamp(-0.03, 0.03))
 }
