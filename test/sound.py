@@ -20,11 +20,36 @@ SOUND_BUTTON = """
 """
 
 
-def toggle_in_another_tab(browser):
-    other = Tab(browser)
-    other.click("Continue")
+def start_anew(tab):
+    for button in ["Play First Light", "Start new game"]:
+        tab.click(button)
+    tab.park(1.3)
+
+
+def continue_game(tab):
+    for button in ["Continue", "Resume"]:
+        tab.click(button)
+    tab.park(1.3)
+
+
+def watch_replay(tab):
+    continue_game(tab)
+    tab.park(1.0)
+    for button in ["Fast", "Watch"]:
+        tab.click(button)
+
+
+def toggle_here(tab):
+    tab.click("Sound")
+
+
+def toggle_elsewhere(tab):
+    tab.click("Pause")
+    other = Tab(tab.browser)
+    other.click("Continue" if other.texts(".continue") else "Play First Light")
     other.click("Sound")
     other.close()
+    tab.click("Play")
 
 
 def expect_silence(tab):
@@ -45,12 +70,18 @@ with new_profile() as start_browser, start_browser() as browser:
         tab.click(button)
     tab.close()
 
-    tab = Tab(browser, COUNT_NOTES)
-    tab.click("Continue")
-    tab.wait_for(".paused")
-    toggle_in_another_tab(browser)
-    tab.click("Resume")
-    tab.park(1.3)
-    expect_chimes(tab)
-    tab.click("Sound")
-    expect_silence(tab)
+    # Each tab is muted from the time that it opens until its game is under way.
+    for begin, turn_on, turn_off in [
+        (continue_game, toggle_elsewhere, toggle_here),
+        (start_anew, toggle_here, toggle_elsewhere),
+        (start_anew, toggle_elsewhere, toggle_elsewhere),
+        (watch_replay, toggle_elsewhere, toggle_here),
+    ]:
+        print(begin.__name__, turn_on.__name__, turn_off.__name__, flush=True)
+        tab = Tab(browser, COUNT_NOTES)
+        begin(tab)
+        turn_on(tab)
+        expect_chimes(tab)
+        turn_off(tab)
+        expect_silence(tab)
+        tab.close()
