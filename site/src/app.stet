@@ -22,7 +22,9 @@ import ./worlds
 claim before worlds.erase(_) { dialog.confirm returned true }
 
 // Nor does it go before the page has tried to save its time and medals apart from it.
-claim before worlds.erase(key) { any records.keep_apart(world) returned _ { world.key == key } }
+claim before worlds.erase(key) {
+  any records.keep_apart(world) returned _ { world.key == key }
+}
 
 claim never uses Storage.set except [
   worlds.add,

@@ -22,21 +22,15 @@ var was_pressed_early = false
 
 // These hear each event before the control that it's for does.
 task listen {
-  window.on_pointerdown(
-    event => {
-      @was_pressed_early = @is_settling
-      if @was_pressed_early { event.prevent_default() }
-    },
-    capture: true,
-  )
+  window.on_pointerdown(event => {
+    @was_pressed_early = @is_settling
+    if @was_pressed_early { event.prevent_default() }
+  }, capture: true)
 
-  window.on_click(
-    event => {
-      @is_by_pointer = event.detail > 0
-      if @is_by_pointer and @was_pressed_early { event.stop_propagation() }
-    },
-    capture: true,
-  )
+  window.on_click(event => {
+    @is_by_pointer = event.detail > 0
+    if @is_by_pointer and @was_pressed_early { event.stop_propagation() }
+  }, capture: true)
 
   await until false
 }
