@@ -17,11 +17,18 @@ pub live is_muted = @muting.value
 var audio: AudioContext? = none
 var last_note_at = -1.0
 
-// A browser allows sound only after a click or a key press, so call this from one.
+// A browser allows sound only after a click or a key press, and some only during one. So call this
+// from one where that can be done.
 pub fn wake() {
   if @audio is none and not @is_muted and window.supports("AudioContext") {
     @audio = AudioContext()
   }
+}
+
+// This is none just when nothing can be heard. Another tab may have turned Sound on.
+fn speaker() -> AudioContext? {
+  wake()
+  if @is_muted { none } else { @audio }
 }
 
 pub fn toggle() {
@@ -31,9 +38,9 @@ pub fn toggle() {
 }
 
 pub fn hear(events: [Event]) {
-  context = @audio else return
+  context = speaker() else return
   event = events.max_by(it => it.size) else return
-  if @is_muted or context.current_time - @last_note_at < rest_seconds { return }
+  if context.current_time - @last_note_at < rest_seconds { return }
   @last_note_at = context.current_time
   weight = min(F64(event.size).sqrt() / 20.0, 1.0)
   match event.what {
@@ -62,8 +69,7 @@ expect pitch_at(5) == 2.0 * lowest_pitch
 expect pitch_for(2) > pitch_for(20) > pitch_for(200) > pitch_for(1600) == lowest_pitch
 
 fn play(pitch: F64, shape: OscillatorType, loudness: F64, seconds: F64, delay: F64 = 0.0) {
-  context = @audio else return
-  if @is_muted { return }
+  context = speaker() else return
   start = context.current_time + delay
   tone = OscillatorNode(context, frequency: pitch, type: shape)
   volume = GainNode(context)
