@@ -65,25 +65,25 @@ fn keep(title: Str, record: Record) -> Bool {
 task catch_up {
   restart on worlds.changes
 
-  // The worlds are read first, since one that another tab deletes meanwhile leaves its file.
+  // The menu needn't wait for the worlds to have these.
+  @filed = await read_filed()
   var earned = Records {}
   for world in (await worlds.list()).worlds {
     if world.card is some(card) { earned.add(card.ring, record_of(card.seconds, card.medals)) }
   }
 
-  @filed = await read_filed()
   @of_worlds = earned
   for title, record in earned.rings { _ = await keep(title, record) }
 }
 
 fn read_filed() -> Records {
-  var all = Records {}
-  for (_, file) in (await Storage.files(prefix)) else [] {
-    text = (await Files.read_text(file)) else continue
-    all = all.joined(sealed.read<Records>(text) else continue)
+  files = (await Storage.files(prefix)) else []
+  var union = Records {}
+  for text in await all_of(files, ((_, file)) => await Files.read_text(file)) {
+    if sealed.read<Records>(text else "") is some(found) { union = union.joined(found) }
   }
 
-  all
+  union
 }
 
 fn record_of(seconds: F64, earned: List<Medal>) -> Record {

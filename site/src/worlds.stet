@@ -16,6 +16,9 @@ import ./words
 // A key goes on with the time of the birth, so even a damaged world has its date.
 const prefix = "world/"
 
+// Each read can take a whole frame while a ring is being drawn, so many go together.
+const reads_at_once = 50
+
 // What the list shows of a world, without playing its game again.
 pub data Card {
   name: Text,
@@ -90,7 +93,10 @@ pub fn list() -> Listing {
   // Text is read first, so that a world that's being filed meanwhile is in one or the other.
   var worlds = Map.of(held_keys(), key => (key, world_of(key, Storage.get(:local, key))))
   files = await Storage.files(prefix)
-  for (key, file) in files else [] { worlds[key] = world_of(key, await Files.read_text(file)) }
+  for batch in (files else []).chunks(reads_at_once) {
+    texts = await all_of(batch, ((_, file)) => await Files.read_text(file))
+    for at, (key, _) in batch { worlds[key] = world_of(key, texts[at]) }
+  }
 
   Listing { worlds: worlds.values(), has_files: files is not none }
 }
