@@ -12,7 +12,8 @@ import tempfile
 import threading
 import time
 
-PATIENCE = 120
+# In seconds. On Fast, the slowest of 300 layouts took 83 to win.
+PATIENCE = 300
 
 
 class QuietHandler(http.server.SimpleHTTPRequestHandler):
