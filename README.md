@@ -10,6 +10,7 @@ It's written in Stet, whose pages are experimental. It has been tried only in Ch
     stet run --watch    # serves it at http://127.0.0.1:8080 (needs Node 22.15 or later)
     stet prove          # proves the claims
     stet test           # runs the tests, many of them in Chromium
+    stet test --scripts # also kills a real Chromium, and counts its notes (needs Python 3)
     stet release        # writes the site to site/dist
 
 ## Playing
@@ -27,7 +28,8 @@ presses a button, the pointer steers at once.
 
 In a game, Space and Enter press the button that has the focus, and pause or resume if none has. A
 click or a tap on Back 10 s or Restart gives the focus to Pause, so those two take these keys only
-when they're reached by Tab.
+when they're reached by Tab. Sound is one choice for all tabs, and a game or a replay is heard
+whenever its button is lit.
 
 The game moves in steps of 0.02 seconds, and a frame decides only how many are taken. So the same
 layout, steered the same way at the same times on the game's clock, is the same game on any screen,
@@ -105,7 +107,13 @@ two, the timeline reached a moment within 0.03 and 0.1 seconds. Listing 100 worl
 Going back took at most 0.15 seconds in a game of a minute, and 0.2 in one of half an hour.
 
 Records go by a ring's name, so one that was set when the ring had a lower target still stands, and
-its time may be out of reach.
+its time may be out of reach. The page reads every world as it opens, so a record that only a world
+has comes a moment after the menu. That took half a second with 100 worlds.
+
+- Going back can't be undone, and may land in mid-slip, with the aim still in the dust.
+- Tapping the opposite key ends a held one: hold ↓ and tap ↑, and the moon stops.
+- The letter keys need a Latin keyboard layout.
+- A window of 568 by 320 has to be scrolled to reach the controls.
 
 ## How the rings are tuned
 
@@ -207,8 +215,10 @@ Page tests play a quick win, a late win and two kinds of loss, and read back the
 medals, the tree and parts of the canvas. A simple pilot wins each ring in a test, even with a slip,
 and a moon that's left alone for 150 seconds wins none, though those try just one layout of each
 ring. Other tests park in the dust, and herd 20 layouts of Snow Line. Others continue, reopen and
-watch games, with damaged saves, full storage and several tabs, and others go back. No test listens
-to the sound, and a browser that refuses the page its storage altogether was tried only by hand.
+watch games, with damaged saves, full storage and several tabs, and others go back. Others press
+early by mouse and finger, and pick the tree's dots in many windows. One script kills the browser
+after a win, and another counts the notes that the page starts. No test hears how they sound, and a
+browser that refuses the page its storage altogether was tried only by hand.
 
 ## Where the brief was silent
 
@@ -232,6 +242,7 @@ to the sound, and a browser that refuses the page its storage altogether was tri
 | session.stet | The game that's being played or watched, and the frame loop |
 | unfinished.stet, worlds.stet, records.stet | What's kept in the browser |
 | opening.stet | Starting, opening and deleting, with their questions |
+| settling.stet, grip.stet | The 0.4 seconds after a click, and which presses steer |
 | pace.stet | Turns frames into the game's steps, and gives the picture between two steps |
 | sky.stet, paint/ | The canvas |
 | menu.stet, gallery.stet, play.stet, result.stet | The screens. A replay uses play.stet, with timeline.stet. |
