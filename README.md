@@ -28,8 +28,9 @@ presses a button, the pointer steers at once.
 
 In a game, Space and Enter press the button that has the focus, and pause or resume if none has. A
 click or a tap on Back 10 s or Restart gives the focus to Pause, so those two take these keys only
-when they're reached by Tab. Sound is one choice for all tabs, and a game or a replay is heard
-whenever its button is lit.
+when they're reached by Tab.
+
+Sound is one choice for all tabs, and a game or a replay is heard whenever its button is lit.
 
 The game moves in steps of 0.02 seconds, and a frame decides only how many are taken. So the same
 layout, steered the same way at the same times on the game's clock, is the same game on any screen,
