@@ -114,6 +114,7 @@ has comes a moment after the menu. That took half a second with 100 worlds.
 - Going back can't be undone, and may land in mid-slip, with the aim still in the dust.
 - Tapping the opposite key ends a held one: hold ↓ and tap ↑, and the moon stops.
 - The letter keys need a Latin keyboard layout.
+- Enter picks a dot in the family tree, and Space doesn't.
 - A window of 568 by 320 has to be scrolled to reach the controls.
 
 ## How the rings are tuned
