@@ -1,5 +1,7 @@
 import test_tabs { BrowserTab, TestColor, becomes_true, css, open_tab, role, wait }
-import ./helpers { canvas, color_at, numbers, press_orbit, shows_moon, start_game }
+import ./helpers {
+  canvas, clock, color_at, is_in_view, numbers, open_page, press_orbit, shows_moon, start_game,
+}
 
 with test_tabs
 
@@ -24,7 +26,7 @@ test "a gentle pass gathers clumps and loses nothing" {
   tab = start_game()
   press_orbit(tab, 1.39)
   wait(8s)
-  expect tab.has_text(css(".coach"), "Gentle ripples") and tab.texts(role(:timer)) == ["0:08"]
+  expect tab.has_text(css(".coach"), "Gentle ripples") and clock(tab) == "0:08"
   [loose, clumped, lost] = numbers(tab, ".ledger dd")[..] else panic("the ledger has three figures")
   expect clumped > 50 and lost == 0 and loose + clumped == 1400
   largest = numbers(tab, ".headline strong")[0]
@@ -90,9 +92,7 @@ test "collisions that stuck are left of the sticking speed, and fast ones are ri
 }
 
 test "on a phone, a game opens with the ring and its controls in view" {
-  tab = open_tab("/")
-  tab.set_frame_rate(10)
-  tab.resize(360, 640)
+  tab = open_page(size: (360, 640))
   expect not tab.overflows_horizontally(css("html"))
   tab.click("Play Waking Star")
   wait(200ms)
@@ -101,49 +101,40 @@ test "on a phone, a game opens with the ring and its controls in view" {
   expect pause.y + pause.height <= 640.0
 }
 
-fn is_in_window(tab: BrowserTab, target: Str, window_height: Int) -> Bool {
-  box = tab.bounding_box(target)
-  box.y >= 0.0 and box.height > 0.0 and box.y + box.height <= F64(window_height)
-}
-
 test "on a phone, the help opens at its first words" {
-  tab = start_game()
-  tab.resize(360, 640)
+  tab = start_game(size: (360, 640))
   tab.press("?")
   wait(500ms)
-  expect is_in_window(tab, css(".help h2"), 640)
+  expect is_in_view(tab.bounding_box(css(".help h2")), 640)
 }
 
 test "in any window, each screen and the help open with their heading in view" {
   set_time_limit(120s)
   (width, height) = each((740, 360), (360, 560), (1280, 560))
-  tab = open_tab("/")
-  tab.set_frame_rate(10)
-  tab.resize(width, height)
+  tab = open_page(size: (width, height))
   var hidden = List<Text>()
-  if not is_in_window(tab, css("h1"), height) { hidden.push("menu") }
+  if not is_in_view(tab.bounding_box(css("h1")), height) { hidden.push("menu") }
   if tab.bounding_box("How to play").height < 10.0 { hidden.push("the help's button") }
 
   tab.press_in("How to play", "enter")
   wait(500ms)
-  if not is_in_window(tab, css(".help h2"), height) { hidden.push("help") }
+  if not is_in_view(tab.bounding_box(css(".help h2")), height) { hidden.push("help") }
 
   tab.press("escape")
   tab.click("Play The Hearth")
   press_orbit(tab, 0.9)
-  if not is_in_window(tab, canvas, height) { hidden.push("game") }
+  if not is_in_view(tab.bounding_box(canvas), height) { hidden.push("game") }
 
   tab.click("Fast")
   expect becomes_true(30s, () => tab.count(css(".result")) == 1)
   wait(1s)
-  if not is_in_window(tab, css(".summary hgroup"), height) { hidden.push("result") }
+  if not is_in_view(tab.bounding_box(css(".summary hgroup")), height) { hidden.push("result") }
   expect hidden == []
 }
 
 test "nothing that's pressed at random makes the page panic" {
   set_time_limit(120s)
-  tab = start_game()
-  tab.resize(700, 500)
+  tab = start_game(size: (700, 500))
   tab.run_random_steps(60)
   expect tab.count(css("h1")) == 1
 }

@@ -1,16 +1,10 @@
 import test_tabs { BrowserTab, css, open_blank_tab, open_tab, role, wait }
 import ./helpers {
-  answer, canvas, drop_unfinished, numbers, pixel_at, point_at, press_orbit, settle, shows_moon,
-  start_game,
+  aim, answer, canvas, clock, drop_unfinished, numbers, open_page, pixel_at, point_at, press_orbit,
+  press_pointer, settle, shows_moon, start_game,
 }
 
 with test_tabs
-
-fn aim(tab: BrowserTab) -> F64 {
-  tab.value("Moon's orbit").to_float() else panic("a slider's value is a number")
-}
-
-fn time(tab: BrowserTab) -> Text { tab.texts(role(:timer)).join("") }
 
 test "each tap of a key moves the moon one notch" {
   tab = start_game()
@@ -73,10 +67,10 @@ test "a pause stops the clock and the steering, and forgets a held key" {
   tab.press("p")
   tab.press("up")
   wait(2s)
-  expect tab.is_visible("Paused") and time(tab) == "0:01" and aim(tab) == 1.49
+  expect tab.is_visible("Paused") and clock(tab) == "0:01" and aim(tab) == 1.49
   tab.click("Resume")
   wait(1400ms)
-  expect not tab.is_visible("Paused") and time(tab) == "0:02" and aim(tab) == 1.49
+  expect not tab.is_visible("Paused") and clock(tab) == "0:02" and aim(tab) == 1.49
 }
 
 test "leaving the window pauses the game" {
@@ -91,10 +85,10 @@ test "fast forward runs the clock three times as fast" {
   settle()
   tab.click("Fast")
   wait(2300ms)
-  expect time(tab) == "0:07" and tab.attribute("Fast", "aria-pressed") == "true"
+  expect clock(tab) == "0:07" and tab.attribute("Fast", "aria-pressed") == "true"
   tab.press("f")
   wait(2s)
-  expect time(tab) == "0:09"
+  expect clock(tab) == "0:09"
 }
 
 test "a restart brings back every grain, even from a pause" {
@@ -104,7 +98,7 @@ test "a restart brings back every grain, even from a pause" {
   expect numbers(tab, ".ledger dd")[0] < 1400
   tab.click("Pause")
   tab.click("Restart")
-  expect numbers(tab, ".ledger dd") == [1400, 0, 0] and time(tab) == "0:00" and aim(tab) == 1.5
+  expect numbers(tab, ".ledger dd") == [1400, 0, 0] and clock(tab) == "0:00" and aim(tab) == 1.5
   expect tab.count(css(".paused")) == 0
 }
 
@@ -113,7 +107,7 @@ test "the help pauses the game, and keeps the game's keys from it" {
   tab.press("?")
   for key in ["p", "down"] { tab.press(key) }
   wait(2s)
-  expect tab.is_visible(role(:dialog, "How to play")) and time(tab) == "0:00"
+  expect tab.is_visible(role(:dialog, "How to play")) and clock(tab) == "0:00"
   tab.press("escape")
   expect tab.count(role(:dialog)) == 0 and tab.is_visible("Paused") and aim(tab) == 1.5
 }
@@ -172,8 +166,7 @@ test "a double click on a button doesn't send the moon through the ring" {
   tab.click("Pause")
   tab.hover("Resume")
   for _ in 0..2 {
-    tab.pointer_down()
-    tab.pointer_up()
+    press_pointer(tab)
     wait(150ms)
   }
 
@@ -204,8 +197,7 @@ fn after_pressing(tab: BrowserTab, button: Str, point: (F64, F64), times: Int) -
   box = tab.bounding_box(button)
   tab.point_at(button, point.0 * box.width, point.1 * box.height)
   for _ in 0..times {
-    tab.pointer_down()
-    tab.pointer_up()
+    press_pointer(tab)
     wait(200ms)
   }
 
@@ -216,10 +208,7 @@ fn after_pressing(tab: BrowserTab, button: Str, point: (F64, F64), times: Int) -
 
 test "wherever a button that changes the screen is pressed, twice does the same as once" {
   set_time_limit(180s)
-  tab = open_tab("/")
-  tab.set_frame_rate(1)
-  (width, height) = each((390, 800), (800, 700))
-  tab.resize(width, height)
+  tab = open_page(frame_rate: 1, size: each((390, 800), (800, 700)))
   for ring in ["First Light", "The Divide", "Snow Line", "The Hearth", "Waking Star"] {
     buttons = ["Play {ring}", "Rings"]
     once = buttons.map(button => after_pressing(tab, button, (0.5, 0.5), 1))

@@ -1,7 +1,8 @@
 import test_tabs { BrowserTab, TestColor, becomes_true, css, open_tab, wait }
 import ./helpers {
-  answer, delete_row, figures, figures_of, finish_on_fast, key_of, number_in, offered, open_by,
-  open_menu, saved_game, show_worlds, win_game, won_game,
+  answer, delete_row, figures, figures_of, finish_on_fast, first_light_at, key_of, number_in,
+  offered, open_by, open_menu, show_worlds, store_nearly_won, store_unfinished, store_world,
+  win_game, won_game,
 }
 import ./rules/family { family_of }
 import ./rules/kept { parked }
@@ -66,7 +67,7 @@ test "a row has the world's portrait, name, ring, size, time, medals and date, a
   set_time_limit(120s)
   tab = open_menu()
   world = won_game(1)
-  tab.store_file(key_of(2), worlds.text_of(world).bytes)
+  store_world(tab, 2, world)
   tab.store_file(key_of(1), "nonsense".bytes)
   show_worlds(tab)
   size = world.game.dust.largest()?.lineage.size else 0
@@ -101,8 +102,7 @@ test "two tabs that win one game in the same frame keep two worlds, which a thir
   set_time_limit(120s)
   (first, second, third) = (open_menu(), open_menu(), open_menu())
   show_worlds(third)
-  nearly_won = won_game(1, seconds: won_game(1).game.seconds - 0.5)
-  first.store(:unsent, "unfinished", saved_game(nearly_won))
+  store_nearly_won(first, 1)
   for tab in [first, second] { open_by(tab, "Continue") }
   for tab in [first, second] { tab.press("p") }
   expect becomes_true(3s, () => names(third) == [name_of(1), name_of(1)])
@@ -134,8 +134,8 @@ test "watching a kept world's merger at 0:55 changes no world, record or unfinis
   set_time_limit(180s)
   tab = open_menu()
   world = won_game(2)
-  tab.store_file(key_of(0), worlds.text_of(world).bytes)
-  tab.store(:unsent, "unfinished", saved_game(parked(levels[2], 1, 1.4, 20.01)))
+  store_world(tab, 0, world)
+  store_unfinished(tab, parked(levels[2], 1, 1.4, 20.01))
   show_worlds(tab)
   stored = all_stored(tab)
   open_by(tab, "Open {name_of(2)}")
@@ -152,7 +152,7 @@ test "watching a kept world's merger at 0:55 changes no world, record or unfinis
   expect tab.has_text(css(".told"), "At 0:55")
     and tab.has_text(css(".told"), "{smaller} met a {larger}")
   tab.press_in("Watch this merger", "enter")
-  expect figures(tab) == figures_of(won_game(2, seconds: merger.seconds - 3.01).game)
+  expect figures(tab) == figures_of(first_light_at(2, merger.seconds - 3.01).game)
   expect figures(tab).0 == ["0:52"]
 
   tab.type("Timeline", (merger.seconds - 0.03).to_fixed(2))
@@ -176,10 +176,9 @@ test "watching a kept world's merger at 0:55 changes no world, record or unfinis
 
 test "Same layout grows the same world again, which is listed and deleted by itself" {
   set_time_limit(180s)
-  tab = open_menu()
-  tab.set_frame_rate(10)
-  tab.store_file(key_of(0), worlds.text_of(won_game(1)).bytes)
-  tab.store(:unsent, "unfinished", saved_game(parked(levels[2], 1, 1.4, 1.0)))
+  tab = open_menu(frame_rate: 10)
+  store_world(tab, 0, won_game(1))
+  store_unfinished(tab, parked(levels[2], 1, 1.4, 1.0))
   show_worlds(tab)
   open_by(tab, "Open {name_of(1)}")
   wait(1s)
@@ -228,9 +227,8 @@ test "a world that's cut short or from a retuned ring isn't opened, and the othe
 test "with storage full, a world is shown and watched, isn't kept, and takes no other's place" {
   set_time_limit(120s)
   tab = open_menu()
-  tab.store_file(key_of(0), worlds.text_of(won_game(1)).bytes)
-  nearly_won = won_game(2, seconds: won_game(2).game.seconds - 0.5)
-  tab.store(:unsent, "unfinished", saved_game(nearly_won))
+  store_world(tab, 0, won_game(1))
+  store_nearly_won(tab, 2)
   tab.set_storage_full(true)
   open_by(tab, "Continue")
   tab.press("p")

@@ -1,7 +1,8 @@
 import test_tabs { BrowserTab, becomes_true, css, open_tab, role, wait }
 import ./helpers {
-  canvas, figures, figures_of, finish_on_fast, first_layout, offered, open_by, press_orbit,
-  saved_game, settle, show_worlds, shows_moon, start_game, won_game,
+  canvas, clock, continue_parked, figures, figures_of, finish_on_fast, first_layout, offered,
+  open_by, open_page, panel, press_orbit, settle, show_worlds, shows_moon, start_game, start_parked,
+  won_game,
 }
 import ./rules/kept { parked }
 import ./rules/levels { levels }
@@ -12,36 +13,7 @@ with test_tabs
 
 const back = "Back 10 s"
 
-fn clock(tab: BrowserTab) -> Text { tab.texts(role(:timer)).join("") }
-
-// Everything on the panel, down to where each collision's dot is.
-fn panel(tab: BrowserTab) -> List<Text> {
-  dots = List.filled_by(tab.count(css(".collisions circle")), at => {
-    tab.attribute(css(".collisions circle:nth-of-type({at + 1})"), "cx") else ""
-  })
-
-  tab.texts(css(".progress, .ledger, .collisions")) + [tab.value("Moon's orbit")] + dots
-}
-
 fn went_back(tab: BrowserTab) -> List<Text> { tab.texts(css(".went-back")) }
-
-// Parks the moon on First Light before the first step.
-fn start_parked(orbit: Str) -> BrowserTab {
-  tab = start_game()
-  tab.type("Moon's orbit", orbit)
-  tab.resize(900, 600)
-  tab
-}
-
-// Opens a game in which the moon was parked, paused at the first step that reached `seconds`.
-fn continue_parked(ring: Int, orbit: F64, seconds: F64) -> BrowserTab {
-  tab = open_tab("/")
-  tab.set_frame_rate(10)
-  tab.resize(900, 600)
-  tab.store(:unsent, "unfinished", saved_game(parked(levels[ring], 1, orbit, seconds)))
-  open_by(tab, "Continue")
-  tab
-}
 
 test "each press goes back ten seconds more, to the figures that the game had then" {
   set_time_limit(120s)
@@ -142,9 +114,7 @@ test "going back is saved at once, and the game is saved as often afterward" {
   tab = continue_parked(0, 1.3, 25.5)
   tab.press("b")
   landed = panel(tab)
-  other = open_tab("/")
-  other.set_frame_rate(10)
-  other.resize(900, 600)
+  other = open_page(size: (900, 600))
   expect offered(other) == ["First Light at 0:15"]
   open_by(other, "Continue")
   expect panel(other) == landed
@@ -225,8 +195,7 @@ test "it's offered neither as a game ends, nor at its result, nor in its replay"
 test "in a small window every control can be read and pressed, and the help lists B" {
   set_time_limit(120s)
   (width, height) = each((320, 640), (740, 360))
-  tab = start_game()
-  tab.resize(width, height)
+  tab = start_game(size: (width, height))
   wait(1s)
   expect not tab.overflows_horizontally(css("html, .panel, .buttons, .buttons button"))
   boxes = tab.bounding_boxes(css(".buttons button"))

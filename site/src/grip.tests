@@ -1,5 +1,5 @@
 import test_tabs { BrowserTab, css, wait }
-import ./helpers { canvas, pixel_at, settle, start_game }
+import ./helpers { aim, canvas, pixel_at, settle, start_parked }
 
 with test_tabs
 
@@ -7,10 +7,6 @@ type Pointer = mouse | finger
 
 // A pixel of the window.
 type Spot = (F64, F64)
-
-fn aim(tab: BrowserTab) -> F64 {
-  tab.value("Moon's orbit").to_float() else panic("a slider's value is a number")
-}
 
 fn on_sky(tab: BrowserTab, orbit: F64) -> Spot {
   (box, (x, y)) = (tab.bounding_box(canvas), pixel_at(tab, orbit, 0.0))
@@ -45,9 +41,7 @@ fn Pointer.click(self, tab: BrowserTab, at: Spot) {
 }
 
 fn paused_game(orbit: Str) -> BrowserTab {
-  tab = start_game()
-  tab.resize(900, 600)
-  tab.type("Moon's orbit", orbit)
+  tab = start_parked(orbit)
   settle()
   tab.press("p")
   tab

@@ -1,5 +1,5 @@
 // What the page tests share.
-import test_tabs { BrowserTab, TestColor, becomes_true, css, open_tab, role, wait }
+import test_tabs { BoundingBox, BrowserTab, TestColor, becomes_true, css, open_tab, role, wait }
 import ./rules/game { Game }
 import ./rules/kept { keep, parked }
 import ./rules/levels { levels }
@@ -7,24 +7,36 @@ import ./rules/recording { Recording }
 import ./sealed
 import ./unfinished { Unfinished }
 import ./words
+import ./worlds
 
 pub const canvas = role(:img, "The ring")
 
 // Random numbers are the same in every test, so this is the layout of each one's first game.
 pub const first_layout = 639468
 
-// Every frame has to be painted, so the tests get by with ten a second.
-pub fn start_game(ring: Str = "First Light") -> BrowserTab {
+// Every frame has to be painted, so the tests get by with few.
+pub fn open_page(frame_rate: Int = 10, size: (Int, Int)? = none) -> BrowserTab {
   tab = open_tab("/")
-  tab.set_frame_rate(10)
+  tab.set_frame_rate(frame_rate)
+  if size is some((width, height)) { tab.resize(width, height) }
+  tab
+}
+
+// This window has room for the list of worlds.
+pub fn open_menu(frame_rate: Int = 4) -> BrowserTab {
+  open_page(frame_rate: frame_rate, size: (1100, 600))
+}
+
+pub fn start_game(ring: Str = "First Light", size: (Int, Int)? = none) -> BrowserTab {
+  tab = open_page(size: size)
   tab.click("Play {ring}")
   tab
 }
 
-pub fn open_menu() -> BrowserTab {
-  tab = open_tab("/")
-  tab.set_frame_rate(4)
-  tab.resize(1100, 600)
+// Parks the moon on First Light before the first step.
+pub fn start_parked(orbit: Str) -> BrowserTab {
+  tab = start_game(size: (900, 600))
+  tab.type("Moon's orbit", orbit)
   tab
 }
 
@@ -40,14 +52,28 @@ pub fn point_at(tab: BrowserTab, right: F64, up: F64) {
   tab.point_at(canvas, x, y)
 }
 
+pub fn point_at_middle(tab: BrowserTab, box: BoundingBox) {
+  page_top = tab.bounding_box(css("main")).y
+  tab.point_at(css("main"), box.x + box.width / 2.0, box.y + box.height / 2.0 - page_top)
+}
+
+// Clicks whatever is under the pointer, if anything is.
+pub fn press_pointer(tab: BrowserTab) {
+  tab.pointer_down()
+  tab.pointer_up()
+}
+
 // The page takes no presses for a moment after a button has changed the screen.
 pub fn settle() { wait(400ms) }
 
 pub fn press_orbit(tab: BrowserTab, orbit: F64) {
   settle()
   point_at(tab, orbit, 0.0)
-  tab.pointer_down()
-  tab.pointer_up()
+  press_pointer(tab)
+}
+
+pub fn is_in_view(box: BoundingBox, window_height: Int) -> Bool {
+  box.y >= 0.0 and box.height > 0.0 and box.y + box.height <= F64(window_height)
 }
 
 pub fn color_at(tab: BrowserTab, right: F64, up: F64) -> TestColor {
@@ -67,6 +93,22 @@ pub fn number_in(text: Str) -> Int {
 
 pub fn numbers(tab: BrowserTab, selector: Str) -> List<Int> {
   tab.texts(css(selector)).map(text => number_in(text))
+}
+
+pub fn clock(tab: BrowserTab) -> Text { tab.texts(role(:timer)).join("") }
+
+pub fn aim(tab: BrowserTab) -> F64 {
+  tab.value("Moon's orbit").to_float() else panic("a slider's value is a number")
+}
+
+// Everything on the panel but its buttons, down to where each collision's dot is.
+pub fn panel(tab: BrowserTab) -> List<Text> {
+  dots = List.filled_by(tab.count(css(".collisions circle")), at => {
+    dot = css(".collisions circle:nth-of-type({at + 1})")
+    ["cx", "cy"].filter_map(name => tab.attribute(dot, name)).join(" ")
+  })
+
+  tab.texts(css(".panel > :not(.controls)")) + [tab.value("Moon's orbit")] + dots
 }
 
 // What the panel says of the clock, the largest body, the grains and the collisions.
@@ -107,22 +149,47 @@ pub fn answer(tab: BrowserTab, button: Str) {
 
 // What the page would have saved of this game.
 pub fn saved_game(recording: Recording) -> Text {
-  (seconds, aim) = (recording.game.seconds, recording.aims.last() else recording.game.moon_orbit)
-  sealed.write(Unfinished { id: "staged", seconds, aim, has_steered: true, game: keep(recording) })
+  sealed.write(Unfinished {
+    id: "staged",
+    seconds: recording.game.seconds,
+    aim: recording.aims.last() else recording.game.moon_orbit,
+    has_steered: true,
+    game: keep(recording),
+  })
 }
 
-// First Light, with the moon parked at 1.3 until it's won or `seconds` have passed.
-pub fn won_game(layout: Int, seconds: F64 = 300.0) -> Recording {
+pub fn store_unfinished(tab: BrowserTab, recording: Recording) {
+  tab.store(:unsent, "unfinished", saved_game(recording))
+}
+
+// Opens a game in which the moon was parked, paused at the first step that reached `seconds`.
+pub fn continue_parked(ring: Int, orbit: F64, seconds: F64) -> BrowserTab {
+  tab = open_page(size: (900, 600))
+  store_unfinished(tab, parked(levels[ring], 1, orbit, seconds))
+  open_by(tab, "Continue")
+  tab
+}
+
+// First Light as it stands at this time, with the moon parked at 1.3.
+pub fn first_light_at(layout: Int, seconds: F64) -> Recording {
   parked(levels[0], layout, 1.3, seconds)
 }
 
-// Continues such a game from just before its end, and returns in the frame of the world's birth.
+// That game, played to its end.
+pub fn won_game(layout: Int) -> Recording {
+  recording = first_light_at(layout, 300.0)
+  expect recording.game.status() == :grown
+  recording
+}
+
+// Leaves that game to be continued, half a second from its end.
+pub fn store_nearly_won(tab: BrowserTab, layout: Int) {
+  store_unfinished(tab, first_light_at(layout, won_game(layout).game.seconds - 0.5))
+}
+
+// Returns in the frame of the world's birth.
 pub fn win_game(tab: BrowserTab, layout: Int) {
-  tab.store(
-    :unsent,
-    "unfinished",
-    saved_game(won_game(layout, seconds: won_game(layout).game.seconds - 0.5)),
-  )
+  store_nearly_won(tab, layout)
   open_by(tab, "Continue")
   tab.press("p")
   expect becomes_true(2s, () => tab.has_text(css(".coach"), "A world is born!"))
@@ -137,6 +204,10 @@ pub fn show_worlds(tab: BrowserTab) {
 
 // The key of a world that was born this many days after noon on February 1, 2027.
 pub fn key_of(day: Int) -> Text { "world/{1_801_483_200_000 + day * 86_400_000}-staged" }
+
+pub fn store_world(tab: BrowserTab, day: Int, recording: Recording) {
+  tab.store_file(key_of(day), worlds.text_of(recording).bytes)
+}
 
 pub fn delete_row(tab: BrowserTab, row: Int, reply: Str) {
   settle()
@@ -153,9 +224,7 @@ pub fn finish_on_fast(tab: BrowserTab) {
 
 // Parks the moon in First Light's dust before the first step, and returns at the result.
 pub fn lose_game() -> BrowserTab {
-  tab = start_game()
-  tab.type("Moon's orbit", "1.0")
-  tab.resize(900, 600)
+  tab = start_parked("1.0")
   finish_on_fast(tab)
   tab
 }

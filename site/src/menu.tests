@@ -1,5 +1,5 @@
 import test_tabs { css, open_blank_tab, open_tab, role, wait }
-import ./helpers { numbers, press_orbit, settle, shows_moon, start_game }
+import ./helpers { clock, numbers, open_page, press_orbit, settle, shows_moon, start_game }
 
 with test_tabs
 
@@ -17,13 +17,12 @@ test "the menu lists each ring with its target" {
 }
 
 test "nothing of the pilot's game, or of presses on the menu, carries into the player's" {
-  tab = open_tab("/")
-  tab.set_frame_rate(10)
+  tab = open_page()
   press_orbit(tab, 1.0)
   for key in ["f", "p", "down"] { tab.press(key) }
   wait(3s)
   tab.click("Play First Light")
-  expect tab.texts(css("h1")) == ["First Light"] and tab.texts(role(:timer)) == ["0:00"]
+  expect tab.texts(css("h1")) == ["First Light"] and clock(tab) == "0:00"
   expect numbers(tab, ".ledger dd") == [1400, 0, 0] and tab.count(css(".collisions circle")) == 0
   expect tab.value("Moon's orbit") == "1.5" and tab.attribute("Fast", "aria-pressed") == "false"
 }
@@ -65,9 +64,7 @@ test "a ring's medal is named without a mouse" {
 }
 
 test "any record shows each medal by name, fits a phone, and leaves nothing to a tooltip" {
-  tab = open_tab("/")
-  tab.set_frame_rate(1)
-  tab.resize(320, 640)
+  tab = open_page(frame_rate: 1, size: (320, 640))
   names: List<Text> = ["Swift", "Gentle", "Thrifty"]
   for bits in 0..8 {
     earned = [0, 1, 2].filter(at => (bits >> at) % 2 == 1).map(at => names[at])

@@ -110,8 +110,7 @@ fn deserved(wins: [Win], ring: Int) -> List<Text> {
 test "through any worlds, deletions and crashes, each tab's menu has just the best that was earned" {
   set_time_limit(240s)
   var rng = random.new(each(1, 2))
-  tabs = [open_menu(), open_menu()]
-  for tab in tabs { tab.set_frame_rate(1) }
+  tabs = [open_menu(frame_rate: 1), open_menu(frame_rate: 1)]
   var wins = List<Win>(), kept = 0
   for day in 0..25 {
     tab = tabs[rng.below(2)]

@@ -1,7 +1,7 @@
 import test_tabs { BrowserTab, becomes_true, css, role, wait }
 import ./helpers {
-  finish_on_fast, first_layout, lose_game, number_in, numbers, play_gently, press_orbit, settle,
-  start_game,
+  clock, finish_on_fast, first_layout, lose_game, number_in, numbers, play_gently, press_orbit,
+  settle, start_game,
 }
 import ./rules/levels { levels }
 import ./rules/pilot
@@ -89,8 +89,7 @@ fn expect_legible_tree(tab: BrowserTab) {
 
 test "on a phone, the tree's labels can be read, and the zoom buttons are clear of it" {
   set_time_limit(180s)
-  tab = start_game()
-  tab.resize(320, 640)
+  tab = start_game(size: (320, 640))
   tab.type("Moon's orbit", "1.3")
   tab.press("f")
   expect becomes_true(60s, () => tab.is_visible("A world is born"))
@@ -115,7 +114,7 @@ test "following the page's advice grows a world, whose family tree adds up" {
   tab.press("shift+r")
   tab.click("Next ring: The Divide")
   expect tab.texts(css("h1")) == ["The Divide"]
-  expect numbers(tab, ".ledger dd") == [1200, 0, 0] and tab.texts(role(:timer)) == ["0:00"]
+  expect numbers(tab, ".ledger dd") == [1200, 0, 0] and clock(tab) == "0:00"
   expect tab.attribute("Fast", "aria-pressed") == "false"
 
   tab.reload()
@@ -124,8 +123,7 @@ test "following the page's advice grows a world, whose family tree adds up" {
 
 test "a late world misses its medal, and doesn't spoil an earlier record" {
   set_time_limit(180s)
-  tab = start_game()
-  tab.resize(900, 500)
+  tab = start_game(size: (900, 500))
   tab.store(:local, "records", `{"rings":{"First Light":{"best_seconds":70,"medals":["swift"]}}}`)
   settle()
   tab.click("Fast")
@@ -141,8 +139,7 @@ test "a late world misses its medal, and doesn't spoil an earlier record" {
 
 test "a ring that's left to the heat is spent, and can be tried again" {
   set_time_limit(180s)
-  tab = start_game(ring: "Waking Star")
-  tab.resize(900, 500)
+  tab = start_game(ring: "Waking Star", size: (900, 500))
   settle()
   tab.click("Fast")
   expect becomes_true(20s, () => tab.has_text(css(".coach"), "close to the fire"))
@@ -172,8 +169,7 @@ test "a ring that's left to the heat is spent, and can be tried again" {
 
 test "a moon that's parked in the dust grinds the ring away, and the result says so" {
   set_time_limit(180s)
-  tab = start_game()
-  tab.resize(900, 500)
+  tab = start_game(size: (900, 500))
   press_orbit(tab, 1.0)
   tab.click("Fast")
   expect becomes_true(40s, () => tab.is_visible("The ring is spent"))

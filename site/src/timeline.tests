@@ -1,7 +1,7 @@
 import test_tabs { BrowserTab, becomes_true, css, role, wait }
 import ./helpers {
-  canvas, color_at, figures, figures_of, first_layout, lose_game, numbers, offered, show_worlds,
-  press_orbit, settle, shows_moon,
+  canvas, clock, color_at, figures, figures_of, first_layout, lose_game, numbers, offered,
+  press_orbit, press_pointer, settle, show_worlds, shows_moon,
 }
 import ./rules/body { Body }
 import ./rules/levels { levels }
@@ -13,8 +13,6 @@ with test_tabs
 
 // The game that `lose_game` plays, as it was at this time.
 fn lost_game_at(seconds: F64) -> Game { pilot.parked(levels[0], first_layout, 1.0, seconds) }
-
-fn time(tab: BrowserTab) -> Text { tab.texts(role(:timer)).join("") }
 
 test "each moment of a lost game is as it was, whatever is pressed on the sky" {
   set_time_limit(120s)
@@ -56,17 +54,17 @@ test "a replay has Pause, Fast and Follow, takes no steering, and stops at the e
   wait(2s)
   tab.click("Pause")
   wait(1s)
-  expect time(tab) == "0:02" and shows_moon(tab, 0.0, 1.0) and tab.count(css(".hint")) == 0
+  expect clock(tab) == "0:02" and shows_moon(tab, 0.0, 1.0) and tab.count(css(".hint")) == 0
 
   for button in ["Fast", "Follow", "Play"] { tab.click(button) }
   wait(1s)
-  expect time(tab) == "0:05" and not shows_moon(tab, 0.0, 1.0)
+  expect clock(tab) == "0:05" and not shows_moon(tab, 0.0, 1.0)
 
   expect becomes_true(10s, () => tab.is_visible("Play"))
   wait(3s)
   expect figures(tab) == figures_of(lost_game_at(300.0))
   tab.press("p")
-  expect time(tab) == "0:00"
+  expect clock(tab) == "0:00"
   tab.press("escape")
   expect tab.is_visible("The ring is spent") and tab.stored(:unsent, "unfinished") is none
 }
@@ -92,8 +90,7 @@ test "keys and the pointer move along the timeline, which marks the losses and f
   settle()
   slider = tab.bounding_box("Timeline")
   tab.point_at("Timeline", slider.width / 2.0, slider.height / 2.0)
-  tab.pointer_down()
-  tab.pointer_up()
+  press_pointer(tab)
   middle = tab.value("Timeline").to_float() else panic("a slider's value is a number")
   expect middle.is_near(whole.seconds / 2.0, 0.2)
   expect figures(tab) == figures_of(lost_game_at(middle - 0.01))
@@ -149,5 +146,5 @@ test "a picked merger is watched from three seconds before, with its bodies circ
   tab.press("escape")
   expect tab.texts(css(".told")) == told
   tab.press_in("Watch", "enter")
-  expect tab.count(css(".partners")) == 0 and time(tab) == "0:00"
+  expect tab.count(css(".partners")) == 0 and clock(tab) == "0:00"
 }

@@ -1,19 +1,12 @@
 import test_tabs { BrowserTab, becomes_true, css, open_tab, role, wait }
 import ./helpers {
-  answer, figures, finish_on_fast, offered, open_by, press_orbit, saved_game, settle, start_game,
+  answer, clock, figures, finish_on_fast, offered, open_by, open_page, panel, point_at_middle,
+  press_orbit, press_pointer, saved_game, settle, start_game, store_unfinished,
 }
 import ./rules/kept { parked }
 import ./rules/levels { Level, levels }
 
 with test_tabs
-
-fn clock(tab: BrowserTab) -> Text { tab.texts(role(:timer)).join("") }
-
-// Everything on the panel, down to where each collision's dot is.
-fn panel(tab: BrowserTab) -> List<Text> {
-  dots = tab.bounding_boxes(css(".collisions circle")).map(box => "{box.x} {box.y}")
-  tab.texts(css(".panel")) + [tab.value("Moon's orbit")] + dots
-}
 
 // Herds The Divide with the pointer and a held key, partly on Fast, and pauses at 0:40.
 fn herd_and_pause(tab: BrowserTab) {
@@ -34,19 +27,16 @@ fn herd_and_pause(tab: BrowserTab) {
 
 test "a paused game comes back as it was after a reload, and ends as the unbroken one does" {
   set_time_limit(300s)
-  tab = start_game(ring: "The Divide")
-  tab.resize(900, 600)
+  tab = start_game(ring: "The Divide", size: (900, 600))
   herd_and_pause(tab)
-  paused = panel(tab)
+  paused = (panel(tab), tab.texts(css(".controls")))
 
   // A second tab stands for the reload, so that the first can go on with the unbroken game.
-  other = open_tab("/")
-  other.set_frame_rate(10)
-  other.resize(900, 600)
+  other = open_page(size: (900, 600))
   other.reload()
   expect offered(other) == ["The Divide at 0:40"]
   open_by(other, "Continue")
-  expect other.is_visible("Paused") and panel(other) == paused
+  expect other.is_visible("Paused") and (panel(other), other.texts(css(".controls"))) == paused
 
   endings = [other, tab].map(it => {
     it.press("p")
@@ -63,8 +53,7 @@ test "a paused game comes back as it was after a reload, and ends as the unbroke
 
 test "a running game is at most five seconds behind, and is replaced only after a yes" {
   set_time_limit(120s)
-  tab = start_game()
-  tab.resize(900, 600)
+  tab = start_game(size: (900, 600))
   tab.press("f")
   expect becomes_true(20s, () => clock(tab) == "0:30")
   tab.reload()
@@ -93,8 +82,7 @@ test "a running game is at most five seconds behind, and is replaced only after 
 
 test "at no frame is the saved game five seconds behind, even on Fast" {
   set_time_limit(120s)
-  tab = start_game()
-  tab.resize(500, 400)
+  tab = start_game(size: (500, 400))
   tab.press("f")
   for frame in 1..=50 {
     wait(100ms)
@@ -105,8 +93,7 @@ test "at no frame is the saved game five seconds behind, even on Fast" {
 
 test "Restart replaces the game without asking, and the menu's own ring is never kept" {
   set_time_limit(120s)
-  tab = open_tab("/")
-  tab.set_frame_rate(10)
+  tab = open_page()
   wait(6s)
   tab.hide()
   tab.show()
@@ -123,10 +110,8 @@ test "Restart replaces the game without asking, and the menu's own ring is never
 }
 
 test "a double click on a ring doesn't answer the question that it raises" {
-  tab = open_tab("/")
-  tab.set_frame_rate(1)
-  tab.resize(320, 1200)
-  tab.store(:unsent, key, saved_game(parked(levels[1], 1, 1.4, 3.0)))
+  tab = open_page(frame_rate: 1, size: (320, 1200))
+  store_unfinished(tab, parked(levels[1], 1, 1.4, 3.0))
   tab.press_in("Play First Light", "enter")
   yes = tab.bounding_box("Start new game")
   expect not tab.overflows_horizontally(css("html, dialog"))
@@ -134,11 +119,9 @@ test "a double click on a ring doesn't answer the question that it raises" {
   settle()
 
   // There's a ring just where the yes will be, and the third press is slow enough to count.
-  page_top = tab.bounding_box(css("main")).y
-  tab.point_at(css("main"), yes.x + yes.width / 2.0, yes.y + yes.height / 2.0 - page_top)
+  point_at_middle(tab, yes)
   dialogs = [150ms, 400ms, 0ms].map(pause => {
-    tab.pointer_down()
-    tab.pointer_up()
+    press_pointer(tab)
     wait(pause)
     tab.count(css("dialog"))
   })
@@ -155,8 +138,7 @@ test "a game that's damaged or from a retuned ring isn't opened, and can be dele
     (retuned, "no longer plays out"),
   )
 
-  tab = open_tab("/")
-  tab.set_frame_rate(1)
+  tab = open_page(frame_rate: 1)
   tab.store(:unsent, key, text)
   for button in ["Keep it", "Delete it"] {
     open_by(tab, "Continue")
@@ -170,9 +152,8 @@ test "a game that's damaged or from a retuned ring isn't opened, and can be dele
 
 test "with two tabs, the game saved last is kept, and the other's ending leaves it alone" {
   set_time_limit(120s)
-  (first, second) = (open_tab("/"), open_tab("/"))
-  for tab in [first, second] { tab.set_frame_rate(10) }
-  first.store(:unsent, key, saved_game(parked(levels[0], 1, 1.0, 13.0)))
+  (first, second) = (open_page(), open_page())
+  store_unfinished(first, parked(levels[0], 1, 1.0, 13.0))
   open_by(first, "Continue")
   second.click("Play Snow Line")
   answer(second, "Start new game")
@@ -192,8 +173,7 @@ test "with two tabs, the game saved last is kept, and the other's ending leaves 
 
 test "if the browser won't save, play goes on, and the page says so until it will again" {
   set_time_limit(120s)
-  tab = start_game()
-  tab.resize(900, 500)
+  tab = start_game(size: (900, 500))
   wait(4500ms)
   tab.set_storage_full(true)
   wait(8s)
@@ -218,9 +198,8 @@ test "if the browser won't save, play goes on, and the page says so until it wil
 
 test "opening a game can be canceled, and it still opens afterward" {
   set_time_limit(120s)
-  tab = open_tab("/")
-  tab.set_frame_rate(1)
-  tab.store(:unsent, key, saved_game(parked(levels[0], 1, 1.4, 60.01)))
+  tab = open_page(frame_rate: 1)
+  store_unfinished(tab, parked(levels[0], 1, 1.4, 60.01))
   tab.press_in("Continue", "enter")
   expect tab.count(css(".opening")) == 1
   tab.press("escape")

@@ -1,7 +1,9 @@
 import random
 import test_tabs { BoundingBox, BrowserTab, css, wait }
-import ../helpers { key_of, number_in, open_by, open_menu, show_worlds, won_game }
-import ../worlds
+import ../helpers {
+  is_in_view, number_in, open_by, open_menu, point_at_middle, press_pointer, show_worlds,
+  store_world, won_game,
+}
 
 with test_tabs
 
@@ -9,7 +11,7 @@ const sentence = css(".told")
 
 fn open_world() -> BrowserTab {
   tab = open_menu()
-  tab.store_file(key_of(0), worlds.text_of(won_game(1)).bytes)
+  store_world(tab, 0, won_game(1))
   show_worlds(tab)
   open_by(tab, css(".named"))
   wait(1s)
@@ -23,10 +25,6 @@ fn scroll_sentence_to(tab: BrowserTab, top: F64) {
   wait(1s)
 }
 
-fn is_in_view(box: BoundingBox, window_height: Int) -> Bool {
-  box.y >= 0.0 and box.y + box.height <= F64(window_height)
-}
-
 // Picks each dot that's in view, and expects its story, with nothing moved.
 fn pick_each_dot(tab: BrowserTab, window_height: Int) {
   dots = tab.bounding_boxes(css(".landmark circle:not(.reach)"))
@@ -34,10 +32,8 @@ fn pick_each_dot(tab: BrowserTab, window_height: Int) {
   expect dots.any(dot => is_in_view(dot, window_height))
   for at, dot in dots {
     if not is_in_view(dot, window_height) { continue }
-    page_top = tab.bounding_box(css("main")).y
-    tab.point_at(css("main"), dot.x + dot.width / 2.0, dot.y + dot.height / 2.0 - page_top)
-    tab.pointer_down()
-    tab.pointer_up()
+    point_at_middle(tab, dot)
+    press_pointer(tab)
     wait(1s)
     expect tab.bounding_boxes(css(".landmark circle:not(.reach)")) == dots
     expect tab.bounding_box(sentence) == place
