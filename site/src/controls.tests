@@ -138,6 +138,15 @@ test "the choice to have no sound outlasts a reload" {
   expect tab.attribute("Sound", "aria-pressed") == "true"
 }
 
+test "with storage full, M still turns the sound off, and the page says that it wasn't kept" {
+  tab = start_game()
+  expect tab.attribute("Sound", "aria-pressed") == "true"
+  tab.set_storage_full(true)
+  tab.press("m")
+  notice = "Your choice of sound wasn't kept, because the browser wouldn't save it."
+  expect tab.attribute("Sound", "aria-pressed") == "false" and tab.has_text(css(".toast"), notice)
+}
+
 test "the latest finger steers, and a touch that's canceled stops steering" {
   tab = open_blank_tab()
   tab.add_touch_screen()

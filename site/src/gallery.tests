@@ -1,8 +1,8 @@
-import test_tabs { BrowserTab, TestColor, becomes_true, css, open_tab, wait }
+import test_tabs { BrowserTab, TestColor, becomes_true, css, open_tab, role, wait }
 import ./helpers {
-  answer, delete_row, figures, figures_of, finish_on_fast, first_light_at, key_of, number_in,
-  offered, open_by, open_menu, show_worlds, store_nearly_won, store_unfinished, store_world,
-  win_game, won_game,
+  answer, canvas, delete_row, figures, figures_of, finish_on_fast, first_light_at, key_of,
+  number_in, offered, open_by, open_menu, show_worlds, store_nearly_won, store_unfinished,
+  store_world, win_game, won_game,
 }
 import ./rules/family { family_of }
 import ./rules/kept { parked }
@@ -82,6 +82,39 @@ test "a row has the world's portrait, name, ring, size, time, medals and date, a
   tab.resize(320, 640)
   wait(500ms)
   expect not tab.overflows_horizontally(css("html, .gallery, .in-pane"))
+}
+
+// Each row's name, grains and time, with samples of its portrait.
+fn rows(tab: BrowserTab) -> List<(List<Text>, List<TestColor>)> {
+  List.filled_by(names(tab).size, at => {
+    row = "tbody tr:nth-child({at + 1})"
+    cells = tab.texts(css("{row} td, {row} th"))
+    dabs = List.filled_by(8, x => tab.color_at(css("{row} canvas"), 14.0 + 4.0 * F64(x), 28.0))
+    ([cells[0], cells[2], cells[3]], dabs)
+  })
+}
+
+test "sorting keeps each portrait with its world, and Delete asks about the row that it's in" {
+  set_time_limit(120s)
+  tab = open_menu()
+  for layout in 1..=3 { store_world(tab, layout, won_game(layout)) }
+  show_worlds(tab)
+  [brephia, dovane, vesvane] = rows(tab)[..] else panic("there are three")
+  expect brephia.0 == ["Brephia", "955", "1:24"]
+  expect dovane.0 == ["Dovane", "952", "1:13"]
+  expect vesvane.0 == ["Vesvane", "982", "1:24"]
+  expect brephia.1 != dovane.1 and dovane.1 != vesvane.1 and vesvane.1 != brephia.1
+
+  tab.click(role(:button, "Time"))
+  expect rows(tab) == [dovane, brephia, vesvane]
+  tab.click(role(:button, "Time"))
+  expect rows(tab) == [vesvane, brephia, dovane]
+  tab.click(role(:button, "Grains"))
+  expect rows(tab) == [dovane, brephia, vesvane]
+
+  tab.click(css("tbody tr:first-child .delete"))
+  expect tab.has_text(css("dialog"), "Delete Dovane?")
+  expect tab.has_text(css("dialog"), "It was born on Feb 3, 2027")
 }
 
 test "a world that was held as text when its tab closed is filed at the next visit, and listed once" {

@@ -209,6 +209,16 @@ pub fn store_world(tab: BrowserTab, day: Int, recording: Recording) {
   tab.store_file(key_of(day), worlds.text_of(recording).bytes)
 }
 
+// Keeps this game's world, and returns at its result.
+pub fn open_world(recording: Recording) -> BrowserTab {
+  tab = open_menu()
+  store_world(tab, 0, recording)
+  show_worlds(tab)
+  open_by(tab, css(".named"))
+  wait(1s)
+  tab
+}
+
 pub fn delete_row(tab: BrowserTab, row: Int, reply: Str) {
   settle()
   tab.press_in(css("tbody tr:nth-child({row}) .delete"), "enter")

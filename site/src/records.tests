@@ -1,5 +1,5 @@
 import random
-import test_tabs { BrowserTab, css, wait }
+import test_tabs { BrowserTab, css, role, wait }
 import ./helpers { delete_row, key_of, open_menu, show_worlds, win_game, won_game }
 import ./rules/levels { levels }
 import ./rules/medals
@@ -64,6 +64,17 @@ test "a world whose record was lost gives it back for good, and spoils no better
   delete_newest(tab)
   reload(tab)
   expect tab.stored_file(key_of(0)) is none and shown(tab) == expected
+}
+
+// This file is just as the game wrote it before its code was tidied, and is all that a crash left.
+test "an earlier version's record of a win with no medal still shows, without its world" {
+  tab = open_menu()
+  text = `686843187 {"rings":{"First Light":{"best_seconds":98,"medals":[]}}}`
+  tab.store_file("record/First Light/98/", text.bytes)
+  crash(tab)
+  expect shown(tab) == ["1:38"] and tab.is_visible(role(:img, "0 of 3 medals"))
+  show_worlds(tab)
+  expect tab.has_text(css(".empty"), "This list is empty")
 }
 
 test "a world that's too damaged to be named gives no record" {

@@ -1,10 +1,12 @@
 import test_tabs { BrowserTab, becomes_true, css, role, wait }
 import ./helpers {
-  clock, finish_on_fast, first_layout, lose_game, number_in, numbers, play_gently, press_orbit,
-  settle, start_game,
+  clock, continue_parked, finish_on_fast, first_layout, lose_game, number_in, numbers, open_world,
+  play_gently, press_orbit, settle, start_game,
 }
+import ./rules/forecast
 import ./rules/levels { levels }
 import ./rules/pilot
+import ./rules/recording { Recording }
 
 with test_tabs
 
@@ -165,6 +167,42 @@ test "a ring that's left to the heat is spent, and can be tried again" {
   settle()
   tab.click("Rings")
   expect tab.count(css(".best")) == 0
+}
+
+test "a ring that's spent with no clump left has no family tree" {
+  set_time_limit(120s)
+  tab = continue_parked(4, 0.25, 82.0)
+  tab.press("p")
+  finish_on_fast(tab)
+  expect tab.is_visible("A world needs 950 grains, and the ring is down to 900.")
+  expect tab.texts(css(".figures div:first-child dd")) == ["1:23"]
+  expect numbers(tab, ".cause dd") == [500, 0, 0]
+  expect tab.is_visible("The largest body there ever was had 8 grains.")
+  expect tab.is_visible("No clump is left, so there's no family tree.")
+  expect tab.texts(css(".result button")) == ["Play it again", "Watch", "Same layout", "All rings"]
+}
+
+// Herds the last ring from its inner edge, looking five times a second.
+fn herded_waking_star() -> Recording {
+  var recording = Recording(Game(levels[4], 1))
+  gap = forecast.rough_gap(levels[4].sticking_speed) + 0.02
+  while recording.game.status() == :growing {
+    orbit = pilot.along_edge(recording.game, :inside, gap)
+    for _ in 0..10 { _ = recording.advance(orbit) }
+  }
+
+  recording
+}
+
+test "a world of the last ring offers no next one, and its replay says that it lost no grain" {
+  set_time_limit(120s)
+  tab = open_world(herded_waking_star())
+  expect tab.is_visible("A world is born") and numbers(tab, ".cause dd") == [0, 0, 0]
+  expect tab.texts(css(".next button"))
+    == ["Play it again", "Watch", "Same layout", "Worlds", "All rings"]
+  tab.click("Watch")
+  expect tab.texts(css("#losses")) == ["No grain was lost"]
+    and tab.count(css(".timeline rect")) == 0
 }
 
 test "a moon that's parked in the dust grinds the ring away, and the result says so" {

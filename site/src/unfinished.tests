@@ -150,6 +150,16 @@ test "a game that's damaged or from a retuned ring isn't opened, and can be dele
   expect offered(tab) == [] and tab.stored(:unsent, key) is none
 }
 
+test "a game that's too damaged to name is still offered, and replaced only after a yes" {
+  tab = open_page(frame_rate: 1)
+  tab.store(:unsent, key, "nonsense")
+  expect offered(tab) == ["A damaged game"]
+  tab.click("Play Snow Line")
+  expect tab.has_text(css("dialog"), "Your unfinished game will be gone.")
+  answer(tab, "Start new game")
+  expect tab.texts(css("h1")) == ["Snow Line"] and clock(tab) == "0:00"
+}
+
 test "with two tabs, the game saved last is kept, and the other's ending leaves it alone" {
   set_time_limit(120s)
   (first, second) = (open_page(), open_page())

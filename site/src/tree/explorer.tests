@@ -1,22 +1,10 @@
 import random
 import test_tabs { BoundingBox, BrowserTab, css, wait }
-import ../helpers {
-  is_in_view, number_in, open_by, open_menu, point_at_middle, press_pointer, show_worlds,
-  store_world, won_game,
-}
+import ../helpers { is_in_view, number_in, open_world, point_at_middle, press_pointer, won_game }
 
 with test_tabs
 
 const sentence = css(".told")
-
-fn open_world() -> BrowserTab {
-  tab = open_menu()
-  store_world(tab, 0, won_game(1))
-  show_worlds(tab)
-  open_by(tab, css(".named"))
-  wait(1s)
-  tab
-}
 
 // Scrolls until the sentence is this far below the top of the window, or as near as it goes.
 fn scroll_sentence_to(tab: BrowserTab, top: F64) {
@@ -49,7 +37,7 @@ fn pick_each_dot(tab: BrowserTab, window_height: Int) {
 
 test "in a small window, a dot's story can be read where it's picked" {
   set_time_limit(180s)
-  tab = open_world()
+  tab = open_world(won_game(1))
   for (width, height) in [(844, 390), (1080, 600), (1024, 768), (320, 568)] {
     tab.resize(width, height)
     wait(1s)
@@ -61,7 +49,7 @@ test "in a small window, a dot's story can be read where it's picked" {
 
 test "in any window, however it's scrolled, picking a dot moves nothing" {
   set_time_limit(240s)
-  tab = open_world()
+  tab = open_world(won_game(1))
   var rng = random.new(1)
   for narrowest in 320..1300 by 70 {
     (width, height) = (narrowest + rng.below(70), 320 + rng.below(500))
@@ -73,4 +61,13 @@ test "in any window, however it's scrolled, picking a dot moves nothing" {
     // The first pick also takes the place of the words that invite it.
     tab.click("Whole tree")
   }
+}
+
+test "Enter picks the dot that has the focus" {
+  set_time_limit(120s)
+  tab = open_world(won_game(1))
+  tab.focus("The merger that made 982 at 1:24")
+  tab.press("enter")
+  told = tab.texts(sentence).join("")
+  expect told.starts_with("At 1:24, ") and told.ends_with("and they became a clump of 982.")
 }
