@@ -1,5 +1,6 @@
 // What the page remembers of recent events, to show them for a moment.
-import ./rules/game { Event, step_seconds }
+import ./rules/clock { step_seconds }
+import ./rules/game { Event }
 import ./rules/motion
 import ./rules/recording { Entry }
 

@@ -1,5 +1,6 @@
 // Turns the player's steering into the orbit that the moon is heading for.
-import ./rules/game { furthest_orbit, nearest_orbit, step_seconds }
+import ./rules/clock { step_seconds }
+import ./rules/game { furthest_orbit, nearest_orbit }
 
 // One tap of a key moves the moon this far.
 const notch = 0.01

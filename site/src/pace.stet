@@ -1,6 +1,7 @@
 // Turns the screen's frames, which come at any rate, into the game's steps, which are all alike.
 import ./helm { Helm }
-import ./rules/game { Event, Game, step_seconds }
+import ./rules/clock { step_seconds }
+import ./rules/game { Event, Game }
 import ./rules/motion { Motion }
 import ./rules/recording { Recording }
 import ./rules/replay { Replay }

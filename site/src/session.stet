@@ -4,6 +4,7 @@ import ./afterglow { Afterglow }
 import ./helm { Direction, Helm }
 import ./pace { Pace }
 import ./records
+import ./rules/clock { step_ten_seconds_before }
 import ./rules/forecast
 import ./rules/game { Game }
 import ./rules/history { Merger }
@@ -12,7 +13,7 @@ import ./rules/levels { Level, levels }
 import ./rules/motion
 import ./rules/pilot
 import ./rules/recording { Recording }
-import ./rules/replay { Replay, step_ten_seconds_before, step_to_watch }
+import ./rules/replay { Replay, step_to_watch }
 import ./settling
 import ./sound
 import ./unfinished { Unfinished }

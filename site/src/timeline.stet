@@ -1,7 +1,8 @@
 // The slider and the keys that go to any moment of a replay, and the marks of its losses.
 import widgets/shortcuts
+import ./rules/clock { steps_until }
 import ./rules/game { Game }
-import ./rules/replay { losses_over_time, steps_until }
+import ./rules/replay { losses_over_time }
 import ./session
 import ./words
 

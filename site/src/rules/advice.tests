@@ -1,5 +1,6 @@
+import ./clock { step_seconds }
 import ./dust { Dust }
-import ./game { staged, step_seconds }
+import ./game { staged }
 import ./forecast
 import ./levels { levels }
 import ./motion { Motion }

@@ -1,5 +1,6 @@
 // One attempt at a ring: the moon, the dust and the clock.
 import ./body { Body }
+import ./clock { step_seconds }
 import ./contacts
 import ./dust { Dust, Loss }
 import ./history { History }
@@ -15,10 +16,6 @@ pub const outer_limit = 1.48
 
 // This is the furthest that the moon's orbit can change in a second.
 const moon_speed = 0.6
-
-// Every step is this long, on any screen. A body goes straight during one, so a longer step would
-// cut the corners of its swing.
-pub const step_seconds = 0.02
 
 pub type Status = growing | grown | ruined
 

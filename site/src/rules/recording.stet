@@ -1,9 +1,10 @@
 // A game together with how it was steered, from which any of its moments can be had again.
+import ./clock { steps_in_a_second }
 import ./game { Event, Game }
 
 // At first there's a still for every five seconds. A long game keeps no more than `most_stills`,
 // which are then further apart.
-const first_spacing = 250
+const first_spacing = 5 * steps_in_a_second
 const most_stills = 128
 
 // The game as it stood after this many steps.

@@ -1,12 +1,11 @@
 // A recording that's being watched, which can go to any of its moments.
-import ./game { Event, Game, step_seconds }
+import ./clock { steps_in_a_second, steps_until }
+import ./game { Event, Game }
 import ./history { Merger }
 import ./recording { Recording, Still, is_true_to }
 
 // A merger is watched from three seconds before it.
-const lead_steps = 150
-
-const steps_in_ten_seconds = 500
+const lead_steps = 3 * steps_in_a_second
 
 pub type Replay {
   pub readonly recording: Recording,
@@ -51,31 +50,7 @@ pub fn Replay.go_to(edit self, step: Int) {
   while @step < goal { _ = @advance() }
 }
 
-// How many steps it takes for the clock to reach `seconds`. This adds them up as the clock does,
-// since a division could round to a step at which 0:10 still reads as 0:09.
-pub fn steps_until(seconds: F64) -> Int {
-  var steps = 0, clock = 0.0
-  while clock < seconds {
-    clock += step_seconds
-    steps += 1
-  }
-
-  steps
-}
-
 pub fn step_to_watch(merger: Merger) -> Int { max(steps_until(merger.seconds) - lead_steps, 0) }
-
-// The step at which the clock read ten seconds less than it does after `steps`, or else the start.
-pub fn step_ten_seconds_before(steps: Int, seconds: F64) -> Int {
-  claim if steps <= 500 { result == 0 } else { 499 <= steps - result <= 501 }
-
-  if steps <= steps_in_ten_seconds { return 0 }
-  (step, reading) = (steps - steps_in_ten_seconds, seconds.floor() - 10.0)
-
-  // Rounding leaves the clock a hair over 0:45 after 2,250 steps, but short of 0:35 after 1,750.
-  if step < steps_until(reading) { return step + 1 }
-  if step >= steps_until(reading + 1.0) { step - 1 } else { step }
-}
 
 // Cuts a game's time into `count` equal spans, and gives the grains that were lost in each.
 pub fn losses_over_time(game: Game, count: Size) -> List<Int> {
