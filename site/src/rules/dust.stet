@@ -78,11 +78,7 @@ pub fn Dust.drift(edit self, seconds: F64, moon_orbit: F64) {
       and identical(@bodies[index].last_step, seconds)
   }
 
-  for index in 0..@bodies.size { @drift_one(index, seconds, moon_orbit) }
-}
-
-fn Dust.drift_one(edit self, index: Int, seconds: F64, moon_orbit: F64) {
-  @bodies[index].drift(seconds, moon_orbit)
+  for index in 0..@bodies.size { @bodies[index].drift(seconds, moon_orbit) }
 }
 
 // Settles what happens between two bodies at the time `seconds`. The clump that they make, or else

@@ -86,22 +86,21 @@ pub fn Game.advance(edit self, aim: F64) -> List<Event> {
   claim carries_on(old @dust.history.mergers, @dust.history.mergers)
   claim carries_on(old @dust.lost, @dust.lost)
 
-  // Each new record bears a time within this call. It's made by a step, which claims the exact one.
+  // Only a collision records a merger, and it bears the time that the clock then shows.
   claim never uses Dust.collide except [Game.step]
   claim never uses History.record except [Dust.collide]
   claim never uses Dust.lose except [lose_strays, Dust.grind]
-  claim @seconds >= old @seconds
   claim every at in old @dust.history.mergers.size..@dust.history.mergers.size {
-    old @seconds <= @dust.history.mergers[at].seconds <= @seconds
+    identical(@dust.history.mergers[at].seconds, @seconds)
   }
 
   // Dust is lost only beyond a limit or in a collision, and each fast collision costs one grain.
+  // A loss bears the clock's time too.
   claim never uses Dust.grind except [Dust.collide]
   claim count_ground(@dust.lost) == count_ground(old @dust.lost) + shatterings()
   claim every at in old @dust.lost.size..@dust.lost.size {
     loss = @dust.lost[at]
-    old @seconds <= loss.seconds <= @seconds
-      and fits_its_cause(loss, inner_limit(@level, loss.seconds))
+    identical(loss.seconds, @seconds) and fits_its_cause(loss, inner_limit(@level, @seconds))
   }
 
   // No clump breaks without a fast collision or a touch of the moon.
