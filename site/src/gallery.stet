@@ -4,10 +4,10 @@ import fields
 import icons { Icon }
 import locale
 import extra/data_table
-import ./menu { Stars }
 import ./opening
 import ./paint/portrait
 import ./session
+import ./stars { Stars }
 import ./words
 import ./worlds { World }
 

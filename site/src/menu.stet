@@ -4,9 +4,9 @@ import ./opening
 import ./paint/colors
 import ./records { Record }
 import ./rules/levels { Level, levels }
-import ./rules/medals { Medal }
 import ./session
 import ./sky { Sky }
+import ./stars { Stars }
 import ./unfinished
 import ./words
 
@@ -80,28 +80,16 @@ view Best(record: Record) {
   </span>
 }
 
-pub view Stars(medals: List<Medal>) {
-  <span class="stars" role="img" aria-label="{medals.size} of 3 medals">
-    for medal in Medal.all {
-      <span class.earned={medals.has(medal)}>
-        <Icon name={icons.star}/>
-        {medal.title}
-      </span>
-    }
-  </span>
-}
-
 // A plan of the ring, with its bands and its heat.
 view Emblem(level: Level) {
   <svg class="emblem" viewBox="-1.25 -1.25 2.5 2.5" aria-hidden="true">
     <circle class="heat" r={level.heat}/>
     <circle class="star" r="0.2"/>
     for place, band in level.bands key place {
-      color = colors.of_dust(band.middle())
       <circle
         r={band.middle()}
         fill="none"
-        stroke="rgb({color.red.round()} {color.green.round()} {color.blue.round()})"
+        stroke="{colors.of_dust(band.middle()).for_markup()}"
         stroke-width={band.width()}
       />
     }

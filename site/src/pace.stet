@@ -19,7 +19,29 @@ pub type Pace {
 
 pub fn Pace.new() -> Pace { Pace {} }
 
+// What one step brought, and how far the moon's orbit changed in it.
+data Step { events: List<Event>, moon_stride: F64 }
+
 // Lets a frame of `seconds` pass. Its length decides how many steps are taken, and nothing else.
+// `take_step` gives none once there are no more.
+fn Pace.pass(edit self, seconds: F64, take_step: fn() -> Step?) -> List<Event> {
+  var events = List<Event>()
+  if not seconds > 0.0 { return events }
+  @lag -= seconds
+  while @lag < -slack {
+    if take_step() is some(step) {
+      events.extend(step.events)
+      @moon_stride = step.moon_stride
+      @lag += step_seconds
+    } else {
+      // The picture has caught up with the game's end, and stays there.
+      @lag = 0.0
+    }
+  }
+
+  events
+}
+
 pub fn Pace.play(
   edit self,
   seconds: F64,
@@ -30,38 +52,24 @@ pub fn Pace.play(
   claim before Game.advance { Helm.advance.calls.size == Game.advance.calls.size + 1 }
   claim Helm.advance.calls.size == Game.advance.calls.size
 
-  var events = List<Event>()
-  if not seconds > 0.0 { return events }
-  @lag -= seconds
-  while @lag < -slack and recording.game.status() == :growing {
+  @pass(seconds, () => {
+    if recording.game.status() != :growing { return none }
     from = recording.game.moon_orbit
     helm.advance()
-    events.extend(recording.advance(helm.aim))
-    @moon_stride = recording.game.moon_orbit - from
-    @lag += step_seconds
-  }
-
-  // Once the game is over, the picture catches up with it and stays there.
-  if recording.game.status() != :growing { @lag = max(@lag, 0.0) }
-  events
+    events = recording.advance(helm.aim)
+    Step { events, moon_stride: recording.game.moon_orbit - from }
+  })
 }
 
-// Lets a frame of a replay pass, in the same way.
 pub fn Pace.watch(edit self, seconds: F64, edit replay: Replay) -> List<Event> {
   claim identical(replay.recording, old replay.recording)
 
-  var events = List<Event>()
-  if not seconds > 0.0 { return events }
-  @lag -= seconds
-  while @lag < -slack and not replay.is_at_end() {
+  @pass(seconds, () => {
+    if replay.is_at_end() { return none }
     from = replay.game.moon_orbit
-    events.extend(replay.advance())
-    @moon_stride = replay.game.moon_orbit - from
-    @lag += step_seconds
-  }
-
-  if replay.is_at_end() { @lag = max(@lag, 0.0) }
-  events
+    events = replay.advance()
+    Step { events, moon_stride: replay.game.moon_orbit - from }
+  })
 }
 
 // These give what the picture shows, which is the game as it was partway through its latest step.

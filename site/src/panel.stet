@@ -7,7 +7,7 @@ import ./words
 
 pub view Progress() {
   live target = session.game.level.target
-  live largest = session.game.dust.largest()?.lineage.size else 0
+  live largest = session.game.dust.largest_size()
 
   <section class="progress" aria-label="Progress">
     <h2>"Largest body"</h2>

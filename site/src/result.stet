@@ -77,7 +77,7 @@ view Next(game: Game) {
 }
 
 view World(game: Game, family: List<Ancestor>) {
-  live size = family[0].lineage.size
+  live size = game.dust.largest_size()
   live name = worlds.name_of(game)
 
   <canvas
@@ -140,7 +140,7 @@ view Ruin(game: Game) {
 
 view Figures(game: Game) {
   live census = game.dust.census()
-  live largest = game.dust.largest()?.lineage.size else 0
+  live largest = game.dust.largest_size()
   live toll = game.dust.toll()
   live causes = [
     ("To the heat", @toll.heat),

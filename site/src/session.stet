@@ -81,7 +81,7 @@ pub live times_back = @recording.times_back
 pub live is_paused = @phase is :paused | :watching_paused
 
 // This is the orbit that the moon is heading for.
-pub live aim = @watched?.aim() else @steering.aim
+pub live aim = if @watched is some(replay) { @recording.aim_at(replay.step) } else { @steering.aim }
 pub live has_steered = @steering.has_steered
 
 live sticking_speed = @game.dust.sticking_speed
@@ -198,8 +198,7 @@ pub fn go_back() {
   if @phase is not :playing | :paused { return }
   step = step_ten_seconds_before(@recording.steps(), @game.seconds)
   if not @recording.go_back(step) { return }
-  aim_then = @recording.aims.last() else @game.moon_orbit
-  @steering = Helm(aim_then, has_steered: @steering.has_steered)
+  @steering = Helm(@recording.aim_at(step), has_steered: @steering.has_steered)
   @pace = Pace()
   @recent = Afterglow.recalled(@recording.log, step, @game.moon_orbit)
   @turns.truncate(step + 1)

@@ -40,7 +40,7 @@ pub var changes = 0
 live other_tabs = storage.watch(prefix, on.outside_change: @changes += 1)
 
 pub fn name_of(game: Game) -> Text {
-  words.world_name((game.dust.largest()?.lineage.size else 0) + game.dust.history.mergers.size)
+  words.world_name(game.dust.largest_size() + game.dust.history.mergers.size)
 }
 
 // A world is saved as two lines, which are its card and its game.

@@ -1,4 +1,5 @@
 // The colors that the canvas and the family tree share.
+import colors
 
 pub data Color { red: F64, green: F64, blue: F64 }
 
@@ -26,6 +27,15 @@ pub fn Color.toward(self, other: Color, share: F64) -> Color {
 pub fn Color.css(self, opacity: F64 = 1.0) -> Text {
   "rgb({@red.round()} {@green.round()} {@blue.round()} / {opacity.clamp(0.0, 1.0).round_to(3)})"
 }
+
+// Markup takes a color only as this type, and not as the text that a canvas takes.
+pub fn Color.for_markup(self) -> colors.Color {
+  colors.rgb(byte_of(@red), byte_of(@green), byte_of(@blue))
+}
+
+fn byte_of(channel: F64) -> u8 { u8(channel.round().to_int_clamped(0, 255)) }
+
+expect "{Color { red: 0.4, green: 127.5, blue: 255.0 }.for_markup()}" == "#0080ff"
 
 // Dust takes its color from the orbit that it began on, so a world shows what it was made of.
 pub fn of_dust(birth_orbit: F64) -> Color {

@@ -412,3 +412,6 @@ pub fn Dust.largest(self) -> Body? {
 
   @bodies.max_by(body => body.size())
 }
+
+// How many grains that body has, or 0 if there's none.
+pub fn Dust.largest_size(self) -> Int { @largest()?.lineage.size else 0 }

@@ -37,6 +37,11 @@ pub fn Recording.new(start: Game, times_back: Int = 0) -> Recording {
 
 pub fn Recording.steps(self) -> Int { @aims.size }
 
+// The orbit that the moon was heading for once this many steps had been taken.
+pub fn Recording.aim_at(self, step: Int) -> F64 {
+  if step == 0 { @start.moon_orbit } else { @aims[step - 1] }
+}
+
 // Takes one step of the game, unless it's over.
 pub fn Recording.advance(edit self, aim: F64) -> List<Event> {
   claim identical(@start, old @start) and @times_back == old @times_back

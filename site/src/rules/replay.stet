@@ -23,11 +23,6 @@ pub fn Replay.new(recording: Recording) -> Replay {
 
 pub fn Replay.is_at_end(self) -> Bool { @step == @recording.steps() }
 
-// The orbit that the moon was heading for at this moment.
-pub fn Replay.aim(self) -> F64 {
-  if @step == 0 { @game.moon_orbit } else { @recording.aims[@step - 1] }
-}
-
 // Takes the next recorded step, unless that was the last.
 pub fn Replay.advance(edit self) -> List<Event> {
   claim identical(@recording, old @recording)

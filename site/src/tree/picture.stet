@@ -75,12 +75,11 @@ pub view Picture(family: List<Ancestor>, selected: Int?, on.select: Int) {
       place = family.size - 1 - from_end
       ancestor = family[place]
       child = ancestor.child else continue
-      color = colors.of_dust(ancestor.lineage.birth_orbit)
       <path
         class.grain={ancestor.birth is none}
         class.dim={not @is_lit[place]}
         d={stream(@spots[place], @spots[child])}
-        stroke="rgb({color.red.round()} {color.green.round()} {color.blue.round()})"
+        stroke="{colors.of_dust(ancestor.lineage.birth_orbit).for_markup()}"
         stroke-width={thickness(ancestor.lineage.size, @world_size)}
       />
     }
