@@ -18,21 +18,21 @@ import ./timeline
 import ./unfinished
 import ./worlds
 
-// A world goes only after a yes, and nothing else that's kept is written or removed by another way.
-claim before worlds.erase(_) { dialog.confirm returned true }
+// A world goes only after a yes, and nothing else that's kept is saved or deleted by another way.
+claim before worlds.delete(_) { dialog.confirm returned true }
 
-// Nor does it go before the page has tried to save its time and medals apart from it.
-claim before worlds.erase(key) {
-  any records.keep_apart(world) returned _ { world.key == key }
+// Nor does it go before the page has tried to save its record.
+claim before worlds.delete(key) {
+  any records.rescue(world) returned _ { world.key == key }
 }
 
 claim never uses Storage.set except [
-  worlds.add,
-  worlds.file_away,
-  worlds.erase,
+  worlds.save,
+  worlds.move_to_file,
+  worlds.delete,
   unfinished.save,
-  unfinished.discard,
-  records.keep,
+  unfinished.delete,
+  records.save,
   sound.toggle,
 ]
 

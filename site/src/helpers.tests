@@ -1,7 +1,7 @@
 // What the page tests share.
 import test_tabs { BoundingBox, BrowserTab, TestColor, becomes_true, css, open_tab, role, wait }
 import ./rules/game { Game }
-import ./rules/kept { keep, parked }
+import ./rules/kept { kept_of, parked }
 import ./rules/levels { levels }
 import ./rules/recording { Recording }
 import ./sealed
@@ -148,18 +148,18 @@ pub fn answer(tab: BrowserTab, button: Str) {
 }
 
 // What the page would have saved of this game.
-pub fn saved_game(recording: Recording) -> Text {
+pub fn unfinished_text(recording: Recording) -> Text {
   sealed.write(Unfinished {
     id: "staged",
     seconds: recording.game.seconds,
     aim: recording.aims.last() else recording.game.moon_orbit,
     has_steered: true,
-    game: keep(recording),
+    game: kept_of(recording),
   })
 }
 
 pub fn store_unfinished(tab: BrowserTab, recording: Recording) {
-  tab.store(:unsent, "unfinished", saved_game(recording))
+  tab.store(:unsent, "unfinished", unfinished_text(recording))
 }
 
 // Opens a game in which the moon was parked, paused at the first step that reached `seconds`.

@@ -21,7 +21,7 @@ pub view Menu() {
           "so gather a world with your passing gravity alone."
         </p>
       </hgroup>
-      if unfinished.line is not none { <Continue/> }
+      if unfinished.saved_text is not none { <Continue/> }
       <ol class="rings" aria-label="Rings">
         for number, level in levels key number { <Ring number={number} level={level}/> }
       </ol>
@@ -43,7 +43,7 @@ view Continue() {
     <Icon name={icons.play}/>
     <strong>"Continue"</strong>
     <span id="about-unfinished">
-      if unfinished.found is some(saved) {
+      if unfinished.saved_game is some(saved) {
         "{saved.game.ring} at {words.clock(saved.seconds)}"
       } else {
         "A damaged game"

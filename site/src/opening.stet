@@ -21,12 +21,12 @@ var share_done: F64? = none
 pub action begin(number: Int, layout: Int? = none) {
   skip if running
 
-  unfinished.look_again()
-  if unfinished.line is none or await may_replace() { session.begin(number, layout: layout) }
+  unfinished.read_again()
+  if unfinished.saved_text is none or await may_replace() { session.begin(number, layout: layout) }
 }
 
 fn may_replace() -> Bool {
-  name = if unfinished.found is some(saved) {
+  name = if unfinished.saved_game is some(saved) {
     "game of {saved.game.ring}, at {words.clock(saved.seconds)},"
   } else {
     "game"
@@ -38,13 +38,13 @@ fn may_replace() -> Bool {
 pub action continue_game() {
   skip if running
 
-  unfinished.look_again()
-  seen = unfinished.line else return
+  unfinished.read_again()
+  seen = unfinished.saved_text else return
   {
-    saved = unfinished.found else fail Flaw.damaged
+    saved = unfinished.saved_game else fail Flaw.damaged
     session.take_up(await restore(saved.game, :growing), saved)
   } catch Flaw(flaw) {
-    if await may_delete_flawed("game", flaw) { unfinished.discard(seen) }
+    if await may_delete_flawed("game", flaw) { unfinished.delete(seen) }
   }
 }
 
@@ -53,11 +53,12 @@ pub action open_world(world: World) {
 
   settling.begin()
   {
-    kept = await worlds.game_of(world.key) else return notices.warn("That world couldn't be read.")
+    kept =
+      await worlds.read_game(world.key) else return notices.warn("That world couldn't be read.")
 
     session.show_world(await restore(kept, :grown))
   } catch Flaw(flaw) {
-    if await may_delete_flawed("world", flaw) { await erase(world) }
+    if await may_delete_flawed("world", flaw) { await records.rescue_and_delete(world) }
   }
 }
 
@@ -67,17 +68,7 @@ pub action delete_world(world: World) {
   name = world.card?.name else "this damaged world"
   born = if world.born is some(at) { "It was born on {locale.date_time(at)}. " } else { "" }
   if await ask("Delete {name}?", "{born}Your best times and medals will stay.", "Delete it") {
-    await erase(world)
-  }
-}
-
-fn erase(world: World) {
-  _ = await records.keep_apart(world)
-  await worlds.erase(world.key)
-
-  // Deleting may have made the room that its record needed.
-  if world.card is some(card) and not await records.keep_apart(world) {
-    records.report_unkept(card.ring)
+    await records.rescue_and_delete(world)
   }
 }
 

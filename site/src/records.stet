@@ -14,69 +14,82 @@ Record is Json
 pub data Records { rings: Map<Text, Record> = Map() }
 Records is Json
 
-// A record is kept as its world is. It's held as text, which is written at once, and it's filed,
-// which outlasts a crash. A file's key says all that's in it, so no tab can spoil another's.
+// A record can be in three places, and the menu shows the best of them all.
+
+// Text is written at once, in case the tab is closed just after a win. But a crash can lose it.
+live in_text = storage.slot("records", Records {}, shows_notice: false)
+
+// A file takes a moment to write, but outlasts a crash.
+var in_files = Records {}
+
+// A kept world shows its own win, which counts even if the browser has no room for either of those.
+var in_worlds = Records {}
+
+live all_known = @in_text.value.joined(@in_files).joined(@in_worlds)
+
+// A file's key goes on with all that's in the file, so no tab can spoil another's.
 const prefix = "record/"
-
-live held = storage.slot("records", Records {}, shows_notice: false)
-var filed = Records {}
-
-// These count even if the browser has no room to save them.
-var of_worlds = Records {}
-
-live all_known = @held.value.joined(@filed).joined(@of_worlds)
 
 pub fn record_for(title: Str) -> Record? { @all_known.rings.get(title) }
 
-pub action remember(game: Game) {
+pub action save_win(game: Game) {
   overlap if running
 
   if game.status() != :grown { return }
   title = game.level.title
-  if not await keep(title, record_of(game.seconds, medals.earned(game))) { report_unkept(title) }
+  if not await save(title, record_of(game.seconds, medals.earned(game))) { report_unsaved(title) }
 }
 
-// Gives false if the world has a record that would go with it.
-pub fn keep_apart(world: World) -> Bool {
+// A world may be the only place that has its record, so that's saved before the world goes.
+pub fn rescue_and_delete(world: World) {
+  _ = await rescue(world)
+  await worlds.delete(world.key)
+
+  // If there was no room for the record, there may be now.
+  if world.card is some(card) and not await rescue(world) { report_unsaved(card.ring) }
+}
+
+// Saves a world's record, if it has one. Gives false if the browser wouldn't.
+fn rescue(world: World) -> Bool {
   card = world.card else return true
-  await keep(card.ring, record_of(card.seconds, card.medals))
+  await save(card.ring, record_of(card.seconds, card.medals))
 }
 
-pub fn report_unkept(title: Str) {
+fn report_unsaved(title: Str) {
   notices.not_kept("Your record of time and medals for {title}")
 }
 
-// Gives false if the browser would neither hold it nor file it.
-fn keep(title: Str, record: Record) -> Bool {
+// Gives false if the browser would save it neither as text nor as a file.
+fn save(title: Str, record: Record) -> Bool {
   var news = Records {}
   news.add(title, record)
-  if @filed.joined(news) == @filed { return true }
+  if @in_files.joined(news) == @in_files { return true }
 
-  @held.change(it => it.add(title, record))
-  is_held = not @held.has_failed
+  @in_text.change(it => it.add(title, record))
+  is_in_text = not @in_text.has_failed
   key = "{prefix}{title}/{record.best_seconds}/{record.medals.map(medal => medal.name).join("+")}"
   file = Files.from_bytes("record", "text/plain", sealed.write(news))
-  is_filed = await Storage.set_file(key, file)
-  if is_filed { @filed.add(title, record) }
-  is_held or is_filed
+  is_in_file = await Storage.set_file(key, file)
+  if is_in_file { @in_files.add(title, record) }
+  is_in_text or is_in_file
 }
 
-// Reads what's filed, and keeps any record that only a world has.
+// Reads the files and the worlds, and saves any record that only a world has.
 task catch_up {
   restart on worlds.changes
 
   // The menu needn't wait for the worlds to have these.
-  @filed = await read_filed()
+  @in_files = await read_files()
   var earned = Records {}
   for world in (await worlds.list()).worlds {
     if world.card is some(card) { earned.add(card.ring, record_of(card.seconds, card.medals)) }
   }
 
-  @of_worlds = earned
-  for title, record in earned.rings { _ = await keep(title, record) }
+  @in_worlds = earned
+  for title, record in earned.rings { _ = await save(title, record) }
 }
 
-fn read_filed() -> Records {
+fn read_files() -> Records {
   files = (await Storage.files(prefix)) else []
   var union = Records {}
   for text in await all_of(files, ((_, file)) => await Files.read_text(file)) {

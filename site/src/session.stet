@@ -8,7 +8,7 @@ import ./rules/clock { step_ten_seconds_before }
 import ./rules/forecast
 import ./rules/game { Game }
 import ./rules/history { Merger }
-import ./rules/kept { keep }
+import ./rules/kept { kept_of }
 import ./rules/levels { Level, levels }
 import ./rules/motion
 import ./rules/pilot
@@ -153,7 +153,7 @@ fn save(is_routine: Bool = false) {
     seconds: @saved_at,
     aim: @steering.aim,
     has_steered: @steering.has_steered,
-    game: keep(@recording),
+    game: kept_of(@recording),
   }
 
   unfinished.save(moment, is_routine)
@@ -292,10 +292,10 @@ fn play(seconds: F64) {
 
 fn finish() {
   @phase = :ending
-  unfinished.forget(@game_id)
-  records.remember(@game)
+  unfinished.delete_ended(@game_id)
+  records.save_win(@game)
   if @game.status() == :grown {
-    worlds.add(@recording)
+    worlds.save(@recording)
     sound.celebrate()
   }
 }

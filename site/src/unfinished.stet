@@ -23,41 +23,48 @@ pub data Unfinished {
 
 pub Unfinished is Json { is_saved = true }
 
-pub var line = Storage.get(area, key)
+// This is what's in storage, even if it's damaged.
+pub var saved_text = Storage.get(area, key)
+
+// This is none if nothing is saved, or if it's damaged.
+pub live saved_game = if @saved_text is some(text) { sealed.read<Unfinished>(text) } else { none }
+
 var has_failed = false
 
-// This is none if no game is kept, or if it's damaged.
-pub live found = if @line is some(text) { sealed.read<Unfinished>(text) } else { none }
+live other_tabs = storage.watch(key, on.outside_change: read_again())
 
-live other_tabs = storage.watch(key, on.outside_change: look_again())
-
-pub fn look_again() { @line = Storage.get(area, key) }
+pub fn read_again() { @saved_text = Storage.get(area, key) }
 
 // A routine save that fails like the one before it doesn't bring back a notice that was dismissed.
 pub fn save(game: Unfinished, is_routine: Bool) {
   is_saved = Storage.set(area, key, sealed.write(game))
-  if is_saved { warn.stop() } else if not (is_routine and @has_failed) { warn(game.game.ring) }
+  if is_saved {
+    report_unsaved.stop()
+  } else if not (is_routine and @has_failed) {
+    report_unsaved(game.game.ring)
+  }
+
   @has_failed = not is_saved
-  look_again()
+  read_again()
 }
 
 // The notice goes when this is stopped.
-action warn(ring: Text) {
+action report_unsaved(ring: Text) {
   restart if running
 
   notice = notices.words_for("Your unfinished game of {ring}")
   _ = await toasts.show_with_button(notice, "OK", kind: :error, duration: 0s)
 }
 
-// Lets go of a game that has ended, unless another tab's has taken its place.
-pub fn forget(id: Str) {
-  warn.stop()
-  look_again()
-  if @line is some(text) and @found?.id == id { discard(text) }
+// Deletes a game that has ended, unless another tab's has taken its place.
+pub fn delete_ended(id: Str) {
+  report_unsaved.stop()
+  read_again()
+  if @saved_text is some(text) and @saved_game?.id == id { delete(text) }
 }
 
 // Deletes what was read as `seen`, unless something else has been saved since.
-pub fn discard(seen: Str) {
+pub fn delete(seen: Str) {
   if Storage.get(area, key) == seen { _ = Storage.set(area, key, none) }
-  look_again()
+  read_again()
 }

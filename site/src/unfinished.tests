@@ -1,7 +1,7 @@
 import test_tabs { BrowserTab, becomes_true, css, open_tab, role, wait }
 import ./helpers {
   answer, clock, figures, finish_on_fast, offered, open_by, open_page, panel, point_at_middle,
-  press_orbit, press_pointer, saved_game, settle, start_game, store_unfinished,
+  press_orbit, press_pointer, settle, start_game, store_unfinished, unfinished_text,
 }
 import ./rules/kept { parked }
 import ./rules/levels { Level, levels }
@@ -130,8 +130,8 @@ test "a double click on a ring doesn't answer the question that it raises" {
 }
 
 test "a game that's damaged or from a retuned ring isn't opened, and can be deleted" {
-  whole = saved_game(parked(levels[0], 1, 1.3, 3.0))
-  retuned = saved_game(parked(Level { ..levels[0], sticking_speed: 20.0 }, 1, 1.3, 3.0))
+  whole = unfinished_text(parked(levels[0], 1, 1.3, 3.0))
+  retuned = unfinished_text(parked(Level { ..levels[0], sticking_speed: 20.0 }, 1, 1.3, 3.0))
   (text, reason) = each(
     (whole[..whole.size - 9], "damaged"),
     (whole.replace("1.3", "1.2"), "damaged"),

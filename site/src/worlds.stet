@@ -7,7 +7,7 @@ import ./notices
 import ./paint/portrait
 import ./rules/family { family_of }
 import ./rules/game { Game }
-import ./rules/kept { Flaw, Kept, keep }
+import ./rules/kept { Flaw, Kept, kept_of }
 import ./rules/medals { Medal }
 import ./rules/recording { Recording }
 import ./sealed
@@ -34,7 +34,7 @@ pub Card is Json { is_saved = true }
 // A world that's too damaged to name has no card.
 pub data World { key: Text, born: Moment?, card: Card? }
 
-// This goes up whenever any tab keeps or deletes a world.
+// This goes up whenever any tab saves or deletes a world.
 pub var changes = 0
 
 live other_tabs = storage.watch(prefix, on.outside_change: @changes += 1)
@@ -56,42 +56,42 @@ pub fn text_of(recording: Recording) -> Text {
     portrait: portrait.miniature(family_of(game.dust.history, world.lineage)),
   }
 
-  "{sealed.write(card)}\n{sealed.write(keep(recording))}"
+  "{sealed.write(card)}\n{sealed.write(kept_of(recording))}"
 }
 
-// Files have room for any number of worlds, but take a moment to write. So a world is first held as
-// text, which is written at once, in case the tab is closed just as it's born.
-pub action add(recording: Recording) {
+// Files have room for any number of worlds, but take a moment to write. So a world is first saved
+// as text, which is written at once, in case the tab is closed just as it's born.
+pub action save(recording: Recording) {
   overlap if running
 
   key = "{prefix}{Clock.now().ms()}-{page.uuid()}"
   text = text_of(recording)
-  is_held = Storage.set(:local, key, text)
-  is_filed = await file_away(key, text)
-  if not (is_held or is_filed) { notices.not_kept("The world {name_of(recording.game)}") }
+  is_in_text = Storage.set(:local, key, text)
+  is_in_file = await move_to_file(key, text)
+  if not (is_in_text or is_in_file) { notices.not_kept("The world {name_of(recording.game)}") }
   @changes += 1
 }
 
-fn file_away(key: Str, text: Str) -> Bool {
-  is_filed = await Storage.set_file(key, Files.from_bytes("world", "text/plain", text))
-  if is_filed { _ = Storage.set(:local, key, none) }
-  is_filed
+fn move_to_file(key: Str, text: Str) -> Bool {
+  is_in_file = await Storage.set_file(key, Files.from_bytes("world", "text/plain", text))
+  if is_in_file { _ = Storage.set(:local, key, none) }
+  is_in_file
 }
 
-fn held_keys() -> List<Text> { Storage.keys(:local).filter(key => key.starts_with(prefix)) }
+fn keys_in_text() -> List<Text> { Storage.keys(:local).filter(key => key.starts_with(prefix)) }
 
-task file_leftovers {
-  for key in held_keys() {
-    if Storage.get(:local, key) is some(text) { _ = await file_away(key, text) }
+task move_leftovers {
+  for key in keys_in_text() {
+    if Storage.get(:local, key) is some(text) { _ = await move_to_file(key, text) }
   }
 }
 
-// A browser may refuse the page its files. Worlds then stay held as text, for as long as they fit.
+// A browser may refuse the page its files. Worlds then stay as text, for as long as they fit.
 pub data Listing { worlds: List<World>, has_files: Bool }
 
 pub fn list() -> Listing {
-  // Text is read first, so that a world that's being filed meanwhile is in one or the other.
-  var worlds = Map.of(held_keys(), key => (key, world_of(key, Storage.get(:local, key))))
+  // Text is read first, so that a world that's being moved meanwhile is in one or the other.
+  var worlds = Map.of(keys_in_text(), key => (key, world_of(key, Storage.get(:local, key))))
   files = await Storage.files(prefix)
   for batch in (files else []).chunks(reads_at_once) {
     texts = await all_of(batch, ((_, file)) => await Files.read_text(file))
@@ -111,7 +111,7 @@ fn world_of(key: Str, text: Str?) -> World {
 }
 
 // Gives none if the world has gone, or the browser can't read it just now. Neither is damage.
-pub fn game_of(key: Str) -> Kept? fails Flaw {
+pub fn read_game(key: Str) -> Kept? fails Flaw {
   text = Storage.get(:local, key) else {
     :found(file) = await Storage.get_file(key) else return none
     (try await Files.read_bytes(file)).utf8_lossy()
@@ -122,10 +122,10 @@ pub fn game_of(key: Str) -> Kept? fails Flaw {
   sealed.read<Kept>(game) else fail Flaw.damaged
 }
 
-pub fn erase(key: Str) {
-  was_held = Storage.get(:local, key) is not none and Storage.set(:local, key, none)
-  was_filed = await Storage.set_file(key, none)
-  if not (was_held or was_filed) { notices.warn("The browser wouldn't delete that world.") }
+pub fn delete(key: Str) {
+  was_in_text = Storage.get(:local, key) is not none and Storage.set(:local, key, none)
+  was_in_file = await Storage.set_file(key, none)
+  if not (was_in_text or was_in_file) { notices.warn("The browser wouldn't delete that world.") }
 
   @changes += 1
 }

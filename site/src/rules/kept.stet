@@ -27,7 +27,8 @@ pub Kept is Json
 // Why a kept game can't be opened.
 pub type Flaw = damaged | plays_differently
 
-pub fn keep(recording: Recording) -> Kept {
+// What there is to save of a recording.
+pub fn kept_of(recording: Recording) -> Kept {
   claim identical(aims_of(result.course), recording.aims)
   claim result.ring == recording.start.level.title and result.layout == recording.start.layout
   claim result.times_back == recording.times_back
@@ -94,19 +95,19 @@ pub fn Restoring.advance(edit self, most_steps: Int) {
   }
 }
 
-// The game is given out only if keeping it now would save just what was saved then.
+// The game is given out only if saving it now would write just what was saved then.
 pub fn Restoring.finish(self) -> Recording fails Flaw {
-  claim succeeds == (keep(@recording) == @kept)
+  claim succeeds == (kept_of(@recording) == @kept)
   claim if succeeds { identical(result, @recording) }
 
-  if keep(@recording) != @kept { fail Flaw.plays_differently }
+  if kept_of(@recording) != @kept { fail Flaw.plays_differently }
   @recording
 }
 
 // From one start, two games that are kept alike are the same game, at every moment.
 pub proof fn nothing_is_left_out(played: Recording, restored: Recording) {
   require identical(played.start, restored.start)
-  require identical(keep(played), keep(restored))
+  require identical(kept_of(played), kept_of(restored))
   claim identical(played.aims, restored.aims) and identical(played.game, restored.game)
   claim played.times_back == restored.times_back
 }

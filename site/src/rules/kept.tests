@@ -21,7 +21,7 @@ pub fn parked(level: Level, layout: Int, orbit: F64, seconds: F64) -> Recording 
 test "a game that's saved at any moment and played on is the unbroken game" (layout: u16, at: u8) {
   (whole, moments) = wandering(layout, 300)
   (part, _) = wandering(layout, at)
-  var again = restored(json.decode<Kept>(json.encode(keep(part))), [small_ring])
+  var again = restored(json.decode<Kept>(json.encode(kept_of(part))), [small_ring])
   is_the_same = again.game == moments[part.steps()]
   for aim in whole.aims[part.steps()..] { _ = again.advance(aim) }
   ends_the_same = again == whole
@@ -32,18 +32,18 @@ test "a game that went back opens as it stood, and still knows how often" {
   var (recording, _) = wandering(1, 600)
   expect recording.go_back(400) and recording.go_back(100)
   for _ in 0..200 { _ = recording.advance(0.95) }
-  again = restored(json.decode<Kept>(json.encode(keep(recording))), [small_ring])
+  again = restored(json.decode<Kept>(json.encode(kept_of(recording))), [small_ring])
   is_the_same = again == recording
   expect is_the_same and again.times_back == 2
 }
 
 test "a parked moon is saved as one stint" {
-  expect keep(parked(small_ring, 1, 0.9, 1.99)).course == [Stint { aim: 0.9, steps: 100 }]
-  expect keep(parked(small_ring, 1, 0.9, 0.0)).course == []
+  expect kept_of(parked(small_ring, 1, 0.9, 1.99)).course == [Stint { aim: 0.9, steps: 100 }]
+  expect kept_of(parked(small_ring, 1, 0.9, 0.0)).course == []
 }
 
 test "a game doesn't open once its ring has been retuned or has gone" {
-  kept = keep(wandering(1, 300).0)
+  kept = kept_of(wandering(1, 300).0)
   ring = each(
     Level { ..small_ring, sticking_speed: 34.0 },
     Level { ..small_ring, target: 91 },
@@ -61,13 +61,13 @@ test "a game doesn't open once its ring has been retuned or has gone" {
 test "a world keeps its medals when its ring has a new par and a new story" {
   ring = Level { ..small_ring, target: 5, par_seconds: 60 }
   world = parked(ring, 1, 0.95, 60.0)
-  again = restored(keep(world), [Level { ..ring, par_seconds: 0, story: "Retold." }])
+  again = restored(kept_of(world), [Level { ..ring, par_seconds: 0, story: "Retold." }])
   expect medals.earned(world.game).has(:swift)
   expect medals.earned(again.game) == medals.earned(world.game)
 }
 
 test "a game with another layout or other steering doesn't open, and nor does one that runs on" {
-  kept = keep(parked(small_ring, 1, 0.75, 60.0))
+  kept = kept_of(parked(small_ring, 1, 0.75, 60.0))
   stint = kept.course[0]
   altered = each(
     Kept { ..kept, layout: 2 },
