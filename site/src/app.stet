@@ -77,7 +77,7 @@ view Page() {
       :play | :replay => <Play/>
       :result => <Result game={session.game} times_back={session.times_back}/>
     }
-    if session.shows_help { <Help on.close={session.close_help()}/> }
+    if help.is_open { <Help/> }
     <opening.Dialogs/>
     <toasts.ToastList/>
   </main>

@@ -2,11 +2,13 @@
 import icons { Icon }
 import widgets/shortcuts
 import ./grip { grip }
+import ./help
 import ./rules/game { furthest_orbit, nearest_orbit }
 import ./session
 import ./settling
 import ./sound
 import ./timeline { Timeline }
+import ./turning
 
 // The slider's thumb is this wide, and stops half of that short of each end.
 const thumb_pixels = 16.0
@@ -38,9 +40,9 @@ pub fn run(chosen: Action) {
     :restart => session.restart()
     :leave => session.show_menu()
     :stop_watching => session.stop_watching()
-    :ride => session.toggle_riding()
+    :ride => turning.toggle_riding()
     :mute => sound.toggle()
-    :help => session.open_help()
+    :help => help.open()
   }
 }
 
@@ -72,7 +74,7 @@ pub view Controls() {
       if not @is_replay {
         <button class="ghost" on.click={run(:leave)}><Icon name={icons.orbit}/>"Rings"</button>
       }
-      <button class="ghost" aria-pressed={session.is_riding} on.click={run(:ride)}>
+      <button class="ghost" aria-pressed={turning.is_riding} on.click={run(:ride)}>
         <Icon name={icons.locate_fixed}/>
         "Follow"
       </button>

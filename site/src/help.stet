@@ -5,8 +5,17 @@ import ./controls
 import ./session
 import ./timeline
 
-pub view Help(on.close) {
-  <dialog.Dialog class="help" aria-label="How to play" on.close={on.close()}>
+pub var is_open = false
+
+pub fn open() {
+  session.pause()
+  @is_open = true
+}
+
+fn close() { @is_open = false }
+
+pub view Help() {
+  <dialog.Dialog class="help" aria-label="How to play" on.close={close()}>
     // The focus would otherwise start at the last button, and scroll the rules out of sight.
     <h2 tabindex="-1" autofocus>"How to play"</h2>
     <p>"Grow one body to the target size, before too much of the dust is lost."</p>
@@ -36,6 +45,6 @@ pub view Help(on.close) {
     </ol>
     <shortcuts.Sheet commands={controls.commands}/>
     if session.screen == :replay { <shortcuts.Sheet commands={timeline.commands}/> }
-    <button class="primary" on.click={on.close()}>"Got it"</button>
+    <button class="primary" on.click={close()}>"Got it"</button>
   </dialog.Dialog>
 }

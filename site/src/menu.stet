@@ -1,5 +1,6 @@
 // The first screen, where a ring is chosen while a pilot herds another in the background.
 import icons { Icon }
+import ./help
 import ./opening
 import ./paint/colors
 import ./records { Record }
@@ -27,7 +28,7 @@ pub view Menu() {
       </ol>
       <div class="row">
         <button on.click={session.show_worlds()}><Icon name={icons.earth}/>"Worlds"</button>
-        <button class="link" on.click={session.open_help()}>"How to play"</button>
+        <button class="link" on.click={help.open()}>"How to play"</button>
       </div>
     </div>
   </div>

@@ -10,28 +10,22 @@ import ./rules/game { Game }
 import ./rules/history { Merger }
 import ./rules/kept { kept_of }
 import ./rules/levels { Level, levels }
-import ./rules/motion
-import ./rules/pilot
 import ./rules/recording { Recording }
 import ./rules/replay { Replay, step_to_watch }
 import ./settling
+import ./showpiece
 import ./sound
+import ./turning
 import ./unfinished { Unfinished }
 import ./worlds
 
 // Fast forward runs the game this many times as fast.
 const hurry = 3.0
 
-// When the moon is left to circle, it goes this far along its orbit each second.
-const circling_rate = 0.3
-
 const ending_seconds = 2.0
 
 // A game that's being played is saved this often, by its own clock.
 const seconds_between_saves = 4.0
-
-// This is the ring that's herded behind the menu.
-const showpiece = Level { ..levels[3], heat: 0.5, moon_start: 1.36, target: 900 }
 
 // While a game is `ending`, its last moment stays on the screen, before the result is shown.
 // The last two are for the replay of a game that's over.
@@ -41,7 +35,7 @@ pub type Screen = menu | worlds | play | result | replay
 
 pub var phase = Phase.menu
 pub var level_number = 0
-var recording = new_game(showpiece)
+var recording = new_game(showpiece.level)
 pub var watched: Replay? = none
 
 // The replay points out this merger's two bodies, and it's still picked back at the result.
@@ -49,20 +43,11 @@ pub var picked: Merger? = none
 pub var pace = Pace()
 pub var recent = Afterglow {}
 pub var is_hurrying = false
-pub var shows_help = false
 
 // This runs from 0 to 1 while the game is ending.
 pub var ending_share = 0.0
 
-// The view rides along with the moon, or else lets it circle the star. `turn` is how far around it
-// is.
-pub var is_riding = true
-pub var turn = 0.0
-
-// This has the turn at each step of the game in play, so that going back can put the moon back.
-var turns: List<F64> = []
-
-var steering = Helm(showpiece.moon_start)
+var steering = Helm(showpiece.level.moon_start)
 var game_id = ""
 var saved_at = 0.0
 
@@ -94,7 +79,6 @@ fn new_game(level: Level, layout: Int? = none) -> Recording {
 
 fn set_up(take next: Recording) {
   @steering = Helm(next.game.moon_orbit)
-  @turns = List.filled(next.steps() + 1, 0.0)
   @recording = next
   @picked = none
   reset_picture()
@@ -112,7 +96,7 @@ pub fn begin(number: Int, layout: Int? = none) {
   sound.wake()
   @level_number = number
   set_up(new_game(levels[number], layout: layout))
-  @turn = 0.0
+  turning.reset()
   @game_id = page.uuid()
   enter(:playing)
   save()
@@ -124,7 +108,7 @@ pub fn take_up(take restored: Recording, saved: Unfinished) {
   reopen(restored)
   @steering = Helm(saved.aim, has_steered: saved.has_steered)
   @recent = Afterglow.recalled(@recording.log, @recording.steps(), @game.moon_orbit)
-  @turn = 0.0
+  turning.reset()
   @game_id = saved.id
   @saved_at = @game.seconds
   enter(:paused)
@@ -168,7 +152,7 @@ pub fn restart() { begin(@level_number) }
 
 pub fn show_menu() {
   save()
-  set_up(new_game(showpiece))
+  set_up(new_game(showpiece.level))
   enter(:menu)
 }
 
@@ -201,8 +185,7 @@ pub fn go_back() {
   @steering = Helm(@recording.aim_at(step), has_steered: @steering.has_steered)
   @pace = Pace()
   @recent = Afterglow.recalled(@recording.log, step, @game.moon_orbit)
-  @turns.truncate(step + 1)
-  if not @is_riding { @turn = @turns[step] }
+  turning.go_back(step)
   @phase = :paused
   save()
 }
@@ -216,7 +199,7 @@ pub fn watch(merger: Merger? = none) {
   @watched = Replay(@recording)
   @picked = merger
   if merger is some(it) { show_step(step_to_watch(it)) }
-  @turn = 0.0
+  turning.reset()
   enter(:watching)
 }
 
@@ -243,13 +226,6 @@ fn show_step(step: Int) {
   }
 }
 
-pub fn open_help() {
-  pause()
-  @shows_help = true
-}
-
-pub fn close_help() { @shows_help = false }
-pub fn toggle_riding() { @is_riding = not @is_riding }
 pub fn toggle_hurry() { @is_hurrying = not @is_hurrying }
 
 pub fn steer_to(orbit: F64) {
@@ -285,7 +261,6 @@ task run_clock {
 
 fn play(seconds: F64) {
   advance(if @is_hurrying { seconds * hurry } else { seconds })
-  while @turns.size <= @recording.steps() { @turns.push(@turn) }
   if @game.status() != :growing { return finish() }
   if @game.seconds >= @saved_at + seconds_between_saves { save(is_routine: true) }
 }
@@ -314,19 +289,15 @@ fn linger(seconds: F64) {
 }
 
 fn show_off(seconds: F64) {
-  if Window.matches_media("(prefers-reduced-motion: reduce)") { return }
-  if @game.status() != :growing { set_up(new_game(showpiece)) }
-  @steering.aim_at(pilot.along_edge(@game, :outside, @rough_gap + 0.02))
+  if showpiece.is_still() { return }
+  if @game.status() != :growing { set_up(new_game(showpiece.level)) }
+  @steering.aim_at(showpiece.aim(@game))
   advance(seconds)
 }
 
 fn advance(seconds: F64) {
-  @turn = if @is_riding and @phase != :menu {
-    @turn * (-3.0 * seconds).exp()
-  } else {
-    motion.wrapped(@turn + circling_rate * seconds / @game.moon_orbit)
-  }
-
+  step = @watched?.step else @recording.steps()
+  turning.advance(seconds, step, @game.moon_orbit, @phase != :menu)
   var events = if edit @watched is some(replay) {
     @pace.watch(seconds, edit replay)
   } else {

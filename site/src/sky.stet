@@ -12,6 +12,7 @@ import ./paint/sparks
 import ./paint/wake
 import ./session
 import ./settling
+import ./turning
 
 pub view Sky() {
   live hold = grip()
@@ -62,7 +63,7 @@ fn fit(canvas: HTMLCanvasElement, pen: Pen) -> Camera {
 
   pen.set_transform(density, 0, 0, density, 0, 0)
   pen.clear_rect(0, 0, width, height)
-  Camera { width, height, turn: session.turn }
+  Camera { width, height, turn: turning.turn }
 }
 
 fn paint(pen: Pen, camera: Camera) {
