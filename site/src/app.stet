@@ -2,6 +2,7 @@ import browser
 import widgets/dialog
 import widgets/shortcuts
 import widgets/toasts
+import ./attempt
 import ./controls
 import ./gallery { Gallery }
 import ./helm
@@ -52,9 +53,9 @@ view Page() {
   fn press_key(key: KeyEvent) {
     if key.ctrl or key.meta or key.alt or session.screen is not :play | :replay { return }
     settling.note_key()
-    if helm.direction_of(key.key) is some(direction) and session.phase == :playing {
+    if helm.direction_of(key.key) is some(direction) and session.can_steer {
       key.prevent_default()
-      session.press(direction)
+      attempt.press(direction)
     } else if session.screen == :play and key.key is " " | "Enter" and not is_on_button() {
       key.prevent_default()
       if not key.repeat { controls.run(:pause) }
@@ -69,7 +70,7 @@ view Page() {
     class="dark"
     class.settling={settling.is_settling}
     on.keydown={press_key(event)}
-    on.keyup={if helm.direction_of(event.key) is some(direction) { session.release(direction) }}
+    on.keyup={if helm.direction_of(event.key) is some(direction) { attempt.release(direction) }}
   >
     match session.screen {
       :menu => <Menu/>

@@ -34,7 +34,7 @@ pub live commands = if session.screen == :replay { replay_commands } else { game
 
 pub fn run(chosen: Action) {
   match chosen {
-    :pause => if session.is_paused { session.resume() } else { session.pause() }
+    :pause => session.toggle_pause()
     :go_back => session.go_back()
     :hurry => session.toggle_hurry()
     :restart => session.restart()
@@ -90,7 +90,7 @@ pub view Controls() {
 }
 
 view Back() {
-  if session.phase == :ending {
+  if session.is_ending {
     // The button leaves a gap, so that a late press doesn't land on another.
     <span></span>
   } else {
@@ -122,7 +122,7 @@ view Orbit() {
         min={nearest_orbit}
         max={furthest_orbit}
         step="0.005"
-        disabled={session.phase != :playing}
+        disabled={not session.can_steer}
         value={session.aim}
         on.input={session.steer_to(value)}
       />

@@ -55,11 +55,11 @@ pub view Collisions() {
     <svg viewBox="0 0 288 44" aria-hidden="true">
       <rect class="slow" width="144" height="44"/>
       <rect class="fast" x="144" width="144" height="44"/>
-      for place, impact in session.recent.impacts key place {
+      for place, impact in session.scene.recent.impacts key place {
         <circle
           class={if impact.has_stuck { "stuck" } else { "shattered" }}
           cx={min(impact.speed / @limit * 144.0, 284.0)}
-          cy={5.0 + F64(session.recent.impacts.size - 1 - place) * 0.58}
+          cy={5.0 + F64(session.scene.recent.impacts.size - 1 - place) * 0.58}
           r="2.2"
         />
       }
@@ -77,7 +77,7 @@ pub view Coach() {
   live advice = advise(session.game, session.rough_gap)
 
   <p class="coach {@advice.tone}" role="status">
-    if not session.has_steered and session.phase == :playing {
+    if not session.has_steered and session.can_steer {
       <strong class="hint">
         "Drag on the sky"
         <span class="keys">", or hold ↑ and ↓,"</span>

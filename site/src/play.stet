@@ -13,7 +13,7 @@ pub view Play() {
         <p class="replay-mark eyebrow">"Replay"</p>
         if session.picked is some(merger) { <panel.Partners merger={merger}/> }
       }
-      if session.phase == :paused {
+      if session.screen == :play and session.is_paused {
         <div class="paused">
           <h2>"Paused"</h2>
           <button class="primary" on.click={session.resume()}>"Resume"</button>

@@ -35,7 +35,6 @@ pub fn record_for(title: Str) -> Record? { @all_known.rings.get(title) }
 pub action save_win(game: Game) {
   overlap if running
 
-  if game.status() != :grown { return }
   title = game.level.title
   if not await save(title, record_of(game.seconds, medals.earned(game))) { report_unsaved(title) }
 }

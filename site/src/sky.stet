@@ -37,7 +37,7 @@ fn orbit_under(event: PointerEvent) -> F64 {
 
 // With Ctrl, the wheel is left to zoom the page.
 fn roll(event: PointerEvent) {
-  if event.ctrl or session.phase != :playing or settling.is_settling { return }
+  if event.ctrl or not session.can_steer or settling.is_settling { return }
   event.prevent_default()
   session.steer_to(session.aim - (event.dy / 5000.0).clamp(-0.03, 0.03))
 }
@@ -68,7 +68,7 @@ fn fit(canvas: HTMLCanvasElement, pen: Pen) -> Camera {
 
 fn paint(pen: Pen, camera: Camera) {
   game = session.game
-  pace = session.pace
+  pace = session.scene.pace
   (seconds, moon_orbit) = (pace.shown_seconds(game), pace.shown_moon(game))
   backdrop.paint_far_stars(pen, Camera { ..camera, turn: seconds * -0.02 })
   backdrop.paint_star(pen, camera, game.heat(), seconds)
@@ -76,11 +76,11 @@ fn paint(pen: Pen, camera: Camera) {
   wake.paint_rough_band(pen, camera, moon_orbit, session.rough_gap)
   wake.paint_ripples(pen, camera, moon_orbit, game.heat(), session.rough_gap)
   bodies.paint_dust(pen, camera, game, pace)
-  sparks.paint_sparks(pen, camera, session.recent.sparks)
+  sparks.paint_sparks(pen, camera, session.scene.recent.sparks)
   if session.picked is some(merger) { partners.paint_partners(pen, camera, game, pace, merger) }
   leaders.paint_leaders(pen, camera, game, pace)
   moon.paint_moon(pen, camera, moon_orbit, session.aim)
   if game.status() == :grown and game.dust.largest() is some(world) {
-    sparks.paint_birth(pen, camera, world.motion, session.ending_share)
+    sparks.paint_birth(pen, camera, world.motion, session.scene.ending_share)
   }
 }

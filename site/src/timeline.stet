@@ -23,12 +23,11 @@ pub const commands: List<shortcuts.Command<Jump>> = [
 ]
 
 pub fn run(jump: Jump) {
-  replay = session.watched else return
   session.go_to(match jump {
-    :seconds(by) => steps_until(replay.game.seconds.floor() + by)
-    :steps(by) => replay.step + by
+    :seconds(by) => steps_until(session.game.seconds.floor() + by)
+    :steps(by) => session.step + by
     :start => 0
-    :end => replay.recording.steps()
+    :end => session.last_step
   })
 }
 
