@@ -23,7 +23,7 @@ main.dark {
   background: var(--night);
 }
 
-/* For a moment after a button changes the screen, only what can be dragged to steer hears a press. */
+/* While the page settles, only what can be dragged to steer hears a press. See src/input/pointer.stet. */
 .settling { touch-action: none }
 .settling > * { pointer-events: none }
 .settling .game :is(.sky, .cover) { pointer-events: auto }
@@ -49,6 +49,7 @@ h1, h2, p, dl, dd { margin: 0 }
 
 .stage { position: relative }
 .sky { position: absolute; width: 100%; height: 100%; touch-action: none; cursor: crosshair }
+.sky canvas { display: block; width: 100%; height: 100% }
 
 .panel {
   display: flex;

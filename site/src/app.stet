@@ -7,13 +7,13 @@ import ./controls
 import ./gallery { Gallery }
 import ./helm
 import ./help { Help }
+import ./input/pointer
 import ./menu { Menu }
 import ./opening
 import ./play { Play }
 import ./result { Result }
 import ./session
 import ./records
-import ./settling
 import ./sound
 import ./timeline
 import ./unfinished
@@ -52,7 +52,7 @@ view Page() {
 
   fn press_key(key: KeyEvent) {
     if key.ctrl or key.meta or key.alt or session.screen is not :play | :replay { return }
-    settling.note_key()
+    pointer.note_key()
     if helm.direction_of(key.key) is some(direction) and session.can_steer {
       key.prevent_default()
       attempt.press(direction)
@@ -68,7 +68,7 @@ view Page() {
 
   <main
     class="dark"
-    class.settling={settling.is_settling}
+    class.settling={pointer.is_settling}
     on.keydown={press_key(event)}
     on.keyup={if helm.direction_of(event.key) is some(direction) { attempt.release(direction) }}
   >

@@ -1,11 +1,10 @@
 // The buttons, the slider and the keys.
 import icons { Icon }
 import widgets/shortcuts
-import ./grip { grip }
 import ./help
+import ./input/pointer { Grip }
 import ./rules/game { furthest_orbit, nearest_orbit }
 import ./session
-import ./settling
 import ./sound
 import ./timeline { Timeline }
 import ./turning
@@ -111,8 +110,6 @@ view Drastic(children: view(), ...button) {
 }
 
 view Orbit() {
-  live hold = grip()
-
   <div class="orbit">
     <span aria-hidden="true">"Inward"</span>
     <div class="track">
@@ -126,17 +123,7 @@ view Orbit() {
         value={session.aim}
         on.input={session.steer_to(value)}
       />
-
-      // The slider itself would jump to an early press, so this takes it until it's let go.
-      if settling.is_settling or @hold.is_held {
-        <div
-          class="cover"
-          on.pointerdown={@hold.press(event, orbit_along(event))}
-          on.pointermove={@hold.drag(event, orbit_along(event))}
-          on.pointerup={@hold.release(event)}
-          on.pointercancel={@hold.release(event)}
-        ></div>
-      }
+      <Grip class="cover" orbit_under={orbit_along} is_cover/>
     </div>
     <span aria-hidden="true">"Outward"</span>
   </div>

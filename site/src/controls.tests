@@ -1,7 +1,6 @@
 import test_tabs { BrowserTab, css, open_blank_tab, open_tab, role, wait }
 import ./helpers {
-  aim, answer, canvas, clock, drop_unfinished, numbers, open_page, pixel_at, point_at, press_orbit,
-  press_pointer, settle, shows_moon, start_game,
+  aim, answer, canvas, clock, drop_unfinished, numbers, press_orbit, settle, shows_moon, start_game,
 }
 
 with test_tabs
@@ -46,18 +45,6 @@ test "the slider and the wheel steer too" {
   tab.scroll_by(canvas, 0.0, 100.0)
   wait(1s)
   expect aim(tab) == 1.38 and shows_moon(tab, 0.0, 1.38)
-}
-
-test "the pointer steers only while it's pressed" {
-  tab = start_game()
-  settle()
-  point_at(tab, 1.0, 0.0)
-  expect aim(tab) == 1.5
-  tab.pointer_down()
-  point_at(tab, -0.84, -1.12)
-  tab.pointer_up()
-  point_at(tab, 0.7, 0.0)
-  expect aim(tab) == 1.4
 }
 
 test "a pause stops the clock and the steering, and forgets a held key" {
@@ -145,86 +132,6 @@ test "with storage full, M still turns the sound off, and the page says that it 
   tab.press("m")
   notice = "Your choice of sound wasn't kept, because the browser wouldn't save it."
   expect tab.attribute("Sound", "aria-pressed") == "false" and tab.has_text(css(".toast"), notice)
-}
-
-test "the latest finger steers, and a touch that's canceled stops steering" {
-  tab = open_blank_tab()
-  tab.add_touch_screen()
-  tab.visit("/")
-  tab.click("Play First Light")
-  settle()
-  (x, first) = pixel_at(tab, 0.0, 1.4)
-  (_, second) = pixel_at(tab, 0.0, -1.3)
-  (_, third) = pixel_at(tab, 0.0, -1.35)
-  tab.finger_down(canvas, x, first)
-  expect aim(tab) == 1.4
-  tab.finger_down(canvas, x, second, finger: 2)
-  tab.finger_move(canvas, x, first + 50.0)
-  expect aim(tab) == 1.3
-  tab.finger_up()
-  tab.finger_move(canvas, x, third, finger: 2)
-  expect aim(tab) == 1.35
-  tab.cancel_touch()
-  point_at(tab, 1.0, 0.0)
-  expect aim(tab) == 1.35
-}
-
-test "a double click on a button doesn't send the moon through the ring" {
-  tab = start_game()
-  wait(1s)
-  tab.click("Pause")
-  tab.hover("Resume")
-  for _ in 0..2 {
-    press_pointer(tab)
-    wait(150ms)
-  }
-
-  expect not tab.is_visible("Paused") and aim(tab) == 1.5
-}
-
-test "a double tap on a ring doesn't land on the slider that takes its place" {
-  tab = open_blank_tab()
-  tab.add_touch_screen()
-  tab.resize(390, 800)
-  tab.visit("/")
-  tab.set_frame_rate(10)
-  for _ in 0..2 {
-    tab.finger_down(css("main"), 200.0, 590.0)
-    tab.finger_up()
-    wait(150ms)
-  }
-
-  slider = tab.bounding_box("Moon's orbit")
-  expect tab.texts(css("h1")) == ["Snow Line"] and slider.y < 590.0 < slider.y + slider.height
-  expect aim(tab) == 1.5
-}
-
-// Presses once or twice at a point of a button, given as shares of its width and height. Returns
-// what's then on the page, with the state of each control.
-fn after_pressing(tab: BrowserTab, button: Str, point: (F64, F64), times: Int) -> List<Text> {
-  drop_unfinished(tab)
-  box = tab.bounding_box(button)
-  tab.point_at(button, point.0 * box.width, point.1 * box.height)
-  for _ in 0..times {
-    press_pointer(tab)
-    wait(200ms)
-  }
-
-  settle()
-  controls = tab.screen().lines().filter(line => line.has('[') or line.has('<'))
-  tab.texts(css("h1")) + controls.map(line => "{line}")
-}
-
-test "wherever a button that changes the screen is pressed, twice does the same as once" {
-  set_time_limit(180s)
-  tab = open_page(frame_rate: 1, size: each((390, 800), (800, 700)))
-  for ring in ["First Light", "The Divide", "Snow Line", "The Hearth", "Waking Star"] {
-    buttons = ["Play {ring}", "Rings"]
-    once = buttons.map(button => after_pressing(tab, button, (0.5, 0.5), 1))
-    for point in [(0.15, 0.5), (0.5, 0.1), (0.85, 0.85)] {
-      for at, button in buttons { expect after_pressing(tab, button, point, 2) == once[at] }
-    }
-  }
 }
 
 test "the page says how to steer until the moon has been steered" {

@@ -1,13 +1,13 @@
 // Starts games and opens kept ones, with the questions that come first.
 import locale
 import widgets/dialog
+import ./input/pointer
 import ./notices
 import ./records
 import ./rules/game { Status }
 import ./rules/kept { Flaw, Kept, Restoring }
 import ./rules/recording { Recording }
 import ./session
-import ./settling
 import ./unfinished
 import ./words
 import ./worlds { World }
@@ -51,7 +51,7 @@ pub action continue_game() {
 pub action open_world(world: World) {
   skip if running
 
-  settling.begin()
+  pointer.settle()
   {
     kept =
       await worlds.read_game(world.key) else return notices.warn("That world couldn't be read.")
@@ -73,7 +73,7 @@ pub action delete_world(world: World) {
 }
 
 fn restore(kept: Kept, status: Status) -> Recording {
-  settling.begin()
+  pointer.settle()
   var restoring = Restoring(kept)
   while not restoring.is_done() {
     @share_done = restoring.share_done()
@@ -104,7 +104,7 @@ fn may_delete_flawed(noun: Str, flaw: Flaw) -> Bool {
 
 // The second half of a double click must neither answer the question nor land on what's under it.
 fn ask(title: Str, detail: Str, accept: Str) -> Bool {
-  settling.begin()
+  pointer.settle()
   is_accepted = await dialog.confirm(
     title,
     detail: detail,
@@ -112,7 +112,7 @@ fn ask(title: Str, detail: Str, accept: Str) -> Bool {
     decline: "Keep it",
     is_destructive: true,
   )
-  settling.begin()
+  pointer.settle()
   is_accepted
 }
 

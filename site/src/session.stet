@@ -1,12 +1,12 @@
 // Which screen is up, the ways from one to another, and the frames that move a game along.
 import ./attempt
+import ./input/pointer
 import ./rules/forecast
 import ./rules/history { Merger }
 import ./rules/levels { Level, levels }
 import ./rules/recording { Recording }
 import ./rules/replay { Replay, step_to_watch }
 import ./scene { Scene }
-import ./settling
 import ./showpiece
 import ./sound
 import ./turning
@@ -75,7 +75,7 @@ fn enter(take next: Phase, is_paused: Bool = false, picked: Merger? = none) {
   }
 
   if @has_sky { reset_scene() }
-  settling.begin()
+  pointer.settle()
 }
 
 fn number_of(ring: Level) -> Int {
@@ -148,7 +148,7 @@ pub fn resume() {
   claim never uses Storage.set
 
   if not @is_paused { return }
-  if @phase is :playing { settling.begin() }
+  if @phase is :playing { pointer.settle() }
   if @screen == :replay and @step == @last_step { go_to(0) }
   @is_paused = false
 }

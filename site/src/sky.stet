@@ -1,6 +1,6 @@
 // The canvas, on which the ring is painted and the moon is steered.
 import browser
-import ./grip { grip }
+import ./input/pointer { Grip }
 import ./paint/backdrop
 import ./paint/bodies
 import ./paint/camera { Camera, Point }
@@ -11,35 +11,17 @@ import ./paint/shapes { Pen }
 import ./paint/sparks
 import ./paint/wake
 import ./session
-import ./settling
 import ./turning
 
 pub view Sky() {
-  live hold = grip()
-
-  <canvas
-    class="sky"
-    role="img"
-    aria-label="The ring"
-    on.mount={await animate(element)}
-    on.pointerdown={@hold.press(event, orbit_under(event))}
-    on.pointermove={@hold.drag(event, orbit_under(event))}
-    on.pointerup={@hold.release(event)}
-    on.pointercancel={@hold.release(event)}
-    on.wheel={roll(event)}
-  ></canvas>
+  <Grip class="sky" orbit_under={orbit_under} on.wheel={pointer.roll(event)}>
+    <canvas role="img" aria-label="The ring" on.mount={await animate(element)}></canvas>
+  </Grip>
 }
 
 fn orbit_under(event: PointerEvent) -> F64 {
   camera = Camera { width: event.width, height: event.height }
   camera.distance_at(Point { x: event.x, y: event.y })
-}
-
-// With Ctrl, the wheel is left to zoom the page.
-fn roll(event: PointerEvent) {
-  if event.ctrl or not session.can_steer or settling.is_settling { return }
-  event.prevent_default()
-  session.steer_to(session.aim - (event.dy / 5000.0).clamp(-0.03, 0.03))
 }
 
 fn animate(canvas: HTMLCanvasElement) {

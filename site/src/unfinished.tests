@@ -1,7 +1,7 @@
 import test_tabs { BrowserTab, becomes_true, css, open_tab, role, wait }
 import ./helpers {
-  answer, clock, figures, finish_on_fast, offered, open_by, open_page, panel, point_at_middle,
-  press_orbit, press_pointer, settle, start_game, store_unfinished, unfinished_text,
+  answer, clock, figures, finish_on_fast, offered, open_by, open_page, panel, press_orbit, settle,
+  start_game, store_unfinished, unfinished_text,
 }
 import ./rules/kept { parked }
 import ./rules/levels { Level, levels }
@@ -107,26 +107,6 @@ test "Restart replaces the game without asking, and the menu's own ring is never
   tab.reload()
   wait(6s)
   expect offered(tab) == ["The Hearth at 0:00"]
-}
-
-test "a double click on a ring doesn't answer the question that it raises" {
-  tab = open_page(frame_rate: 1, size: (320, 1200))
-  store_unfinished(tab, parked(levels[1], 1, 1.4, 3.0))
-  tab.press_in("Play First Light", "enter")
-  yes = tab.bounding_box("Start new game")
-  expect not tab.overflows_horizontally(css("html, dialog"))
-  answer(tab, "Keep it")
-  settle()
-
-  // There's a ring just where the yes will be, and the third press is slow enough to count.
-  point_at_middle(tab, yes)
-  dialogs = [150ms, 400ms, 0ms].map(pause => {
-    press_pointer(tab)
-    wait(pause)
-    tab.count(css("dialog"))
-  })
-
-  expect dialogs == [1, 1, 0] and tab.count(css(".game")) == 1
 }
 
 test "a game that's damaged or from a retuned ring isn't opened, and can be deleted" {

@@ -1,7 +1,124 @@
-import test_tabs { BrowserTab, css, wait }
-import ./helpers { aim, canvas, pixel_at, settle, start_parked }
+import test_tabs { BrowserTab, css, open_blank_tab, wait }
+import ../helpers {
+  aim, answer, canvas, drop_unfinished, open_page, pixel_at, point_at, point_at_middle,
+  press_pointer, settle, start_game, start_parked, store_unfinished,
+}
+import ../rules/kept { parked }
+import ../rules/levels { levels }
 
 with test_tabs
+
+test "the pointer steers only while it's pressed" {
+  tab = start_game()
+  settle()
+  point_at(tab, 1.0, 0.0)
+  expect aim(tab) == 1.5
+  tab.pointer_down()
+  point_at(tab, -0.84, -1.12)
+  tab.pointer_up()
+  point_at(tab, 0.7, 0.0)
+  expect aim(tab) == 1.4
+}
+
+test "the latest finger steers, and a touch that's canceled stops steering" {
+  tab = open_blank_tab()
+  tab.add_touch_screen()
+  tab.visit("/")
+  tab.click("Play First Light")
+  settle()
+  (x, first) = pixel_at(tab, 0.0, 1.4)
+  (_, second) = pixel_at(tab, 0.0, -1.3)
+  (_, third) = pixel_at(tab, 0.0, -1.35)
+  tab.finger_down(canvas, x, first)
+  expect aim(tab) == 1.4
+  tab.finger_down(canvas, x, second, finger: 2)
+  tab.finger_move(canvas, x, first + 50.0)
+  expect aim(tab) == 1.3
+  tab.finger_up()
+  tab.finger_move(canvas, x, third, finger: 2)
+  expect aim(tab) == 1.35
+  tab.cancel_touch()
+  point_at(tab, 1.0, 0.0)
+  expect aim(tab) == 1.35
+}
+
+test "a double click on a button doesn't send the moon through the ring" {
+  tab = start_game()
+  wait(1s)
+  tab.click("Pause")
+  tab.hover("Resume")
+  for _ in 0..2 {
+    press_pointer(tab)
+    wait(150ms)
+  }
+
+  expect not tab.is_visible("Paused") and aim(tab) == 1.5
+}
+
+test "a double tap on a ring doesn't land on the slider that takes its place" {
+  tab = open_blank_tab()
+  tab.add_touch_screen()
+  tab.resize(390, 800)
+  tab.visit("/")
+  tab.set_frame_rate(10)
+  for _ in 0..2 {
+    tab.finger_down(css("main"), 200.0, 590.0)
+    tab.finger_up()
+    wait(150ms)
+  }
+
+  slider = tab.bounding_box("Moon's orbit")
+  expect tab.texts(css("h1")) == ["Snow Line"] and slider.y < 590.0 < slider.y + slider.height
+  expect aim(tab) == 1.5
+}
+
+// Presses once or twice at a point of a button, given as shares of its width and height. Returns
+// what's then on the page, with the state of each control.
+fn after_pressing(tab: BrowserTab, button: Str, point: (F64, F64), times: Int) -> List<Text> {
+  drop_unfinished(tab)
+  box = tab.bounding_box(button)
+  tab.point_at(button, point.0 * box.width, point.1 * box.height)
+  for _ in 0..times {
+    press_pointer(tab)
+    wait(200ms)
+  }
+
+  settle()
+  controls = tab.screen().lines().filter(line => line.has('[') or line.has('<'))
+  tab.texts(css("h1")) + controls.map(line => "{line}")
+}
+
+test "wherever a button that changes the screen is pressed, twice does the same as once" {
+  set_time_limit(180s)
+  tab = open_page(frame_rate: 1, size: each((390, 800), (800, 700)))
+  for ring in ["First Light", "The Divide", "Snow Line", "The Hearth", "Waking Star"] {
+    buttons = ["Play {ring}", "Rings"]
+    once = buttons.map(button => after_pressing(tab, button, (0.5, 0.5), 1))
+    for point in [(0.15, 0.5), (0.5, 0.1), (0.85, 0.85)] {
+      for at, button in buttons { expect after_pressing(tab, button, point, 2) == once[at] }
+    }
+  }
+}
+
+test "a double click on a ring doesn't answer the question that it raises" {
+  tab = open_page(frame_rate: 1, size: (320, 1200))
+  store_unfinished(tab, parked(levels[1], 1, 1.4, 3.0))
+  tab.press_in("Play First Light", "enter")
+  yes = tab.bounding_box("Start new game")
+  expect not tab.overflows_horizontally(css("html, dialog"))
+  answer(tab, "Keep it")
+  settle()
+
+  // There's a ring just where the yes will be, and the third press is slow enough to count.
+  point_at_middle(tab, yes)
+  dialogs = [150ms, 400ms, 0ms].map(pause => {
+    press_pointer(tab)
+    wait(pause)
+    tab.count(css("dialog"))
+  })
+
+  expect dialogs == [1, 1, 0] and tab.count(css(".game")) == 1
+}
 
 type Pointer = mouse | finger
 
