@@ -1,21 +1,17 @@
 import browser
 import widgets/dialog
-import widgets/shortcuts
 import widgets/toasts
-import ./attempt
-import ./controls
 import ./gallery { Gallery }
-import ./helm
 import ./help { Help }
+import ./input/keys
 import ./input/pointer
 import ./menu { Menu }
 import ./opening
 import ./play { Play }
+import ./records
 import ./result { Result }
 import ./session
-import ./records
 import ./sound
-import ./timeline
 import ./unfinished
 import ./worlds
 
@@ -45,32 +41,12 @@ task open_at_top {
   window.scroll_to(0, 0)
 }
 
-fn is_on_button() -> Bool { not Window.find("button:focus", "").is_empty() }
-
 view Page() {
-  var listener = shortcuts.Listener()
-
-  fn press_key(key: KeyEvent) {
-    if key.ctrl or key.meta or key.alt or session.screen is not :play | :replay { return }
-    pointer.note_key()
-    if helm.direction_of(key.key) is some(direction) and session.can_steer {
-      key.prevent_default()
-      attempt.press(direction)
-    } else if session.screen == :play and key.key is " " | "Enter" and not is_on_button() {
-      key.prevent_default()
-      if not key.repeat { controls.run(:pause) }
-    } else if session.screen == :replay and @listener.press(key, timeline.commands) is some(jump) {
-      timeline.run(jump)
-    } else if not key.repeat and @listener.press(key, controls.commands) is some(chosen) {
-      controls.run(chosen)
-    }
-  }
-
   <main
     class="dark"
     class.settling={pointer.is_settling}
-    on.keydown={press_key(event)}
-    on.keyup={if helm.direction_of(event.key) is some(direction) { attempt.release(direction) }}
+    on.keydown={keys.press(event)}
+    on.keyup={keys.release(event)}
   >
     match session.screen {
       :menu => <Menu/>

@@ -1,4 +1,4 @@
-import test_tabs { BrowserTab, TestColor, becomes_true, css, open_tab, role, wait }
+import test_tabs { BrowserTab, TestColor, becomes_true, css, wait }
 import ./helpers {
   canvas, clock, color_at, is_in_view, numbers, open_page, press_orbit, shows_moon, start_game,
 }

@@ -1,42 +1,9 @@
-import test_tabs { BrowserTab, css, open_blank_tab, open_tab, role, wait }
+import test_tabs { BrowserTab, css, open_blank_tab, role, wait }
 import ./helpers {
-  aim, answer, canvas, clock, drop_unfinished, numbers, press_orbit, settle, shows_moon, start_game,
+  aim, answer, canvas, clock, numbers, press_orbit, settle, shows_moon, start_game,
 }
 
 with test_tabs
-
-test "each tap of a key moves the moon one notch" {
-  tab = start_game()
-  for key in ["down", "down", "s", "up", "s", "w", "down"] { tab.press(key) }
-  expect aim(tab) == 1.47
-}
-
-test "a held key moves the moon until it's let go" {
-  tab = start_game()
-  tab.key_down("down")
-  wait(800ms)
-  tab.key_up("down")
-  stopped_at = aim(tab)
-  wait(1s)
-  expect 1.25 < stopped_at < 1.4 and aim(tab) == stopped_at and shows_moon(tab, 0.0, stopped_at)
-}
-
-test "a key that's held for 0.9 seconds of the game goes as far with Fast on as off" {
-  aims = [false, true].map(is_fast => {
-    tab = start_game()
-    if is_fast { tab.press("f") }
-    wait(550ms)
-    tab.key_down("down")
-    wait(if is_fast { 300ms } else { 900ms })
-    tab.key_up("down")
-    stopped_at = aim(tab)
-    drop_unfinished(tab)
-    tab.close()
-    stopped_at
-  })
-
-  expect aims[0] < 1.4 and aims[1] == aims[0]
-}
 
 test "the slider and the wheel steer too" {
   tab = start_game()

@@ -1,4 +1,4 @@
-import test_tabs { BrowserTab, TestColor, becomes_true, css, open_tab, role, wait }
+import test_tabs { BrowserTab, TestColor, becomes_true, css, role, wait }
 import ./helpers {
   answer, canvas, delete_row, figures, figures_of, finish_on_fast, first_light_at, key_of,
   number_in, offered, open_by, open_menu, show_worlds, store_nearly_won, store_unfinished,

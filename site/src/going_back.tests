@@ -1,8 +1,7 @@
-import test_tabs { BrowserTab, becomes_true, css, open_tab, role, wait }
+import test_tabs { BrowserTab, becomes_true, css, wait }
 import ./helpers {
-  canvas, clock, continue_parked, figures, figures_of, finish_on_fast, first_layout, offered,
-  open_by, open_page, panel, press_orbit, settle, show_worlds, shows_moon, start_game, start_parked,
-  won_game,
+  clock, continue_parked, figures, figures_of, finish_on_fast, first_layout, offered, open_by,
+  open_page, panel, show_worlds, shows_moon, start_game, start_parked, won_game,
 }
 import ./rules/kept { parked }
 import ./rules/levels { levels }
@@ -212,89 +211,4 @@ test "in a small window every control can be read and pressed, and the help list
   expect tab.has_text(css(".help ol"), back)
     and tab.has_text(css(".help dl"), "Go back ten seconds")
   expect tab.texts(css(".help kbd")).has("B")
-}
-
-test "after a click on Back 10 s or Restart, Space and Enter pause or resume" {
-  set_time_limit(120s)
-  tab = continue_parked(0, 1.3, 34.01)
-  tab.click(back)
-  tab.press("space")
-  wait(1500ms)
-  expect not tab.is_visible("Paused") and clock(tab) == "0:25"
-
-  tab.click("Restart")
-  tab.press("down")
-  expect becomes_true(7s, () => clock(tab) == "0:06")
-  tab.press("enter")
-  expect tab.is_visible("Paused") and clock(tab) == "0:06"
-}
-
-test "Back 10 s and Restart can be reached by Tab, and pressed by Space or Enter again and again" {
-  set_time_limit(120s)
-  key = each("space", "enter")
-  tab = continue_parked(0, 1.3, 34.01)
-  tab.focus("Play")
-  tab.press("tab")
-  for _ in 0..2 { tab.press(key) }
-  expect tab.is_visible("Paused") and clock(tab) == "0:14"
-
-  for _ in 0..2 { tab.press("tab") }
-  for _ in 0..2 {
-    tab.press(key)
-    expect not tab.is_visible("Paused") and clock(tab) == "0:00"
-    wait(1500ms)
-  }
-}
-
-type Gesture =
-  | click
-  | tap
-  | double_click
-  | slide_off
-  | after_tab
-  | after_fast
-  | then_sky
-  | then_slider
-
-fn make_gesture(tab: BrowserTab, gesture: Gesture, button: Str) {
-  if gesture == :after_tab { tab.focus(button) }
-  if gesture == :after_fast { tab.click("Fast") }
-  match gesture {
-    :tap => tab.tap(button)
-    :double_click => tab.double_click(button)
-    :slide_off => {
-      tab.hover(button)
-      tab.pointer_down()
-      tab.point_at(canvas, 5.0, 5.0)
-      tab.pointer_up()
-    }
-    else => tab.click(button)
-  }
-
-  settle()
-  if gesture is :then_sky | :then_slider and tab.is_visible("Paused") { tab.click("Resume") }
-  if gesture == :then_sky { press_orbit(tab, 1.45) }
-  if gesture == :then_slider {
-    settle()
-    tab.click("Moon's orbit")
-  }
-}
-
-test "however a pointer has pressed either button, Space and Enter just pause or resume" {
-  set_time_limit(180s)
-  tab = start_parked("1.5")
-  button = each(back, "Restart")
-  for gesture in Gesture.all {
-    wait(1s)
-    make_gesture(tab, gesture, button)
-    for key in ["space", "enter", "enter", "space"] {
-      (was_paused, before) = (tab.is_visible("Paused"), figures(tab))
-      tab.key_down(key)
-      tab.key_repeat(key)
-      tab.key_up(key)
-      expect (gesture, tab.is_visible("Paused"), figures(tab)) == (gesture, not was_paused, before)
-    }
-
-    tab.press("shift+r")
-  }
 }

@@ -22,14 +22,6 @@ pub type Helm {
 
 pub fn Helm.new(orbit: F64, has_steered: Bool = false) -> Helm { Helm { aim: orbit, has_steered } }
 
-pub fn direction_of(key: Str) -> Direction? {
-  match key.lower_ascii() {
-    "arrowup" | "w" => :outward
-    "arrowdown" | "s" => :inward
-    else => none
-  }
-}
-
 fn Direction.sign(self) -> F64 {
   if self == :outward { 1.0 } else { -1.0 }
 }

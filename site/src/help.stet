@@ -1,9 +1,8 @@
 // How to play, and what the picture means.
 import widgets/dialog
 import widgets/shortcuts
-import ./controls
+import ./input/keys
 import ./session
-import ./timeline
 
 pub var is_open = false
 
@@ -43,8 +42,8 @@ pub view Help() {
         "Back 10 s returns to ten seconds ago, and pauses there. You can still earn every medal."
       </li>
     </ol>
-    <shortcuts.Sheet commands={controls.commands}/>
-    if session.screen == :replay { <shortcuts.Sheet commands={timeline.commands}/> }
+    <shortcuts.Sheet commands={keys.commands}/>
+    if session.screen == :replay { <shortcuts.Sheet commands={keys.jumps}/> }
     <button class="primary" on.click={close()}>"Got it"</button>
   </dialog.Dialog>
 }

@@ -1,4 +1,4 @@
-import test_tabs { BrowserTab, becomes_true, css, role, wait }
+import test_tabs { BrowserTab, becomes_true, css, wait }
 import ./helpers {
   clock, continue_parked, finish_on_fast, first_layout, lose_game, number_in, numbers, open_world,
   play_gently, press_orbit, settle, start_game,

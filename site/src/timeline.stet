@@ -1,5 +1,4 @@
-// The slider and the keys that go to any moment of a replay, and the marks of its losses.
-import widgets/shortcuts
+// The slider that goes to any moment of a replay, and the marks of its losses.
 import ./rules/clock { steps_until }
 import ./rules/game { Game }
 import ./rules/replay { losses_over_time }
@@ -7,29 +6,6 @@ import ./session
 import ./words
 
 const mark_count = 120
-
-// A jump by seconds lands on a whole second of the clock.
-pub type Jump = seconds(F64) | steps(Int) | start | end
-
-pub const commands: List<shortcuts.Command<Jump>> = [
-  shortcuts.Command { id: Jump.seconds(-1.0), label: "Back a second", keys: "left" },
-  shortcuts.Command { id: Jump.seconds(1.0), label: "On a second", keys: "right" },
-  shortcuts.Command { id: Jump.seconds(-10.0), label: "Back ten seconds", keys: "pagedown" },
-  shortcuts.Command { id: Jump.seconds(10.0), label: "On ten seconds", keys: "pageup" },
-  shortcuts.Command { id: Jump.steps(-1), label: "Back one step", keys: "shift+left" },
-  shortcuts.Command { id: Jump.steps(1), label: "On one step", keys: "shift+right" },
-  shortcuts.Command { id: Jump.start, label: "To the start", keys: "home" },
-  shortcuts.Command { id: Jump.end, label: "To the end", keys: "end" },
-]
-
-pub fn run(jump: Jump) {
-  session.go_to(match jump {
-    :seconds(by) => steps_until(session.game.seconds.floor() + by)
-    :steps(by) => session.step + by
-    :start => 0
-    :end => session.last_step
-  })
-}
 
 pub view Timeline() {
   live length = session.whole_game.seconds

@@ -1,4 +1,4 @@
-import test_tabs { BrowserTab, becomes_true, css, role, wait }
+import test_tabs { BrowserTab, becomes_true, css, wait }
 import ./helpers {
   canvas, clock, color_at, figures, figures_of, first_layout, lose_game, numbers, offered,
   press_orbit, press_pointer, settle, show_worlds, shows_moon,

@@ -1,4 +1,4 @@
-import test_tabs { BrowserTab, becomes_true, css, open_tab, role, wait }
+import test_tabs { BrowserTab, becomes_true, css, wait }
 import ./helpers {
   answer, clock, figures, finish_on_fast, offered, open_by, open_page, panel, press_orbit, settle,
   start_game, store_unfinished, unfinished_text,

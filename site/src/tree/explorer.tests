@@ -1,5 +1,5 @@
 import random
-import test_tabs { BoundingBox, BrowserTab, css, wait }
+import test_tabs { BrowserTab, css, wait }
 import ../helpers { is_in_view, number_in, open_world, point_at_middle, press_pointer, won_game }
 
 with test_tabs
