@@ -1,6 +1,7 @@
 import test_tabs { BrowserTab, TestColor, becomes_true, css, wait }
 import ./helpers {
-  canvas, clock, color_at, is_in_view, numbers, open_page, press_orbit, shows_moon, start_game,
+  canvas, clock, color_at, finish_on_fast, is_in_view, numbers, open_page, press_orbit, shows_moon,
+  start_game,
 }
 
 with test_tabs
@@ -20,6 +21,18 @@ test "a new ring is all loose grains" {
   expect tab.texts(css(".ledger dd")) == ["1,400", "0", "0"]
   expect tab.is_visible("All 1,400 grains") and tab.is_visible("You can spare 450 more.")
   expect tab.is_visible("par 1:35") and tab.has_text(css(".coach"), "can barely feel you")
+}
+
+test "the README's first world grows as it says" {
+  set_time_limit(120s)
+  tab = start_game(size: (900, 600))
+  for _ in 0..20 {
+    wait(200ms)
+    tab.press("down")
+  }
+
+  finish_on_fast(tab)
+  expect tab.is_visible("A world is born") and numbers(tab, ".verdict")[0] >= 950
 }
 
 test "a gentle pass gathers clumps and loses nothing" {
