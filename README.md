@@ -225,7 +225,7 @@ Tests lie beside the code that they're about, and the page tests share helpers.t
 | attempt.stet, helm.stet, showpiece.stet | The open game and its saving, the moon's aim, and the menu's ring |
 | scene.stet, pace.stet, afterglow.stet, turning.stet | The picture between two steps, recent events, and the view's turn |
 | input/ | What the keys and the pointer do, including the 0.4 seconds |
-| unfinished.stet, worlds.stet, records.stet | What's kept in the browser, each with its `save` |
+| unfinished.stet, worlds.stet, records.stet | What's kept in the browser, and how it's saved and deleted |
 | opening.stet | Starting, opening and deleting, with their questions |
 | menu.stet, gallery.stet, play.stet, result.stet, help.stet | The screens and the help |
 | panel.stet, controls.stet, timeline.stet | The figures and controls beside a game or a replay |

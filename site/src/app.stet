@@ -54,7 +54,7 @@ view Page() {
       :play | :replay => <Play/>
       :result => <Result game={session.game} times_back={session.times_back}/>
     }
-    if help.is_open { <Help/> }
+    if help.is_open { <Help on.close={help.close()}/> }
     <opening.Dialogs/>
     <toasts.ToastList/>
   </main>

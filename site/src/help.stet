@@ -11,10 +11,10 @@ pub fn open() {
   @is_open = true
 }
 
-fn close() { @is_open = false }
+pub fn close() { @is_open = false }
 
-pub view Help() {
-  <dialog.Dialog class="help" aria-label="How to play" on.close={close()}>
+pub view Help(on.close) {
+  <dialog.Dialog class="help" aria-label="How to play" on.close={on.close()}>
     // The focus would otherwise start at the last button, and scroll the rules out of sight.
     <h2 tabindex="-1" autofocus>"How to play"</h2>
     <p>"Grow one body to the target size, before too much of the dust is lost."</p>
@@ -44,6 +44,6 @@ pub view Help() {
     </ol>
     <shortcuts.Sheet commands={keys.commands}/>
     if session.screen == :replay { <shortcuts.Sheet commands={keys.jumps}/> }
-    <button class="primary" on.click={close()}>"Got it"</button>
+    <button class="primary" on.click={on.close()}>"Got it"</button>
   </dialog.Dialog>
 }
